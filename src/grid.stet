@@ -1,0 +1,66 @@
+// Rectangular grids of squares, and the text that they're drawn in.
+
+// x counts to the right and y counts down, from 0,0 at the top left. A square may be off a grid.
+pub data Square { x: Int, y: Int }
+
+pub Square is Shown {
+  fn text(self) -> Text { "{@x},{@y}" }
+}
+
+pub type Grid<T: Plain> { pub readonly width: Size, pub readonly rows: List<List<T>> }
+  claim every row in @rows { row.size == @width }
+
+pub fn Grid.height(self) -> Size { @rows.size }
+
+// Returns none for a square that's off the grid.
+pub fn Grid.get(self, square: Square) -> T? {
+  if 0 <= square.y < @rows.size and 0 <= square.x < @width {
+    @rows[square.y][square.x]
+  } else {
+    none
+  }
+}
+
+// A mistake in a map's text. Lines count from 1, and a mistake of the whole file has no line.
+pub data BadMap { line: Int?, message: Text }
+
+pub data Line { number: Int, text: Str }
+
+// Returns the lines that aren't blank, without the spaces around them.
+pub fn lines_of(text: Str) -> List<Line> {
+  var lines = List<Line>()
+  for index, line in text.trim_prefix("\u{feff}").lines() {
+    if not line.is_blank() { lines.push(Line { number: index + 1, text: line.trim() }) }
+  }
+
+  lines
+}
+
+// Reads a row from each line. `legend` lists the characters that `read_square` accepts.
+pub fn parse<T: Plain>(lines: [Line], legend: Str, read_square: fn(Char) -> T?) -> Grid<T> {
+  first = lines.first() else fail BadMap { line: none, message: "there's no grid in it" }
+  width = first.text.char_count()
+  var rows = List<List<T>>()
+  for line in lines {
+    var row = List<T>()
+    for symbol in line.text.chars {
+      value = read_square(symbol) else fail BadMap {
+        line: line.number,
+        message: "column {row.size + 1} has '{symbol}', but a square must be {legend}",
+      }
+
+      row.push(value)
+    }
+
+    if row.size != width {
+      fail BadMap {
+        line: line.number,
+        message: "this row has {row.size.with_noun("square", "squares")}, but the first has {width}",
+      }
+    }
+
+    rows.push(row)
+  }
+
+  Grid { width, rows }
+}
