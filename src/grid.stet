@@ -7,18 +7,58 @@ pub Square is Shown {
   fn text(self) -> Text { "{@x},{@y}" }
 }
 
+pub fn Square.plus(self, offset: Square) -> Square { Square { x: @x + offset.x, y: @y + offset.y } }
+
+pub fn Square.minus(self, offset: Square) -> Square {
+  Square { x: @x - offset.x, y: @y - offset.y }
+}
+
 pub type Grid<T: Plain> { pub readonly width: Size, pub readonly rows: List<List<T>> }
   claim every row in @rows { row.size == @width }
 
 pub fn Grid.height(self) -> Size { @rows.size }
 
+pub fn Grid.has(self, square: Square) -> Bool {
+  0 <= square.y < @rows.size and 0 <= square.x < @width
+}
+
+pub fn Grid.at(self, square: Square) -> T {
+  require @has(square)
+
+  @rows[square.y][square.x]
+}
+
 // Returns none for a square that's off the grid.
 pub fn Grid.get(self, square: Square) -> T? {
-  if 0 <= square.y < @rows.size and 0 <= square.x < @width {
-    @rows[square.y][square.x]
-  } else {
-    none
+  if @has(square) { @at(square) } else { none }
+}
+
+pub fn Grid.set(edit self, square: Square, value: T) {
+  require @has(square)
+
+  @rows[square.y][square.x] = value
+}
+
+// Makes a grid of the same size, with a value for each square of this one.
+pub fn Grid.map<T: Plain, U: Plain>(self, value_at: fn(Square, T) -> U) -> Grid<U> {
+  rows = List.filled_by(
+    @rows.size,
+    y => List.filled_by(@width, x => value_at(Square { x, y }, @rows[y][x])),
+  )
+
+  Grid { width: @width, rows }
+}
+
+// Lists the squares that pass a test, row by row.
+pub fn Grid.squares_where(self, test: fn(Square, T) -> Bool) -> List<Square> {
+  var squares = List<Square>()
+  for y, row in @rows {
+    for x, value in row {
+      if test(Square { x, y }, value) { squares.push(Square { x, y }) }
+    }
   }
+
+  squares
 }
 
 // A mistake in a map's text. Lines count from 1, and a mistake of the whole file has no line.

@@ -1,0 +1,43 @@
+import ./plan as plans
+import ./pose { Point }
+import ./scan as scans
+
+fn readings(overlay: Overlay) -> List<List<Reading>> {
+  overlay.cells.map((_, cell) => cell.reading).rows
+}
+
+test "a quarter turn moves each square to one square, and the rest of the plan is unseen" {
+  pose = Pose { degrees: 90.0, shift: Point { x: 2.0, y: 0.0 } }
+  overlay = Overlay(plans.parse("...\n...").tiles, scans.parse("#.#\n?#."), pose)
+  expect readings(overlay) == scans.parse("??#\n?#.").rows
+  expect overlay.at(Square { x: 2, y: 2 }) == Cell { tile: :outside, reading: :blocked }
+  expect overlay.at(Square { x: 1, y: 2 }) == Cell { tile: :outside, reading: :unseen }
+}
+
+type Spot = Int where 0 <= it < 9
+
+test "a lone blocked or unseen square survives any pose" (
+  degrees: u16,
+  tenths_x: Spot,
+  tenths_y: Spot,
+  x: Spot,
+  y: Spot,
+  is_blocked: Bool,
+) {
+  lone: Reading = if is_blocked { :blocked } else { :unseen }
+  var scan = scans.parse(".........\n".repeat(9))
+  scan.set(Square { x, y }, lone)
+  shift = Point { x: 14.0 + F64(tenths_x) / 10.0, y: 14.0 + F64(tenths_y) / 10.0 }
+  pose = Pose { degrees: F64(degrees % 360), shift }
+  overlay = Overlay(plans.parse("{".".repeat(30)}\n".repeat(30)).tiles, scan, pose)
+
+  expect overlay.at(pose.placement().onto_plan(Square { x, y })).reading == lone
+  if not is_blocked { expect not readings(overlay).any(row => row.has(:blocked)) }
+}
+
+test "a turned scan leaves no holes" {
+  pose = Pose { degrees: each(10.0, 30.0, 45.0), shift: Point { x: 2.0, y: -10.0 } }
+  scan = scans.parse("{".".repeat(30)}\n".repeat(30))
+  overlay = Overlay(plans.parse("...\n".repeat(5)).tiles, scan, pose)
+  expect readings(overlay) == scans.parse("...\n".repeat(5)).rows
+}

@@ -1,0 +1,78 @@
+// Where a scan lies on the plan.
+import ./grid { Square }
+
+// A position in squares. The center of square 3,4 is the point 3.0,4.0.
+pub data Point { x: F64, y: F64 }
+
+pub fn center_of(square: Square) -> Point { Point { x: F64(square.x), y: F64(square.y) } }
+pub fn Point.plus(self, other: Point) -> Point { Point { x: @x + other.x, y: @y + other.y } }
+pub fn Point.minus(self, other: Point) -> Point { Point { x: @x - other.x, y: @y - other.y } }
+pub fn Point.length(self) -> F64 { (@x * @x + @y * @y).sqrt() }
+
+pub fn round_down(number: F64) -> Int {
+  number.floor().to_int() else panic("a pose and a map keep every position far inside an Int")
+}
+
+// Returns the square that the point is in.
+pub fn Point.square(self) -> Square { Square { x: round_down(@x + 0.5), y: round_down(@y + 0.5) } }
+
+pub type Rotation { cos: F64, sin: F64 }
+
+// Turns clockwise, as the maps are drawn. A quarter turn is exact, so that points on the border
+// between two squares all fall on the same side of it.
+pub fn Rotation.new(degrees: F64) -> Rotation {
+  (cos, sin) = (degrees.to_radians().cos(), degrees.to_radians().sin())
+  is_quarter_turn = (degrees / 90.0).round() * 90.0 == degrees
+  if is_quarter_turn {
+    Rotation { cos: cos.round(), sin: sin.round() }
+  } else {
+    Rotation { cos, sin }
+  }
+}
+
+pub fn Rotation.apply(self, point: Point) -> Point {
+  Point { x: @cos * point.x - @sin * point.y, y: @sin * point.x + @cos * point.y }
+}
+
+pub fn Rotation.reversed(self) -> Rotation { Rotation { cos: @cos, sin: -@sin } }
+
+// The scan is turned clockwise about its square 0,0, which is then moved to `shift` on the plan.
+pub data Pose { degrees: F64, shift: Point }
+
+pub Pose is Shown {
+  fn text(self) -> Text { "{@degrees},{@shift.x},{@shift.y}" }
+}
+
+// A shift beyond this would lose the fractions of a square, and no map is so wide.
+const max_shift = 1e12
+
+pub Pose is FromText {
+  misfit = "must be DEGREES,X,Y, with the degrees from -360 to 360"
+
+  fn read(text: Str) -> Pose? {
+    [some(degrees), some(x), some(y)] =
+      text.split(',').map(part => part.to_float()) else return none
+    if not (degrees.abs() <= 360.0 and x.abs() <= max_shift and y.abs() <= max_shift) {
+      return none
+    }
+
+    Pose { degrees, shift: Point { x, y } }
+  }
+}
+
+// A pose that's ready to move many squares.
+pub type Placement { rotation: Rotation, shift: Point }
+
+pub fn Pose.placement(self) -> Placement {
+  Placement { rotation: Rotation(@degrees), shift: @shift }
+}
+
+// Returns the square of the plan that's under the center of a square of the scan.
+pub fn Placement.onto_plan(self, square: Square) -> Square {
+  @rotation.apply(center_of(square)).plus(@shift).square()
+}
+
+// Returns the square of the scan that's over the center of a square of the plan.
+pub fn Placement.onto_scan(self, square: Square) -> Square {
+  @rotation.reversed().apply(center_of(square).minus(@shift)).square()
+}
