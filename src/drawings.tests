@@ -1,0 +1,43 @@
+// Helpers for tests that draw a plan and a scan, or generate small ones.
+import random
+import ./overlay { Overlay }
+import ./plan as plans { Plan }
+import ./pose { Point, Pose }
+import ./scan as scans
+
+pub const in_place = Pose { degrees: 0.0, shift: Point { x: 0.0, y: 0.0 } }
+
+// Each line of the drawing has a row of the plan, and then that row of the scan.
+pub fn column(drawing: Str, index: Size) -> Text {
+  drawing.lines().map(line => line.words().list()[index]).join("\n")
+}
+
+pub fn plan_of(drawing: Str) -> Plan { plans.parse(column(drawing, 0)) }
+
+pub fn overlay_of(drawing: Str) -> Overlay {
+  Overlay(plan_of(drawing).tiles, scans.parse(column(drawing, 1)), in_place)
+}
+
+// Draws a plan and a scan that are mostly open floor, with every kind of agreement and difference.
+pub fn random_drawing(seed: Int, width: Size, height: Size) -> Text {
+  var rng = random.new(seed), drawing = ""
+  pairs = ["##", "=#", "=?", "#?", ".#", ".#", ".?", "=.", "#.", "??", "?.", "?#"]
+  clutter = rng.float() * 0.6
+  var pair = ".."
+  for _ in 0..height {
+    var plan_row = "", scan_row = ""
+    for _ in 0..width {
+      // Keeping the last pair makes runs, which can look like walls and ghosts.
+      if rng.chance(0.5) {
+        pair = if rng.chance(clutter) { pairs[rng.below(pairs.size)] } else { ".." }
+      }
+
+      plan_row.add(pair[..1])
+      scan_row.add(pair[1..])
+    }
+
+    drawing.add("{plan_row} {scan_row}\n")
+  }
+
+  drawing
+}
