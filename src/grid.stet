@@ -13,6 +13,25 @@ pub fn Square.minus(self, offset: Square) -> Square {
   Square { x: @x - offset.x, y: @y - offset.y }
 }
 
+// The offsets to the four squares beside a square, and to all eight around it.
+pub const sides = [
+  Square { x: 1, y: 0 },
+  Square { x: 0, y: 1 },
+  Square { x: -1, y: 0 },
+  Square { x: 0, y: -1 },
+]
+
+pub const around = [
+  sides[0],
+  sides[1],
+  sides[2],
+  sides[3],
+  Square { x: 1, y: 1 },
+  Square { x: -1, y: 1 },
+  Square { x: -1, y: -1 },
+  Square { x: 1, y: -1 },
+]
+
 pub type Grid<T: Plain> { pub readonly width: Size, pub readonly rows: List<List<T>> }
   claim every row in @rows { row.size == @width }
 

@@ -1,7 +1,7 @@
 import ./drawings { overlay_of, random_drawing }
 
 fn patches_in(drawing: Str) -> List<Text> {
-  Survey(overlay_of(drawing)).patches.map(patch => "{patch.kind.name} {patch.squares}")
+  Survey(overlay_of(drawing), 0).patches.map(patch => "{patch.kind.name} {patch.squares}")
 }
 
 test "groups differences that touch and are of one kind" {
@@ -17,9 +17,12 @@ test "unseen squares, and squares outside the plan, are no difference" {
   expect patches_in(".#=??? ???.#?").is_empty()
 }
 
-test "every differing square is in exactly one patch, and no other is in any" (seed: Int) {
+test "every differing square is in exactly one patch, and no other is in any" (
+  seed: Int,
+  max_drift: u8,
+) {
   drawing = random_drawing(seed, 14, 9)
-  survey = Survey(overlay_of(drawing))
+  survey = Survey(overlay_of(drawing), max_drift % 5)
   for y, line in drawing.lines() {
     for x in 0..14 {
       square = Square { x, y }

@@ -1,0 +1,178 @@
+// Tells the differences that a drifting robot draws from real changes.
+//
+// Drift draws a wall a second time, or in the wrong place. That leaves a long, thin line of extra
+// squares at a steady offset from a planned face, and perhaps a line of missing squares where the
+// wall should be. This module only judges squares that differ, and can't make one differ.
+import ./clusters
+import ./grid { Grid, Square }
+import ./overlay { Overlay }
+import ./plan { Tile, is_face }
+
+pub type Cause = change | ghost | rough_edge
+
+// An extra square is floor that was seen blocked, and a missing one is a solid that was seen free.
+type Difference = extra | missing
+
+// Anything shorter than this could be the side of a box.
+fn shortest_ghost(max_drift: Size) -> Int { max(6, 2 * max_drift) }
+
+// A line that's one square thick becomes up to two when the scan is turned.
+const thickest_ghost = 2
+
+type Evidence { overlay: read Overlay, tiles: Grid<Tile>, causes: Grid<Cause> }
+
+// The cause is :change for every square that drift doesn't explain, even one that doesn't differ.
+pub fn find_causes(overlay: Overlay, max_drift: Size) -> Grid<Cause> {
+  var evidence = Evidence {
+    overlay,
+    tiles: overlay.cells.map((_, cell) => cell.tile),
+    causes: overlay.cells.map((_, _) => Cause.change),
+  }
+
+  if max_drift > 0 {
+    // A missing line may be explained by a ghost, so the extra squares go first.
+    evidence.explain(:extra, max_drift)
+    evidence.explain(:missing, max_drift)
+  }
+
+  take evidence.causes
+}
+
+fn Evidence.explain(edit self, difference: Difference, max_drift: Size) {
+  squares = @causes.squares_where((square, _) => @has(difference, square))
+  lines = @ghost_lines(difference, squares, max_drift)
+  for square in squares {
+    if lines.has(square) or grid.around.any(step => lines.has(square.plus(step))) {
+      @causes.set(square, :ghost)
+    } else if @is_rough_edge(difference, square) {
+      @causes.set(square, :rough_edge)
+    }
+  }
+
+  // A real change takes back its rim, where it touches a wall or a ghost.
+  rims = squares.filter(square => {
+    touches_change = grid.around.any(step => {
+      @has(difference, square.plus(step)) and @causes.at(square.plus(step)) is :change
+    })
+
+    touches_change and not (lines.has(square) and @is_thin(difference, square))
+  })
+
+  for square in rims { @causes.set(square, :change) }
+}
+
+fn Evidence.has(self, difference: Difference, square: Square) -> Bool {
+  cell = @overlay.cells.get(square) else return false
+  match difference {
+    :extra => cell.tile is :floor and cell.reading is :blocked
+    :missing => cell.tile.is_solid and cell.reading is :free
+  }
+}
+
+// Tries each offset that drift allows, and returns the squares of the lines that one explains.
+fn Evidence.ghost_lines(
+  self,
+  difference: Difference,
+  squares: [Square],
+  max_drift: Size,
+) -> Set<Square> {
+  var lines = Set<Square>()
+  if shortest_ghost(max_drift) > max(@tiles.width, @tiles.height()) { return lines }
+  for y in -max_drift..=max_drift {
+    for x in -max_drift..=max_drift {
+      offset = Square { x, y }
+      explained = squares.filter(square => match difference {
+        :extra => is_face(@tiles, square.minus(offset))
+        :missing => @has_moved(square, offset)
+      })
+
+      // A line may skip a square, where a reading was dropped.
+      for run in clusters.split(explained, reach: 2) {
+        if @is_line(difference, run, max_drift) { lines.extend(run) }
+      }
+    }
+  }
+
+  lines
+}
+
+// Whether a solid that's missing from this square seems to have been drawn at an offset from it.
+fn Evidence.has_moved(self, square: Square, offset: Square) -> Bool {
+  target = square.plus(offset)
+  found = @overlay.at(target)
+  if found.reading is not :blocked { return false }
+  match found.tile {
+    :floor => @causes.at(target) is :ghost
+    :outside => @tiles.at(square) is :wall
+    // It mustn't be the next rack, or the wall behind this one.
+    :wall | :shelving => @is_same_solid(square, offset)
+  }
+}
+
+// Whether the plan has the same tile all the way from a square to an offset from it.
+fn Evidence.is_same_solid(self, square: Square, offset: Square) -> Bool {
+  steps = max(offset.x.abs(), offset.y.abs())
+  for step in 1..=steps {
+    between = square.plus(Square { x: offset.x * step / steps, y: offset.y * step / steps })
+    if @tiles.get(between) != @tiles.at(square) { return false }
+  }
+
+  true
+}
+
+// A ghost is long, mostly unbroken and mostly thin.
+fn Evidence.is_line(self, difference: Difference, run: [Square], max_drift: Size) -> Bool {
+  bounds = clusters.bounds(run)
+  length = max(bounds.high.x - bounds.low.x, bounds.high.y - bounds.low.y) + 1
+  length >= shortest_ghost(max_drift)
+    and 4 * run.size >= 3 * length
+    and 2 * run.count(square => @is_thin(difference, square)) > run.size
+}
+
+// Extra squares that fill an aisle from side to side aren't thin, however narrow the aisle is.
+fn Evidence.is_thin(self, difference: Difference, square: Square) -> Bool {
+  grid.sides[..2].any(step => {
+    var ahead = square.plus(step), behind = square.minus(step), thickness = 1
+    while thickness <= thickest_ghost and @has(difference, ahead) {
+      (ahead, thickness) = (ahead.plus(step), thickness + 1)
+    }
+
+    while thickness <= thickest_ghost and @has(difference, behind) {
+      (behind, thickness) = (behind.minus(step), thickness + 1)
+    }
+
+    fills_aisle = difference is :extra and @is_solid(ahead) and @is_solid(behind)
+    thickness <= thickest_ghost and not fills_aisle
+  })
+}
+
+fn Evidence.is_solid(self, square: Square) -> Bool {
+  @tiles.get(square) is some(tile) and tile.is_solid
+}
+
+// A rough edge is one square deep: it has a solid behind it, and no difference in front. Two grids
+// that don't line up exactly leave these along every wall. A shut door isn't one, however narrow.
+fn Evidence.is_rough_edge(self, difference: Difference, square: Square) -> Bool {
+  grid.around.any(step => {
+    front = square.minus(step)
+    is_shallow = not @has(difference, front) and not (difference is :extra and @is_solid(front))
+
+    // A diagonal counts only at a corner. Along a straight face it would see past a deeper bump.
+    is_head_on = step.x == 0
+      or step.y == 0
+      or @is_backed(difference, square, Square { x: step.x, y: 0 })
+        == @is_backed(difference, square, Square { x: 0, y: step.y })
+    is_shallow and is_head_on and @is_backed(difference, square, step)
+  })
+}
+
+// Whether the next square is the solid that this one could be the edge of.
+fn Evidence.is_backed(self, difference: Difference, square: Square, step: Square) -> Bool {
+  behind = @overlay.at(square.plus(step))
+  match difference {
+    :extra => behind.tile.is_solid
+    :missing if behind.tile.is_solid =>
+      behind.tile == @tiles.at(square) and behind.reading is not :free
+    :missing => behind.reading is :blocked
+  }
+}

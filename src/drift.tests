@@ -1,0 +1,141 @@
+import ./drawings { column, overlay_of }
+
+// A drawing has a plan, a scan and the verdict on each square: + for a real change, ~ for a ghost,
+// and a comma for a rough edge.
+fn expect_verdicts(drawing: Str, max_drift: Size = 3) {
+  overlay = overlay_of(drawing)
+  causes = find_causes(overlay, max_drift)
+  marks = overlay.cells.map((square, cell) => {
+    agrees = cell.reading is :unseen
+      or cell.tile is :outside
+      or cell.tile.is_solid == (cell.reading is :blocked)
+    if agrees { return '.' }
+    match causes.at(square) {
+      :change => '+'
+      :ghost => '~'
+      :rough_edge => Char(',')
+    }
+  })
+
+  expect marks.rows.map(row => row.map(mark => "{mark}").join("")).join("\n") == column(drawing, 2)
+}
+
+test "a doubled wall is a ghost, even where it slants or skips a square" {
+  expect_verdicts("""
+    ################ ################ ................
+    ................ ................ ................
+    ................ ###.#####....... ~~~.~~~~~.......
+    ................ .........####### .........~~~~~~~
+    """)
+}
+
+test "a ghost is the same whether or not the wall behind it was seen" {
+  expect_verdicts("""
+    ######## ???????? ........
+    ........ ???????? ........
+    ........ ######## ~~~~~~~~
+    """)
+}
+
+test "a line that's short, too far from a wall or across it is an object" {
+  expect_verdicts("""
+    ################ ################ ................
+    ................ ...............# ...............+
+    ................ #####..........# +++++..........+
+    ................ ...............# ...............+
+    ................ ......#######..# ......+++++++..+
+    ................ ...............# ...............+
+    ................ ...............# ...............+
+    """)
+}
+
+test "a pallet that touches a ghost is still an object" {
+  expect_verdicts("""
+    ############ ############ ............
+    ............ ............ ............
+    ............ ############ ~~~~~~~~~~~~
+    ............ ....###..... ....+++.....
+    ............ ....#?#..... ....+.+.....
+    """)
+}
+
+test "a thick row of pallets along a wall is an object" {
+  expect_verdicts("""
+    ########## ########## ..........
+    .......... .########. .++++++++.
+    .......... .########. .++++++++.
+    .......... .########. .++++++++.
+    .......... .......... ..........
+    """)
+}
+
+test "a filled aisle and a shut door are objects, however narrow" {
+  expect_verdicts("""
+    ========....... ########....... ...............
+    ........##..#.# .######.####### .++++++...++.+.
+    ............... .######........ .++++++........
+    ========....... ########....... ...............
+    """)
+}
+
+test "a wall that's drawn in the wrong place is a ghost on both sides" {
+  expect_verdicts("""
+    ........ ........ ........
+    ######## ........ ~~~~~~~~
+    ........ ........ ........
+    ........ ######## ~~~~~~~~
+    """)
+}
+
+test "a rack that's drawn in the wrong place isn't removed" {
+  expect_verdicts("""
+    ........ ........ ........
+    ======== ........ ~~~~~~~~
+    ======== ........ ~~~~~~~~
+    ======== ######## ........
+    ======== ???????? ........
+    """)
+}
+
+test "a rack is removed even if a wall or another rack is close by" {
+  expect_verdicts("""
+    ######## ######## ........
+    ======== ........ ++++++++
+    ........ ........ ........
+    ======== ........ ++++++++
+    ........ ........ ........
+    ======== ######## ........
+    """)
+}
+
+test "a gap of two squares in a wall is real" {
+  expect_verdicts("""
+    ...... ...... ......
+    ###### ##..## ..++..
+    ...... ...... ......
+    """)
+}
+
+test "bumps and dents that are one square deep are rough edges" {
+  expect_verdicts("""
+    ########## ########## ..........
+    ########## ######..## ......,,..
+    #......... ##.##..... .,.,,.....
+    #......... #......... ..........
+    """)
+}
+
+test "with no drift allowed, every difference is real" {
+  expect_verdicts(
+    """
+      ######## ###.#### ...+....
+      ........ #....... +.......
+      ........ ######## ++++++++
+      """,
+    max_drift: 0,
+  )
+}
+
+test "a drift that's larger than the plan finds no ghost, and takes no time" {
+  expect_verdicts("###### ###### ......\n...... ...... ......\n...... ###### ++++++", 1 << 50)
+}
