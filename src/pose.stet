@@ -9,6 +9,21 @@ pub fn Point.plus(self, other: Point) -> Point { Point { x: @x + other.x, y: @y 
 pub fn Point.minus(self, other: Point) -> Point { Point { x: @x - other.x, y: @y - other.y } }
 pub fn Point.length(self) -> F64 { (@x * @x + @y * @y).sqrt() }
 
+pub fn middle_of(points: [Point]) -> Point {
+  require not points.is_empty()
+
+  var total = Point { x: 0.0, y: 0.0 }
+  for point in points { total = total.plus(point) }
+  Point { x: total.x / F64(points.size), y: total.y / F64(points.size) }
+}
+
+// Returns how far the farthest point is from the middle.
+pub fn radius_of(points: [Point], middle: Point) -> F64 {
+  var radius = 0.0
+  for point in points { radius = max(radius, point.minus(middle).length()) }
+  radius
+}
+
 pub fn round_down(number: F64) -> Int {
   number.floor().to_int() else panic("a pose and a map keep every position far inside an Int")
 }
