@@ -6,7 +6,7 @@
 import ./clusters
 import ./grid { Grid, Square }
 import ./overlay { Overlay }
-import ./plan { Tile, is_face }
+import ./plan { Tile, is_face, is_solid }
 
 pub type Cause = change | ghost | rough_edge
 
@@ -141,13 +141,9 @@ fn Evidence.is_thin(self, difference: Difference, square: Square) -> Bool {
       (behind, thickness) = (behind.minus(step), thickness + 1)
     }
 
-    fills_aisle = difference is :extra and @is_solid(ahead) and @is_solid(behind)
+    fills_aisle = difference is :extra and is_solid(@tiles, ahead) and is_solid(@tiles, behind)
     thickness <= thickest_ghost and not fills_aisle
   })
-}
-
-fn Evidence.is_solid(self, square: Square) -> Bool {
-  @tiles.get(square) is some(tile) and tile.is_solid
 }
 
 // A rough edge is one square deep: it has a solid behind it, and no difference in front. Two grids
@@ -155,7 +151,8 @@ fn Evidence.is_solid(self, square: Square) -> Bool {
 fn Evidence.is_rough_edge(self, difference: Difference, square: Square) -> Bool {
   grid.around.any(step => {
     front = square.minus(step)
-    is_shallow = not @has(difference, front) and not (difference is :extra and @is_solid(front))
+    is_shallow =
+      not @has(difference, front) and not (difference is :extra and is_solid(@tiles, front))
 
     // A diagonal counts only at a corner. Along a straight face it would see past a deeper bump.
     is_head_on = step.x == 0

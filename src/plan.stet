@@ -12,11 +12,13 @@ pub table Tile | is_solid: Bool {
 pub data Station { name: Text, square: Square }
 pub data Plan { tiles: Grid<Tile>, stations: List<Station> }
 
+pub fn is_solid(tiles: Grid<Tile>, square: Square) -> Bool {
+  tiles.get(square) is some(tile) and tile.is_solid
+}
+
 // A face is a solid square with floor beside it, which is all that a robot can see of a solid.
 pub fn is_face(tiles: Grid<Tile>, square: Square) -> Bool {
-  tiles.get(square) is some(tile)
-    and tile.is_solid
-    and grid.sides.any(side => tiles.get(square.plus(side)) == :floor)
+  is_solid(tiles, square) and grid.sides.any(side => tiles.get(square.plus(side)) == :floor)
 }
 
 fn is_station_mark(symbol: Char) -> Bool { symbol is 'A'..='Z' | 'a'..='z' | '0'..='9' }

@@ -82,10 +82,10 @@ pub fn Pose.placement(self) -> Placement {
   Placement { rotation: Rotation(@degrees), shift: @shift }
 }
 
+pub fn Placement.move(self, point: Point) -> Point { @rotation.apply(point).plus(@shift) }
+
 // Returns the square of the plan that's under the center of a square of the scan.
-pub fn Placement.onto_plan(self, square: Square) -> Square {
-  @rotation.apply(center_of(square)).plus(@shift).square()
-}
+pub fn Placement.onto_plan(self, square: Square) -> Square { @move(center_of(square)).square() }
 
 // Returns the square of the scan that's over the center of a square of the plan.
 pub fn Placement.onto_scan(self, square: Square) -> Square {

@@ -1,0 +1,144 @@
+// Measures how well a scan fits the plan at a pose, and improves a pose that's nearly right.
+import random
+import ./grid { Grid, Square }
+import ./plan { Tile, is_face, is_solid }
+import ./pose { Point, Pose, Rotation, center_of }
+import ./scan { Reading }
+
+// A sample of this many squares pins a pose down to a small part of a square.
+const sample_size = 10_000
+
+// The sample is in random order, so that its first part is a fair sample too.
+pub fn sample(squares: [Square]) -> List<Point> {
+  var rng = random.new(0), chosen = rng.sample(squares, min(sample_size, squares.size))
+  rng.shuffle(edit chosen)
+  chosen.map(center_of)
+}
+
+// The scan's edges are its blocked squares beside a free one, and should lie on the plan's faces.
+pub type Landmarks {
+  pub readonly faces: List<Square>,
+  pub readonly edges: List<Point>,
+  free: List<Point>,
+  middle: Point,  // of the edges
+  radius: F64,
+  tiles: Grid<Tile>,
+  closeness: Grid<F64>,
+} where not faces.is_empty(), not edges.is_empty(), not free.is_empty()
+
+// Returns none if either map has no wall with floor beside it.
+pub fn Landmarks.of(tiles: Grid<Tile>, scan: Grid<Reading>) -> Landmarks? {
+  faces = tiles.squares_where((square, _) => is_face(tiles, square))
+  edges = sample(scan.squares_where((square, reading) => {
+    reading is :blocked and grid.sides.any(side => scan.get(square.plus(side)) == :free)
+  }))
+
+  if faces.is_empty() or edges.is_empty() { return none }
+  free = sample(scan.squares_where((_, reading) => reading is :free))
+  middle = pose.middle_of(edges)
+  radius = max(pose.radius_of(edges, middle), 1.0)
+  closeness = closeness_to(faces, tiles)
+  Landmarks { faces, edges, free, middle, radius, tiles, closeness }
+}
+
+// What an edge scores at 0, 1 and 2 squares from a face. The slope draws a pose in, and the sharp
+// peak keeps a ghost from pulling it halfway between two copies of a wall.
+const closeness_by_distance = [1.0, 0.4, 0.1]
+
+fn closeness_to(faces: [Square], tiles: Grid<Tile>) -> Grid<F64> {
+  var closeness = tiles.map((_, _) => 0.0)
+  for face in faces {
+    for y in -2..=2 {
+      for x in -2..=2 {
+        square = face.plus(Square { x, y })
+        score = closeness_by_distance[max(x.abs(), y.abs())]
+        if closeness.get(square) is some(before) and score > before { closeness.set(square, score) }
+      }
+    }
+  }
+
+  closeness
+}
+
+// Averages a value over the points. Each blends the four squares around it, so that the answer
+// changes smoothly with the pose.
+fn average(points: [Point], at: Pose, value_at: fn(Square) -> F64) -> F64 {
+  placement = at.placement()
+  var total = 0.0
+  for point in points {
+    moved = placement.move(point)
+    (x, y) = (pose.round_down(moved.x), pose.round_down(moved.y))
+    (right, down) = (moved.x - F64(x), moved.y - F64(y))
+    upper = value_at(Square { x, y }) * (1.0 - right) + value_at(Square { x: x + 1, y }) * right
+    lower = value_at(Square { x, y: y + 1 }) * (1.0 - right)
+      + value_at(Square { x: x + 1, y: y + 1 }) * right
+    total += upper * (1.0 - down) + lower * down
+  }
+
+  total / F64(points.size)
+}
+
+// The score is 1 if every edge is on a face and every free square is on the floor. It's only for
+// comparing poses.
+pub fn Landmarks.score(self, at: Pose) -> F64 {
+  average(@edges, at, square => @closeness.get(square) else 0.0)
+    - average(@free, at, square => if @tiles.get(square) == :floor { 0.0 } else { 1.0 })
+}
+
+// How many more of the scan's edges lie on the plan's solids than chance would put there, in
+// percent. The free squares show what chance is. It's measured exactly, which suits a cramped plan,
+// and to within a square, which suits thin walls, and the better figure counts.
+pub fn Landmarks.percent(self, at: Pose) -> Int {
+  exact = @contrast(at, [])
+  pose.round_down(100.0 * max(max(exact, @contrast(at, grid.around)), 0.0) + 0.5)
+}
+
+fn Landmarks.contrast(self, at: Pose, slack: [Square]) -> F64 {
+  placement = at.placement()
+  hits = @edges.count(point => @is_near_solid(placement.move(point).square(), slack))
+  misses = @free.count(point => {
+    square = placement.move(point).square()
+    @tiles.get(square) != :floor or @is_near_solid(square, slack)
+  })
+
+  F64(hits) / F64(@edges.size) - F64(misses) / F64(@free.size)
+}
+
+fn Landmarks.is_near_solid(self, square: Square, slack: [Square]) -> Bool {
+  is_solid(@tiles, square) or slack.any(step => is_solid(@tiles, square.plus(step)))
+}
+
+// Returns how far apart two poses put an edge of the scan, at most.
+pub fn Landmarks.distance(self, first: Pose, second: Pose) -> F64 {
+  (one, other) = (first.placement(), second.placement())
+  @edges.map(point => one.move(point).minus(other.move(point)).length()).max() else 0.0
+}
+
+// Turns the scan about the middle of its edges, which leaves the shift nearly right.
+pub fn Landmarks.turned(self, at: Pose, degrees: F64) -> Pose {
+  Pose { degrees, shift: at.placement().move(@middle).minus(Rotation(degrees).apply(@middle)) }
+}
+
+// Nudges the pose for as long as that helps, in steps that shrink from `first_step` squares.
+pub fn Landmarks.refine(self, start: Pose, first_step: F64) -> Pose {
+  var best = start, best_score = @score(start), step = first_step
+  while step > 0.02 {
+    turn = (step / @radius).to_degrees()
+    nudged = grid.sides.map(side => {
+      Pose {
+        ..best,
+        shift: best.shift.plus(Point { x: F64(side.x) * step, y: F64(side.y) * step }),
+      }
+    }) + [@turned(best, best.degrees + turn), @turned(best, best.degrees - turn)]
+
+    before = best_score
+    for candidate in nudged {
+      score = @score(candidate)
+      if score > best_score + 1e-6 { (best, best_score) = (candidate, score) }
+    }
+
+    if best_score == before { step /= 2.0 }
+  }
+
+  best
+}

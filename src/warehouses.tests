@@ -1,0 +1,58 @@
+// Generates warehouses, and the scans that a robot would draw of them.
+import random
+import ./grid { Grid, Square }
+import ./plan as plans { Tile, is_face }
+import ./pose { Point, Pose, Rotation, center_of }
+import ./scan as scans { Reading }
+
+// It has rows of racks with gaps in them, and an office in one corner so that it isn't symmetric.
+pub fn warehouse(seed: Int, width: Size, height: Size) -> Grid<Tile> {
+  var rng = random.new(seed), text = ""
+  (depth, pitch) = (rng.between(2, 4), rng.between(9, 12))
+  gaps = List.filled_by(height, _ => rng.between(8, width - 12))
+  for y in 0..height {
+    for x in 0..width {
+      is_office = x < 12 and y < 6
+      is_wall = x == 0 or y == 0 or x == width - 1 or y == height - 1 or is_office
+      gap = gaps[y / pitch]
+      is_rack = y >= pitch
+        and y % pitch < depth
+        and y - y % pitch + depth < height - 6
+        and 6 <= x < width - 6
+        and not gap <= x < gap + 6
+      text.add(if is_wall { "#" } else if is_rack { "=" } else { "." })
+    }
+
+    text.add("\n")
+  }
+
+  plans.parse(text).tiles
+}
+
+pub data Trial { scan: Grid<Reading>, pose: Pose }
+
+// The robot sees the floor and the faces of solids, in the columns left of `seen_width`.
+pub fn scan_of(tiles: Grid<Tile>, degrees: F64, seen_width: Size) -> Trial {
+  side = tiles.width + tiles.height()
+  middle = Point { x: F64(tiles.width) / 2.0, y: F64(tiles.height()) / 2.0 }
+  scan_middle = center_of(Square { x: side / 2, y: side / 2 })
+  pose = Pose {
+    degrees,
+    shift: center_of(middle.square()).minus(Rotation(degrees).apply(scan_middle)),
+  }
+
+  placement = pose.placement()
+  scan = scans.parse("{"?".repeat(side)}\n".repeat(side)).map((square, _) => {
+    under = placement.onto_plan(square)
+    if under.x >= seen_width { return Reading.unseen }
+    if tiles.get(under) == :floor {
+      :free
+    } else if is_face(tiles, under) {
+      :blocked
+    } else {
+      :unseen
+    }
+  })
+
+  Trial { scan, pose }
+}
