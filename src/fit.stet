@@ -85,9 +85,9 @@ pub fn Landmarks.score(self, at: Pose) -> F64 {
     - average(@free, at, square => if @tiles.get(square) == :floor { 0.0 } else { 1.0 })
 }
 
-// How many more of the scan's edges lie on the plan's solids than chance would put there, in
-// percent. The free squares show what chance is. It's measured exactly, which suits a cramped plan,
-// and to within a square, which suits thin walls, and the better figure counts.
+// This is 100 if all of the scan's edges lie on the plan's solids, and 0 if no more do than chance
+// would put there. The free squares show what chance is. It's measured exactly, which suits a
+// cramped plan, and to within a square, which suits thin walls, and the better figure counts.
 pub fn Landmarks.percent(self, at: Pose) -> Int {
   exact = @contrast(at, [])
   pose.round_down(100.0 * max(max(exact, @contrast(at, grid.around)), 0.0) + 0.5)
@@ -101,7 +101,9 @@ fn Landmarks.contrast(self, at: Pose, slack: [Square]) -> F64 {
     @tiles.get(square) != :floor or @is_near_solid(square, slack)
   })
 
-  F64(hits) / F64(@edges.size) - F64(misses) / F64(@free.size)
+  // If most of the floor is near a solid, hits prove little, and the figure stays low.
+  chance = F64(misses) / F64(@free.size)
+  (F64(hits) / F64(@edges.size) - chance) / max(1.0 - chance, 0.5)
 }
 
 fn Landmarks.is_near_solid(self, square: Square, slack: [Square]) -> Bool {

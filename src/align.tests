@@ -1,0 +1,70 @@
+import random
+import ./grid { Square }
+import ./plan as plans
+import ./scan as scans
+import ./warehouses { Trial, scan_of, warehouse }
+
+// Returns how far the found pose puts a square that was seen from where it belongs, at most.
+fn worst_error(trial: Trial, found: Pose) -> F64 {
+  (truth, guess) = (trial.pose.placement(), found.placement())
+  seen = trial.scan.squares_where((_, reading) => reading is not :unseen).map(center_of)
+  seen.map(point => truth.move(point).minus(guess.move(point)).length()).max()
+    else panic("a trial sees something")
+}
+
+test "finds any turn to within half a square" {
+  degrees = each(1.5, 12.0, 45.0, 88.5, 133.0, -161.0, -30.0)
+  tiles = warehouse(pose.round_down(degrees), 70, 50)
+  trial = scan_of(tiles, degrees, seen_width: 70)
+  alignment = find(tiles, trial.scan)
+  expect worst_error(trial, alignment.pose) < 0.5
+  expect alignment.percent >= 95 and alignment.rival is none
+}
+
+// In a building this small, 0.7 degrees moves hardly any square of the scan into the next one.
+test "a turn that's too small to show in the scan is taken as none" {
+  tiles = warehouse(0, 70, 50)
+  expect "{find(tiles, scan_of(tiles, 0.7, seen_width: 70).scan).pose}" == "0,-25,-35"
+}
+
+test "finds a quarter turn exactly" {
+  tiles = warehouse(3, 60, 40)
+  trial = scan_of(tiles, each(0.0, 90.0, 180.0, -90.0), seen_width: 60)
+  expect find(tiles, trial.scan) == Alignment { pose: trial.pose, percent: 100, rival: none }
+}
+
+test "places a noisy scan of part of the building" {
+  seed = each(0..4)
+  tiles = warehouse(seed, 90, 50)
+  var rng = random.new(seed), trial = scan_of(tiles, rng.float() * 360.0, seen_width: 35)
+  trial.scan = trial.scan.map((_, reading) => {
+    if reading is :free and rng.chance(0.03) { return Reading.blocked }
+    if rng.chance(0.1) { :unseen } else { reading }
+  })
+
+  expect worst_error(trial, find(tiles, trial.scan).pose) < 0.75
+}
+
+test "a symmetric room gets the smaller turn, and the other as its rival" {
+  room = "############\n{"#..........#\n".repeat(5)}############"
+  alignment = find(plans.parse(room).tiles, scans.parse(room))
+  expect "{alignment.pose}" == "0,0,0"
+  expect alignment.rival?.text() == "180,11,6"
+}
+
+test "a scan of one aisle among many has a rival" {
+  aisle = "{"#".repeat(30)}\n{"{".".repeat(30)}\n".repeat(5)}"
+  alignment = find(plans.parse(aisle.repeat(6)).tiles, scans.parse("{aisle}{"#".repeat(30)}"))
+  expect alignment.rival is not none
+}
+
+test "refuses a scan of nothing but noise" {
+  var rng = random.new(1)
+  scan = scans.parse("{".".repeat(50)}\n".repeat(40))
+    .map((_, _) => if rng.chance(0.2) { Reading.blocked } else { Reading.free })
+  expect find(warehouse(1, 70, 50), scan) fails :poor_fit(_)
+}
+
+test "refuses a scan with no walls" {
+  expect find(warehouse(1, 70, 50), scans.parse("..?")) fails :no_walls
+}
