@@ -54,6 +54,11 @@ pub fn find(tiles: Grid<Tile>, scan: Grid<Reading>) -> Alignment {
   alignment
 }
 
+// Accepts a pose that the user gave, however badly it fits. With no walls to compare, the fit is 0.
+pub fn measure(tiles: Grid<Tile>, scan: Grid<Reading>, given: Pose) -> Alignment {
+  Alignment { pose: given, percent: Landmarks.of(tiles, scan)?.percent(given) else 0, rival: none }
+}
+
 // Returns at least one rough pose, the most promising first.
 fn guesses(landmarks: Landmarks, scale: F64) -> List<Pose> {
   targets = Targets(landmarks.faces.map(center_of), scale)

@@ -1,5 +1,4 @@
 import random
-import ./grid { Square }
 import ./plan as plans
 import ./scan as scans
 import ./warehouses { Trial, scan_of, warehouse }

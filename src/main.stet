@@ -4,17 +4,27 @@
 import cli
 import io
 import system
-import ./grid { BadMap }
-import ./plan as plans
-import ./scan as scans
+import ./align { Alignment }
+import ./grid { BadMap, Grid }
+import ./overlay { Overlay }
+import ./plan as plans { Tile }
+import ./pose { Pose }
+import ./report
+import ./scan as scans { Reading }
+import ./survey { Survey }
 
 // Compares a robot's scanned grid with a warehouse plan.
 data Options {
   plan: cli.File,  // the plan: . floor, # wall, = shelving, ? outside, letters for stations
   scan: cli.File,  // the robot's grid: . free, # blocked, ? unseen
+  // how many squares a ghost may be from its wall; 0 takes every difference as real
+  drift: Size = 3,
+  pose: Pose?,  // use this alignment, and don't search for one
 }
 
-Options is cli.Cli { plan as "PLAN", scan as "SCAN" }
+Options is cli.Cli {
+  plan as "PLAN", scan as "SCAN", drift as "--drift SQUARES", pose as "--pose DEGREES,X,Y"
+}
 
 data Failure { exit_code: u8, message: Text }
 
@@ -26,10 +36,27 @@ fn load<T: Owned>(file: cli.File, parse: fn(Str) -> T fails BadMap) -> T {
   }
 }
 
+fn alignment_of(tiles: Grid<Tile>, scan: Grid<Reading>, given: Pose?) -> Alignment {
+  if given is some(pose) { return align.measure(tiles, scan, pose) }
+  align.find(tiles, scan) catch e {
+    reason = match e {
+      :no_walls => "each needs a wall with floor beside it"
+      :poor_fit(best) => "the best fit, at {best.pose}, is only {best.percent}%"
+    }
+
+    fail Failure {
+      exit_code: 1,
+      message: "can't align the scan with the plan: {reason}. If you know where it lies, give --pose",
+    }
+  }
+}
+
 fn run(options: Options) {
   plan = load(options.plan, plans.parse)
   scan = load(options.scan, scans.parse)
-  output = "plan {plan.tiles.width}x{plan.tiles.height()}, scan {scan.width}x{scan.height()}\n"
+  alignment = alignment_of(plan.tiles, scan, options.pose)
+  survey = Survey(Overlay(plan.tiles, scan, alignment.pose), options.drift)
+  output = [report.alignment_section(alignment), report.patch_section(survey)].join("\n")
   io.with_stdout(add => add(output)) catch e {
     fail Failure { exit_code: 3, message: "the output is incomplete: {e.text()}" }
   }

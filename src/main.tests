@@ -9,9 +9,58 @@ fn refusal(message: Str) -> CommandResult {
   CommandResult { exit_code: 2, stderr: "mapcheck: {message}\n" }
 }
 
-test "reads both maps" with scenarios {
-  with_maps("A.#\n", "..\n#?\n", () => {
-    expect run_command("plan scan") == CommandResult { stdout: "plan 3x1, scan 2x2\n" }
+const room_plan = """
+  ############
+  #A......####
+  #..........#
+  #..====....#
+  #..........#
+  #.........B#
+  ############
+  """
+
+// This is upside down. The rack has gone, and there's a new box.
+const room_scan = """
+  ############
+  #..........#
+  #..........#
+  #..#.......#
+  #..........#
+  ####.......#
+  ############
+  """
+
+test "reports the alignment and the patches" with scenarios {
+  stdout = """
+    Alignment
+    Turn the scan 180 degrees clockwise, and put its top left square at 11,6. The fit is 96%.
+
+    Patches
+    patch  kind              squares  where
+    P1     new object              1  8,3
+    P2     removed shelving        4  3,3 to 6,3
+
+    """
+  with_maps(room_plan, room_scan, () => {
+    expect run_command("plan scan") == CommandResult { stdout }
+    expect run_command("plan scan --pose 180,11,6") == CommandResult { stdout }
+  })
+}
+
+test "warns of a poor fit, and of a second one" with scenarios {
+  room = "########\n#......#\n#......#\n#......#\n########"
+  with_maps(room, room, () => {
+    expect run_command("plan scan").stdout
+      .contains("another way. To see that, add --pose=180,7,4\n")
+    expect run_command("plan scan --pose=-30,2,2").stdout.contains("Warning: that's a poor fit")
+  })
+}
+
+test "says so if it can't align the maps" with scenarios {
+  stderr = "mapcheck: can't align the scan with the plan: each needs a wall with floor beside it. "
+    + "If you know where it lies, give --pose\n"
+  with_maps(room_plan, "..?", () => {
+    expect run_command("plan scan") == CommandResult { exit_code: 1, stderr }
   })
 }
 

@@ -21,7 +21,7 @@ expect_text() {
 printf 'A.#\n' > plan
 printf '..#\n' > scan
 expect_exit 0 "$PROGRAM" plan scan
-expect_text out 'plan 3x1'
+expect_text out 'Nothing that the robot saw differs'
 
 expect_exit 2 "$PROGRAM" plan missing
 expect_text err 'no such file or folder'
