@@ -7,6 +7,7 @@ import system
 import ./align { Alignment }
 import ./grid { BadMap, Grid }
 import ./overlay { Overlay }
+import ./picture
 import ./plan as plans { Tile }
 import ./pose { Pose }
 import ./report
@@ -20,6 +21,7 @@ data Options {
   // how many squares a ghost may be from its wall; 0 takes every difference as real
   drift: Size = 3,
   pose: Pose?,  // use this alignment, and don't search for one
+  map: Bool,    // draw the plan with the patches marked on it
 }
 
 Options is cli.Cli {
@@ -56,7 +58,9 @@ fn run(options: Options) {
   scan = load(options.scan, scans.parse)
   alignment = alignment_of(plan.tiles, scan, options.pose)
   survey = Survey(Overlay(plan.tiles, scan, alignment.pose), options.drift)
-  output = [report.alignment_section(alignment), report.patch_section(survey)].join("\n")
+  var sections: List<Text> = [report.alignment_section(alignment), report.patch_section(survey)]
+  if options.map { sections.push(picture.map_section(survey, plan.stations)) }
+  output = sections.join("\n")
   io.with_stdout(add => add(output)) catch e {
     fail Failure { exit_code: 3, message: "the output is incomplete: {e.text()}" }
   }

@@ -1,0 +1,47 @@
+// Draws the plan as text, with the patches marked on it.
+import ./overlay { Cell }
+import ./plan { Station }
+import ./survey { Kind, Survey }
+
+const legend = """
+  + new object   - removed shelving   / opening   ~ likely ghost   , rough edge
+  # wall   = shelving   . floor   ? unseen floor   @ station with a longer name
+
+  """
+
+table patch_mark(kind: Kind) -> Char {
+  :object           => '+'
+  :removed_shelving => '-'
+  :opening          => '/'
+  :ghost            => '~'
+  :rough_edge       => ','
+}
+
+fn plain_mark(cell: Cell) -> Char {
+  match cell.tile {
+    :wall => '#'
+    :shelving => '='
+    :outside => ' '
+    :floor => if cell.reading is :unseen { '?' } else { '.' }
+  }
+}
+
+pub fn map_section(survey: Survey, stations: [Station]) -> Text {
+  var marks = survey.overlay.cells.map((_, cell) => plain_mark(cell))
+  for station in stations {
+    marks.set(station.square, if station.name.char_list() is [only] { only } else { '@' })
+  }
+
+  // A patch hides a station, so that every differing square shows.
+  for patch in survey.patches {
+    for square in patch.squares { marks.set(square, patch_mark(patch.kind)) }
+  }
+
+  var text = "Map\n"
+  for row in marks.rows {
+    for mark in row { text.push_char(mark) }
+    text.add("\n")
+  }
+
+  text + legend
+}
