@@ -1,0 +1,109 @@
+// Shortest routes from one station, by Dijkstra's algorithm.
+import ./floor { Covers, Floor }
+import ./grid { Square }
+
+// Lengths are in tenths of a square.
+pub type Length = Int
+
+const straight_step: Length = 10
+const diagonal_step: Length = 14
+
+pub fn length_of(positions: [Square]) -> Length {
+  var length = 0
+  for index in 1..positions.size {
+    step = positions[index].minus(positions[index - 1])
+    length += if step.x != 0 and step.y != 0 { diagonal_step } else { straight_step }
+  }
+
+  length
+}
+
+// A route never covers what's forbidden. It's as short as it can be, and then has as few steps over
+// what's avoided as it can, unless avoiding comes first.
+pub data Rules { forbidden: Covers, avoided: Covers = 0, avoids_first: Bool = false }
+
+const unreached = Int.max_value()
+
+data Entry { cost: Int, position: Size }
+
+fn is_cheaper(first: Entry, second: Entry) -> Bool { first.cost < second.cost }
+
+// The cost of the best route from a station to each position. A cost holds both the length and the
+// count of avoided steps, weighted so that one only breaks ties in the other.
+pub type Search {
+  floor: read Floor,
+  rules: Rules,
+  length_weight: Int,
+  avoided_weight: Int,
+  costs: List<Int>,
+}
+
+pub fn Search.new(floor: Floor, rules: Rules, station: Square) -> Search {
+  outweighs = diagonal_step * floor.covers.size
+  (length_weight, avoided_weight) = if rules.avoids_first { (1, outweighs) } else { (outweighs, 1) }
+  costs = List.filled(floor.covers.size, unreached)
+  var search = Search { floor, rules, length_weight, avoided_weight, costs }, queue = Heap<Entry>()
+  for position in floor.positions_over(station) {
+    cost = search.cost_of(floor.covers[position], 0) else continue
+    search.costs[position] = cost
+    queue.push(Entry { cost, position }, is_cheaper)
+  }
+
+  search.settle(edit queue)
+  search
+}
+
+inline fn Search.cost_of(self, covers: Covers, length: Length) -> Int? {
+  if (covers & @rules.forbidden) != 0 { return none }
+  length * @length_weight + if (covers & @rules.avoided) != 0 { @avoided_weight } else { 0 }
+}
+
+// A diagonal step sweeps the two positions beside it too, so it can't cut a corner.
+inline fn Search.step_cost(self, from: Size, step: Square) -> Int? {
+  (across, down) = (step.x, step.y * @floor.stride)
+  covers = @floor.covers
+  if across == 0 or down == 0 { return @cost_of(covers[from + across + down], straight_step) }
+  @cost_of(
+    covers[from + across + down] | covers[from + across] | covers[from + down],
+    diagonal_step,
+  )
+}
+
+fn Search.settle(edit self, edit queue: Heap<Entry>) {
+  while queue.pop(is_cheaper) is some(entry) {
+    if entry.cost > @costs[entry.position] { continue }
+    for step in grid.around {
+      cost = entry.cost + (@step_cost(entry.position, step) else continue)
+      position = entry.position + step.y * @floor.stride + step.x
+      if cost < @costs[position] {
+        @costs[position] = cost
+        queue.push(Entry { cost, position }, is_cheaper)
+      }
+    }
+  }
+}
+
+// Returns the positions of the best route, from the search's station to this one.
+pub fn Search.route_to(self, station: Square) -> List<Square>? {
+  var position = try @floor.positions_over(station).min_by(position => @costs[position])
+  if @costs[position] == unreached { return none }
+
+  // It's traced backward, and keeps its heading for as long as it can.
+  var route: List<Square> = [@floor.square(position)], heading = grid.around[0]
+  loop {
+    if not @came_by(position, heading) {
+      heading = grid.around.first_where(step => @came_by(position, step)) else break
+    }
+
+    position -= heading.y * @floor.stride + heading.x
+    route.push(@floor.square(position))
+  }
+
+  route.reversed()
+}
+
+// Whether a best route to the position ends with this step.
+fn Search.came_by(self, position: Size, step: Square) -> Bool {
+  from = position - step.y * @floor.stride - step.x
+  @costs[from] != unreached and @step_cost(from, step) == @costs[position] - @costs[from]
+}
