@@ -1,0 +1,112 @@
+import random
+import ./drawings { overlay_of, plan_of, random_drawing }
+import ./model
+import ./overlay { Cell }
+
+fn only_trip(drawing: Str, width: Width) -> Trip {
+  find(Survey(overlay_of(drawing), 3), plan_of(drawing).stations, width)[0]
+}
+
+fn open_length(trip: Trip) -> Length? { trip.open.map(open => length_of(open.positions)) }
+
+test "a box lengthens a narrow robot's trip, and stops a wide one's" {
+  drawing = """
+    ....... .......
+    A.....B ...#...
+    ....... .......
+    """
+  expect only_trip(drawing, 1).change() == :longer(8)
+  expect open_length(only_trip(drawing, 1)) == 68
+  expect only_trip(drawing, 2).change() == :impossible
+  expect only_trip(drawing, 4).change() == :never_possible
+}
+
+test "removed shelving shortens a trip, or makes it possible" {
+  expect only_trip("A===B .....\n..... .....", 1).change() == :shorter(20)
+  trip = only_trip("A===B .....", 1)
+  expect trip.change() == :newly_possible and open_length(trip) == 40
+}
+
+test "unseen floor doesn't cut a trip, but no open route crosses it" {
+  trip = only_trip("A...B ..?..", 1)
+  expect trip.change() == :same and trip.now?.crosses_unseen == true and trip.open is none
+}
+
+test "unseen shelving is still there" {
+  expect only_trip("A===B .???.", 1).change() == :never_possible
+}
+
+test "a ghost doesn't cut a trip, but no open route crosses it" {
+  trip = only_trip(
+    """
+      ######## ########
+      ........ ........
+      A......B ########
+      ........ ........
+      """,
+    2,
+  )
+
+  expect trip.change() == :same and trip.now?.patches == [0] and trip.open is none
+}
+
+test "no open route goes through a planned wall, which may be glass" {
+  trip = only_trip("A###B .....", 1)
+  expect trip.change() == :newly_possible and trip.open is none
+}
+
+test "fewer than two stations make no trips" {
+  drawing = each(".. ..", "A. ..")
+  expect find(Survey(overlay_of(drawing), 3), plan_of(drawing).stations, 1).is_empty()
+}
+
+data Trial { survey: Survey, width: Width, trips: List<Trip> }
+
+// Two of the stations may be on the same square.
+fn random_trial(seed: Int) -> Trial {
+  var rng = random.new(seed)
+  survey = Survey(overlay_of(random_drawing(seed, 11, 8)), rng.below(4))
+  floor = survey.overlay.cells.squares_where((_, cell) => cell.tile is :floor)
+  stations =
+    ["A", "B", "C"].filter_map(name => rng.choice(floor).map(square => Station { name, square }))
+  width = rng.between(1, 3)
+  Trial { survey, width, trips: find(survey, stations, width) }
+}
+
+// Whether the square is clear now, or would be if some patches were cleared away.
+fn is_clear_now(survey: Survey, square: Square, cleared: [Size]) -> Bool {
+  cell = survey.overlay.cells.get(square) else return false
+  owner = survey.owners.at(square) else return cell.tile is :floor
+  match survey.patches[owner].kind {
+    :object => cleared.has(owner)
+    :removed_shelving | :opening => true
+    :ghost | :rough_edge => cell.tile is :floor
+  }
+}
+
+test "every length matches a plain model" (seed: Int) {
+  Trial { survey, width, trips } = random_trial(seed)
+  cells = survey.overlay.cells
+  for trip in trips {
+    (from, to) = (trip.from.square, trip.to.square)
+    expect trip.planned
+      == model.shortest(width, from, to, square => cells.get(square)?.tile == :floor)
+    expect trip.now?.length
+      == model.shortest(width, from, to, square => is_clear_now(survey, square, []))
+    expect open_length(trip) == model.shortest(width, from, to, square => {
+      is_clear_now(survey, square, [])
+        and cells.at(square).reading is :free
+        and cells.at(square).tile is not :wall
+    })
+  }
+}
+
+test "a robot that saw nothing changes no trip, and confirms none" (seed: Int) {
+  Trial { survey, width, trips } = random_trial(seed)
+  var blind = copy survey.overlay
+  blind.cells = blind.cells.map((_, cell) => Cell { ..cell, reading: :unseen })
+  for trip in trips {
+    [unseen] = find(Survey(blind, 3), [trip.from, trip.to], width) else panic("there's one pair")
+    expect unseen.change() is :same | :never_possible and unseen.open is none
+  }
+}
