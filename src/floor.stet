@@ -76,3 +76,28 @@ pub fn Floor.positions_over(self, square: Square) -> List<Size> {
 
   positions
 }
+
+type Objects = nothing_there | only(Size) | several
+
+fn together(first: Objects, second: Objects) -> Objects {
+  if first is :nothing_there { return second }
+  if second is :nothing_there or first == second { first } else { :several }
+}
+
+// Returns, for each object's patch, the positions where nothing else is in the way.
+pub fn Floor.positions_lost_to(self, survey: Survey) -> Map<Size, List<Size>> {
+  var objects = List.filled_by(@covers.size, position => {
+    some(some(owner)) = survey.owners.get(@square(position)) else return Objects.nothing_there
+    if survey.patches[owner].kind is :object { :only(owner) } else { :nothing_there }
+  })
+
+  @spread(edit objects, together)
+  var lost = Map<Size, List<Size>>()
+  for position, found in objects {
+    if found is :only(patch) and (@covers[position] & solid) == 0 {
+      lost.get_or_insert(patch, []).push(position)
+    }
+  }
+
+  lost
+}

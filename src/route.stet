@@ -70,7 +70,7 @@ pub fn confirm(
   OpenRoute { positions }
 }
 
-fn covers(position: Square, width: Width, square: Square) -> Bool {
+pub fn covers(position: Square, width: Width, square: Square) -> Bool {
   0 <= square.x - position.x < width and 0 <= square.y - position.y < width
 }
 

@@ -1,6 +1,7 @@
 // Shortest routes from one station, by Dijkstra's algorithm.
-import ./floor { Covers, Floor }
+import ./floor as floors { Covers, Floor }
 import ./grid { Square }
+import ./route
 
 // Lengths are in tenths of a square.
 pub type Length = Int
@@ -32,7 +33,9 @@ fn is_cheaper(first: Entry, second: Entry) -> Bool { first.cost < second.cost }
 // count of avoided steps, weighted so that one only breaks ties in the other.
 pub type Search {
   floor: read Floor,
+  station: Square,
   rules: Rules,
+  covers: List<Covers>,  // a copy of the floor's, which `lengths_if_cleared` changes for a moment
   length_weight: Int,
   avoided_weight: Int,
   costs: List<Int>,
@@ -42,14 +45,17 @@ pub fn Search.new(floor: Floor, rules: Rules, station: Square) -> Search {
   outweighs = diagonal_step * floor.covers.size
   (length_weight, avoided_weight) = if rules.avoids_first { (1, outweighs) } else { (outweighs, 1) }
   costs = List.filled(floor.covers.size, unreached)
-  var search = Search { floor, rules, length_weight, avoided_weight, costs }, queue = Heap<Entry>()
-  for position in floor.positions_over(station) {
-    cost = search.cost_of(floor.covers[position], 0) else continue
-    search.costs[position] = cost
-    queue.push(Entry { cost, position }, is_cheaper)
+  var search = Search {
+    floor,
+    station,
+    rules,
+    covers: floor.covers,
+    length_weight,
+    avoided_weight,
+    costs,
   }
 
-  search.settle(edit queue)
+  search.settle(floor.positions_over(station), _ => {})
   search
 }
 
@@ -61,7 +67,7 @@ inline fn Search.cost_of(self, covers: Covers, length: Length) -> Int? {
 // A diagonal step sweeps the two positions beside it too, so it can't cut a corner.
 inline fn Search.step_cost(self, from: Size, step: Square) -> Int? {
   (across, down) = (step.x, step.y * @floor.stride)
-  covers = @floor.covers
+  covers = @covers
   if across == 0 or down == 0 { return @cost_of(covers[from + across + down], straight_step) }
   @cost_of(
     covers[from + across + down] | covers[from + across] | covers[from + down],
@@ -69,13 +75,29 @@ inline fn Search.step_cost(self, from: Size, step: Square) -> Int? {
   )
 }
 
-fn Search.settle(edit self, edit queue: Heap<Entry>) {
+// Lowers every cost that can be lowered by going on from the seeds, or by starting at one that's
+// over the station. Before it changes a cost, it passes the old one to `remember`.
+fn Search.settle(edit self, seeds: [Size], remember: fn(Entry)) {
+  var queue = Heap<Entry>()
+  for position in seeds {
+    if route.covers(@floor.square(position), @floor.width, @station)
+        and @cost_of(@covers[position], 0) is some(cost) {
+      remember(Entry { cost: @costs[position], position })
+      @costs[position] = cost
+    }
+
+    if @costs[position] != unreached {
+      queue.push(Entry { cost: @costs[position], position }, is_cheaper)
+    }
+  }
+
   while queue.pop(is_cheaper) is some(entry) {
     if entry.cost > @costs[entry.position] { continue }
     for step in grid.around {
       cost = entry.cost + (@step_cost(entry.position, step) else continue)
       position = entry.position + step.y * @floor.stride + step.x
       if cost < @costs[position] {
+        remember(Entry { cost: @costs[position], position })
         @costs[position] = cost
         queue.push(Entry { cost, position }, is_cheaper)
       }
@@ -83,23 +105,45 @@ fn Search.settle(edit self, edit queue: Heap<Entry>) {
   }
 }
 
-// Returns the positions of the best route, from the search's station to this one.
-pub fn Search.route_to(self, station: Square) -> List<Square>? {
-  var position = try @floor.positions_over(station).min_by(position => @costs[position])
-  if @costs[position] == unreached { return none }
+// Returns the length to each goal if these positions had no object on them, and leaves the search
+// as it was. It visits only the positions that would gain, so it's quick to ask of every object.
+pub fn Search.lengths_if_cleared(edit self, cleared: [Size], goals: [Square]) -> List<Length?> {
+  require not @rules.avoids_first
+
+  var seeds = Set.of(cleared), history = List<Entry>()
+  for position in cleared {
+    @covers[position] &= ~floors.object
+    for step in grid.around { seeds.add(position + step.y * @floor.stride + step.x) }
+  }
+
+  @settle(seeds.keys(), entry => history.push(entry))
+  lengths = goals.map(goal => @best_end(goal).map(position => @costs[position] / @length_weight))
+  for entry in reverse history { @costs[entry.position] = entry.cost }
+  for position in cleared { @covers[position] = @floor.covers[position] }
+  lengths
+}
+
+fn Search.best_end(self, goal: Square) -> Size? {
+  position = try @floor.positions_over(goal).min_by(position => @costs[position])
+  if @costs[position] == unreached { none } else { position }
+}
+
+// Returns the positions of the best route, from the station to a goal.
+pub fn Search.route_to(self, goal: Square) -> List<Square>? {
+  var position = try @best_end(goal)
 
   // It's traced backward, and keeps its heading for as long as it can.
-  var route: List<Square> = [@floor.square(position)], heading = grid.around[0]
+  var positions: List<Square> = [@floor.square(position)], heading = grid.around[0]
   loop {
     if not @came_by(position, heading) {
       heading = grid.around.first_where(step => @came_by(position, step)) else break
     }
 
     position -= heading.y * @floor.stride + heading.x
-    route.push(@floor.square(position))
+    positions.push(@floor.square(position))
   }
 
-  route.reversed()
+  positions.reversed()
 }
 
 // Whether a best route to the position ends with this step.

@@ -1,12 +1,11 @@
 import ./drawings { overlay_of, plan_of }
-import ./floor as floors
 import ./survey { Survey }
 
 fn route_text(drawing: Str, width: Int, rules: Rules) -> Text {
   floor = Floor(Survey(overlay_of(drawing), 0), width)
   [from, to] = plan_of(drawing).stations else panic("the drawing has two stations")
-  route = Search(floor, rules, from.square).route_to(to.square) else return "none"
-  "{length_of(route)} {route}"
+  found = Search(floor, rules, from.square).route_to(to.square) else return "none"
+  "{length_of(found)} {found}"
 }
 
 const solids = Rules { forbidden: floors.solid }

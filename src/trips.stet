@@ -14,12 +14,17 @@ pub data Likely {
   patches: List<Size>,  // those that it drives over
 }
 
+// An object that cuts a trip, and how much of the detour is due to it. That's 0 if there's no
+// route.
+pub data Cut { patch: Size, delay: Length }
+
 pub data Trip {
   from: Station,
   to: Station,
   planned: Length?,
   now: Likely?,
   open: OpenRoute?,  // This may be longer than the likely route, since it takes nothing on trust.
+  cuts: List<Cut> = [],
 }
 
 pub type Change =
@@ -42,49 +47,101 @@ pub fn Trip.change(self) -> Change {
 }
 
 const on_plan = Rules { forbidden: floors.planned_solid, avoided: floors.object }
+const least_blocked = Rules { ..on_plan, avoids_first: true }
 const likely = Rules { forbidden: floors.solid | floors.object, avoided: floors.doubt }
 const confirmed = Rules { forbidden: floors.solid | floors.object | floors.doubt }
+
+pub fn Trip.is_cut(self) -> Bool { @change() is :longer(_) | :impossible }
+
+type Site { survey: read Survey, width: Width, floor: Floor, lost: Map<Size, List<Size>> }
 
 // Returns a trip for each pair of stations.
 pub fn find(survey: Survey, stations: [Station], width: Width) -> List<Trip> {
   floor = Floor(survey, width)
+  lost = floor.positions_lost_to(survey)
+  site = Site { survey, width, floor, lost }
   parallel
     .filled_by(max(stations.size - 1, 0), index => {
-      trips_from(survey, floor, width, stations[index], stations[index + 1..])
+      site.trips_from(stations[index], stations[index + 1..])
     })
     .flat_map(trips => trips)
 }
 
-fn trips_from(
-  survey: Survey,
-  floor: Floor,
-  width: Width,
-  from: Station,
-  goals: [Station],
-) -> List<Trip> {
-  planned = Search(floor, on_plan, from.square)
-  now = Search(floor, likely, from.square)
-  sure = Search(floor, confirmed, from.square)
-  goals.map(to => Trip {
-    from,
-    to,
-    planned: planned.route_to(to.square).map(positions => length_of(positions)),
-    now: now.route_to(to.square).map(positions => describe(survey, width, positions)),
-    open: sure.route_to(to.square).map(positions => {
-      route.confirm(survey.overlay.cells, width, positions, from.square, to.square)
-        else panic("the search keeps to squares that were seen free")
-    }),
-  })
+fn Site.trips_from(self, from: Station, goals: [Station]) -> List<Trip> {
+  planned_routes = @routes(on_plan, from, goals)
+  sure_routes = @routes(confirmed, from, goals)
+  var now = Search(@floor, likely, from.square), trips = List<Trip>()
+  for index, to in goals {
+    trips.push(Trip {
+      from,
+      to,
+      planned: planned_routes[index].map(positions => length_of(positions)),
+      now: now.route_to(to.square).map(positions => @describe(positions)),
+      open: sure_routes[index].map(positions => {
+        route.confirm(@survey.overlay.cells, @width, positions, from.square, to.square)
+          else panic("the search keeps to squares that were seen free")
+      }),
+    })
+  }
+
+  @blame_alone(edit trips, edit now)
+  has_impossible = trips.any(trip => trip.change() is :impossible)
+  reopened_routes = if has_impossible { @routes(least_blocked, from, goals) } else { [] }
+  for index, edit trip in trips {
+    match trip.change() {
+      :longer(detour) => @blame_together(edit trip, planned_routes[index], detour)
+      :impossible => @blame_together(edit trip, reopened_routes[index], 0)
+      :same | :shorter(_) | :newly_possible | :never_possible => {}
+    }
+  }
+
+  trips
 }
 
-fn describe(survey: Survey, width: Width, positions: [Square]) -> Likely {
+fn Site.routes(self, rules: Rules, from: Station, goals: [Station]) -> List<List<Square>?> {
+  search = Search(@floor, rules, from.square)
+  goals.map(to => search.route_to(to.square))
+}
+
+// An object cuts a trip if clearing it alone would help. That finds both of two shut doors, when
+// the planned route used only one.
+fn Site.blame_alone(self, edit trips: List<Trip>, edit now: Search) {
+  cut = List.filled_by(trips.size, index => index).filter(index => trips[index].is_cut())
+  if cut.is_empty() { return }
+  goals = cut.map(index => trips[index].to.square)
+  for patch, positions in @lost {
+    for goal, length in now.lengths_if_cleared(positions, goals) {
+      edit trip = trips[cut[goal]]
+      match (trip.planned, trip.now?.length, length) {
+        (some(planned), some(before), some(after)) if after < before =>
+          trip.cuts.push(Cut { patch, delay: before - max(after, planned) })
+        (_, none, some(_)) => trip.cuts.push(Cut { patch, delay: 0 })
+        else => {}
+      }
+    }
+  }
+}
+
+// Two objects in one aisle both cut a trip, though clearing either alone does nothing. So blame all
+// that stand on the planned route that they obstruct least, in equal shares.
+fn Site.blame_together(self, edit trip: Trip, planned_route: List<Square>?, detour: Length) {
+  positions = planned_route else panic("a trip that's cut has a route on the plan")
+  objects = @describe(positions).patches.filter(patch => @survey.patches[patch].kind is :object)
+  for patch in objects {
+    if not trip.cuts.any(cut => cut.patch == patch) {
+      trip.cuts.push(Cut { patch, delay: detour / objects.size })
+    }
+  }
+}
+
+fn Site.describe(self, positions: [Square]) -> Likely {
   var patches = Set<Size>(), crosses_unseen = false
   for index, to in positions {
     from = positions[max(index - 1, 0)]
-    for y in min(from.y, to.y)..max(from.y, to.y) + width {
-      for x in min(from.x, to.x)..max(from.x, to.x) + width {
-        if survey.owners.at(Square { x, y }) is some(patch) { patches.add(patch) }
-        if survey.overlay.cells.at(Square { x, y }).reading is :unseen { crosses_unseen = true }
+    for y in min(from.y, to.y)..max(from.y, to.y) + @width {
+      for x in min(from.x, to.x)..max(from.x, to.x) + @width {
+        if @survey.owners.at(Square { x, y }) is some(patch) { patches.add(patch) }
+        if @survey.overlay.cells.at(Square { x, y }).reading is :unseen { crosses_unseen = true }
       }
     }
   }

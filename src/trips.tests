@@ -110,3 +110,64 @@ test "a robot that saw nothing changes no trip, and confirms none" (seed: Int) {
     expect unseen.change() is :same | :never_possible and unseen.open is none
   }
 }
+
+fn cuts_in(drawing: Str) -> List<(Size, Length)> {
+  trip = find(Survey(overlay_of(drawing), 0), plan_of(drawing).stations, 1)[0]
+  trip.cuts.map(cut => (cut.patch, cut.delay)).sorted()
+}
+
+test "two shut doors side by side both cut a trip, and a box on the way to them doesn't" {
+  drawing = """
+    ....... .....#.
+    .....#. .....#.
+    A....#B ..#..#.
+    .....#. .....#.
+    .....#. .....#.
+    ....... .....#.
+    """
+  expect cuts_in(drawing) == [(0, 0), (2, 0)]
+}
+
+test "two shut doors in a row both cut a trip" {
+  expect cuts_in("A.....B ..#.#..") == [(0, 0), (1, 0)]
+}
+
+test "two boxes in one aisle share the detour" {
+  drawing = """
+    A.....B ..#.#..
+    .=====. .#####.
+    ....... .......
+    """
+  expect cuts_in(drawing) == [(0, 20), (1, 20)]
+}
+
+test "a box that's on one of several equal routes isn't blamed" {
+  drawing = """
+    A......... ..#.....#.
+    .......... ........#.
+    .........B ........#.
+    .......... ..........
+    """
+  expect cuts_in(drawing).map(((patch, _)) => patch) == [1]
+}
+
+test "clearing what's blamed mends a trip, and whatever helps alone is blamed" (seed: Int) {
+  Trial { survey, width, trips } = random_trial(seed)
+  for trip in trips {
+    expect trip.cuts.is_empty() == not trip.is_cut()
+    if not trip.is_cut() { continue }
+    (from, to) = (trip.from.square, trip.to.square)
+    blamed = trip.cuts.map(cut => cut.patch)
+    expect blamed.all(patch => survey.patches[patch].kind is :object)
+
+    mended = model.shortest(width, from, to, square => is_clear_now(survey, square, blamed))
+    expect mended is some(length)
+      and trip.planned is some(planned)
+      and (trip.now is none or length <= planned)
+    for patch, _ in survey.patches {
+      if blamed.has(patch) or survey.patches[patch].kind is not :object { continue }
+      expect model.shortest(width, from, to, square => is_clear_now(survey, square, [patch]))
+        == trip.now?.length
+    }
+  }
+}
