@@ -83,7 +83,7 @@ fn Evidence.ghost_lines(
       offset = Square { x, y }
       explained = squares.filter(square => match difference {
         :extra => is_face(@tiles, square.minus(offset))
-        :missing => @has_moved(square, offset)
+        :missing => @has_moved(square, offset, max_drift)
       })
 
       // A line may skip a square, where a reading was dropped.
@@ -97,16 +97,32 @@ fn Evidence.ghost_lines(
 }
 
 // Whether a solid that's missing from this square seems to have been drawn at an offset from it.
-fn Evidence.has_moved(self, square: Square, offset: Square) -> Bool {
+fn Evidence.has_moved(self, square: Square, offset: Square, max_drift: Size) -> Bool {
   target = square.plus(offset)
   found = @overlay.at(target)
   if found.reading is not :blocked { return false }
   match found.tile {
-    :floor => @causes.at(target) is :ghost
+    :floor =>
+      @causes.at(target) is :ghost and not @is_before_standing_face(target, offset, max_drift)
     :outside => @tiles.at(square) is :wall
     // It mustn't be the next rack, or the wall behind this one.
     :wall | :shelving => @is_same_solid(square, offset)
   }
+}
+
+// A ghost in front of a face that was seen in its place is that face's double, and not a sign of
+// where some other solid went.
+fn Evidence.is_before_standing_face(self, ghost: Square, offset: Square, max_drift: Size) -> Bool {
+  for distance in 1..=max_drift {
+    beyond = @overlay.at(ghost.plus(Square {
+      x: offset.x.sign() * distance,
+      y: offset.y.sign() * distance,
+    }))
+
+    if beyond.tile.is_solid { return beyond.reading is :blocked }
+  }
+
+  false
 }
 
 // Whether the plan has the same tile all the way from a square to an offset from it.

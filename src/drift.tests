@@ -108,6 +108,17 @@ test "a rack is removed even if a wall or another rack is close by" {
     """)
 }
 
+test "a rack is removed even if another wall's ghost is close by" {
+  expect_verdicts("""
+    ======== ........ ++++++++
+    ======== ........ ++++++++
+    ........ ........ ........
+    ........ ######## ~~~~~~~~
+    ........ ........ ........
+    ######## ######## ........
+    """)
+}
+
 test "a gap of two squares in a wall is real" {
   expect_verdicts("""
     ...... ...... ......
