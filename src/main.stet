@@ -1,4 +1,4 @@
-// mapcheck PLAN SCAN
+// mapcheck PLAN SCAN --width SQUARES
 //
 // Reads the files and writes the report. No other module uses a port.
 import cli
@@ -10,22 +10,28 @@ import ./overlay { Overlay }
 import ./picture
 import ./plan as plans { Tile }
 import ./pose { Pose }
-import ./report
+import ./report { Findings }
+import ./route { Width }
 import ./scan as scans { Reading }
 import ./survey { Survey }
+import ./trips
 
 // Compares a robot's scanned grid with a warehouse plan.
 data Options {
-  plan: cli.File,  // the plan: . floor, # wall, = shelving, ? outside, letters for stations
-  scan: cli.File,  // the robot's grid: . free, # blocked, ? unseen
-  // how many squares a ghost may be from its wall; 0 takes every difference as real
-  drift: Size = 3,
-  pose: Pose?,  // use this alignment, and don't search for one
-  map: Bool,    // draw the plan with the patches marked on it
+  plan: cli.File,   // the plan: . floor, # wall, = shelving, ? outside, letters for stations
+  scan: cli.File,   // the robot's grid: . free, # blocked, ? unseen
+  width: Width,     // how many squares wide the robot is
+  drift: Size = 3,  // how far a ghost may be from its wall, or 0 for no ghosts
+  pose: Pose?,      // use this alignment, and don't search for one
+  map: Bool,        // draw the plan with the patches marked on it
 }
 
 Options is cli.Cli {
-  plan as "PLAN", scan as "SCAN", drift as "--drift SQUARES", pose as "--pose DEGREES,X,Y"
+  plan as "PLAN",
+  scan as "SCAN",
+  width as "-w --width SQUARES",
+  drift as "--drift SQUARES",
+  pose as "--pose DEGREES,X,Y"
 }
 
 data Failure { exit_code: u8, message: Text }
@@ -58,7 +64,12 @@ fn run(options: Options) {
   scan = load(options.scan, scans.parse)
   alignment = alignment_of(plan.tiles, scan, options.pose)
   survey = Survey(Overlay(plan.tiles, scan, alignment.pose), options.drift)
-  var sections: List<Text> = [report.alignment_section(alignment), report.patch_section(survey)]
+  findings = Findings(survey.patches, trips.find(survey, plan.stations, options.width))
+  var sections: List<Text> = [
+    report.alignment_section(alignment),
+    findings.patch_section(),
+    findings.trip_section(options.width),
+  ]
   if options.map { sections.push(picture.map_section(survey, plan.stations)) }
   output = sections.join("\n")
   io.with_stdout(add => add(output)) catch e {

@@ -30,29 +30,51 @@ const room_scan = """
   ############
   """
 
-test "reports the alignment and the patches" with scenarios {
+test "reports the alignment, the patches and the trips" with scenarios {
   stdout = """
     Alignment
     Turn the scan 180 degrees clockwise, and put its top left square at 11,6. The fit is 96%.
 
     Patches
-    patch  kind              squares  where
-    P1     new object              1  8,3
-    P2     removed shelving        4  3,3 to 6,3
+    patch  kind              squares  where       effect
+    P1     new object              1  8,3         -
+    P2     removed shelving        4  3,3 to 6,3  -
+
+    Trips for a robot 1 square wide
+    trip    plan   now  change  route       why
+    A to B  10.6  10.6  same    open, 10.6  -
 
     """
   with_maps(room_plan, room_scan, () => {
-    expect run_command("plan scan") == CommandResult { stdout }
-    expect run_command("plan scan --pose 180,11,6") == CommandResult { stdout }
+    expect run_command("-w 1 plan scan") == CommandResult { stdout }
+    expect run_command("-w 1 plan scan --pose 180,11,6") == CommandResult { stdout }
+  })
+}
+
+const example_plan: Str = embed "../example/plan.txt"
+const example_scan: Str = embed "../example/scan.txt"
+const example_report: Str = embed "../example/report.txt"
+
+test "the example has each kind of finding" with scenarios {
+  with_maps(example_plan, example_scan, () => {
+    expect run_command("plan scan --width 2 --map") == CommandResult { stdout: example_report }
+  })
+}
+
+test "refuses a width or a drift that's out of range" with scenarios {
+  with_maps(room_plan, room_scan, () => {
+    expect run_command("plan scan -w 0") == refusal("--width must be at least 1 (see --help)")
+    expect run_command("plan scan -w 1 --drift=-1").exit_code == 2
   })
 }
 
 test "warns of a poor fit, and of a second one" with scenarios {
   room = "########\n#......#\n#......#\n#......#\n########"
   with_maps(room, room, () => {
-    expect run_command("plan scan").stdout
+    expect run_command("-w 1 plan scan").stdout
       .contains("another way. To see that, add --pose=180,7,4\n")
-    expect run_command("plan scan --pose=-30,2,2").stdout.contains("Warning: that's a poor fit")
+    expect run_command("-w 1 plan scan --pose=-30,2,2").stdout
+      .contains("Warning: that's a poor fit")
   })
 }
 
@@ -60,15 +82,15 @@ test "says so if it can't align the maps" with scenarios {
   stderr = "mapcheck: can't align the scan with the plan: each needs a wall with floor beside it. "
     + "If you know where it lies, give --pose\n"
   with_maps(room_plan, "..?", () => {
-    expect run_command("plan scan") == CommandResult { exit_code: 1, stderr }
+    expect run_command("-w 1 plan scan") == CommandResult { exit_code: 1, stderr }
   })
 }
 
 test "names the file and the line of a mistake" with scenarios {
   with_maps("A.#\n", "", () => {
-    expect run_command("plan lost") == refusal("lost: no such file or folder")
-    expect run_command("plan scan") == refusal("scan: there's no grid in it")
-    expect run_command("plan plan")
+    expect run_command("-w 1 plan lost") == refusal("lost: no such file or folder")
+    expect run_command("-w 1 plan scan") == refusal("scan: there's no grid in it")
+    expect run_command("-w 1 plan plan")
       == refusal("plan:1: column 1 has 'A', but a square must be '.', '#' or '?'")
   })
 }

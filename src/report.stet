@@ -2,7 +2,10 @@
 import unicode
 import ./align { Alignment }
 import ./clusters
-import ./survey { Kind, Survey }
+import ./ranking { Impact }
+import ./search { Length, length_of }
+import ./survey { Kind, Patch }
+import ./trips { Trip }
 
 // Below this fit, the report begins with a warning.
 const good_percent = 70
@@ -31,17 +34,140 @@ pub fn alignment_section(alignment: Alignment) -> Text {
   text
 }
 
-pub fn patch_section(survey: Survey) -> Text {
-  if survey.patches.is_empty() {
+// Patches are numbered by their rank, so P1 is the one that matters most.
+pub type Findings { patches: [Patch], trips: List<Trip>, impacts: List<Impact>, numbers: List<Int> }
+
+pub fn Findings.new(patches: [Patch], take trips: List<Trip>) -> Findings {
+  impacts = ranking.rank(patches, trips)
+  var numbers = List.filled(patches.size, 0)
+  for rank, impact in impacts { numbers[impact.patch] = rank + 1 }
+  trips.sort_by(urgency)
+  Findings { patches, trips, impacts, numbers }
+}
+
+fn urgency(trip: Trip) -> (Int, Length) {
+  match trip.change() {
+    :impossible => (0, 0)
+    :longer(detour) => (1, -detour)
+    :never_possible => (2, 0)
+    :same | :shorter(_) | :newly_possible => (if trip.open is none { 3 } else { 4 }, 0)
+  }
+}
+
+fn length_text(length: Length?) -> Text {
+  tenths = length else return "-"
+  "{tenths / 10}.{tenths % 10}"
+}
+
+// A turned scan has hundreds of rough edges, so those that affect no trip share one line.
+pub fn Findings.patch_section(self) -> Text {
+  if @patches.is_empty() {
     return "Patches\nNothing that the robot saw differs from the plan.\n"
   }
 
-  var rows: List<List<Text>> = [["patch", "kind", "squares", "where"]]
-  for index, patch in survey.patches {
+  var rows: List<List<Text>> = [["patch", "kind", "squares", "where", "effect"]]
+  var minor_patches = 0, minor_squares = 0
+  for impact in @impacts {
+    patch = @patches[impact.patch]
+    if patch.kind is :rough_edge and impact.unconfirmed == 0 {
+      (minor_patches, minor_squares) = (minor_patches + 1, minor_squares + patch.squares.size)
+      continue
+    }
+
     bounds = clusters.bounds(patch.squares)
     place = if bounds.low == bounds.high { "{bounds.low}" } else { "{bounds.low} to {bounds.high}" }
-    rows.push(["P{index + 1}", title(patch.kind), "{patch.squares.size}", place])
+    rows.push([
+      @name(impact.patch),
+      title(patch.kind),
+      "{patch.squares.size}",
+      place,
+      effect(impact),
+    ])
   }
 
-  "Patches\n{unicode.format_table(rows, [:left, :left, :right])}"
+  var text = "Patches\n"
+  if rows.size > 1 { text.add(unicode.format_table(rows, [:left, :left, :right])) }
+  if minor_patches > 0 {
+    text.add("Not listed: {minor_patches.with_noun("rough edge", "rough edges")} ")
+    text.add("of {minor_squares.with_noun("square", "squares")} in all.\n")
+  }
+
+  text
+}
+
+fn Findings.name(self, patch: Size) -> Text { "P{@numbers[patch]}" }
+
+fn trips_text(count: Int) -> Text { count.with_noun("trip", "trips") }
+
+fn effect(impact: Impact) -> Text {
+  var parts = List<Text>()
+  if impact.stopped > 0 { parts.push("stops {trips_text(impact.stopped)}") }
+  if impact.lengthened > 0 {
+    parts.push("lengthens {trips_text(impact.lengthened)} by {length_text(impact.delay)}")
+  }
+
+  if impact.helped > 0 { parts.push("helps {trips_text(impact.helped)}") }
+  if impact.unconfirmed > 0 {
+    parts.push("casts doubt on {trips_text(impact.unconfirmed)}")
+  }
+
+  if parts.is_empty() { "-" } else { parts.join(", ") }
+}
+
+pub fn Findings.trip_section(self, width: Int) -> Text {
+  heading = "Trips for a robot {width.with_noun("square", "squares")} wide\n"
+  if @trips.is_empty() { return heading + "The plan has fewer than two stations.\n" }
+  var rows: List<List<Text>> = [["trip", "plan", "now", "change", "route", "why"]]
+  for trip in @trips {
+    rows.push([
+      "{trip.from.name} to {trip.to.name}",
+      length_text(trip.planned),
+      length_text(trip.now?.length),
+      change_text(trip),
+      route_text(trip),
+      @reasons(trip),
+    ])
+  }
+
+  heading + unicode.format_table(rows, [:left, :right, :right])
+}
+
+fn change_text(trip: Trip) -> Text {
+  match trip.change() {
+    :same => "same"
+    :longer(detour) => "longer by {length_text(detour)}"
+    :shorter(saving) => "shorter by {length_text(saving)}"
+    :impossible => "impossible"
+    :newly_possible => "newly possible"
+    :never_possible => "never possible"
+  }
+}
+
+fn route_text(trip: Trip) -> Text {
+  if trip.open is some(open) { return "open, {length_text(length_of(open.positions))}" }
+  if trip.now is none { "none" } else { "unconfirmed" }
+}
+
+fn Findings.reasons(self, trip: Trip) -> Text {
+  var parts = List<Text>()
+  if not trip.cuts.is_empty() {
+    parts.push("cut by {@names(trip.cuts.map(cut => cut.patch))}")
+  }
+
+  if trip.now is some(likely)
+      and trip.open.map(open => length_of(open.positions)) != likely.length {
+    var doubts = List<Text>()
+    if likely.crosses_unseen { doubts.push("unseen floor") }
+    doubtful = likely.patches.filter(patch => ranking.is_doubtful(@patches[patch].kind))
+    named = doubtful.filter(patch => trip.open is none or @patches[patch].kind is not :rough_edge)
+    if named.size < doubtful.size { doubts.push("rough edges") }
+    if not named.is_empty() { doubts.push(@names(named)) }
+    parts.push("shortest way crosses {doubts.join(", ")}")
+  }
+
+  if parts.is_empty() { "-" } else { parts.join("; ") }
+}
+
+fn Findings.names(self, patches: [Size]) -> Text {
+  patches.sorted_by(patch => @numbers[patch]).map(patch => @name(patch)).join(", ")
 }

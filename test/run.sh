@@ -20,10 +20,10 @@ expect_text() {
 
 printf 'A.#\n' > plan
 printf '..#\n' > scan
-expect_exit 0 "$PROGRAM" plan scan
+expect_exit 0 "$PROGRAM" -w 1 plan scan
 expect_text out 'Nothing that the robot saw differs'
 
-expect_exit 2 "$PROGRAM" plan missing
+expect_exit 2 "$PROGRAM" -w 1 plan missing
 expect_text err 'no such file or folder'
 
 expect_exit 0 "$PROGRAM" --help

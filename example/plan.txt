@@ -1,0 +1,16 @@
+########################################
+#........................#.............#
+#.A......................#.............#
+#....................................D.#
+#....==============....................#
+#....==============......#.............#
+#........................###############
+#......................................#
+#......................................#
+#....==============....===========.....#
+#....==============....===========.....#
+#......................................#
+#.B....................................#
+#....................................C.#
+#......................................#
+########################################
