@@ -24,6 +24,7 @@ data Options {
   drift: Size = 3,  // how far a ghost may be from its wall, or 0 for no ghosts
   pose: Pose?,      // use this alignment, and don't search for one
   map: Bool,        // draw the plan with the patches marked on it
+  details: Bool,    // list each patch's squares and each open route
 }
 
 Options is cli.Cli {
@@ -70,6 +71,7 @@ fn run(options: Options) {
     findings.patch_section(),
     findings.trip_section(options.width),
   ]
+  if options.details { sections.push(findings.detail_section()) }
   if options.map { sections.push(picture.map_section(survey, plan.stations)) }
   output = sections.join("\n")
   io.with_stdout(add => add(output)) catch e {

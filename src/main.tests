@@ -51,6 +51,21 @@ test "reports the alignment, the patches and the trips" with scenarios {
   })
 }
 
+test "lists each patch's squares and each open route" with scenarios {
+  details = """
+    Squares of each patch
+    P1 new object: 8,3
+    P2 removed shelving: 3,3 4,3 5,3 6,3
+
+    Open routes, by where the footprint's top left square starts, turns and stops
+    A to B: 1,1 5,5 10,5
+
+    """
+  with_maps(room_plan, room_scan, () => {
+    expect run_command("-w 1 plan scan --details").stdout.ends_with(details)
+  })
+}
+
 const example_plan: Str = embed "../example/plan.txt"
 const example_scan: Str = embed "../example/scan.txt"
 const example_report: Str = embed "../example/report.txt"

@@ -2,6 +2,7 @@
 import unicode
 import ./align { Alignment }
 import ./clusters
+import ./grid { Square }
 import ./ranking { Impact }
 import ./search { Length, length_of }
 import ./survey { Kind, Patch }
@@ -170,4 +171,35 @@ fn Findings.reasons(self, trip: Trip) -> Text {
 
 fn Findings.names(self, patches: [Size]) -> Text {
   patches.sorted_by(patch => @numbers[patch]).map(patch => @name(patch)).join(", ")
+}
+
+// Lists every square of every patch, and every open route.
+pub fn Findings.detail_section(self) -> Text {
+  var text = "Squares of each patch\n"
+  for impact in @impacts {
+    patch = @patches[impact.patch]
+    text.add("{@name(impact.patch)} {title(patch.kind)}: {squares_text(patch.squares)}\n")
+  }
+
+  text.add("\nOpen routes, by where the footprint's top left square starts, turns and stops\n")
+  for trip in @trips {
+    open = trip.open else continue
+    text.add("{trip.from.name} to {trip.to.name}: {squares_text(waypoints(open.positions))}\n")
+  }
+
+  text
+}
+
+fn squares_text(squares: [Square]) -> Text { squares.map(square => "{square}").join(" ") }
+
+fn waypoints(positions: [Square]) -> List<Square> {
+  var kept = List<Square>()
+  for index, position in positions {
+    is_end = index == 0 or index == positions.size - 1
+    if is_end or position.minus(positions[index - 1]) != positions[index + 1].minus(position) {
+      kept.push(position)
+    }
+  }
+
+  kept
 }
