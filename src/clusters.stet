@@ -1,6 +1,6 @@
 // Finds which squares hang together.
 import graph { UnionFind }
-import ./grid { Square }
+import ./grid { Square, copies_of }
 
 // Returns a label for each square. Two squares have the same label if a chain of squares joins
 // them, with no link longer than `reach` in either direction. Squares that touch are 1 apart.
@@ -23,9 +23,17 @@ pub fn labels(squares: [Square], reach: Size) -> List<Size> {
 
 // Splits the squares into those clusters. Every square is in one, whatever the labels are.
 pub fn split(squares: [Square], reach: Size) -> List<List<Square>> {
+  claim every square: Square {
+    result.sum(cluster => copies_of(square, cluster)) == copies_of(square, squares)
+  }
+
   var clusters = List<List<Square>>(), positions = Map<Size, Size>()
   square_labels = labels(squares, reach)
   for index, square in squares {
+    invariant every other: Square {
+      clusters.sum(cluster => copies_of(other, cluster)) == copies_of(other, squares[..index])
+    }
+
     label = square_labels[index]
     if positions.get(label) is some(position) {
       clusters[position].push(square)

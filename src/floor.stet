@@ -14,6 +14,10 @@ const off_plan: Covers = planned_solid | solid | doubt
 
 // Ghosts and rough edges leave a square as it was planned, and so does not seeing it.
 fn covers_at(survey: Survey, square: Square) -> Covers {
+  claim if survey.overlay.cells.get(square) is some(unseen) and unseen.reading is :unseen {
+    result == if unseen.tile is :floor { doubt } else { planned_solid | solid | doubt }
+  }
+
   cell = survey.overlay.cells.get(square) else return off_plan
   var covers: Covers = if cell.tile is :floor { 0 } else { planned_solid | solid }
   if cell.reading is not :free or cell.tile is :wall | :outside { covers |= doubt }

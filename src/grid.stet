@@ -13,6 +13,10 @@ pub fn Square.minus(self, offset: Square) -> Square {
   Square { x: @x - offset.x, y: @y - offset.y }
 }
 
+pub spec fn copies_of(square: Square, squares: [Square]) -> Int {
+  squares.count(each => each == square)
+}
+
 // The offsets to the four squares beside a square, and to all eight around it.
 pub const sides = [
   Square { x: 1, y: 0 },
@@ -70,9 +74,24 @@ pub fn Grid.map<T: Plain, U: Plain>(self, value_at: fn(Square, T) -> U) -> Grid<
 
 // Lists the squares that pass a test, row by row.
 pub fn Grid.squares_where(self, test: fn(Square, T) -> Bool) -> List<Square> {
+  claim every square: Square {
+    copies_of(square, result) == if @has(square) and test(square, @at(square)) { 1 } else { 0 }
+  }
+
   var squares = List<Square>()
   for y, row in @rows {
+    invariant every square: Square {
+      copies_of(square, squares)
+        == if @has(square) and square.y < y and test(square, @at(square)) { 1 } else { 0 }
+    }
+
     for x, value in row {
+      invariant every square: Square {
+        is_done = square.y < y or (square.y == y and square.x < x)
+        copies_of(square, squares)
+          == if @has(square) and is_done and test(square, @at(square)) { 1 } else { 0 }
+      }
+
       if test(Square { x, y }, value) { squares.push(Square { x, y }) }
     }
   }

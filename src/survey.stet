@@ -1,8 +1,8 @@
 // The differences between a scan and the plan, grouped into patches.
 import ./clusters
 import ./drift { Cause }
-import ./grid { Grid, Square }
-import ./overlay { Overlay }
+import ./grid { Grid, Square, copies_of }
+import ./overlay { Cell, Overlay }
 import ./plan { Tile }
 import ./scan { Reading }
 
@@ -30,23 +30,101 @@ table kind_of(tile: Tile, reading: Reading, cause: Cause) -> Kind? {
 
 pub data Patch { kind: Kind, squares: List<Square> }
 
+// The plan has floor here, and the robot saw it blocked.
+pub spec fn is_added(cells: Grid<Cell>, square: Square) -> Bool {
+  cells.has(square) and cells.at(square).tile is :floor and cells.at(square).reading is :blocked
+}
+
+// The plan has a wall or shelving here, and the robot saw it free.
+pub spec fn is_gone(cells: Grid<Cell>, square: Square) -> Bool {
+  cells.has(square)
+    and cells.at(square).tile is :wall | :shelving
+    and cells.at(square).reading is :free
+}
+
+pub spec fn is_evidence_of(kind: Kind, cells: Grid<Cell>, square: Square) -> Bool {
+  match kind {
+    :object => is_added(cells, square)
+    :removed_shelving => is_gone(cells, square) and cells.at(square).tile is :shelving
+    :opening => is_gone(cells, square) and cells.at(square).tile is :wall
+    :ghost | :rough_edge => is_added(cells, square) or is_gone(cells, square)
+  }
+}
+
+pub spec fn times_listed(square: Square, patches: [Patch]) -> Int {
+  patches.sum(patch => copies_of(square, patch.squares))
+}
+
 pub type Survey {
   pub readonly overlay: Overlay,
   pub readonly patches: List<Patch>,
   pub readonly owners: Grid<Size?>,  // The position in `patches` of each square's patch.
 }
-
-// `max_drift` is how far the robot may have misplaced a wall.
-pub fn Survey.new(take overlay: Overlay, max_drift: Size) -> Survey {
-  causes = drift.find_causes(overlay, max_drift)
-  kinds = overlay.cells.map((square, cell) => kind_of(cell.tile, cell.reading, causes.at(square)))
-  var patches = List<Patch>(), owners: Grid<Size?> = kinds.map((_, _) => none)
-  for kind in Kind.all {
-    for squares in clusters.split(kinds.squares_where((_, found) => found == kind), kind.reach) {
-      for square in squares { owners.set(square, patches.size) }
-      patches.push(Patch { kind, squares })
+  // Every differing square is listed exactly once, and no other square is listed.
+  claim every square: Square {
+    differs = is_added(@overlay.cells, square) or is_gone(@overlay.cells, square)
+    times_listed(square, @patches) == if differs { 1 } else { 0 }
+  }
+  // Each square of a patch was seen, and seen to be what the patch's kind says.
+  claim every patch in @patches {
+    every square in patch.squares { is_evidence_of(patch.kind, @overlay.cells, square) }
+  }
+  claim every square: Square {
+    if @owners.get(square) is some(some(owner)) {
+      owner < @patches.size and @patches[owner].squares.has(square)
     }
   }
 
+// `max_drift` is how far the robot may have misplaced a wall.
+pub fn Survey.new(take overlay: Overlay, max_drift: Size) -> Survey {
+  claim identical(result.overlay, old overlay)
+
+  causes = drift.find_causes(overlay, max_drift)
+  kinds = overlay.cells.map((square, cell) => kind_of(cell.tile, cell.reading, causes.at(square)))
+  var patches = List<Patch>()
+  for index, kind in Kind.all {
+    invariant every square: Square {
+      times_listed(square, patches)
+        == if kinds.get(square) is some(some(found)) and Int(found) < index { 1 } else { 0 }
+    }
+
+    invariant every patch in patches {
+      every square in patch.squares { kinds.has(square) and kinds.at(square) == patch.kind }
+    }
+
+    patches.append(patches_of(kind, kinds))
+  }
+
+  owners = owners_of(patches, kinds)
   Survey { overlay, patches, owners }
+}
+
+fn patches_of(kind: Kind, kinds: Grid<Kind?>) -> List<Patch> {
+  claim every square: Square {
+    times_listed(square, result)
+      == if kinds.has(square) and kinds.at(square) == kind { 1 } else { 0 }
+  }
+
+  claim every patch in result {
+    patch.kind == kind
+      and every square in patch.squares { kinds.has(square) and kinds.at(square) == kind }
+  }
+
+  clusters.split(kinds.squares_where((_, found) => found == kind), kind.reach)
+    .map(squares => Patch { kind, squares })
+}
+
+fn owners_of(patches: [Patch], kinds: Grid<Kind?>) -> Grid<Size?> {
+  claim every square: Square {
+    if result.get(square) is some(some(owner)) {
+      owner < patches.size and patches[owner].squares.has(square)
+    }
+  }
+
+  var owners: Grid<Size?> = kinds.map((_, _) => none)
+  for owner, patch in patches {
+    for square in patch.squares { owners.set(square, owner) }
+  }
+
+  owners
 }
