@@ -55,8 +55,15 @@ pub fn Trip.is_cut(self) -> Bool { @change() is :longer(_) | :impossible }
 
 type Site { survey: read Survey, width: Width, floor: Floor, lost: Map<Size, List<Size>> }
 
+spec fn has_room_if_open(trip: Trip, survey: Survey, width: Int) -> Bool {
+  open = trip.open else return true
+  route.is_drivable(survey.overlay.cells, width, open.positions, trip.from.square, trip.to.square)
+}
+
 // Returns a trip for each pair of stations.
 pub fn find(survey: Survey, stations: [Station], width: Width) -> List<Trip> {
+  claim every trip in result { has_room_if_open(trip, survey, width) }
+
   floor = Floor(survey, width)
   lost = floor.positions_lost_to(survey)
   site = Site { survey, width, floor, lost }
@@ -68,6 +75,8 @@ pub fn find(survey: Survey, stations: [Station], width: Width) -> List<Trip> {
 }
 
 fn Site.trips_from(self, from: Station, goals: [Station]) -> List<Trip> {
+  claim every trip in result { has_room_if_open(trip, @survey, @width) }
+
   planned_routes = @routes(on_plan, from, goals)
   sure_routes = @routes(confirmed, from, goals)
   var now = Search(@floor, likely, from.square), trips = List<Trip>()
