@@ -1,5 +1,6 @@
 // These tests run the real main on a simulated machine.
 import server/scenarios { CommandResult, run_command }
+import ./drawings { column, random_drawing }
 
 fn with_maps(plan: Str, scan: Str, scene: fn()) {
   scenarios.run(main, autostart: false, files: [("plan", plan), ("scan", scan)], scene)
@@ -107,5 +108,29 @@ test "names the file and the line of a mistake" with scenarios {
     expect run_command("-w 1 plan scan") == refusal("scan: there's no grid in it")
     expect run_command("-w 1 plan plan")
       == refusal("plan:1: column 1 has 'A', but a square must be '.', '#' or '?'")
+  })
+}
+
+type Side = Int where 1 <= it <= 10
+
+// The scan isn't of this plan, so the poses that it tries are arbitrary.
+test "any two maps get a report, or are refused for not fitting" (
+  seeds: (Int, Int),
+  plan_size: (Side, Side),
+  scan_size: (Side, Side),
+  width: Side,
+) with scenarios {
+  tiles = column(random_drawing(seeds.0, plan_size.0, plan_size.1), 0)
+  (before, after) = tiles.cut('.')
+  with_start = if after is some(rest) { "{before}A{rest}" } else { tiles }
+  (start, end) = with_start.cut_last('.')
+  plan = if end is some(rest) { "{start}B{rest}" } else { with_start }
+  with_maps(plan, column(random_drawing(seeds.1, scan_size.0, scan_size.1), 1), () => {
+    outcome = run_command("plan scan -w {width} --map --details")
+    if outcome.exit_code == 0 {
+      expect outcome.stdout.starts_with("Alignment\n") and outcome.stderr == ""
+    } else {
+      expect outcome.exit_code == 1 and outcome.stderr.starts_with("mapcheck: can't align")
+    }
   })
 }
