@@ -20,3 +20,23 @@
 5. A trip is called impossible only if there's no route, and its length is that of the shortest.
 6. Every trip that became longer or impossible names a change that cuts it.
 7. If the scan doesn't fit the plan, or fits it in two ways, I'm told so.
+
+## Other rules
+- The fit is the share of the scan's wall edges that lie on the plan's solids, beyond what chance
+  gives. Below 35% the alignment is refused, and below 70% the report warns. `--pose` is never
+  refused.
+- If a pose more than 3 squares away scores within 1%, the report warns and names it. Of poses that
+  tie, the one with the smaller turn is used, and then the smaller shift.
+- A square of the scan lands on the plan's square that's under its center. If two land on one,
+  blocked wins over unseen, and unseen over free.
+- What the scan shows outside the building, or off the plan, is no difference.
+- A patch's squares are of one kind and touch at a side or a corner. A ghost's may skip a square.
+- A ghost is at least 6 squares long, and at least twice `--drift`. It's mostly at most 2 thick, and
+  it's the same whether or not the wall behind it was seen.
+- A single blocked square in open floor is an object. So is anything that spans an aisle or a door.
+- The robot is at a station when any part of its footprint is over it.
+- A diagonal step needs the whole square that it sweeps, so it can't cut a corner.
+- Objects that have to be cleared together share a trip's detour equally. One that helps alone gets
+  what it would save, so the figures needn't add up to the detour.
+- Rough edges are only counted, unless they leave a trip unconfirmed. `--details` lists them all.
+- Blank lines, and spaces around a row, are ignored. Rows of different lengths are refused.
