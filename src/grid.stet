@@ -80,11 +80,6 @@ pub fn Grid.squares_where(self, test: fn(Square, T) -> Bool) -> List<Square> {
 
   var squares = List<Square>()
   for y, row in @rows {
-    invariant every square: Square {
-      copies_of(square, squares)
-        == if @has(square) and square.y < y and test(square, @at(square)) { 1 } else { 0 }
-    }
-
     for x, value in row {
       invariant every square: Square {
         is_done = square.y < y or (square.y == y and square.x < x)
