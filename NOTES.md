@@ -33,7 +33,7 @@
 - A patch's squares are of one kind and touch at a side or a corner. A ghost's may skip a square.
 - A ghost is at least 6 squares long, and at least twice `--drift`. It's mostly at most 2 thick, and
   it's the same whether or not the wall behind it was seen.
-- A single blocked square in open floor is an object. So is anything that spans an aisle or a door.
+- A single blocked square in open floor is an object. So is a shut door, however narrow.
 - The robot is at a station when any part of its footprint is over it.
 - A diagonal step needs the whole square that it sweeps, so it can't cut a corner.
 - Objects that have to be cleared together share a trip's detour equally. One that helps alone gets

@@ -93,8 +93,8 @@ rounded to the plan's squares, so add a square to the width if the robot needs a
 These are about the scan once it's laid on the plan's squares.
 
 - **Proved:** Every differing square is in exactly one patch, and no other square is in any. So no
-  unseen square is reported as added or removed. The route search is given each unseen square as the
-  plan has it, and marked as in doubt.
+  unseen square is reported as added or removed. For trips, an unseen square is marked just as the
+  plan has it, and as in doubt. The search that reads those marks is only tested.
 - **Checked on every run,** by a check that's proved right and can't be skipped: an open route leads
   from one station to the other, and at every step the whole footprint is on squares that were seen
   free and aren't planned walls.
