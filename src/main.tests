@@ -134,3 +134,233 @@ test "any two maps get a report, or are refused for not fitting" (
     }
   })
 }
+
+// The drawing has a plan and a scan that's already in place.
+fn expect_report(drawing: Str, width: Int, stdout: Str) {
+  with_maps(column(drawing, 0), column(drawing, 1), () => {
+    expect run_command("plan scan --width {width} --pose 0,0,0") == CommandResult { stdout }
+  })
+}
+
+test "a shut door in a doubled wall stops a trip" with scenarios {
+  drawing = """
+    ##################### #####################
+    #.A.................# #...................#
+    #...................# #...................#
+    #...................# #...................#
+    #...................# #...................#
+    #...................# #####################
+    #########...######### #####################
+    #...................# #...................#
+    #...................# #...................#
+    #...................# #...................#
+    #.................B.# #...................#
+    ##################### #####################
+    """
+  stdout = """
+    Alignment
+    Turn the scan 0 degrees clockwise, and put its top left square at 0,0. The fit is 96%.
+
+    Patches
+    patch  kind          squares  where        effect
+    P1     new object          3  9,6 to 11,6  stops 1 trip
+    P2     likely ghost       19  1,5 to 19,5  -
+
+    Trips for a robot 2 squares wide
+    trip    plan  now  change      route  why
+    A to B  19.4    -  impossible  none   cut by P1
+
+    """
+  expect_report(drawing, 2, stdout)
+}
+
+test "a shut door in a doubled wall sends a trip round by another" with scenarios {
+  drawing = """
+    ################################ ################################
+    #.........A....................# #..............................#
+    #..............................# #..............................#
+    #..............................# #..............................#
+    #..............................# #..............................#
+    #..............................# ####################...........#
+    #########...##############...### ##########################...###
+    #..............................# #..............................#
+    #..............................# #..............................#
+    #..............................# #..............................#
+    #.........B....................# #..............................#
+    ################################ ################################
+    """
+  stdout = """
+    Alignment
+    Turn the scan 0 degrees clockwise, and put its top left square at 0,0. The fit is 97%.
+
+    Patches
+    patch  kind          squares  where        effect
+    P1     new object          3  9,6 to 11,6  lengthens 1 trip by 29.0
+    P2     likely ghost       19  1,5 to 19,5  -
+
+    Trips for a robot 2 squares wide
+    trip    plan   now  change          route       why
+    A to B   8.0  37.0  longer by 29.0  open, 37.0  cut by P1
+
+    """
+  expect_report(drawing, 2, stdout)
+}
+
+test "a wide shut door isn't the ghost of the wall that it faces" with scenarios {
+  drawing = """
+    #################### ####################
+    #.A................# #..................#
+    #..................# #..................#
+    ######........###### ####################
+    #..................# #..................#
+    #..................# #..................#
+    #..................# #..................#
+    #................B.# #..................#
+    #################### ####################
+    """
+  stdout = """
+    Alignment
+    Turn the scan 0 degrees clockwise, and put its top left square at 0,0. The fit is 88%.
+
+    Patches
+    patch  kind        squares  where        effect
+    P1     new object        8  6,3 to 13,3  stops 1 trip
+
+    Trips for a robot 1 square wide
+    trip    plan  now  change      route  why
+    A to B  17.4    -  impossible  none   cut by P1
+
+    """
+  expect_report(drawing, 1, stdout)
+}
+
+test "a shut door in a thick, doubled wall stops a trip" with scenarios {
+  drawing = """
+    ############## ##############
+    #.....##.....# #....###.....#
+    #.A...##.....# #....###.....#
+    #.....##.....# #....###.....#
+    #.....##.....# #....###.....#
+    #.....##.....# #....###.....#
+    #.....##.....# #....###.....#
+    #.....##.....# #....###.....#
+    #............# #....###.....#
+    #............# #....###.....#
+    #............# #....###.....#
+    #............# #....###.....#
+    #.....##.....# #....###.....#
+    #.....##.....# #....###.....#
+    #.....##.....# #....###.....#
+    #.....##.....# #....###.....#
+    #.....##...B.# #....###.....#
+    #.....##.....# #....###.....#
+    #.....##.....# #....###.....#
+    ############## ##############
+    """
+  stdout = """
+    Alignment
+    Turn the scan 0 degrees clockwise, and put its top left square at 0,0. The fit is 93%.
+
+    Patches
+    patch  kind          squares  where        effect
+    P1     new object          8  6,8 to 7,11  stops 1 trip
+    P2     likely ghost       18  5,1 to 5,18  -
+
+    Trips for a robot 2 squares wide
+    trip    plan  now  change      route  why
+    A to B  17.4    -  impossible  none   cut by P1
+
+    """
+  expect_report(drawing, 2, stdout)
+}
+
+test "an open door in a doubled wall cuts no trip" with scenarios {
+  drawing = """
+    ##################### #####################
+    #.A.................# #...................#
+    #...................# #...................#
+    #...................# #...................#
+    #...................# #...................#
+    #...................# #########...#########
+    #########...######### #########...#########
+    #...................# #...................#
+    #...................# #...................#
+    #...................# #...................#
+    #.................B.# #...................#
+    ##################### #####################
+    """
+  stdout = """
+    Alignment
+    Turn the scan 0 degrees clockwise, and put its top left square at 0,0. The fit is 100%.
+
+    Patches
+    patch  kind          squares  where         effect
+    P1     likely ghost        8  1,5 to 8,5    -
+    P2     likely ghost        8  12,5 to 19,5  -
+
+    Trips for a robot 2 squares wide
+    trip    plan   now  change  route       why
+    A to B  19.4  19.4  same    open, 20.0  shortest way crosses P1
+
+    """
+  expect_report(drawing, 2, stdout)
+}
+
+test "an unseen door behind a doubled wall leaves a trip unconfirmed" with scenarios {
+  drawing = """
+    ##################### #####################
+    #.A.................# #...................#
+    #...................# #...................#
+    #...................# #...................#
+    #...................# #...................#
+    #...................# #####################
+    #########...######### #########???#########
+    #...................# #...................#
+    #...................# #...................#
+    #...................# #...................#
+    #.................B.# #...................#
+    ##################### #####################
+    """
+  stdout = """
+    Alignment
+    Turn the scan 0 degrees clockwise, and put its top left square at 0,0. The fit is 98%.
+
+    Patches
+    patch  kind          squares  where        effect
+    P1     likely ghost       19  1,5 to 19,5  casts doubt on 1 trip
+
+    Trips for a robot 2 squares wide
+    trip    plan   now  change  route        why
+    A to B  19.4  19.4  same    unconfirmed  shortest way crosses unseen floor, P1
+
+    """
+  expect_report(drawing, 2, stdout)
+}
+
+test "a doubled wall between pillars is no door" with scenarios {
+  drawing = """
+    ######################## ########################
+    #.......#......#.......# ########################
+    #......................# #......................#
+    #......................# #......................#
+    #.A..................B.# #......................#
+    #......................# #......................#
+    #......................# #......................#
+    #......................# #......................#
+    ######################## ########################
+    """
+  stdout = """
+    Alignment
+    Turn the scan 0 degrees clockwise, and put its top left square at 0,0. The fit is 100%.
+
+    Patches
+    patch  kind          squares  where        effect
+    P1     likely ghost       20  1,1 to 22,1  -
+
+    Trips for a robot 2 squares wide
+    trip    plan   now  change  route       why
+    A to B  18.0  18.0  same    open, 18.0  -
+
+    """
+  expect_report(drawing, 2, stdout)
+}
