@@ -8,6 +8,10 @@
   trip longer or impossible, but a trip that can't avoid them is "unconfirmed" and not "open".
 - **Do the two grids have the same scale?** Taken as yes, since the spec asks only for a rotation
   and a shift. Every length is in squares.
+- **Is a gap in the very corner of a room a doorway?** Taken as no, since the wall doesn't go on
+  beyond it, and another wall's double can fill such a gap. README.md has the rule for doorways.
+- **What if a ghost fills an open doorway from side to side?** The scan is the same as for a shut
+  door, so rule 8 is taken to win over rule 9.
 
 ## Rules that must always hold
 1. A square that the robot didn't see is never reported as added or removed, and never makes a trip
@@ -20,6 +24,8 @@
 5. A trip is called impossible only if there's no route, and its length is that of the shortest.
 6. Every trip that became longer or impossible names a change that cuts it.
 7. If the scan doesn't fit the plan, or fits it in two ways, I'm told so.
+8. A doorway that was seen shut is never a ghost or a rough edge, and no trip goes through it.
+9. A doubled wall with its doors open is never taken for a shut door, so it cuts no trip as one.
 
 ## Other rules
 - The fit is the share of the scan's wall edges that lie on the plan's solids, beyond what chance
@@ -34,6 +40,9 @@
 - A ghost is at least 6 squares long, and at least twice `--drift`. It's mostly at most 2 thick, and
   it's the same whether or not the wall behind it was seen.
 - A single blocked square in open floor is an object. So is a shut door, however narrow.
+- A door is shut if blocked squares inside the doorway, touching at a side or a corner, join its two
+  sides. In a thick wall they needn't keep to one row, and what's behind them doesn't matter.
+- A line that stands only in front of a shut door, and not along its wall, is no double of that wall.
 - The robot is at a station when any part of its footprint is over it.
 - A diagonal step needs the whole square that it sweeps, so it can't cut a corner.
 - Objects that have to be cleared together share a trip's detour equally. One that helps alone gets

@@ -85,9 +85,24 @@ cuts a trip if clearing it alone would help, or if it's one of several that have
 unseen squares to be as planned. `route` takes nothing on trust: it's **open**, with its own length,
 only if there's a way that avoids everything unseen or in doubt, and **unconfirmed** if there isn't.
 
-Ghosts are judged by shape. A long, thin object along a wall looks like one, and so does a rack
-that's cut back a little. Scraps of a faint ghost are listed as small objects. A turned scan is
-rounded to the plan's squares, so add a square to the width if the robot needs a margin.
+A doorway that the robot saw blocked from one side to the other is always a new object, whatever its
+width, the wall's thickness or `--drift`. A doubled wall beside it is still a ghost, though in front
+of a door more than 6 wide some of that line may join the object.
+
+A **doorway** is floor, along a row or a column, that goes right through a wall (`#`) which lies in
+that line on both sides. A piece of wall lies in the line if it's longer than it's thick, joins
+another wall, or is a post that lines up with such a piece. That rule has limits:
+
+- These are no doorways, so a door there can still pass for a ghost: a gap in the very corner of a
+  room, with no stub of wall on one side; one between racks, or in a row of nothing but pillars; and
+  one with another wall standing in either end of its mouth. In a corridor, a doorway must be at
+  least its own width from the corridor's end.
+- A passage between two solid blocks is a doorway in a thick wall.
+- A ghost that happens to fill a doorway from side to side is reported as a shut door.
+
+Elsewhere, ghosts are judged by shape. A long, thin object along a wall looks like one, and so does
+a rack that's cut back a little. Scraps of a faint ghost are listed as small objects. A turned scan
+is rounded to the plan's squares, so add a square to the width if the robot needs a margin.
 
 ## What's proved, and what's tested
 These are about the scan once it's laid on the plan's squares.
@@ -100,7 +115,9 @@ These are about the scan once it's laid on the plan's squares.
   free and aren't planned walls.
 - **Only tested:** reading the maps, finding the alignment, laying the scan on the plan without
   losing a blocked square, telling ghosts from changes, the ranking and the wording. Lengths,
-  impossible trips and what cuts them are compared with a slow model on generated maps.
+  impossible trips and what cuts them are compared with a slow model on generated maps. Doors are only
+  tested too: in generated rooms, a shut door must be an object that stops the trip, and a doubled
+  wall with its door open must cut none.
 
 On four cores, a noisy 1,000 by 600 plan with 20 stations takes under 2 seconds, and a 4,000 by
 2,400 one takes about 45 seconds and 700 MB.

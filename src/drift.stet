@@ -4,6 +4,7 @@
 // squares at a steady offset from a planned face, and perhaps a line of missing squares where the
 // wall should be. This module only judges squares that differ, and can't make one differ.
 import ./clusters
+import ./doorways
 import ./grid { Grid, Square }
 import ./overlay { Overlay }
 import ./plan { Tile, is_face, is_solid }
@@ -19,13 +20,25 @@ fn shortest_ghost(max_drift: Size) -> Int { max(6, 2 * max_drift) }
 // A line that's one square thick becomes up to two when the scan is turned.
 const thickest_ghost = 2
 
-type Evidence { overlay: read Overlay, tiles: Grid<Tile>, causes: Grid<Cause> }
+// A wall's double may run on in front of a shut door that's up to this wide, and still be a ghost.
+const widest_doubled_door = 6
+
+type Evidence {
+  overlay: read Overlay,
+  tiles: Grid<Tile>,
+  narrow_doorways: Set<Square>,  // only those that are shut
+  causes: Grid<Cause>,
+}
 
 // The cause is :change for every square that drift doesn't explain, even one that doesn't differ.
 pub fn find_causes(overlay: Overlay, max_drift: Size) -> Grid<Cause> {
+  tiles = overlay.cells.map((_, cell) => cell.tile)
+  doors = doorways.find_shut(overlay, tiles)
+  narrow_doors = doors.filter(door => door.width <= widest_doubled_door)
   var evidence = Evidence {
     overlay,
-    tiles: overlay.cells.map((_, cell) => cell.tile),
+    tiles,
+    narrow_doorways: Set.of(narrow_doors.flat_map(door => door.doorway)),
     causes: overlay.cells.map((_, _) => Cause.change),
   }
 
@@ -33,6 +46,12 @@ pub fn find_causes(overlay: Overlay, max_drift: Size) -> Grid<Cause> {
     // A missing line may be explained by a ghost, so the extra squares go first.
     evidence.explain(:extra, max_drift)
     evidence.explain(:missing, max_drift)
+  }
+
+  // A shut door is real, whatever it looks like. This comes last, so that the door doesn't take the
+  // ghost beside it for its rim.
+  for door in doors {
+    for square in door.squares { evidence.causes.set(square, :change) }
   }
 
   take evidence.causes
@@ -82,18 +101,28 @@ fn Evidence.ghost_lines(
     for x in -max_drift..=max_drift {
       offset = Square { x, y }
       explained = squares.filter(square => match difference {
-        :extra => is_face(@tiles, square.minus(offset))
+        :extra => is_face(@tiles, square.minus(offset)) or @is_before_door(square, offset)
         :missing => @has_moved(square, offset, max_drift)
       })
 
       // A line may skip a square, where a reading was dropped.
       for run in clusters.split(explained, reach: 2) {
+        // What stands only in front of a door doubles no wall.
+        if run.all(square => @is_before_door(square, offset)) { continue }
         if @is_line(difference, run, max_drift) { lines.extend(run) }
       }
     }
   }
 
   lines
+}
+
+// Whether a square is straight in front of a narrow doorway that's shut, at this offset from it.
+fn Evidence.is_before_door(self, square: Square, offset: Square) -> Bool {
+  (offset.x == 0 or offset.y == 0)
+    and @narrow_doorways.has(square.minus(offset))
+    and @has(:extra, square)
+    and not @narrow_doorways.has(square)
 }
 
 // Whether a solid that's missing from this square seems to have been drawn at an offset from it.
@@ -147,6 +176,11 @@ fn Evidence.is_line(self, difference: Difference, run: [Square], max_drift: Size
 
 // Extra squares that fill an aisle from side to side aren't thin, however narrow the aisle is.
 fn Evidence.is_thin(self, difference: Difference, square: Square) -> Bool {
+  // A single line against a shut door is thin, however thick the door is.
+  for step in grid.sides {
+    if @is_before_door(square, step) and not @has(difference, square.plus(step)) { return true }
+  }
+
   grid.sides[..2].any(step => {
     var ahead = square.plus(step), behind = square.minus(step), thickness = 1
     while thickness <= thickest_ghost and @has(difference, ahead) {

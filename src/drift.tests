@@ -150,3 +150,22 @@ test "with no drift allowed, every difference is real" {
 test "a drift that's larger than the plan finds no ghost, and takes no time" {
   expect_verdicts("###### ###### ......\n...... ...... ......\n...... ###### ++++++", 1 << 50)
 }
+
+test "what stands in front of a shut door isn't taken for the wall's double" {
+  expect_verdicts("""
+    ............. ....######... ....++++++...
+    ####......### ############# ....++++++...
+    """)
+  expect_verdicts("""
+    ............. ...######.... ...++++++....
+    ............. ...######.... ...++++++....
+    ####...###### ############# ....+++......
+    """)
+}
+
+test "the doubled line in front of a wider door may join it, but never hides it" {
+  expect_verdicts("""
+    .......................... ########################## ~~~~~~~~~~++++++~~~~~~~~~~
+    #######............####### ########################## .......++++++++++++.......
+    """)
+}

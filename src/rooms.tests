@@ -87,7 +87,9 @@ fn kind_at(survey: Survey, square: Square) -> Kind? {
 }
 
 // A door is seen as a line from side to side of the doorway. In a thick wall it may be jagged.
-fn random_door(edit rng: random.Rng, rooms: Rooms) -> List<Int> {
+data Door { depths: List<Int>, behind: Reading }
+
+fn random_door(edit rng: random.Rng, rooms: Rooms) -> Door {
   is_jagged = rng.chance(0.3)
   var depths: List<Int> = [rng.below(rooms.thickness)]
   for index in 1..rooms.door_width {
@@ -95,26 +97,28 @@ fn random_door(edit rng: random.Rng, rooms: Rooms) -> List<Int> {
     depths.push((depths[index - 1] + step).clamp(0, rooms.thickness - 1))
   }
 
-  depths
+  Door { depths, behind: Reading.all[rng.below(3)] }
+}
+
+fn Rooms.survey_shut(self, max_drift: Size, door: Door) -> Survey {
+  @survey(max_drift, (x, y) => {
+    if not 0 <= y < @thickness {
+      return if @is_on_double(y) { :blocked } else { :free }
+    }
+
+    depth = door.depths[x - @door_start]
+    if y < depth { :free } else if y == depth { :blocked } else { door.behind }
+  })
 }
 
 test "a door that was seen shut is an object, and stops the trip" (seed: Int) {
   var rng = random.new(seed)
   rooms = random_rooms(edit rng, rng.between(1, 14), shortest_side: 1, farthest: 4)
   door = random_door(edit rng, rooms)
-  behind_door = Reading.all[rng.below(3)]
-  survey = rooms.survey(rng.between(0, 7), (x, y) => {
-    if not 0 <= y < rooms.thickness {
-      return if rooms.is_on_double(y) { :blocked } else { :free }
-    }
-
-    depth = door[x - rooms.door_start]
-    if y < depth { :free } else if y == depth { :blocked } else { behind_door }
-  })
-
+  survey = rooms.survey_shut(rng.between(0, 7), door)
   trip = rooms.trip(survey)
   expect trip.change() == :impossible
-  for index, depth in door {
+  for index, depth in door.depths {
     square = rooms.square(rooms.door_start + index, depth)
     expect kind_at(survey, square) == :object
     expect trip.cuts.any(cut => survey.owners.at(square) == cut.patch)
@@ -124,12 +128,11 @@ test "a door that was seen shut is an object, and stops the trip" (seed: Int) {
 test "the doubled wall beside a shut door up to 6 wide is a ghost from end to end" (seed: Int) {
   var rng = random.new(seed)
   max_drift = rng.between(1, 4)
-  rooms = random_rooms(edit rng, rng.between(1, 6), shortest_side: 4, farthest: max_drift)
-  survey = rooms.survey(max_drift, (_, y) => {
-    if rooms.is_on_double(y) or 0 <= y < rooms.thickness { :blocked } else { :free }
-  })
+  rooms = random_rooms(edit rng, rng.between(1, 6), shortest_side: 1, farthest: max_drift)
+  survey = rooms.survey_shut(max_drift, random_door(edit rng, rooms))
 
-  if rooms.double_distance > 0 {
+  // No shorter line is a ghost, with or without a door.
+  if rooms.double_distance > 0 and rooms.length >= max(6, 2 * max_drift) {
     for x in 0..rooms.length {
       expect kind_at(survey, rooms.square(x, -rooms.double_distance)) == :ghost
     }
