@@ -1,13 +1,6 @@
 # Notes
 
 ## Open questions about the spec
-- **What shape is the robot?** The spec gives only a width. The footprint is taken to be a square
-  of that width, lined up with the plan, which also holds a round robot of that diameter. A long
-  robot should be given its diagonal.
-- **Is a route open if it crosses unseen squares, or a likely ghost?** Taken as no. Neither makes a
-  trip longer or impossible, but a trip that can't avoid them is "unconfirmed" and not "open".
-- **Do the two grids have the same scale?** Taken as yes, since the spec asks only for a rotation
-  and a shift. Every length is in squares.
 - **Is a gap in the very corner of a room a doorway?** Taken as no, since the wall doesn't go on
   beyond it, and another wall's double can fill such a gap. README.md has the rule for doorways.
 - **What if a ghost fills an open doorway from side to side?** The scan is the same as for a shut
@@ -43,6 +36,8 @@
 - A door is shut if blocked squares inside the doorway, touching at a side or a corner, join its two
   sides. In a thick wall they needn't keep to one row, and what's behind them doesn't matter.
 - A line that stands only in front of a shut door, and not along its wall, is no double of that wall.
+- The robot's footprint is lined up with the plan, so it also holds a round robot of that diameter.
+  A long robot should be given its diagonal.
 - The robot is at a station when any part of its footprint is over it.
 - A diagonal step needs the whole square that it sweeps, so it can't cut a corner.
 - Objects that have to be cleared together share a trip's detour equally. One that helps alone gets
