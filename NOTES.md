@@ -18,7 +18,7 @@
 6. Every trip that became longer or impossible names a change that cuts it.
 7. If the scan doesn't fit the plan, or fits it in two ways, I'm told so.
 8. A doorway that was seen shut is never a ghost or a rough edge, and no trip goes through it.
-9. A doubled wall with its doors open is never taken for a shut door, so it cuts no trip as one.
+9. A doubled wall with its doors open is never taken for a shut door that cuts a trip.
 
 ## Other rules
 - The fit is the share of the scan's wall edges that lie on the plan's solids, beyond what chance
@@ -35,7 +35,7 @@
 - A single blocked square in open floor is an object. So is a shut door, however narrow.
 - A door is shut if blocked squares inside the doorway, touching at a side or a corner, join its two
   sides. In a thick wall they needn't keep to one row, and what's behind them doesn't matter.
-- A line that stands only in front of a shut door, and not along its wall, is no double of that wall.
+- A line that stands only in front of a shut door is no double of its wall.
 - The robot's footprint is lined up with the plan, so it also holds a round robot of that diameter.
   A long robot should be given its diagonal.
 - The robot is at a station when any part of its footprint is over it.
