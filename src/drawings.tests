@@ -1,9 +1,11 @@
 // Helpers for tests that draw a plan and a scan, or generate small ones.
 import random
+import ./grid { Square }
 import ./overlay { Overlay }
 import ./plan as plans { Plan }
 import ./pose { Point, Pose }
 import ./scan as scans
+import ./survey { Kind, Survey }
 
 pub const in_place = Pose { degrees: 0.0, shift: Point { x: 0.0, y: 0.0 } }
 
@@ -16,6 +18,10 @@ pub fn plan_of(drawing: Str) -> Plan { plans.parse(column(drawing, 0)) }
 
 pub fn overlay_of(drawing: Str) -> Overlay {
   Overlay(plan_of(drawing).tiles, scans.parse(column(drawing, 1)), in_place)
+}
+
+pub fn kind_at(survey: Survey, square: Square) -> Kind? {
+  survey.owners.at(square).map(owner => survey.patches[owner].kind)
 }
 
 // Draws a plan and a scan that are mostly open floor, with every kind of agreement and difference.

@@ -40,3 +40,19 @@ pub fn shortest(width: Int, from: Square, to: Square, is_clear: fn(Square) -> Bo
 
   lengths.filter(((x, y), _) => x <= to.x < x + width and y <= to.y < y + width).values().min()
 }
+
+// Whether a robot that's one square wide can get from one square to the other.
+pub fn joins(from: Square, to: Square, is_clear: fn(Square) -> Bool) -> Bool {
+  var reached = Set.of([from]), pending: List<Square> = [from]
+  while pending.pop() is some(square) {
+    for (x, y) in [(1, 0), (-1, 0), (0, 1), (0, -1)] {
+      next = Square { x: square.x + x, y: square.y + y }
+      if is_clear(next) and not reached.has(next) {
+        reached.add(next)
+        pending.push(next)
+      }
+    }
+  }
+
+  reached.has(to)
+}

@@ -1,11 +1,11 @@
 // Generates two rooms with a door between them, and checks what the user is told about the door.
 import random
-import ./drawings { in_place }
+import ./drawings { in_place, kind_at }
 import ./grid { Square }
 import ./overlay { Overlay }
 import ./plan as plans { Station, Tile }
 import ./scan as scans { Reading }
-import ./survey { Kind, Survey }
+import ./survey { Survey }
 import ./trips { Trip }
 
 // The wall between the rooms runs along x, from y = 0 to its thickness. The near room is at
@@ -81,10 +81,6 @@ fn Rooms.trip(self, survey: Survey) -> Trip {
 }
 
 fn Rooms.is_on_double(self, y: Int) -> Bool { y < 0 and y == -@double_distance }
-
-fn kind_at(survey: Survey, square: Square) -> Kind? {
-  survey.owners.at(square).map(owner => survey.patches[owner].kind)
-}
 
 // A door is seen as a line from side to side of the doorway. In a thick wall it may be jagged.
 data Door { depths: List<Int>, behind: Reading }
