@@ -27,7 +27,8 @@
 - If a pose more than 3 squares away scores within 1%, the report warns and names it. Of poses that
   tie, the one with the smaller turn is used, and then the smaller shift.
 - A square of the scan lands on the plan's square that's under its center. If two land on one,
-  blocked wins over unseen, and unseen over free.
+  blocked wins over unseen, and unseen over free. If two blocked squares that meet at a corner land
+  apart, the square under that corner is blocked too.
 - What the scan shows outside the building, or off the plan, is no difference.
 - A patch's squares are of one kind and touch at a side or a corner. A ghost's may skip a square.
 - A ghost is at least 6 squares long, and at least twice `--drift`. It's mostly at most 2 thick, and

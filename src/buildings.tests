@@ -8,6 +8,7 @@ import ./plan as plans { Station, Tile }
 import ./scan { Reading }
 import ./survey { Survey }
 import ./trips { Trip }
+import ./warehouses { turned_at_random }
 
 // A range of rows or of columns, without its end.
 data Span { start: Int, end: Int }
@@ -137,6 +138,17 @@ test "in a building of several rooms, no trip goes through a shut door" (seed: I
     expect door.leaf.all(square => kind_at(survey, square) == :object)
   }
 
+  for trip in trips.find(survey, building.stations, 1) {
+    if not building.has_way(trip, shut) { expect trip.change() == :impossible }
+  }
+}
+
+test "no trip goes through a shut door in a scan that's turned by any angle" (seed: Int) {
+  var rng = random.new(seed)
+  building = random_building(edit rng, narrowest_door: 1)
+  shut = building.doors.filter(_ => rng.chance(0.6))
+  trial = turned_at_random(edit rng, building.view(shut))
+  survey = Survey(Overlay(building.tiles, trial.scan, trial.pose), rng.between(0, 5))
   for trip in trips.find(survey, building.stations, 1) {
     if not building.has_way(trip, shut) { expect trip.change() == :impossible }
   }

@@ -364,3 +364,32 @@ test "a doubled wall between pillars is no door" with scenarios {
     """
   expect_report(drawing, 2, stdout)
 }
+
+test "turning a scan tears no hole in a shut door" with scenarios {
+  plan = """
+    #########
+    #...#...#
+    #.......#
+    #.A...B.#
+    #.......#
+    #...#...#
+    #########
+    """
+  scan = """
+    ??????#????
+    ?????###???
+    ????#..##??
+    ???#....##?
+    ??#.#....##
+    ?#...#....#
+    #.....#..#?
+    ?#.....##??
+    ??#....#???
+    ???#..#????
+    ????##?????
+    """
+  with_maps(plan, scan, () => {
+    expect run_command("plan scan -w 1 --pose 45,4.1,-4.4").stdout
+      .ends_with("A to B   4.0    -  impossible  none   cut by P1\n")
+  })
+}

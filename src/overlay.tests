@@ -1,3 +1,6 @@
+import random
+import ./clusters
+import ./drawings { column, random_drawing }
 import ./plan as plans
 import ./pose { Point }
 import ./scan as scans
@@ -40,4 +43,38 @@ test "a turned scan leaves no holes" {
   scan = scans.parse("{".".repeat(30)}\n".repeat(30))
   overlay = Overlay(plans.parse("...\n".repeat(5)).tiles, scan, pose)
   expect readings(overlay) == scans.parse("...\n".repeat(5)).rows
+}
+
+test "a diagonal line that's turned to run along a row has no gap" {
+  scan = scans.parse("#....\n.#...\n..#..\n...#.\n....#")
+  pose = Pose { degrees: -45.0, shift: Point { x: 0.0, y: 0.0 } }
+  expect readings(Overlay(plans.parse(".......").tiles, scan, pose)) == scans.parse("#######").rows
+}
+
+data Laid { scan: Grid<Reading>, placement: Placement, overlay: Overlay }
+
+// Some of the scan usually falls off the plan. One pose in four is a quarter turn and half a shift,
+// which puts every center on a border.
+fn random_laid(seed: Int) -> Laid {
+  var rng = random.new(seed)
+  scan = scans.parse(column(random_drawing(seed, 12, 9), 1))
+  pose = if rng.chance(0.25) {
+    Pose { degrees: 90.0 * F64(rng.below(4)), shift: Point { x: 7.5, y: 6.5 } }
+  } else {
+    shift = Point { x: 4.0 + 8.0 * rng.float(), y: 4.0 + 8.0 * rng.float() }
+    Pose { degrees: 720.0 * rng.float() - 360.0, shift }
+  }
+
+  tiles = plans.parse("{".".repeat(16)}\n".repeat(16)).tiles
+  Laid { overlay: Overlay(tiles, scan, pose), scan, placement: pose.placement() }
+}
+
+test "blocked squares that touch in the scan are still joined on the plan" (seed: Int) {
+  Laid { scan, placement, overlay } = random_laid(seed)
+  blocked = overlay.cells.squares_where((_, cell) => cell.reading is :blocked)
+    + overlay.blocked_beyond.keys()
+  laid_clusters = clusters.split(blocked, reach: 1)
+  for cluster in clusters.split(scan.squares_where((_, reading) => reading is :blocked), reach: 1) {
+    expect laid_clusters.any(laid => cluster.all(square => laid.has(placement.onto_plan(square))))
+  }
 }

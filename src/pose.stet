@@ -87,6 +87,11 @@ pub fn Placement.move(self, point: Point) -> Point { @rotation.apply(point).plus
 // Returns the square of the plan that's under the center of a square of the scan.
 pub fn Placement.onto_plan(self, square: Square) -> Square { @move(center_of(square)).square() }
 
+// The same for the top left corner of a square of the scan.
+pub fn Placement.corner_onto_plan(self, square: Square) -> Square {
+  @move(center_of(square).minus(Point { x: 0.5, y: 0.5 })).square()
+}
+
 // Returns the square of the scan that's over the center of a square of the plan.
 pub fn Placement.onto_scan(self, square: Square) -> Square {
   @rotation.reversed().apply(center_of(square).minus(@shift)).square()

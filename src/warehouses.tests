@@ -31,28 +31,32 @@ pub fn warehouse(seed: Int, width: Size, height: Size) -> Grid<Tile> {
 
 pub data Trial { scan: Grid<Reading>, pose: Pose }
 
-// The robot sees the floor and the faces of solids, in the columns left of `seen_width`.
-pub fn scan_of(tiles: Grid<Tile>, degrees: F64, seen_width: Size) -> Trial {
-  side = tiles.width + tiles.height()
-  middle = Point { x: F64(tiles.width) / 2.0, y: F64(tiles.height()) / 2.0 }
+// Redraws a view of the plan on a turned grid. `nudge` moves that grid by a part of a square.
+pub fn turned(view: Grid<Reading>, degrees: F64, nudge: Point = Point { x: 0.0, y: 0.0 }) -> Trial {
+  side = view.width + view.height()
+  middle = Point { x: F64(view.width) / 2.0, y: F64(view.height()) / 2.0 }
   scan_middle = center_of(Square { x: side / 2, y: side / 2 })
   pose = Pose {
     degrees,
-    shift: center_of(middle.square()).minus(Rotation(degrees).apply(scan_middle)),
+    shift: center_of(middle.square()).plus(nudge).minus(Rotation(degrees).apply(scan_middle)),
   }
 
   placement = pose.placement()
-  scan = scans.parse("{"?".repeat(side)}\n".repeat(side)).map((square, _) => {
-    under = placement.onto_plan(square)
-    if under.x >= seen_width { return Reading.unseen }
-    if tiles.get(under) == :floor {
-      :free
-    } else if is_face(tiles, under) {
-      :blocked
-    } else {
-      :unseen
-    }
+  scan = scans.parse("{"?".repeat(side)}\n".repeat(side))
+    .map((square, _) => view.get(placement.onto_plan(square)) else Reading.unseen)
+  Trial { scan, pose }
+}
+
+pub fn turned_at_random(edit rng: random.Rng, view: Grid<Reading>) -> Trial {
+  turned(view, 360.0 * rng.float(), Point { x: rng.float(), y: rng.float() })
+}
+
+// The robot sees the floor and the faces of solids, in the columns left of `seen_width`.
+pub fn scan_of(tiles: Grid<Tile>, degrees: F64, seen_width: Size) -> Trial {
+  view = tiles.map((square, tile) => {
+    if square.x >= seen_width { return Reading.unseen }
+    if tile is :floor { :free } else if is_face(tiles, square) { :blocked } else { :unseen }
   })
 
-  Trial { scan, pose }
+  turned(view, degrees)
 }
