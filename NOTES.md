@@ -36,6 +36,7 @@
 - A single blocked square in open floor is an object. So is a shut door, however narrow.
 - A door is shut if blocked squares inside the doorway, touching at a side or a corner, join its two
   sides. In a thick wall they needn't keep to one row, and what's behind them doesn't matter.
+  Less than half of a door's width may be one square outside the doorway.
 - A line that stands only in front of a shut door is no double of its wall.
 - The robot's footprint is lined up with the plan, so it also holds a round robot of that diameter.
   A long robot should be given its diagonal.

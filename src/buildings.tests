@@ -5,6 +5,7 @@ import ./grid { Grid, Square }
 import ./model
 import ./overlay { Overlay }
 import ./plan as plans { Station, Tile }
+import ./pose { Point, Pose }
 import ./scan { Reading }
 import ./survey { Survey }
 import ./trips { Trip }
@@ -151,5 +152,18 @@ test "no trip goes through a shut door in a scan that's turned by any angle" (se
   survey = Survey(Overlay(building.tiles, trial.scan, trial.pose), rng.between(0, 5))
   for trip in trips.find(survey, building.stations, 1) {
     if not building.has_way(trip, shut) { expect trip.change() == :impossible }
+  }
+}
+
+test "no open route goes through a shut door, even if the alignment is a little off" (seed: Int) {
+  var rng = random.new(seed)
+  building = random_building(edit rng, narrowest_door: 1)
+  shut = building.doors.filter(_ => rng.chance(0.6))
+  trial = turned_at_random(edit rng, building.view(shut))
+  error = Point { x: rng.float() - 0.5, y: rng.float() - 0.5 }
+  pose = Pose { ..trial.pose, shift: trial.pose.shift.plus(error) }
+  survey = Survey(Overlay(building.tiles, trial.scan, pose), rng.between(0, 5))
+  for trip in trips.find(survey, building.stations, 1) {
+    if not building.has_way(trip, shut) { expect trip.open is none }
   }
 }

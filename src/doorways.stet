@@ -36,6 +36,7 @@ fn View.is_tile(self, tile: Tile, x: Int, y: Int) -> Bool {
 data Span { first: Int, last: Int }
 
 fn Span.size(self) -> Int { @last - @first + 1 }
+fn Span.list(self) -> List<Int> { List.filled_by(@size(), index => @first + index) }
 
 data Doorway { columns: Span, rows: Span }
 
@@ -153,7 +154,7 @@ fn View.door_in(self, doorway: Doorway, overlay: Overlay) -> ShutDoor? {
     for x in doorway.columns.first..=doorway.columns.last { gap.push(@flip(Square { x, y })) }
   }
 
-  blocked = gap.filter(square => overlay.cells.at(square).reading is :blocked)
+  blocked = (gap + @strays(doorway, overlay)).filter(square => is_blocked(overlay, square))
   chains = clusters.split(blocked, reach: 1).filter(chain => {
     bounds = clusters.bounds(chain)
     Span { first: @flip(bounds.low).x, last: @flip(bounds.high).x } == doorway.columns
@@ -161,4 +162,20 @@ fn View.door_in(self, doorway: Doorway, overlay: Overlay) -> ShutDoor? {
 
   if chains.is_empty() { return none }
   ShutDoor { width: doorway.columns.size(), doorway: gap, squares: chains.flat_map(chain => chain) }
+}
+
+fn is_blocked(overlay: Overlay, square: Square) -> Bool {
+  overlay.cells.get(square) is some(cell) and cell.tile is :floor and cell.reading is :blocked
+}
+
+// Turning a scan can round a square of a door out of its doorway. So if most of the doorway's
+// columns are blocked, this returns the squares at both ends of each of the others.
+fn View.strays(self, doorway: Doorway, overlay: Overlay) -> List<Square> {
+  Doorway { columns, rows } = doorway
+  clear = columns.list().filter(x => {
+    not rows.list().any(y => is_blocked(overlay, @flip(Square { x, y })))
+  })
+
+  if 2 * clear.size >= columns.size() { return [] }
+  clear.flat_map(x => [rows.first - 1, rows.last + 1].map(y => @flip(Square { x, y })))
 }

@@ -35,6 +35,21 @@ test "a door in a thick wall may be jagged, or hide what's behind it" {
     """)
 }
 
+test "a door may be rounded out of its doorway, if most of it is inside" {
+  expect_doors("""
+    ................. ....#.....##..... ....+............
+    ##.....##....#### ####.#.###..##### ..++.+...........
+    ................. ......#.......... ......+..........
+    """)
+}
+
+test "a doubled wall in front of a doorway doesn't shut it, even with a box in it" {
+  expect_doors("""
+    ................ ################ ................
+    ##...##..##.#### ##...###.##.#### ................
+    """)
+}
+
 test "a post between doors is part of their wall, but a row of pillars is no wall" {
   expect_doors("""
     ##..#..#..## ############ ..++.++.++..
