@@ -5,6 +5,8 @@
   beyond it, and another wall's double can fill such a gap. README.md has the rule for doorways.
 - **What if a ghost fills an open doorway from side to side?** The scan is the same as for a shut
   door, so rule 8 is taken to win over rule 9.
+- **What if a doubled wall has under 6 squares in all, beside its doors?** It looks just like boxes,
+  so it's taken for objects, which can cut a trip. That's safer for the robot, but is against rule 9.
 
 ## Rules that must always hold
 1. A square that the robot didn't see is never reported as added or removed, and never makes a trip
@@ -31,12 +33,14 @@
   apart, the square under that corner is blocked too.
 - What the scan shows outside the building, or off the plan, is no difference.
 - A patch's squares are of one kind and touch at a side or a corner. A ghost's may skip a square.
-- A ghost is at least 6 squares long, and at least twice `--drift`. It's mostly at most 2 thick, and
-  it's the same whether or not the wall behind it was seen.
+- A ghost is at least 6 squares long, and at least twice `--drift`. It may skip its wall's doorways,
+  which don't count toward that length. It's mostly at most 2 thick, and it's the same whether or
+  not the wall behind it was seen.
 - A single blocked square in open floor is an object. So is a shut door, however narrow.
 - A door is shut if blocked squares inside the doorway, touching at a side or a corner, join its two
   sides. In a thick wall they needn't keep to one row, and what's behind them doesn't matter.
-  Less than half of a door's width may be one square outside the doorway.
+  The rest of a door may be one square outside the doorway, if most of its width is inside, and at
+  least 3 squares of it.
 - A line that stands only in front of a shut door is no double of its wall.
 - The robot's footprint is lined up with the plan, so it also holds a round robot of that diameter.
   A long robot should be given its diagonal.

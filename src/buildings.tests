@@ -56,7 +56,12 @@ fn random_gaps(edit rng: random.Rng, room: Span, narrowest: Int) -> List<Span> {
   gaps
 }
 
-pub fn random_building(edit rng: random.Rng, narrowest_door: Int) -> Building {
+// No wall is doubled that has fewer than `shortest_double` squares in its room, beside its doors.
+pub fn random_building(
+  edit rng: random.Rng,
+  narrowest_door: Int,
+  shortest_double: Int = 1,
+) -> Building {
   walls = [random_walls(edit rng, rng.between(2, 3)), random_walls(edit rng, rng.between(1, 2))]
   (width, height) = (walls[0][walls[0].size - 1].end, walls[1][walls[1].size - 1].end)
   var tiles = plans.parse("{"#".repeat(width)}\n".repeat(height)).tiles, stations = List<Station>()
@@ -82,7 +87,8 @@ pub fn random_building(edit rng: random.Rng, narrowest_door: Int) -> Building {
           building.add_door(axis, wall, gap, rng.between(wall.start, wall.end - 1))
         }
 
-        if rng.chance(0.3) {
+        wall_length = room.end - room.start - gaps.sum(gap => gap.end - gap.start)
+        if wall_length >= shortest_double and rng.chance(0.3) {
           distance = rng.between(1, 3)
           is_after = is_first or (not is_last and rng.chance(0.5))
           across = if is_after { wall.end - 1 + distance } else { wall.start - distance }
@@ -165,5 +171,29 @@ test "no open route goes through a shut door, even if the alignment is a little 
   survey = Survey(Overlay(building.tiles, trial.scan, pose), rng.between(0, 5))
   for trip in trips.find(survey, building.stations, 1) {
     if not building.has_way(trip, shut) { expect trip.open is none }
+  }
+}
+
+// NOTES.md says that no line of under 6 squares is a ghost.
+test "doubled walls are ghosts and cut no trip, however short the stubs by their doors" (
+  seed: Int,
+) {
+  var rng = random.new(seed)
+  building = random_building(edit rng, narrowest_door: 1, shortest_double: 6)
+  survey = Survey(Overlay(building.tiles, building.view([]), in_place), 3)
+  expect building.doubles.all(square => kind_at(survey, square) == :ghost)
+  for trip in trips.find(survey, building.stations, rng.between(1, 3)) {
+    expect trip.change() is :same | :never_possible
+  }
+}
+
+// Rounding can take a square from each end of a line, and add one to each side of a doorway.
+test "doubled walls cut no trip in a scan that's turned by any angle" (seed: Int) {
+  var rng = random.new(seed)
+  building = random_building(edit rng, narrowest_door: 3, shortest_double: 8)
+  trial = turned_at_random(edit rng, building.view([]))
+  survey = Survey(Overlay(building.tiles, trial.scan, trial.pose), 3)
+  for trip in trips.find(survey, building.stations, rng.between(1, 3)) {
+    expect trip.change() is :same | :never_possible
   }
 }

@@ -49,6 +49,12 @@ pub fn split(squares: [Square], reach: Size) -> List<List<Square>> {
 // The corners of the smallest rectangle around some squares.
 pub data Bounds { low: Square, high: Square }
 
+pub fn Bounds.longest_side(self) -> Int { max(@high.x - @low.x, @high.y - @low.y) + 1 }
+
+pub fn Bounds.has(self, square: Square) -> Bool {
+  @low.x <= square.x <= @high.x and @low.y <= square.y <= @high.y
+}
+
 pub fn bounds(squares: [Square]) -> Bounds {
   require not squares.is_empty()
 

@@ -10,11 +10,20 @@ pub data ShutDoor {
   squares: List<Square>,  // the blocked squares that close it
 }
 
-pub fn find_shut(overlay: Overlay, tiles: Grid<Tile>) -> List<ShutDoor> {
-  var doors = List<ShutDoor>()
+// The squares of a doorway that are level with one face of its wall.
+pub data Mouth { squares: List<Square>, outward: Square }
+
+pub data Doors { mouths: List<Mouth>, shut: List<ShutDoor> }
+
+pub fn find(overlay: Overlay, tiles: Grid<Tile>) -> Doors {
+  var doors = Doors { mouths: [], shut: [] }
   for is_transposed in [false, true] {
     view = View { tiles, is_transposed }
-    doors.append(view.doorways().filter_map(doorway => view.door_in(doorway, overlay)))
+    for doorway in view.doorways() {
+      doors.mouths.push(view.mouth(doorway.columns, doorway.rows.first, outward: -1))
+      doors.mouths.push(view.mouth(doorway.columns, doorway.rows.last, outward: 1))
+      if view.door_in(doorway, overlay) is some(door) { doors.shut.push(door) }
+    }
   }
 
   doors
@@ -147,6 +156,13 @@ fn View.is_clear(self, x: Int, rows: Span, margin: Int) -> Bool {
   true
 }
 
+fn View.mouth(self, columns: Span, y: Int, outward: Int) -> Mouth {
+  Mouth {
+    squares: columns.list().map(x => @flip(Square { x, y })),
+    outward: @flip(Square { x: 0, y: outward }),
+  }
+}
+
 // A door is a chain of blocked squares from one side to the other. It needn't keep to one row.
 fn View.door_in(self, doorway: Doorway, overlay: Overlay) -> ShutDoor? {
   var gap = List<Square>()
@@ -176,6 +192,7 @@ fn View.strays(self, doorway: Doorway, overlay: Overlay) -> List<Square> {
     not rows.list().any(y => is_blocked(overlay, @flip(Square { x, y })))
   })
 
-  if 2 * clear.size >= columns.size() { return [] }
+  // Two blocked columns could be just the rough edges of an open doorway's sides.
+  if columns.size() - clear.size <= max(clear.size, 2) { return [] }
   clear.flat_map(x => [rows.first - 1, rows.last + 1].map(y => @flip(Square { x, y })))
 }

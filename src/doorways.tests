@@ -16,7 +16,7 @@ fn transposed(text: Str) -> List<Text> {
 
 fn door_marks(drawing: Str) -> Text {
   tiles = plan_of(drawing).tiles
-  squares = find_shut(overlay_of(drawing), tiles).flat_map(door => door.squares)
+  squares = find(overlay_of(drawing), tiles).shut.flat_map(door => door.squares)
   marks = tiles.map((square, _) => squares.has(square))
   marks.rows.map(row => row.map(is_door => if is_door { "+" } else { "." }).join("")).join("\n")
 }
@@ -43,10 +43,10 @@ test "a door may be rounded out of its doorway, if most of it is inside" {
     """)
 }
 
-test "a doubled wall in front of a doorway doesn't shut it, even with a box in it" {
+test "a doubled wall in front of a doorway doesn't shut it, even if its sides are rough" {
   expect_doors("""
-    ................ ################ ................
-    ##...##..##.#### ##...###.##.#### ................
+    ..................... ##################### .....................
+    ##...##..##.##...#### ##...###.##.###.##### .....................
     """)
 }
 

@@ -4,7 +4,7 @@
 // squares at a steady offset from a planned face, and perhaps a line of missing squares where the
 // wall should be. This module only judges squares that differ, and can't make one differ.
 import ./clusters
-import ./doorways
+import ./doorways { Mouth }
 import ./grid { Grid, Square }
 import ./overlay { Overlay }
 import ./plan { Tile, is_face, is_solid }
@@ -26,6 +26,7 @@ const widest_doubled_door = 6
 type Evidence {
   overlay: read Overlay,
   tiles: Grid<Tile>,
+  mouths: List<Mouth>,
   narrow_doorways: Set<Square>,  // only those that are shut
   causes: Grid<Cause>,
 }
@@ -33,11 +34,12 @@ type Evidence {
 // The cause is :change for every square that drift doesn't explain, even one that doesn't differ.
 pub fn find_causes(overlay: Overlay, max_drift: Size) -> Grid<Cause> {
   tiles = overlay.cells.map((_, cell) => cell.tile)
-  doors = doorways.find_shut(overlay, tiles)
-  narrow_doors = doors.filter(door => door.width <= widest_doubled_door)
+  doors = doorways.find(overlay, tiles)
+  narrow_doors = doors.shut.filter(door => door.width <= widest_doubled_door)
   var evidence = Evidence {
     overlay,
     tiles,
+    mouths: doors.mouths,
     narrow_doorways: Set.of(narrow_doors.flat_map(door => door.doorway)),
     causes: overlay.cells.map((_, _) => Cause.change),
   }
@@ -50,7 +52,7 @@ pub fn find_causes(overlay: Overlay, max_drift: Size) -> Grid<Cause> {
 
   // A shut door is real, whatever it looks like. This comes last, so that the door doesn't take the
   // ghost beside it for its rim.
-  for door in doors {
+  for door in doors.shut {
     for square in door.squares { evidence.causes.set(square, :change) }
   }
 
@@ -105,16 +107,51 @@ fn Evidence.ghost_lines(
         :missing => @has_moved(square, offset, max_drift)
       })
 
-      // A line may skip a square, where a reading was dropped.
-      for run in clusters.split(explained, reach: 2) {
+      for run in runs_of(explained, @doorway_gaps(difference, offset)) {
         // What stands only in front of a door doubles no wall.
-        if run.all(square => @is_before_door(square, offset)) { continue }
-        if @is_line(difference, run, max_drift) { lines.extend(run) }
+        if run.squares.all(square => @is_before_door(square, offset)) { continue }
+        if @is_line(difference, run, max_drift) { lines.extend(run.squares) }
       }
     }
   }
 
   lines
+}
+
+// Returns the squares that a line at this offset leaves out, because its wall has a doorway there.
+fn Evidence.doorway_gaps(self, difference: Difference, offset: Square) -> Set<Square> {
+  var gaps = Set<Square>()
+  for mouth in @mouths {
+    match difference {
+      :missing => gaps.extend(mouth.squares)
+      :extra => if mouth.outward.x * offset.x + mouth.outward.y * offset.y > 0 {
+        gaps.extend(mouth.squares.map(square => square.plus(offset)))
+      }
+    }
+  }
+
+  gaps
+}
+
+// Squares that may be one line. Its length leaves out the doorways that it skips.
+data Run { squares: List<Square>, length: Int }
+
+// A line may skip a square, where a reading was dropped. Pieces that doorways part are tried both
+// alone and together, since the double of the stub beside a door is too short to pass by itself.
+fn runs_of(squares: [Square], gaps: Set<Square>) -> List<Run> {
+  var runs = clusters.split(squares, reach: 2)
+    .map(piece => Run { length: clusters.bounds(piece).longest_side(), squares: piece })
+  if gaps.is_empty() { return runs }
+  skipped = gaps.difference(Set.of(squares))
+  for joined in clusters.split(squares + skipped.keys(), reach: 2) {
+    drawn = joined.filter(square => not skipped.has(square))
+    if drawn.is_empty() or drawn.size == joined.size { continue }
+    bounds = clusters.bounds(drawn)
+    gap_length = joined.count(square => skipped.has(square) and bounds.has(square))
+    runs.push(Run { squares: drawn, length: bounds.longest_side() - gap_length })
+  }
+
+  runs
 }
 
 // Whether a square is straight in front of a narrow doorway that's shut, at this offset from it.
@@ -166,12 +203,11 @@ fn Evidence.is_same_solid(self, square: Square, offset: Square) -> Bool {
 }
 
 // A ghost is long, mostly unbroken and mostly thin.
-fn Evidence.is_line(self, difference: Difference, run: [Square], max_drift: Size) -> Bool {
-  bounds = clusters.bounds(run)
-  length = max(bounds.high.x - bounds.low.x, bounds.high.y - bounds.low.y) + 1
+fn Evidence.is_line(self, difference: Difference, run: Run, max_drift: Size) -> Bool {
+  Run { squares, length } = run
   length >= shortest_ghost(max_drift)
-    and 4 * run.size >= 3 * length
-    and 2 * run.count(square => @is_thin(difference, square)) > run.size
+    and 4 * squares.size >= 3 * length
+    and 2 * squares.count(square => @is_thin(difference, square)) > squares.size
 }
 
 // Extra squares that fill an aisle from side to side aren't thin, however narrow the aisle is.

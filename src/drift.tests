@@ -169,3 +169,24 @@ test "the doubled line in front of a wider door may join it, but never hides it"
     #######............####### ########################## .......++++++++++++.......
     """)
 }
+
+test "a ghost skips its wall's doorway, so the double of a short stub is part of it" {
+  expect_verdicts("""
+    ##....######## ##....######## ..............
+    .............. .............. ..............
+    .............. ##....######## ~~....~~~~~~~~
+    """)
+  expect_verdicts("""
+    ###....### .......... ~~~....~~~
+    .......... .......... ..........
+    .......... ###....### ~~~....~~~
+    """)
+}
+
+test "a doorway doesn't make a ghost of the boxes on each side of it" {
+  expect_verdicts("""
+    ####......#### ####......#### ..............
+    .............. .............. ..............
+    .............. ..##......###. ..++......+++.
+    """)
+}
