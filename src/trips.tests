@@ -2,6 +2,7 @@ import random
 import ./drawings { overlay_of, plan_of, random_drawing }
 import ./model
 import ./overlay { Cell }
+import ./scan { Reading }
 
 fn only_trip(drawing: Str, width: Width) -> Trip {
   find(Survey(overlay_of(drawing), 3), plan_of(drawing).stations, width)[0]
@@ -109,6 +110,49 @@ test "a robot that saw nothing changes no trip, and confirms none" (seed: Int) {
     [unseen] = find(Survey(blind, 3), [trip.from, trip.to], width) else panic("there's one pair")
     expect unseen.change() is :same | :never_possible and unseen.open is none
   }
+}
+
+// Runs a trial's trips again, with other readings.
+fn Trial.rerun(self, max_drift: Size, reading_at: fn(Cell) -> Reading) -> List<Trip> {
+  var overlay = copy @survey.overlay
+  overlay.cells = overlay.cells.map((_, cell) => Cell { ..cell, reading: reading_at(cell) })
+  survey = Survey(overlay, max_drift)
+  @trips.flat_map(trip => find(survey, [trip.from, trip.to], @width))
+}
+
+fn as_planned(cell: Cell) -> Reading {
+  if cell.tile is :floor { :free } else { :blocked }
+}
+
+fn outcomes(trips: [Trip]) -> List<(Change, List<Cut>)> {
+  trips.map(trip => (trip.change(), trip.cuts.sorted_by(cut => cut.patch)))
+}
+
+test "a robot that saw part of the building, and no difference, changes no trip" (seed: Int) {
+  trips = random_trial(seed).rerun(3, cell => {
+    if cell.reading == as_planned(cell) { cell.reading } else { :unseen }
+  })
+
+  expect trips.all(trip => trip.change() is :same | :never_possible)
+}
+
+test "among real changes, not seeing free floor changes no trip and no blame" (seed: Int) {
+  var rng = random.new(seed)
+  (trial, max_drift, share) = (random_trial(seed), rng.below(4), rng.float())
+  hidden = trial.rerun(max_drift, cell => {
+    is_clear = cell.tile is :floor and cell.reading is :free
+    if is_clear and rng.chance(share) { :unseen } else { cell.reading }
+  })
+
+  expect outcomes(hidden) == outcomes(trial.rerun(max_drift, cell => cell.reading))
+}
+
+// With drift, seeing a solid can show where a missing one went, and so turn that into a ghost.
+test "with no drift, every trip is just as if the unseen squares were seen as planned" (seed: Int) {
+  trial = random_trial(seed)
+  filled =
+    trial.rerun(0, cell => if cell.reading is :unseen { as_planned(cell) } else { cell.reading })
+  expect outcomes(filled) == outcomes(trial.rerun(0, cell => cell.reading))
 }
 
 fn cuts_in(drawing: Str) -> List<(Size, Length)> {
