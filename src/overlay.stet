@@ -23,6 +23,11 @@ table more_cautious(first: Reading?, second: Reading) -> Reading {
 // The readings that have landed so far.
 type Landing { readings: Grid<Reading?>, blocked_beyond: Set<Square> }
 
+spec fn Landing.at(self, square: Square) -> Reading? {
+  if @readings.has(square) { return @readings.at(square) }
+  if @blocked_beyond.has(square) { :blocked } else { none }
+}
+
 fn Landing.add(edit self, square: Square, reading: Reading) {
   if @readings.has(square) {
     @readings.set(square, more_cautious(@readings.at(square), reading))
@@ -45,27 +50,121 @@ fn land_apart(scan: Grid<Reading>, placement: Placement, first: Square, second: 
     and not placement.onto_plan(first).touches(placement.onto_plan(second))
 }
 
+// Whether the robot saw this reading at a square of the scan whose center lands on the target. For
+// blocked, it may be a corner where two blocked squares meet.
+spec fn puts(
+  scan: Grid<Reading>,
+  placement: Placement,
+  source: Square,
+  target: Square,
+  reading: Reading,
+) -> Bool {
+  scan.has(source)
+    and ((scan.at(source) == reading and placement.onto_plan(source) == target)
+      or (reading is :blocked
+        and is_blocked_corner(scan, source)
+        and placement.corner_onto_plan(source) == target))
+}
+
+// Whether two blocked squares meet across a square's top left corner.
+spec fn is_blocked_corner(scan: Grid<Reading>, square: Square) -> Bool {
+  Square { x, y } = square
+  if not scan.has(square) or x == 0 or y == 0 { return false }
+  (scan.rows[y - 1][x - 1] is :blocked and scan.rows[y][x] is :blocked)
+    or (scan.rows[y][x - 1] is :blocked and scan.rows[y - 1][x] is :blocked)
+}
+
+// Whether a reading has landed, or has lost only to a more cautious one.
+spec fn is_kept(reading: Reading, landed: Reading?) -> Bool {
+  match reading {
+    :blocked => landed == :blocked
+    :unseen => landed == :blocked or landed == :unseen
+    :free => landed is not none
+  }
+}
+
 // Every square of the scan is moved onto the plan. Only looking up what's over each square of the
 // plan would skip some squares of a turned scan, and one of those could be a post.
-pub fn Overlay.new(tiles: Grid<Tile>, scan: Grid<Reading>, pose: Pose) -> Overlay {
-  placement = pose.placement()
-  var landing = Landing { readings: tiles.map((_, _) => none), blocked_beyond: Set() }
-  for y, row in scan.rows {
-    for x, reading in row {
-      square = Square { x, y }
-      landing.add(placement.onto_plan(square), reading)
-      if is_torn(scan, placement, square) {
-        landing.add(placement.corner_onto_plan(square), :blocked)
+fn land(tiles: Grid<Tile>, scan: Grid<Reading>, placement: Placement) -> Landing {
+  claim every square: Square { result.readings.has(square) == tiles.has(square) }
+  claim every source: Square {
+    if scan.has(source) {
+      target = placement.onto_plan(source)
+      if tiles.has(target) or scan.at(source) is :blocked {
+        is_kept(scan.at(source), result.at(target))
       }
     }
   }
 
+  claim every target: Square {
+    if result.at(target) is some(reading) {
+      any source: Square { puts(scan, placement, source, target, reading) }
+    }
+  }
+
+  var landing = Landing { readings: tiles.map((_, _) => none), blocked_beyond: Set() }
+  for y, row in scan.rows {
+    for x, reading in row {
+      invariant every square: Square { landing.readings.has(square) == tiles.has(square) }
+      invariant every source: Square {
+        if scan.has(source) and (source.y < y or (source.y == y and source.x < x)) {
+          target = placement.onto_plan(source)
+          if tiles.has(target) or scan.at(source) is :blocked {
+            is_kept(scan.at(source), landing.at(target))
+          }
+        }
+      }
+
+      invariant every target: Square {
+        if landing.at(target) is some(found) {
+          any source: Square { puts(scan, placement, source, target, found) }
+        }
+      }
+
+      square = Square { x, y }
+      landing.add(placement.onto_plan(square), reading)
+      prove puts(scan, placement, square, placement.onto_plan(square), reading)
+      if is_torn(scan, placement, square) {
+        landing.add(placement.corner_onto_plan(square), :blocked)
+        prove puts(scan, placement, square, placement.corner_onto_plan(square), :blocked)
+      }
+    }
+  }
+
+  landing
+}
+
+pub fn Overlay.new(tiles: Grid<Tile>, scan: Grid<Reading>, pose: Pose) -> Overlay {
+  claim every square: Square { result.cells.get(square)?.tile == tiles.get(square) }
+
+  // Nothing that the robot saw blocked is lost, even off the plan, and what it didn't see isn't
+  // free.
+  claim every source: Square {
+    if scan.has(source) {
+      is_kept(scan.at(source), result.at(pose.placement().onto_plan(source)).reading)
+    }
+  }
+
+  // No reading is made up. If nothing lands on a square, it takes what's over its center.
+  claim every target: Square {
+    if result.cells.get(target) is some(cell) {
+      placement = pose.placement()
+      (any source: Square { puts(scan, placement, source, target, cell.reading) })
+        or (cell.reading == (scan.get(placement.onto_scan(target)) else :unseen)
+          and every source: Square {
+            if scan.has(source) { placement.onto_plan(source) != target }
+          })
+    }
+  }
+
+  placement = pose.placement()
+  landing = land(tiles, scan, placement)
   cells = tiles.map((square, tile) => {
     reading = landing.readings.at(square) else scan.get(placement.onto_scan(square)) else :unseen
     Cell { tile, reading }
   })
 
-  Overlay { cells, blocked_beyond: take landing.blocked_beyond }
+  Overlay { cells, blocked_beyond: landing.blocked_beyond }
 }
 
 // This covers the squares beyond the plan's edge too.

@@ -51,7 +51,7 @@ test "a diagonal line that's turned to run along a row has no gap" {
   expect readings(Overlay(plans.parse(".......").tiles, scan, pose)) == scans.parse("#######").rows
 }
 
-data Laid { scan: Grid<Reading>, placement: Placement, overlay: Overlay }
+data Laid { scan: Grid<Reading>, pose: Pose, overlay: Overlay }
 
 // Some of the scan usually falls off the plan. One pose in four is a quarter turn and half a shift,
 // which puts every center on a border.
@@ -66,15 +66,42 @@ fn random_laid(seed: Int) -> Laid {
   }
 
   tiles = plans.parse("{".".repeat(16)}\n".repeat(16)).tiles
-  Laid { overlay: Overlay(tiles, scan, pose), scan, placement: pose.placement() }
+  Laid { overlay: Overlay(tiles, scan, pose), scan, pose }
 }
 
 test "blocked squares that touch in the scan are still joined on the plan" (seed: Int) {
-  Laid { scan, placement, overlay } = random_laid(seed)
+  Laid { scan, pose, overlay } = random_laid(seed)
+  placement = pose.placement()
   blocked = overlay.cells.squares_where((_, cell) => cell.reading is :blocked)
     + overlay.blocked_beyond.keys()
   laid_clusters = clusters.split(blocked, reach: 1)
   for cluster in clusters.split(scan.squares_where((_, reading) => reading is :blocked), reach: 1) {
     expect laid_clusters.any(laid => cluster.all(square => laid.has(placement.onto_plan(square))))
+  }
+}
+
+// How far a square of the scan is from one of the plan. The claims trust Placement, so this
+// doesn't.
+fn distance(pose: Pose, source: Square, target: Square) -> F64 {
+  (x, y) = (F64(source.x), F64(source.y))
+  (radius, angle) = ((x * x + y * y).sqrt(), y.atan2(x) + pose.degrees.to_radians())
+  across = pose.shift.x + radius * angle.cos() - F64(target.x)
+  down = pose.shift.y + radius * angle.sin() - F64(target.y)
+  (across * across + down * down).sqrt()
+}
+
+// A square's corner is 0.71 from its center.
+test "every reading of a crowded scan lands where it was seen, and none is made up" (seed: Int) {
+  Laid { scan, pose, overlay } = random_laid(seed)
+  for reading in [Reading.free, :blocked] {
+    sources = scan.squares_where((_, seen) => seen == reading)
+    var targets = overlay.cells.squares_where((_, cell) => cell.reading == reading)
+    if reading is :blocked {
+      targets.extend(overlay.blocked_beyond.keys())
+      expect sources.all(source => targets.any(target => distance(pose, source, target) < 0.71))
+    }
+
+    reach = if reading is :blocked { 1.42 } else { 0.71 }
+    expect targets.all(target => sources.any(source => distance(pose, source, target) < reach))
   }
 }
