@@ -113,6 +113,14 @@ test "names the file and the line of a mistake" with scenarios {
 
 type Side = Int where 1 <= it <= 10
 
+// Puts A on the plan's first square of floor, and B on its last.
+fn with_stations(tiles: Str) -> Text {
+  (before, after) = tiles.cut('.')
+  with_start: Text = if after is some(rest) { "{before}A{rest}" } else { tiles }
+  (start, end) = with_start.cut_last('.')
+  if end is some(rest) { "{start}B{rest}" } else { with_start }
+}
+
 // The scan isn't of this plan, so the poses that it tries are arbitrary.
 test "any two maps get a report, or are refused for not fitting" (
   seeds: (Int, Int),
@@ -120,11 +128,7 @@ test "any two maps get a report, or are refused for not fitting" (
   scan_size: (Side, Side),
   width: Side,
 ) with scenarios {
-  tiles = column(random_drawing(seeds.0, plan_size.0, plan_size.1), 0)
-  (before, after) = tiles.cut('.')
-  with_start = if after is some(rest) { "{before}A{rest}" } else { tiles }
-  (start, end) = with_start.cut_last('.')
-  plan = if end is some(rest) { "{start}B{rest}" } else { with_start }
+  plan = with_stations(column(random_drawing(seeds.0, plan_size.0, plan_size.1), 0))
   with_maps(plan, column(random_drawing(seeds.1, scan_size.0, scan_size.1), 1), () => {
     outcome = run_command("plan scan -w {width} --map --details")
     if outcome.exit_code == 0 {
@@ -132,6 +136,45 @@ test "any two maps get a report, or are refused for not fitting" (
     } else {
       expect outcome.exit_code == 1 and outcome.stderr.starts_with("mapcheck: can't align")
     }
+  })
+}
+
+// Returns the characters of a map that the footprint sweeps between two positions.
+fn swept(map: Str, width: Int, from: (Int, Int), to: (Int, Int)) -> Text {
+  map.lines()[min(from.1, to.1)..max(from.1, to.1) + width]
+    .map(row => row[min(from.0, to.0)..max(from.0, to.0) + width])
+    .join("")
+}
+
+test "driving by the printed turning points is safe, and as long as the report says" (
+  seed: Int,
+  is_wide: Bool,
+) with scenarios {
+  (drawing, width) = (random_drawing(seed, 12, 8), 1 + Int(is_wide))
+  (plan, scan) = (with_stations(column(drawing, 0)), column(drawing, 1))
+  with_maps(plan, scan, () => {
+    report = run_command("plan scan -w {width} --pose 0,0,0 --details").stdout
+    printed = report.cut_text("\nA to B: ").1
+    expect (printed is not none) == report.contains("  open, ")
+    points = (printed else return).words().map(word => {
+      [some(x), some(y)] = word.split(',').map(part => part.to_int()) else panic("it's X,Y")
+      (x, y)
+    })
+
+    var at = points[0], tenths = 0
+    expect swept(plan, width, at, at).contains("A")
+    for point in points[1..] {
+      while at != point {
+        next = (at.0 + (point.0 - at.0).sign(), at.1 + (point.1 - at.1).sign())
+        expect swept(scan, width, at, next).trim_chars(".") == ""
+        expect not swept(plan, width, at, next).chars.any(tile => tile is '#' | '?')
+        tenths += if next.0 != at.0 and next.1 != at.1 { 14 } else { 10 }
+        at = next
+      }
+    }
+
+    expect swept(plan, width, at, at).contains("B")
+    expect report.contains("  open, {tenths / 10}.{tenths % 10}  ")
   })
 }
 

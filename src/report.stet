@@ -184,22 +184,10 @@ pub fn Findings.detail_section(self) -> Text {
   text.add("\nOpen routes, by where the footprint's top left square starts, turns and stops\n")
   for trip in @trips {
     open = trip.open else continue
-    text.add("{trip.from.name} to {trip.to.name}: {squares_text(waypoints(open.positions))}\n")
+    text.add("{trip.from.name} to {trip.to.name}: {squares_text(open.waypoints())}\n")
   }
 
   text
 }
 
 fn squares_text(squares: [Square]) -> Text { squares.map(square => "{square}").join(" ") }
-
-fn waypoints(positions: [Square]) -> List<Square> {
-  var kept = List<Square>()
-  for index, position in positions {
-    is_end = index == 0 or index == positions.size - 1
-    if is_end or position.minus(positions[index - 1]) != positions[index + 1].minus(position) {
-      kept.push(position)
-    }
-  }
-
-  kept
-}

@@ -12,6 +12,18 @@ fn is_confirmed(cell: Cell) -> Bool { cell.reading is :free and cell.tile is :fl
 
 // Only `confirm` makes one, so a report can't call any other route open.
 pub type OpenRoute { pub readonly positions: List<Square> }
+  claim is_walk(@positions)
+
+// Each position is one of the eight around the one before it.
+pub spec fn is_walk(positions: [Square]) -> Bool {
+  positions.size > 0 and every index in 1..positions.size {
+    steps_between(positions[index - 1], positions[index]) == 1
+  }
+}
+
+pub spec fn steps_between(from: Square, to: Square) -> Int {
+  max(max(to.x - from.x, from.x - to.x), max(to.y - from.y, from.y - to.y))
+}
 
 spec fn is_seen_free(cells: Grid<Cell>, x: Int, y: Int) -> Bool {
   0 <= y < cells.rows.size
@@ -42,7 +54,7 @@ pub spec fn is_drivable(
   from: Square,
   to: Square,
 ) -> Bool {
-  positions.size > 0
+  is_walk(positions)
     and is_over(positions[0], width, from)
     and is_over(positions[positions.size - 1], width, to)
     and every index in 0..positions.size {
@@ -64,6 +76,7 @@ pub fn confirm(
   (first, last) = (try positions.first(), try positions.last())
   if not covers(first, width, from) or not covers(last, width, to) { return none }
   for index, position in positions {
+    if index > 0 and position == positions[index - 1] { return none }
     if not has_room(cells, width, positions[max(index - 1, 0)], position) { return none }
   }
 
@@ -85,4 +98,59 @@ fn has_room(cells: Grid<Cell>, width: Width, from: Square, to: Square) -> Bool {
   }
 
   true
+}
+
+// Where a robot is after some steps, if it sets off from one square straight toward another.
+spec fn is_along(from: Square, to: Square, steps: Int, position: Square) -> Bool {
+  position.x == from.x + moved(to.x - from.x, steps)
+    and position.y == from.y + moved(to.y - from.y, steps)
+}
+
+spec fn moved(distance: Int, steps: Int) -> Int {
+  if distance > 0 { steps } else if distance < 0 { -steps } else { 0 }
+}
+
+// Whether driving straight from each waypoint to the next passes through just these positions.
+spec fn is_retraced(waypoints: [Square], positions: [Square]) -> Bool {
+  if waypoints.size < 2 { return positions == waypoints }
+  (from, to) = (waypoints[waypoints.size - 2], waypoints[waypoints.size - 1])
+  start = positions.size - 1 - steps_between(from, to)
+  start >= 0
+    and positions[positions.size - 1] == to
+    and (every index in start..positions.size {
+      is_along(from, to, index - start, positions[index])
+    })
+    and is_retraced(waypoints[..waypoints.size - 1], positions[..start + 1])
+}
+
+// Returns where the route starts, turns and stops.
+pub fn OpenRoute.waypoints(self) -> List<Square> {
+  claim is_retraced(result, @positions)
+
+  positions = @positions
+  var kept: List<Square> = [positions[0]]
+  spec var start = 0
+  for index in 1..positions.size {
+    invariant 0 <= start < index and kept.last() == positions[start]
+    invariant is_retraced(kept, positions[..start + 1])
+    invariant if index == positions.size { start == index - 1 }
+    invariant if index < positions.size {
+      every at in start..index + 1 {
+        is_along(positions[start], positions[index], at - start, positions[at])
+      }
+    }
+
+    invariant if index < positions.size {
+      steps_between(positions[start], positions[index]) == index - start
+    }
+
+    position = positions[index]
+    is_end = index == positions.size - 1
+    if is_end or position.minus(positions[index - 1]) != positions[index + 1].minus(position) {
+      kept.push(position)
+      spec start = index
+    }
+  }
+
+  kept
 }

@@ -20,8 +20,14 @@ test "refuses a diagonal step that cuts a corner" {
   expect not is_open(".. .#\n.. ..", 1, [(0, 0), (1, 1)], to: (1, 1))
 }
 
-test "refuses a route that's empty, jumps, leaves the plan or misses a station" {
-  steps: List<(Int, Int)> =
-    each([], [(0, 0), (2, 0)], [(0, 0), (1, 1), (2, 0)], [(1, 0), (2, 0)], [(0, 0)])
+test "refuses a route that's empty, jumps, stands still, leaves the plan or misses a station" {
+  steps: List<(Int, Int)> = each(
+    [],
+    [(0, 0), (2, 0)],
+    [(0, 0), (1, 1), (2, 0)],
+    [(1, 0), (2, 0)],
+    [(0, 0)],
+    [(0, 0), (1, 0), (1, 0), (2, 0)],
+  )
   expect not is_open("... ...", 1, steps, to: (2, 0))
 }
