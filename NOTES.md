@@ -26,8 +26,9 @@
 - The fit is the share of the scan's wall edges that lie on the plan's solids, beyond what chance
   gives. Below 35% the alignment is refused, and below 70% the report warns. `--pose` is never
   refused.
-- If a pose more than 3 squares away scores within 1%, the report warns and names it. Of poses that
-  tie, the one with the smaller turn is used, and then the smaller shift.
+- If a pose more than 3 squares away scores within 1%, the report warns and names it. For a scan
+  with under 625 edges that's 25% over the root of their number, so 5% for 25. Of poses that tie,
+  the one with the smaller turn is used, and then the smaller shift.
 - A square of the scan lands on the plan's square that's under its center. If two land on one,
   blocked wins over unseen, and unseen over free. If two blocked squares that meet at a corner land
   apart, the square under that corner is blocked too.

@@ -19,11 +19,17 @@ pub const lowest_percent = 35
 // These bound the work, and not the size of a map.
 const most_vote_squares = 1000
 const votes_for_each_turn = 100_000_000
-const most_guesses = 48
 
-// Scores this close are a tie, and scores that close deserve a warning.
+// A small scan fits in many places, but is quick to score, so it gets more guesses.
+const fewest_guesses = 48
+const most_guesses = 400
+const points_for_all_guesses = 100_000
+
+// Scores this close are a tie.
 const tie_margin = 0.0005
-const rival_margin = 0.01
+
+// Scores this close deserve a warning. With few edges, rounding alone can favor the wrong pose.
+fn rival_margin(edge_count: Size) -> F64 { max(0.01, 0.25 / F64(edge_count).sqrt()) }
 
 // Poses that are no more than this many squares apart are the same answer.
 const same_pose_distance = 3.0
@@ -45,8 +51,9 @@ pub fn find(tiles: Grid<Tile>, scan: Grid<Reading>) -> Alignment {
       .filter(((score, _)) => score >= best_score - tie_margin)
       .min_by(((_, found)) => (found.degrees.abs().round(), found.shift.length()))
     else panic("the best ties with itself")
+  rival_score = best_score - rival_margin(landmarks.edges.size)
   rival = results.first_where(((score, other)) => {
-    score >= best_score - rival_margin and landmarks.distance(chosen, other) > same_pose_distance
+    score >= rival_score and landmarks.distance(chosen, other) > same_pose_distance
   })
 
   alignment = Alignment { pose: chosen, percent: landmarks.percent(chosen), rival: rival?.1 }
@@ -64,16 +71,17 @@ fn guesses(landmarks: Landmarks, scale: F64) -> List<Pose> {
   targets = Targets(landmarks.faces.map(center_of), scale)
   voter_count = (votes_for_each_turn / landmarks.faces.size).clamp(500, shifts.most_voters)
   voters = landmarks.edges.first_items(voter_count)
+  count = (points_for_all_guesses / landmarks.point_count()).clamp(fewest_guesses, most_guesses)
   turns = directions.likely_turns(fit.sample(landmarks.faces), landmarks.edges)
   peaks_by_turn = parallel.map(turns, degrees => {
     rotation = Rotation(degrees)
-    targets.peaks(voters.map(point => rotation.apply(point)), most_guesses / 4)
+    targets.peaks(voters.map(point => rotation.apply(point)), count / 4)
       .map(peak => (peak.votes, Pose { degrees, shift: peak.shift }))
   })
 
   var peaks = peaks_by_turn.flat_map(found => found)
   peaks.sort_by(((votes, _)) => -votes)
-  peaks.first_items(most_guesses).map(((_, guess)) => guess)
+  peaks.first_items(count).map(((_, guess)) => guess)
 }
 
 // Rounds a pose so that it prints briefly. One that puts each edge in the same square as a quarter

@@ -1,7 +1,8 @@
 import random
+import ./grid { Square }
 import ./plan as plans
 import ./scan as scans
-import ./warehouses { Trial, scan_of, warehouse }
+import ./warehouses { Trial, scan_of, turned_at_random, view_of, warehouse }
 
 // Returns how far the found pose puts a square that was seen from where it belongs, at most.
 fn worst_error(trial: Trial, found: Pose) -> F64 {
@@ -66,4 +67,38 @@ test "refuses a scan of nothing but noise" {
 
 test "refuses a scan with no walls" {
   expect find(warehouse(1, 70, 50), scans.parse("..?")) fails :no_walls
+}
+
+// The plan looks the same when it's turned upside down.
+fn made_symmetric(tiles: Grid<Tile>) -> Grid<Tile> {
+  far_corner = Square { x: tiles.width - 1, y: tiles.height() - 1 }
+  tiles.map((square, tile) => {
+    opposite = far_corner.minus(square)
+    if (square.y, square.x) <= (opposite.y, opposite.x) { tile } else { tiles.at(opposite) }
+  })
+}
+
+test "a symmetric building has a rival at any turn, and one of the two is right" {
+  seed = each(0..20)
+  var rng = random.new(seed)
+  tiles = made_symmetric(warehouse(seed, rng.between(30, 50), rng.between(26, 36)))
+  trial = scan_of(tiles, 360.0 * rng.float(), seen_width: tiles.width)
+  alignment = find(tiles, trial.scan)
+  rival = alignment.rival else panic("it fits two ways")
+  expect min(worst_error(trial, alignment.pose), worst_error(trial, rival)) < 1.5
+}
+
+// With the seeds from 37 on, it was once put in the wrong place with no warning.
+test "a scan of any small part is put in the right place, or has a rival" {
+  seed = each(0, 1, 2, 3, 4, 5, 6, 7, 37, 81, 181, 226, 423, 986, 1000)
+  var rng = random.new(seed)
+  tiles = warehouse(seed, 60, 50)
+  (left, top) = (rng.below(40), rng.below(30))
+  part = view_of(tiles).map((square, reading) => {
+    if left <= square.x < left + 20 and top <= square.y < top + 20 { reading } else { :unseen }
+  })
+
+  trial = turned_at_random(edit rng, part)
+  alignment = find(tiles, trial.scan)
+  expect worst_error(trial, alignment.pose) <= 3.0 or alignment.rival is not none
 }

@@ -41,6 +41,9 @@ pub fn Landmarks.of(tiles: Grid<Tile>, scan: Grid<Reading>) -> Landmarks? {
   Landmarks { faces, edges, free, middle, radius, tiles, closeness }
 }
 
+// The work of scoring a pose grows with this.
+pub fn Landmarks.point_count(self) -> Int { @edges.size + @free.size }
+
 // What an edge scores at 0, 1 and 2 squares from a face. The slope draws a pose in, and the sharp
 // peak keeps a ghost from pulling it halfway between two copies of a wall.
 const closeness_by_distance = [1.0, 0.4, 0.1]

@@ -51,12 +51,16 @@ pub fn turned_at_random(edit rng: random.Rng, view: Grid<Reading>) -> Trial {
   turned(view, 360.0 * rng.float(), Point { x: rng.float(), y: rng.float() })
 }
 
-// The robot sees the floor and the faces of solids, in the columns left of `seen_width`.
-pub fn scan_of(tiles: Grid<Tile>, degrees: F64, seen_width: Size) -> Trial {
-  view = tiles.map((square, tile) => {
-    if square.x >= seen_width { return Reading.unseen }
-    if tile is :floor { :free } else if is_face(tiles, square) { :blocked } else { :unseen }
+// The robot sees the floor and the faces of solids.
+pub fn view_of(tiles: Grid<Tile>) -> Grid<Reading> {
+  tiles.map((square, tile) => {
+    if tile is :floor { Reading.free } else if is_face(tiles, square) { :blocked } else { :unseen }
   })
+}
 
+// It sees only the columns left of `seen_width`.
+pub fn scan_of(tiles: Grid<Tile>, degrees: F64, seen_width: Size) -> Trial {
+  view =
+    view_of(tiles).map((square, reading) => if square.x < seen_width { reading } else { :unseen })
   turned(view, degrees)
 }
