@@ -1,0 +1,163 @@
+// Generates what drift and real changes do to a warehouse, and checks the verdict on each.
+import random
+import ./drawings { in_place, kind_at, overlay_of, random_drawing }
+import ./grid { Grid, Square }
+import ./overlay { Cell, Overlay }
+import ./plan as plans { Tile }
+import ./survey { Kind, Survey }
+import ./warehouses { turned_at_random, view_of }
+
+// A hall with a rack in its middle. Something happens to the rack, or beside it.
+data Hall { tiles: Grid<Tile>, length: Int, depth: Int, max_drift: Size }
+
+const clearance = 14
+
+fn random_hall(edit rng: random.Rng) -> Hall {
+  max_drift = rng.between(1, 4)
+  (length, depth) = (rng.between(max(6, 2 * max_drift) + 2, 20), rng.between(1, 5))
+  (width, height) = (length + 2 * clearance, depth + 2 * clearance)
+  tiles = plans.parse("{".".repeat(width)}\n".repeat(height)).tiles.map((square, _) => {
+    edge_distance = min(min(square.x, width - 1 - square.x), min(square.y, height - 1 - square.y))
+    if edge_distance == 0 {
+      Tile.wall
+    } else if edge_distance >= clearance {
+      :shelving
+    } else {
+      :floor
+    }
+  })
+
+  Hall { tiles, length, depth, max_drift }
+}
+
+// Counts from the rack's top left square.
+fn rectangle(left: Int, top: Int, width: Size, height: Size) -> List<Square> {
+  List.filled_by(width * height, index => {
+    Square { x: clearance + left + index % width, y: clearance + top + index / width }
+  })
+}
+
+// A row that's this far from the rack or the wall, on the side of the aisle that's chosen at
+// random.
+fn Hall.random_row(self, edit rng: random.Rng, distance: Int) -> Int {
+  [
+    -distance,
+    @depth - 1 + distance,
+    distance - clearance,
+    @depth + clearance - 1 - distance,
+  ][rng.below(4)]
+}
+
+// Half the scans are in place, and the rest are turned by any angle.
+fn Hall.survey(self, edit rng: random.Rng, blocked: [Square], free: [Square] = []) -> Survey {
+  var view = view_of(@tiles)
+  for square in free { view.set(square, :free) }
+  for square in blocked { view.set(square, :blocked) }
+  if rng.chance(0.5) { return Survey(Overlay(@tiles, view, in_place), @max_drift) }
+  trial = turned_at_random(edit rng, view)
+  Survey(Overlay(@tiles, trial.scan, trial.pose), @max_drift)
+}
+
+// A turned grid may miss some of the squares, and those then don't differ from the plan.
+fn are_judged(survey: Survey, squares: [Square], kind: Kind) -> Bool {
+  kinds = squares.filter_map(square => kind_at(survey, square))
+  not kinds.is_empty() and kinds.all(found => found == kind)
+}
+
+fn has_only_drift(survey: Survey) -> Bool {
+  survey.patches.all(patch => patch.kind is :ghost | :rough_edge)
+}
+
+test "a wall or a rack that's doubled within the drift is a ghost, and nothing more" (seed: Int) {
+  var rng = random.new(seed)
+  hall = random_hall(edit rng)
+  line = rectangle(0, hall.random_row(edit rng, rng.between(1, hall.max_drift)), hall.length, 1)
+  survey = hall.survey(edit rng, blocked: line)
+  expect are_judged(survey, line, :ghost) and has_only_drift(survey)
+}
+
+test "a line that's beyond the drift, or is short, is an object" (seed: Int) {
+  var rng = random.new(seed)
+  hall = random_hall(edit rng)
+  line = if rng.chance(0.5) {
+    rectangle(0, hall.random_row(edit rng, hall.max_drift + rng.between(2, 3)), hall.length, 1)
+  } else {
+    rectangle(1, hall.random_row(edit rng, rng.between(3, 4)), 3, 1)
+  }
+
+  expect are_judged(hall.survey(edit rng, blocked: line), line, :object)
+}
+
+test "a pallet is an object, however near it is to a wall or a rack" (seed: Int) {
+  var rng = random.new(seed)
+  hall = random_hall(edit rng)
+  (width, height, gap) = (rng.between(4, 12), rng.between(4, 6), rng.below(5))
+  top = if rng.chance(0.5) { -gap - height } else { 1 - clearance + gap }
+  pallet = rectangle(rng.between(-3, hall.length), top, width, height)
+  expect are_judged(hall.survey(edit rng, blocked: pallet), pallet, :object)
+}
+
+test "a rack that has gone is removed shelving, even with a wall's ghost in the hall" (seed: Int) {
+  var rng = random.new(seed)
+  hall = random_hall(edit rng)
+  rack = rectangle(0, 0, hall.length, hall.depth)
+  ghost = rectangle(0, rng.between(1, hall.max_drift) - clearance, hall.length, 1)
+  expect are_judged(hall.survey(edit rng, blocked: ghost, free: rack), rack, :removed_shelving)
+}
+
+test "a rack that's drawn a little out of place is neither added nor removed" (seed: Int) {
+  var rng = random.new(seed)
+  hall = random_hall(edit rng)
+  shift = rng.between(1, min(hall.max_drift, 2)) * if rng.chance(0.5) { 1 } else { -1 }
+  moved = rectangle(0, shift, hall.length, hall.depth)
+  survey = hall.survey(edit rng, blocked: moved, free: rectangle(0, 0, hall.length, hall.depth))
+  expect has_only_drift(survey)
+}
+
+// A square beside a ghost's line is part of it, so that's one more than the drift.
+test "nothing that's far from every solid is put down to drift" (seed: Int, drift: u8) {
+  max_drift = Int(drift) % 4
+  survey = Survey(overlay_of(random_drawing(seed, 20, 14)), max_drift)
+  cells = survey.overlay.cells
+  solids = cells.squares_where((_, cell) => cell.tile.is_solid)
+  for patch in survey.patches {
+    reach = match patch.kind {
+      :ghost => max_drift + 1
+      :rough_edge => 1
+      :object | :removed_shelving | :opening => continue
+    }
+
+    expect max_drift > 0
+    expect patch.squares.all(square => {
+      solids.any(solid => max((square.x - solid.x).abs(), (square.y - solid.y).abs()) <= reach)
+    })
+  }
+}
+
+fn mirrored(square: Square, is_transposed: Bool) -> Square {
+  if is_transposed {
+    Square { x: square.y, y: square.x }
+  } else {
+    Square { ..square, x: 13 - square.x }
+  }
+}
+
+test "a mirror image gets the same verdicts" (seed: Int, drift: u8, is_transposed: Bool) {
+  overlay = overlay_of(random_drawing(seed, 14, 14))
+  cells = overlay.cells.map((square, _) => overlay.cells.at(mirrored(square, is_transposed)))
+  (survey, image) = (Survey(overlay, drift % 4), Survey(Overlay { ..overlay, cells }, drift % 4))
+  expect cells.map((square, _) => kind_at(image, square)).rows
+    == cells.map((square, _) => kind_at(survey, mirrored(square, is_transposed))).rows
+}
+
+test "seeing a wall or not changes no verdict on the floor" (seed: Int, drift: u8) {
+  overlay = overlay_of(random_drawing(seed, 14, 14))
+  cells = overlay.cells.map((_, cell) => {
+    if cell.tile.is_solid { Cell { ..cell, reading: :unseen } } else { cell }
+  })
+
+  (survey, blind) = (Survey(overlay, drift % 4), Survey(Overlay { ..overlay, cells }, drift % 4))
+  for square in cells.squares_where((_, cell) => cell.tile is :floor) {
+    expect kind_at(blind, square) == kind_at(survey, square)
+  }
+}
