@@ -1,5 +1,5 @@
 // Shortest routes from one station, by Dijkstra's algorithm.
-import ./floor as floors { Covers, Floor }
+import ./floor as floors { Covers, Floor, Outlook }
 import ./grid { Square }
 import ./route
 
@@ -19,9 +19,9 @@ pub fn length_of(positions: [Square]) -> Length {
   length
 }
 
-// A route never covers what's forbidden. It's as short as it can be, and then has as few steps over
-// what's avoided as it can, unless avoiding comes first.
-pub data Rules { forbidden: Covers, avoided: Covers = 0, avoids_first: Bool = false }
+// A route keeps to what's clear by its outlook. It's as short as it can be, and then has as few
+// steps over what's avoided as it can, unless avoiding comes first.
+pub data Rules { outlook: Outlook, avoided: Covers = 0, avoids_first: Bool = false }
 
 const unreached = Int.max_value()
 
@@ -60,7 +60,7 @@ pub fn Search.new(floor: Floor, rules: Rules, station: Square) -> Search {
 }
 
 inline fn Search.cost_of(self, covers: Covers, length: Length) -> Int? {
-  if (covers & @rules.forbidden) != 0 { return none }
+  if (covers & @rules.outlook.forbidden) != 0 { return none }
   length * @length_weight + if (covers & @rules.avoided) != 0 { @avoided_weight } else { 0 }
 }
 

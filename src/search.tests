@@ -8,7 +8,7 @@ fn route_text(drawing: Str, width: Int, rules: Rules) -> Text {
   "{length_of(found)} {found}"
 }
 
-const solids = Rules { forbidden: floors.solid }
+const solids = Rules { outlook: :planned }
 
 test "goes diagonally, but not around a corner" {
   expect route_text("A.. ...\n..B ...", 1, solids) == "24 [0,0, 1,1, 2,1]"
@@ -31,7 +31,7 @@ test "a robot that covers both stations needn't move" {
 }
 
 test "avoids something if that costs nothing, or at any cost if told to" {
-  rules = Rules { forbidden: floors.solid, avoided: floors.object }
+  rules = Rules { outlook: :planned, avoided: floors.object }
   expect route_text("A.. ...\n..B #..", 1, rules) == "24 [0,0, 1,0, 2,1]"
   expect route_text("A.B .#.\n... ...", 1, rules) == "20 [0,0, 1,0, 2,0]"
   expect route_text("A.B .#.\n... ...", 1, Rules { ..rules, avoids_first: true })

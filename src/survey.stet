@@ -74,6 +74,10 @@ pub type Survey {
       owner < @patches.size and @patches[owner].squares.has(square)
     }
   }
+  // The trips go by `owners`, so it mustn't leave a patch's square out.
+  claim every patch in @patches {
+    every square in patch.squares { @owners.get(square) is some(some(_)) }
+  }
 
 // `max_drift` is how far the robot may have misplaced a wall.
 pub fn Survey.new(take overlay: Overlay, max_drift: Size) -> Survey {
@@ -119,6 +123,10 @@ fn owners_of(patches: [Patch], kinds: Grid<Kind?>) -> Grid<Size?> {
     if result.get(square) is some(some(owner)) {
       owner < patches.size and patches[owner].squares.has(square)
     }
+  }
+
+  claim every patch in patches {
+    every square in patch.squares { result.get(square) is some(some(_)) }
   }
 
   var owners: Grid<Size?> = kinds.map((_, _) => none)

@@ -46,10 +46,10 @@ pub fn Trip.change(self) -> Change {
   }
 }
 
-const on_plan = Rules { forbidden: floors.planned_solid, avoided: floors.object }
+const on_plan = Rules { outlook: :planned, avoided: floors.object }
 const least_blocked = Rules { ..on_plan, avoids_first: true }
-const likely = Rules { forbidden: floors.solid | floors.object, avoided: floors.doubt }
-const confirmed = Rules { forbidden: floors.solid | floors.object | floors.doubt }
+const likely = Rules { outlook: :likely, avoided: floors.doubt }
+const confirmed = Rules { outlook: :confirmed }
 
 pub fn Trip.is_cut(self) -> Bool { @change() is :longer(_) | :impossible }
 
