@@ -3,7 +3,7 @@ part proofs/floor
 
 import ./grid { Square }
 import ./overlay { Cell }
-import ./route { Width }
+import ./route { Width, is_over }
 import ./survey { Kind, Survey }
 
 // A set of these bits. The search reads several for each step, so they're kept small.
@@ -79,6 +79,8 @@ pub type Floor {
   pub readonly width: Width,
   pub readonly stride: Size,
   pub readonly covers: List<Covers>,
+  pub readonly survey: ProofOnly<Survey>,
+  pub readonly robot_width: ProofOnly<Width>,
 }
 
 pub spec fn Floor.position(self, x: Int, y: Int) -> Int { (y + 1) * @stride + x + 1 }
@@ -106,13 +108,21 @@ pub spec fn Floor.shows_by(self, outlook: Outlook, survey: Survey, robot_width: 
 
 pub fn Floor.new(survey: Survey, robot_width: Width) -> Floor {
   claim result.shows(survey, robot_width)
+  claim identical(result.survey, survey) and result.robot_width == robot_width
 
   cells = survey.overlay.cells
   stride = cells.width + 2
 
   // Any robot that's wider than the plan fits nowhere, like one that's just one square wider.
   width = min(robot_width, cells.width + 1)
-  var floor = Floor { width, stride, covers: [] }
+  var floor = Floor {
+    width,
+    stride,
+    covers: [],
+    survey: proof_only(survey),
+    robot_width: proof_only(robot_width),
+  }
+
   var covers =
     List.filled_by(stride * (cells.height() + 2), index => covers_at(survey, floor.square(index)))
   spec squares = covers
@@ -220,11 +230,49 @@ fn stretch<T: Plain + Equal>(
   }
 }
 
+pub spec fn Floor.is_among(self, corner: Square, positions: [Size]) -> Bool {
+  any position in positions { position == @position(corner.x, corner.y) }
+}
+
 // The robot is at a station when any part of its footprint is over it.
 pub fn Floor.positions_over(self, square: Square) -> List<Size> {
+  claim every corner: Square {
+    if corner.x >= 0 and corner.y >= 0 and is_over(corner, @width, square) {
+      @is_among(corner, result)
+    }
+  }
+
+  claim every position in result {
+    any corner: Square {
+      corner.x >= 0
+        and corner.y >= 0
+        and is_over(corner, @width, square)
+        and position == @position(corner.x, corner.y)
+    }
+  }
+
   var positions = List<Size>()
-  for y in max(square.y - @width + 1, 0)..=square.y {
-    for x in max(square.x - @width + 1, 0)..=square.x { positions.push((y + 1) * @stride + x + 1) }
+  for y in max(square.y - @width + 1, 0)..square.y + 1 {
+    for x in max(square.x - @width + 1, 0)..square.x + 1 {
+      invariant every corner: Square {
+        is_done = corner.y < y or (corner.y == y and corner.x < x)
+        if is_done and corner.x >= 0 and corner.y >= 0 and is_over(corner, @width, square) {
+          @is_among(corner, positions)
+        }
+      }
+
+      invariant every position in positions {
+        any corner: Square {
+          corner.x >= 0
+            and corner.y >= 0
+            and is_over(corner, @width, square)
+            and position == @position(corner.x, corner.y)
+        }
+      }
+
+      prove is_over(Square { x, y }, @width, square)
+      positions.push((y + 1) * @stride + x + 1)
+    }
   }
 
   positions

@@ -1,7 +1,10 @@
 // Shortest routes from one station, by Dijkstra's algorithm.
+part proofs/search
+
 import ./floor as floors { Covers, Floor, Outlook }
 import ./grid { Square }
-import ./route
+import ./route { is_over, steps_between }
+import ./ways { can_move, is_lower_bound, is_way, length_along }
 
 // Lengths are in tenths of a square.
 pub type Length = Int
@@ -10,8 +13,14 @@ const straight_step: Length = 10
 const diagonal_step: Length = 14
 
 pub fn length_of(positions: [Square]) -> Length {
+  claim result == length_along(positions)
+
   var length = 0
   for index in 1..positions.size {
+    invariant if index <= positions.size {
+      length + length_along(positions[index - 1..]) == length_along(positions)
+    }
+
     step = positions[index].minus(positions[index - 1])
     length += if step.x != 0 and step.y != 0 { diagonal_step } else { straight_step }
   }
@@ -25,47 +34,49 @@ pub data Rules { outlook: Outlook, avoided: Covers = 0, avoids_first: Bool = fal
 
 const unreached = Int.max_value()
 
+type Cost = Int where it < unreached
+
 data Entry { cost: Int, position: Size }
 
 fn is_cheaper(first: Entry, second: Entry) -> Bool { first.cost < second.cost }
 
-// The cost of the best route from a station to each position. A cost holds both the length and the
-// count of avoided steps, weighted so that one only breaks ties in the other.
-pub type Search {
+// What each step costs. A cost holds both the length and the count of avoided steps, weighted so
+// that one only breaks ties in the other.
+type Terrain {
   floor: read Floor,
-  station: Square,
   rules: Rules,
   covers: List<Covers>,  // a copy of the floor's, which `lengths_if_cleared` changes for a moment
   length_weight: Int,
   avoided_weight: Int,
-  costs: List<Int>,
 }
 
+// The cost of the best route from a station to each position.
+pub type Search { terrain: Terrain, station: Square, costs: List<Int> }
+
 pub fn Search.new(floor: Floor, rules: Rules, station: Square) -> Search {
-  outweighs = diagonal_step * floor.covers.size
-  (length_weight, avoided_weight) = if rules.avoids_first { (1, outweighs) } else { (outweighs, 1) }
-  costs = List.filled(floor.covers.size, unreached)
-  var search = Search {
-    floor,
-    station,
-    rules,
-    covers: floor.covers,
-    length_weight,
-    avoided_weight,
-    costs,
+  claim result.is_from(floor, rules, station)
+  claim if floor.shows(floor.survey, floor.robot_width)
+      and floor.survey.overlay.cells.has(station) {
+    result.is_finished()
   }
 
+  outweighs = diagonal_step * floor.covers.size
+  (length_weight, avoided_weight) = if rules.avoids_first { (1, outweighs) } else { (outweighs, 1) }
+  terrain = Terrain { floor, rules, covers: floor.covers, length_weight, avoided_weight }
+  var search = Search { terrain, station, costs: List.filled(floor.covers.size, unreached) }
   search.settle(floor.positions_over(station), _ => {})
   search
 }
 
-inline fn Search.cost_of(self, covers: Covers, length: Length) -> Int? {
+inline fn Terrain.cost_of(self, covers: Covers, length: Length) -> Int? {
   if (covers & @rules.outlook.forbidden) != 0 { return none }
   length * @length_weight + if (covers & @rules.avoided) != 0 { @avoided_weight } else { 0 }
 }
 
 // A diagonal step sweeps the two positions beside it too, so it can't cut a corner.
-inline fn Search.step_cost(self, from: Size, step: Square) -> Int? {
+inline fn Terrain.step_cost(self, from: Size, step: Square) -> Int? {
+  claim if is_step(step) { result == @step_price(from, step) }
+
   (across, down) = (step.x, step.y * @floor.stride)
   covers = @covers
   if across == 0 or down == 0 { return @cost_of(covers[from + across + down], straight_step) }
@@ -78,12 +89,32 @@ inline fn Search.step_cost(self, from: Size, step: Square) -> Int? {
 // Lowers every cost that can be lowered by going on from the seeds, or by starting at one that's
 // over the station. Before it changes a cost, it passes the old one to `remember`.
 fn Search.settle(edit self, seeds: [Size], remember: fn(Entry)) {
+  claim identical(@terrain, old @terrain) and @station == old @station
+  claim if (old self).is_fresh() {
+    is_settled(@terrain, @station, @costs) and has_started(@terrain, @station, @costs, seeds)
+  }
+
+  spec is_fresh = @is_fresh()
   var queue = Heap<Entry>()
-  for position in seeds {
-    if route.covers(@floor.square(position), @floor.width, @station)
-        and @cost_of(@covers[position], 0) is some(cost) {
+  for index, position in seeds {
+    invariant identical(@terrain, old @terrain) and @station == old @station
+    invariant if is_fresh {
+      is_reachable(@terrain, @station, @costs) and is_queue(queue.items(), @costs)
+    }
+
+    invariant if is_fresh { has_started(@terrain, @station, @costs, seeds[..index]) }
+    invariant if is_fresh {
+      every at in 0..@costs.size {
+        @costs[at] == unreached
+          or (is_queued(queue.items(), @costs, at)
+            and @terrain.start_price(@station, at) == @costs[at])
+      }
+    }
+
+    if route.covers(@terrain.floor.square(position), @terrain.floor.width, @station)
+        and @terrain.cost_of(@terrain.covers[position], 0) is some(cost) {
       remember(Entry { cost: @costs[position], position })
-      @costs[position] = cost
+      @costs[position] = Cost(cost)
     }
 
     if @costs[position] != unreached {
@@ -92,10 +123,48 @@ fn Search.settle(edit self, seeds: [Size], remember: fn(Entry)) {
   }
 
   while queue.pop(is_cheaper) is some(entry) {
+    invariant identical(@terrain, old @terrain) and @station == old @station
+    invariant if is_fresh {
+      is_reachable(@terrain, @station, @costs) and is_queue(queue.items(), @costs)
+    }
+
+    invariant if is_fresh { has_started(@terrain, @station, @costs, seeds) }
+    invariant if is_fresh {
+      every at in 0..@costs.size {
+        is_queued(queue.items(), @costs, at) or is_relaxed(@terrain, @costs, at)
+      }
+    }
+
     if entry.cost > @costs[entry.position] { continue }
-    for step in grid.around {
-      cost = entry.cost + (@step_cost(entry.position, step) else continue)
-      position = entry.position + step.y * @floor.stride + step.x
+    for index, step in grid.around {
+      invariant identical(@terrain, old @terrain) and @station == old @station
+      invariant if is_fresh {
+        is_reachable(@terrain, @station, @costs) and is_queue(queue.items(), @costs)
+      }
+
+      invariant if is_fresh { has_started(@terrain, @station, @costs, seeds) }
+      invariant if is_fresh {
+        entry.position < @costs.size
+          and entry.cost == @costs[entry.position]
+          and entry.cost != unreached
+      }
+
+      invariant if is_fresh {
+        every at in 0..@costs.size {
+          at == entry.position
+            or is_queued(queue.items(), @costs, at)
+            or is_relaxed(@terrain, @costs, at)
+        }
+      }
+
+      invariant if is_fresh {
+        every done in 0..index {
+          is_no_shortcut(@terrain, @costs, entry.position, grid.around[done])
+        }
+      }
+
+      cost: Cost = entry.cost + (@terrain.step_cost(entry.position, step) else continue)
+      position = entry.position + step.y * @terrain.floor.stride + step.x
       if cost < @costs[position] {
         remember(Entry { cost: @costs[position], position })
         @costs[position] = cost
@@ -108,46 +177,78 @@ fn Search.settle(edit self, seeds: [Size], remember: fn(Entry)) {
 // Returns the length to each goal if these positions had no object on them, and leaves the search
 // as it was. It visits only the positions that would gain, so it's quick to ask of every object.
 pub fn Search.lengths_if_cleared(edit self, cleared: [Size], goals: [Square]) -> List<Length?> {
-  require not @rules.avoids_first
+  require not @terrain.rules.avoids_first
 
   var seeds = Set.of(cleared), history = List<Entry>()
   for position in cleared {
-    @covers[position] &= ~floors.object
-    for step in grid.around { seeds.add(position + step.y * @floor.stride + step.x) }
+    @terrain.covers[position] &= ~floors.object
+    for step in grid.around {
+      seeds.add(position + step.y * @terrain.floor.stride + step.x)
+    }
   }
 
   @settle(seeds.keys(), entry => history.push(entry))
-  lengths = goals.map(goal => @best_end(goal).map(position => @costs[position] / @length_weight))
+  lengths =
+    goals.map(goal => @best_end(goal).map(position => @costs[position] / @terrain.length_weight))
   for entry in reverse history { @costs[entry.position] = entry.cost }
-  for position in cleared { @covers[position] = @floor.covers[position] }
+  for position in cleared { @terrain.covers[position] = @terrain.floor.covers[position] }
   lengths
 }
 
 fn Search.best_end(self, goal: Square) -> Size? {
-  position = try @floor.positions_over(goal).min_by(position => @costs[position])
+  claim @is_cheapest_end(result, goal)
+  claim if result is some(end) {
+    is_reached(@costs, end) and any corner: Square {
+      corner.x >= 0
+        and corner.y >= 0
+        and is_over(corner, @terrain.floor.width, goal)
+        and end == @terrain.position(corner)
+    }
+  }
+
+  position = try @terrain.floor.positions_over(goal).min_by(position => @costs[position])
   if @costs[position] == unreached { none } else { position }
 }
 
 // Returns the positions of the best route, from the station to a goal.
 pub fn Search.route_to(self, goal: Square) -> List<Square>? {
-  var position = try @best_end(goal)
+  claim if @is_finished() and @has(goal) { @is_answer(result, goal) }
+
+  spec is_sound = @is_finished() and @has(goal)
+  end = @best_end(goal) else {
+    proof if is_sound { no_way(self, goal) }
+    return none
+  }
 
   // It's traced backward, and keeps its heading for as long as it can.
-  var positions: List<Square> = [@floor.square(position)], heading = grid.around[0]
+  var position = end
+  var positions: List<Square> = [@terrain.floor.square(end)]
+  var heading = grid.around[0]
+  proof if is_sound { trace_begins(self, goal, end, positions[0]) }
   loop {
+    invariant is_step(heading)
+    invariant if is_sound { @is_trace(positions.reversed(), position, goal, end) }
+
     if not @came_by(position, heading) {
       heading = grid.around.first_where(step => @came_by(position, step)) else break
     }
 
-    position -= heading.y * @floor.stride + heading.x
-    positions.push(@floor.square(position))
+    spec (way, next) = (positions.reversed(), position)
+    position -= heading.y * @terrain.floor.stride + heading.x
+    previous = @terrain.floor.square(position)
+    positions.push(previous)
+    prove positions.reversed() == [previous] + way
+    proof if is_sound { trace_goes_on(self, goal, end, way, next, heading, previous) }
   }
 
+  proof if is_sound { trace_ends(self, goal, end, positions.reversed(), position) }
   positions.reversed()
 }
 
 // Whether a best route to the position ends with this step.
 fn Search.came_by(self, position: Size, step: Square) -> Bool {
-  from = position - step.y * @floor.stride - step.x
-  @costs[from] != unreached and @step_cost(from, step) == @costs[position] - @costs[from]
+  claim if is_step(step) { result == @is_tight(position, step) }
+
+  from = position - step.y * @terrain.floor.stride - step.x
+  @costs[from] != unreached and @terrain.step_cost(from, step) == @costs[position] - @costs[from]
 }

@@ -4,8 +4,9 @@ import ./floor as floors { Floor }
 import ./grid { Square }
 import ./plan { Station }
 import ./route { OpenRoute, Width }
-import ./search { Length, Rules, Search, length_of }
+import ./search { Length, Rules, Search, is_answer, length_of }
 import ./survey { Survey }
+import ./ways { is_shortest, length_along }
 
 // The best route as things most likely are: with the real changes, and otherwise as planned.
 pub data Likely {
@@ -54,15 +55,37 @@ const confirmed = Rules { outlook: :confirmed }
 pub fn Trip.is_cut(self) -> Bool { @change() is :longer(_) | :impossible }
 
 type Site { survey: read Survey, width: Width, floor: Floor, lost: Map<Size, List<Size>> }
+  claim identical(@floor.survey, @survey) and @floor.robot_width == @width
+  claim @floor.shows(@survey, @width)
 
 spec fn has_room_if_open(trip: Trip, survey: Survey, width: Int) -> Bool {
   open = trip.open else return true
   route.is_drivable(survey.overlay.cells, width, open.positions, trip.from.square, trip.to.square)
 }
 
+// Each length is that of the shortest way, and is missing only if there's no way.
+spec fn is_measured(trip: Trip, survey: Survey, width: Int) -> Bool {
+  (from, to) = (trip.from.square, trip.to.square)
+  is_shortest(trip.planned, survey, :planned, width, from, to)
+    and is_shortest(trip.now?.length, survey, :likely, width, from, to)
+    and if trip.open is some(open) {
+      is_shortest(length_along(open.positions), survey, :confirmed, width, from, to)
+    } else {
+      is_shortest(none, survey, :confirmed, width, from, to)
+    }
+}
+
 // Returns a trip for each pair of stations.
 pub fn find(survey: Survey, stations: [Station], width: Width) -> List<Trip> {
+  require stations.all(station => survey.overlay.cells.has(station.square))
+
   claim every trip in result { has_room_if_open(trip, survey, width) }
+  claim every trip in result { is_measured(trip, survey, width) }
+  claim every second in 0..stations.size {
+    every first in 0..second {
+      any trip in result { trip.from == stations[first] and trip.to == stations[second] }
+    }
+  }
 
   floor = Floor(survey, width)
   lost = floor.positions_lost_to(survey)
@@ -74,8 +97,15 @@ pub fn find(survey: Survey, stations: [Station], width: Width) -> List<Trip> {
     .flat_map(trips => trips)
 }
 
+spec fn Site.has(self, station: Station) -> Bool { @survey.overlay.cells.has(station.square) }
+
 fn Site.trips_from(self, from: Station, goals: [Station]) -> List<Trip> {
+  proved require @has(from) and every to in goals { @has(to) }
+
   claim every trip in result { has_room_if_open(trip, @survey, @width) }
+  claim every trip in result { is_measured(trip, @survey, @width) }
+  claim result.size == goals.size
+    and every index, trip in result { trip.from == from and trip.to == goals[index] }
 
   planned_routes = @routes(on_plan, from, goals)
   sure_routes = @routes(confirmed, from, goals)
@@ -108,6 +138,13 @@ fn Site.trips_from(self, from: Station, goals: [Station]) -> List<Trip> {
 }
 
 fn Site.routes(self, rules: Rules, from: Station, goals: [Station]) -> List<List<Square>?> {
+  proved require @has(from) and every to in goals { @has(to) }
+
+  claim result.size == goals.size
+  claim every index, found in result {
+    is_answer(found, @floor, rules, from.square, goals[index].square)
+  }
+
   search = Search(@floor, rules, from.square)
   goals.map(to => search.route_to(to.square))
 }
@@ -115,6 +152,11 @@ fn Site.routes(self, rules: Rules, from: Station, goals: [Station]) -> List<List
 // An object cuts a trip if clearing it alone would help. That finds both of two shut doors, when
 // the planned route used only one.
 fn Site.blame_alone(self, edit trips: List<Trip>, edit now: Search) {
+  claim trips.size == old trips.size
+  claim every index, trip in trips {
+    identical(trip, Trip { ..(old trips)[index], cuts: trip.cuts })
+  }
+
   cut = List.filled_by(trips.size, index => index).filter(index => trips[index].is_cut())
   if cut.is_empty() { return }
   goals = cut.map(index => trips[index].to.square)
@@ -134,6 +176,8 @@ fn Site.blame_alone(self, edit trips: List<Trip>, edit now: Search) {
 // Two objects in one aisle both cut a trip, though clearing either alone does nothing. So blame all
 // that stand on the planned route that they obstruct least, in equal shares.
 fn Site.blame_together(self, edit trip: Trip, planned_route: List<Square>?, detour: Length) {
+  claim identical(trip, Trip { ..old trip, cuts: trip.cuts })
+
   positions = planned_route else panic("a trip that's cut has a route on the plan")
   objects = @describe(positions).patches.filter(patch => @survey.patches[patch].kind is :object)
   for patch in objects {
@@ -144,6 +188,8 @@ fn Site.blame_together(self, edit trip: Trip, planned_route: List<Square>?, deto
 }
 
 fn Site.describe(self, positions: [Square]) -> Likely {
+  claim result.length == length_along(positions)
+
   var patches = Set<Size>(), crosses_unseen = false
   for index, to in positions {
     from = positions[max(index - 1, 0)]
