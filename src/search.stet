@@ -34,8 +34,6 @@ pub data Rules { outlook: Outlook, avoided: Covers = 0, avoids_first: Bool = fal
 
 const unreached = Int.max_value()
 
-type Cost = Int where it < unreached
-
 data Entry { cost: Int, position: Size }
 
 fn is_cheaper(first: Entry, second: Entry) -> Bool { first.cost < second.cost }
@@ -95,6 +93,7 @@ fn Search.settle(edit self, seeds: [Size], remember: fn(Entry)) {
   }
 
   spec is_fresh = @is_fresh()
+  highest = unreached - (diagonal_step * @terrain.length_weight + @terrain.avoided_weight)
   var queue = Heap<Entry>()
   for index, position in seeds {
     invariant identical(@terrain, old @terrain) and @station == old @station
@@ -114,7 +113,7 @@ fn Search.settle(edit self, seeds: [Size], remember: fn(Entry)) {
     if route.covers(@terrain.floor.square(position), @terrain.floor.width, @station)
         and @terrain.cost_of(@terrain.covers[position], 0) is some(cost) {
       remember(Entry { cost: @costs[position], position })
-      @costs[position] = Cost(cost)
+      @costs[position] = cost
     }
 
     if @costs[position] != unreached {
@@ -136,6 +135,10 @@ fn Search.settle(edit self, seeds: [Size], remember: fn(Entry)) {
     }
 
     if entry.cost > @costs[entry.position] { continue }
+    if entry.cost >= highest {
+      panic("a route on any real plan costs far less than an Int holds")
+    }
+
     for index, step in grid.around {
       invariant identical(@terrain, old @terrain) and @station == old @station
       invariant if is_fresh {
@@ -163,7 +166,7 @@ fn Search.settle(edit self, seeds: [Size], remember: fn(Entry)) {
         }
       }
 
-      cost: Cost = entry.cost + (@terrain.step_cost(entry.position, step) else continue)
+      cost = entry.cost + (@terrain.step_cost(entry.position, step) else continue)
       position = entry.position + step.y * @terrain.floor.stride + step.x
       if cost < @costs[position] {
         remember(Entry { cost: @costs[position], position })
