@@ -31,16 +31,21 @@ pub spec fn is_clear(survey: Survey, outlook: Outlook, x: Int, y: Int) -> Bool {
   if outlook is :planned { return tile is :floor }
   if outlook is :confirmed and (reading is not :free or tile is :wall | :outside) { return false }
   if reading is :unseen { return tile is :floor }
-  match kind_at(survey, Square { x, y }) {
+  match kind_at(survey, x, y) {
     some(:object) => false
     some(:removed_shelving | :opening) => true
     some(:ghost | :rough_edge) | none => tile is :floor
   }
 }
 
-pub spec fn kind_at(survey: Survey, square: Square) -> Kind? {
-  some(some(owner)) = survey.owners.get(square) else return none
-  survey.patches[owner].kind
+pub spec fn owner_at(survey: Survey, x: Int, y: Int) -> Size? {
+  rows = survey.owners.rows
+  if 0 <= y < rows.size and 0 <= x < rows[y].size { rows[y][x] } else { none }
+}
+
+pub spec fn kind_at(survey: Survey, x: Int, y: Int) -> Kind? {
+  owner = try owner_at(survey, x, y)
+  if owner < survey.patches.size { survey.patches[owner].kind } else { none }
 }
 
 // Whether the whole footprint is clear, if this is its top left square.

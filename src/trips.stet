@@ -1,12 +1,14 @@
 // Compares each trip between two stations on the plan with the same trip now.
+part proofs/trips
+
 import parallel
-import ./floor as floors { Floor }
+import ./floor as floors { Floor, fits, is_clear, kind_at, owner_at }
 import ./grid { Square }
 import ./plan { Station }
 import ./route { OpenRoute, Width }
 import ./search { Length, Rules, Search, is_answer, length_of }
-import ./survey { Survey }
-import ./ways { is_shortest, length_along }
+import ./survey { Survey, is_added, is_gone }
+import ./ways { can_move, is_shortest, is_way, length_along }
 
 // The best route as things most likely are: with the real changes, and otherwise as planned.
 pub data Likely {
@@ -75,12 +77,35 @@ spec fn is_measured(trip: Trip, survey: Survey, width: Int) -> Bool {
     }
 }
 
+// Whether one of the cuts is an object, with a square of floor that the robot saw blocked.
+spec fn names_an_object(cuts: [Cut], survey: Survey) -> Bool {
+  any cut in cuts {
+    cut.patch < survey.patches.size
+      and survey.patches[cut.patch].kind is :object
+      and any square in survey.patches[cut.patch].squares { is_added(survey.overlay.cells, square) }
+  }
+}
+
+// Whether there's a way of the first length, and the second is greater or is none.
+spec fn is_shorter(first: Length?, second: Length?) -> Bool {
+  first is some(length) and (second is none or second is some(other) and length < other)
+}
+
+// Only what the robot saw can change a trip, and a trip that's worse says what cut it.
+spec fn is_explained(trip: Trip, survey: Survey) -> Bool {
+  (if is_shorter(trip.planned, trip.now?.length) { names_an_object(trip.cuts, survey) })
+    and if is_shorter(trip.now?.length, trip.planned) {
+      any square: Square { is_gone(survey.overlay.cells, square) }
+    }
+}
+
 // Returns a trip for each pair of stations.
 pub fn find(survey: Survey, stations: [Station], width: Width) -> List<Trip> {
   require stations.all(station => survey.overlay.cells.has(station.square))
 
   claim every trip in result { has_room_if_open(trip, survey, width) }
   claim every trip in result { is_measured(trip, survey, width) }
+  claim every trip in result { is_explained(trip, survey) }
   claim every second in 0..stations.size {
     every first in 0..second {
       any trip in result { trip.from == stations[first] and trip.to == stations[second] }
@@ -104,6 +129,7 @@ fn Site.trips_from(self, from: Station, goals: [Station]) -> List<Trip> {
 
   claim every trip in result { has_room_if_open(trip, @survey, @width) }
   claim every trip in result { is_measured(trip, @survey, @width) }
+  claim every trip in result { is_explained(trip, @survey) }
   claim result.size == goals.size
     and every index, trip in result { trip.from == from and trip.to == goals[index] }
 
@@ -111,22 +137,23 @@ fn Site.trips_from(self, from: Station, goals: [Station]) -> List<Trip> {
   sure_routes = @routes(confirmed, from, goals)
   var now = Search(@floor, likely, from.square), trips = List<Trip>()
   for index, to in goals {
-    trips.push(Trip {
-      from,
-      to,
-      planned: planned_routes[index].map(positions => length_of(positions)),
-      now: now.route_to(to.square).map(positions => @describe(positions)),
-      open: sure_routes[index].map(positions => {
-        route.confirm(@survey.overlay.cells, @width, positions, from.square, to.square)
-          else panic("the search keeps to squares that were seen free")
-      }),
-    })
+    invariant trips.size == index
+    invariant every at, trip in trips { @is_ready(trip, from, goals[at], planned_routes[at]) }
+
+    trips.push(
+      @measure(from, to, planned_routes[index], now.route_to(to.square), sure_routes[index])
+    )
   }
 
   @blame_alone(edit trips, edit now)
   has_impossible = trips.any(trip => trip.change() is :impossible)
   reopened_routes = if has_impossible { @routes(least_blocked, from, goals) } else { [] }
   for index, edit trip in trips {
+    invariant trips.size == goals.size
+    invariant every at, each in trips { @is_ready(each, from, goals[at], planned_routes[at]) }
+    invariant every at in 0..index { is_explained(trips[at], @survey) }
+
+    proof helped_by_what_went(trip, @survey, @width)
     match trip.change() {
       :longer(detour) => @blame_together(edit trip, planned_routes[index], detour)
       :impossible => @blame_together(edit trip, reopened_routes[index], 0)
@@ -135,6 +162,46 @@ fn Site.trips_from(self, from: Station, goals: [Station]) -> List<Trip> {
   }
 
   trips
+}
+
+spec fn Site.is_ready(
+  self,
+  trip: Trip,
+  from: Station,
+  to: Station,
+  planned: List<Square>?,
+) -> Bool {
+  trip.from == from
+    and trip.to == to
+    and has_room_if_open(trip, @survey, @width)
+    and is_measured(trip, @survey, @width)
+    and if planned is some(way) { trip.planned == length_along(way) }
+}
+
+fn Site.measure(
+  self,
+  from: Station,
+  to: Station,
+  planned: List<Square>?,
+  now: List<Square>?,
+  sure: List<Square>?,
+) -> Trip {
+  proved require is_answer(planned, @floor, on_plan, from.square, to.square)
+  proved require is_answer(now, @floor, likely, from.square, to.square)
+  proved require is_answer(sure, @floor, confirmed, from.square, to.square)
+
+  claim @is_ready(result, from, to, planned)
+
+  Trip {
+    from,
+    to,
+    planned: planned.map(positions => length_of(positions)),
+    now: now.map(positions => @describe(positions)),
+    open: sure.map(positions => {
+      route.confirm(@survey.overlay.cells, @width, positions, from.square, to.square)
+        else panic("the search keeps to squares that were seen free")
+    }),
+  }
 }
 
 fn Site.routes(self, rules: Rules, from: Station, goals: [Station]) -> List<List<Square>?> {
@@ -177,25 +244,60 @@ fn Site.blame_alone(self, edit trips: List<Trip>, edit now: Search) {
 // that stand on the planned route that they obstruct least, in equal shares.
 fn Site.blame_together(self, edit trip: Trip, planned_route: List<Square>?, detour: Length) {
   claim identical(trip, Trip { ..old trip, cuts: trip.cuts })
+  claim if planned_route is some(way)
+      and is_way(@survey, :planned, @width, way, trip.from.square, trip.to.square) {
+    is_way(@survey, :likely, @width, way, trip.from.square, trip.to.square)
+      or names_an_object(trip.cuts, @survey)
+  }
 
   positions = planned_route else panic("a trip that's cut has a route on the plan")
-  objects = @describe(positions).patches.filter(patch => @survey.patches[patch].kind is :object)
+  crossed = @describe(positions).patches
+  objects = crossed.filter(patch => @survey.patches[patch].kind is :object)
   for patch in objects {
     if not trip.cuts.any(cut => cut.patch == patch) {
       trip.cuts.push(Cut { patch, delay: detour / objects.size })
     }
   }
+
+  prove every patch in objects {
+    any cut in trip.cuts { cut.patch == patch }
+  }
+
+  proof if not names_an_object(trip.cuts, @survey)
+      and is_way(@survey, :planned, @width, positions, trip.from.square, trip.to.square) {
+    still_a_way(@survey, @width, positions, trip.from.square, trip.to.square, crossed, trip.cuts)
+  }
 }
 
 fn Site.describe(self, positions: [Square]) -> Likely {
   claim result.length == length_along(positions)
+  claim lists_crossed(result.patches, @survey, @width, positions)
 
   var patches = Set<Size>(), crosses_unseen = false
   for index, to in positions {
+    invariant every done in 0..index {
+      lists_swept(patches.keys(), @survey, @width, positions, done)
+    }
+
     from = positions[max(index - 1, 0)]
     for y in min(from.y, to.y)..max(from.y, to.y) + @width {
       for x in min(from.x, to.x)..max(from.x, to.x) + @width {
+        invariant every done in 0..index {
+          lists_swept(patches.keys(), @survey, @width, positions, done)
+        }
+
+        invariant every row in min(from.y, to.y)..max(from.y, to.y) + @width {
+          every column in min(from.x, to.x)..max(from.x, to.x) + @width {
+            if row < y or (row == y and column < x) {
+              lists_owner(patches.keys(), @survey, column, row)
+            }
+          }
+        }
+
+        spec before = patches.keys()
         if @survey.owners.at(Square { x, y }) is some(patch) { patches.add(patch) }
+        prove every patch in before { patches.keys().has(patch) }
+        prove lists_owner(patches.keys(), @survey, x, y)
         if @survey.overlay.cells.at(Square { x, y }).reading is :unseen { crosses_unseen = true }
       }
     }
