@@ -138,7 +138,6 @@ pub fn Floor.new(survey: Survey, robot_width: Width) -> Floor {
   stretch_covers(edit covers, width, stride)
   floor.covers = covers
   prove every outlook: Outlook { floor.shows_by(outlook, survey, robot_width) } by {
-    prove is_marked(floor, survey, outlook, squares)
     footprints_fit(floor, survey, robot_width, outlook, squares, rows)
   }
 
@@ -163,7 +162,6 @@ fn stretch_covers(edit covers: List<Covers>, width: Width, stride: Size) {
         == every step in 0..width { is_allowed_at(old covers, index + step * stride, outlook) }
     }
   } by {
-    masks(outlook)
     prove allows(covers[index], outlook)
       == is_within(old covers, index, width, stride, ~outlook.forbidden, either)
   }
@@ -214,7 +212,6 @@ fn stretch<T: Plain + Equal>(
     growth = min(span, width - span)
     spec before = values
     for index in 0..values.size - growth * stride {
-      invariant values.size == before.size
       invariant every at in 0..values.size {
         values[at]
           == if at < index { merge(before[at], before[at + growth * stride]) } else { before[at] }
@@ -263,15 +260,6 @@ pub fn Floor.positions_over(self, square: Square) -> List<Size> {
         is_done = corner.y < y or (corner.y == y and corner.x < x)
         if is_done and corner.x >= 0 and corner.y >= 0 and is_over(corner, @width, square) {
           @is_among(corner, positions)
-        }
-      }
-
-      invariant every position in positions {
-        any corner: Square {
-          corner.x >= 0
-            and corner.y >= 0
-            and is_over(corner, @width, square)
-            and position == @position(corner.x, corner.y)
         }
       }
 

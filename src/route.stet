@@ -133,15 +133,10 @@ pub fn OpenRoute.waypoints(self) -> List<Square> {
   for index in 1..positions.size {
     invariant 0 <= start < index and kept.last() == positions[start]
     invariant is_retraced(kept, positions[..start + 1])
-    invariant if index == positions.size { start == index - 1 }
     invariant if index < positions.size {
       every at in start..index + 1 {
         is_along(positions[start], positions[index], at - start, positions[at])
       }
-    }
-
-    invariant if index < positions.size {
-      steps_between(positions[start], positions[index]) == index - start
     }
 
     position = positions[index]

@@ -96,7 +96,6 @@ fn Search.settle(edit self, seeds: [Size], remember: fn(Entry)) {
   highest = unreached - (diagonal_step * @terrain.length_weight + @terrain.avoided_weight)
   var queue = Heap<Entry>()
   for index, position in seeds {
-    invariant identical(@terrain, old @terrain) and @station == old @station
     invariant if is_fresh {
       is_reachable(@terrain, @station, @costs) and is_queue(queue.items(), @costs)
     }
@@ -121,8 +120,8 @@ fn Search.settle(edit self, seeds: [Size], remember: fn(Entry)) {
     }
   }
 
+  // Each position is in the queue, or has no step from it that's a shortcut.
   while queue.pop(is_cheaper) is some(entry) {
-    invariant identical(@terrain, old @terrain) and @station == old @station
     invariant if is_fresh {
       is_reachable(@terrain, @station, @costs) and is_queue(queue.items(), @costs)
     }
@@ -140,12 +139,10 @@ fn Search.settle(edit self, seeds: [Size], remember: fn(Entry)) {
     }
 
     for index, step in grid.around {
-      invariant identical(@terrain, old @terrain) and @station == old @station
       invariant if is_fresh {
         is_reachable(@terrain, @station, @costs) and is_queue(queue.items(), @costs)
       }
 
-      invariant if is_fresh { has_started(@terrain, @station, @costs, seeds) }
       invariant if is_fresh {
         entry.position < @costs.size
           and entry.cost == @costs[entry.position]
@@ -211,6 +208,21 @@ fn Search.best_end(self, goal: Square) -> Size? {
 
   position = try @terrain.floor.positions_over(goal).min_by(position => @costs[position])
   if @costs[position] == unreached { none } else { position }
+}
+
+// A route is a way, and is the shortest unless avoiding comes first.
+pub spec fn is_answer(
+  found: List<Square>?,
+  floor: Floor,
+  rules: Rules,
+  from: Square,
+  to: Square,
+) -> Bool {
+  (survey, width) = (floor.survey, floor.robot_width)
+  way = found else return is_lower_bound(none, survey, rules.outlook, width, from, to)
+  is_way(survey, rules.outlook, width, way, from, to)
+    and (rules.avoids_first
+      or is_lower_bound(length_along(way), survey, rules.outlook, width, from, to))
 }
 
 // Returns the positions of the best route, from the station to a goal.

@@ -92,10 +92,6 @@ pub fn Survey.new(take overlay: Overlay, max_drift: Size) -> Survey {
         == if kinds.get(square) is some(some(found)) and Int(found) < index { 1 } else { 0 }
     }
 
-    invariant every patch in patches {
-      every square in patch.squares { kinds.has(square) and kinds.at(square) == patch.kind }
-    }
-
     patches.append(patches_of(kind, kinds))
   }
 

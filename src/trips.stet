@@ -137,7 +137,6 @@ fn Site.trips_from(self, from: Station, goals: [Station]) -> List<Trip> {
   sure_routes = @routes(confirmed, from, goals)
   var now = Search(@floor, likely, from.square), trips = List<Trip>()
   for index, to in goals {
-    invariant trips.size == index
     invariant every at, trip in trips { @is_ready(trip, from, goals[at], planned_routes[at]) }
 
     trips.push(
@@ -149,7 +148,6 @@ fn Site.trips_from(self, from: Station, goals: [Station]) -> List<Trip> {
   has_impossible = trips.any(trip => trip.change() is :impossible)
   reopened_routes = if has_impossible { @routes(least_blocked, from, goals) } else { [] }
   for index, edit trip in trips {
-    invariant trips.size == goals.size
     invariant every at, each in trips { @is_ready(each, from, goals[at], planned_routes[at]) }
     invariant every at in 0..index { is_explained(trips[at], @survey) }
 
@@ -275,10 +273,6 @@ fn Site.describe(self, positions: [Square]) -> Likely {
 
   var patches = Set<Size>(), crosses_unseen = false
   for index, to in positions {
-    invariant every done in 0..index {
-      lists_swept(patches.keys(), @survey, @width, positions, done)
-    }
-
     from = positions[max(index - 1, 0)]
     for y in min(from.y, to.y)..max(from.y, to.y) + @width {
       for x in min(from.x, to.x)..max(from.x, to.x) + @width {
@@ -297,7 +291,6 @@ fn Site.describe(self, positions: [Square]) -> Likely {
         spec before = patches.keys()
         if @survey.owners.at(Square { x, y }) is some(patch) { patches.add(patch) }
         prove every patch in before { patches.keys().has(patch) }
-        prove lists_owner(patches.keys(), @survey, x, y)
         if @survey.overlay.cells.at(Square { x, y }).reading is :unseen { crosses_unseen = true }
       }
     }

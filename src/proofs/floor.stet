@@ -1,13 +1,6 @@
 // Why merging along the rows, and then down the columns, gives what each footprint covers.
 part of floor
 
-// This is how `stretch`'s claim applies to an outlook.
-proof fn masks(outlook: Outlook) {
-  claim every covers: Covers {
-    allows(covers, outlook) == ((covers | ~outlook.forbidden) == ~outlook.forbidden)
-  }
-}
-
 spec fn is_allowed_at(values: [Covers], index: Int, outlook: Outlook) -> Bool {
   if 0 <= index < values.size { allows(values[index], outlook) }
 }
@@ -64,15 +57,13 @@ proof fn marked_at(
   require is_marked(floor, survey, outlook, squares), is_on_floor(survey, x, y)
   claim 0 <= floor.position(x, y) < squares.size
   claim allows(squares[floor.position(x, y)], outlook) == is_clear(survey, outlook, x, y)
-
-  prove floor.position(x, y) % floor.stride == x + 1
-    and floor.position(x, y) / floor.stride == y + 1
 }
 
 spec fn is_row_clear(survey: Survey, outlook: Outlook, width: Int, left: Int, y: Int) -> Bool {
   every x in left..left + width { is_clear(survey, outlook, x, y) }
 }
 
+// A run that goes past the end of its row takes in the border, which is never clear.
 proof fn row_fits(
   floor: Floor,
   survey: Survey,
@@ -89,20 +80,11 @@ proof fn row_fits(
     == is_row_clear(survey, outlook, floor.width, left, y)
 
   (position, border) = (floor.position(left, y), survey.overlay.cells.width)
-  marked_at(floor, survey, outlook, squares, left, y)
   if allows(rows[position], outlook) {
     prove every x in left..min(left + floor.width, border + 1) {
       is_clear(survey, outlook, x, y)
     } by {
       one_step(squares, rows, floor.width, 1, outlook, position, x - left)
-      marked_at(floor, survey, outlook, squares, x, y)
-    }
-
-    prove not is_clear(survey, outlook, border, y)
-  } else if is_row_clear(survey, outlook, floor.width, left, y) {
-    prove every step in 0..floor.width { is_allowed_at(squares, position + step * 1, outlook) } by {
-      prove is_clear(survey, outlook, left + step, y)
-      marked_at(floor, survey, outlook, squares, left + step, y)
     }
   }
 }
@@ -128,31 +110,8 @@ proof fn footprint_fits(
       is_row_clear(survey, outlook, floor.width, x, y)
     } by {
       one_step(rows, floor.covers, floor.width, floor.stride, outlook, position, y - top)
-      prove floor.position(x, y) == position + (y - top) * floor.stride
       row_fits(floor, survey, outlook, squares, rows, x, y)
     }
-
-    prove not is_clear(survey, outlook, x, border)
-    prove not is_row_clear(survey, outlook, floor.width, x, border)
-  } else if fits(survey, outlook, floor.width, x, top) {
-    prove every step in 0..floor.width {
-      is_allowed_at(rows, position + step * floor.stride, outlook)
-    } by {
-      prove is_clear(survey, outlook, x, top + step)
-      prove floor.position(x, top + step) == position + step * floor.stride
-      row_fits(floor, survey, outlook, squares, rows, x, top + step)
-    }
-  }
-}
-
-// A robot that fits is on the plan, so it's no wider.
-pub proof fn fits_inside(survey: Survey, outlook: Outlook, width: Width, x: Int, y: Int) {
-  claim if fits(survey, outlook, width, x, y) {
-    0 <= x and x + width <= survey.overlay.cells.width and 0 <= y < survey.overlay.cells.rows.size
-  }
-
-  if fits(survey, outlook, width, x, y) {
-    prove is_clear(survey, outlook, x, y) and is_clear(survey, outlook, x + width - 1, y)
   }
 }
 
@@ -176,7 +135,5 @@ proof fn footprints_fit(
     }
   } by {
     footprint_fits(floor, survey, outlook, squares, rows, x, y)
-    fits_inside(survey, outlook, robot_width, x, y)
-    fits_inside(survey, outlook, floor.width, x, y)
   }
 }

@@ -129,6 +129,7 @@ pub spec fn Search.has(self, square: Square) -> Bool {
   @terrain.floor.survey.overlay.cells.has(square)
 }
 
+// Whether every cost is final, on a floor that shows its survey.
 pub spec fn Search.is_finished(self) -> Bool {
   @terrain.is_right()
     and @has(@station)
@@ -152,21 +153,6 @@ spec fn Search.is_way(self, way: [Square], goal: Square) -> Bool {
 
 pub spec fn Search.is_answer(self, found: List<Square>?, goal: Square) -> Bool {
   is_answer(found, @terrain.floor, @terrain.rules, @station, goal)
-}
-
-// A route is a way, and is the shortest unless avoiding comes first.
-pub spec fn is_answer(
-  found: List<Square>?,
-  floor: Floor,
-  rules: Rules,
-  from: Square,
-  to: Square,
-) -> Bool {
-  (survey, width) = (floor.survey, floor.robot_width)
-  way = found else return is_lower_bound(none, survey, rules.outlook, width, from, to)
-  is_way(survey, rules.outlook, width, way, from, to)
-    and (rules.avoids_first
-      or is_lower_bound(length_along(way), survey, rules.outlook, width, from, to))
 }
 
 spec fn Search.is_cheapest_end(self, end: Size?, goal: Square) -> Bool {
@@ -197,23 +183,14 @@ proof fn open_at(terrain: Terrain, x: Int, y: Int) {
     and terrain.floor.position(x, y) / terrain.floor.stride == y + 1
   claim floors.allows(terrain.covers[terrain.floor.position(x, y)], terrain.rules.outlook)
     == terrain.fits(x, y)
-
-  prove terrain.floor.shows_by(
-    terrain.rules.outlook, terrain.floor.survey, terrain.floor.robot_width,
-  )
-  prove terrain.floor.is_open(terrain.rules.outlook, terrain.floor.position(x, y))
-    == terrain.fits(x, y)
 }
 
+// A robot that fits is on the plan, so it's no wider than the plan.
 proof fn inside(terrain: Terrain, corner: Square) {
   require terrain.is_right(), terrain.fits(corner.x, corner.y)
   claim terrain.floor.width == terrain.floor.robot_width
   claim 0 <= corner.x < terrain.floor.survey.overlay.cells.width
     and 0 <= corner.y < terrain.floor.survey.overlay.cells.rows.size
-
-  floors.fits_inside(
-    terrain.floor.survey, terrain.rules.outlook, terrain.floor.robot_width, corner.x, corner.y,
-  )
 }
 
 // A step has a price just if the robot can make that move.
@@ -231,9 +208,6 @@ proof fn priced(terrain: Terrain, from: Square, to: Square, step: Square) {
   open_at(terrain, to.x, to.y)
   open_at(terrain, from.x, to.y)
   open_at(terrain, to.x, from.y)
-  prove terrain.position(from) + terrain.down(step) == terrain.floor.position(from.x, to.y) by {
-    cases step.y
-  }
 
   merged(
     terrain.covers[terrain.position(to)],
@@ -253,8 +227,6 @@ proof fn merged(first: Covers, second: Covers, third: Covers, outlook: Outlook) 
 proof fn relaxed_by(terrain: Terrain, costs: [Int], from: Int, step: Square) {
   require is_relaxed(terrain, costs, from), is_step(step)
   claim is_no_shortcut(terrain, costs, from, step)
-
-  prove any index in 0..8 { grid.around[index] == step }
 }
 
 // The search reaches the end of any way, for no more than that way costs.
@@ -270,7 +242,6 @@ proof fn follows(search: Search, way: [Square]) {
       + (way.size - 1) * search.terrain.avoided_weight
 
   if way.size > 1 {
-    prove search.terrain.can_move(way[0], way[1])
     step = Square { x: way[1].x - way[0].x, y: way[1].y - way[0].y }
     priced(search.terrain, way[0], way[1], step)
     relaxed_by(search.terrain, search.costs, search.terrain.position(way[0]), step)
@@ -287,8 +258,6 @@ proof fn reaches(search: Search, way: [Square], goal: Square, end: Size?) {
 
   inside(search.terrain, way[0])
   open_at(search.terrain, way[0].x, way[0].y)
-  prove search.terrain.start_price(search.station, search.terrain.position(way[0])) is some(price)
-    and price <= search.terrain.avoided_weight
   follows(search, way)
   inside(search.terrain, way[way.size - 1])
 }
@@ -324,7 +293,6 @@ proof fn reached_fits(search: Search, corner: Square) {
   require is_reached(search.costs, search.terrain.position(corner))
   claim search.terrain.fits(corner.x, corner.y)
 
-  open_at(search.terrain, corner.x, corner.y)
   prove has_source(search.terrain, search.station, search.costs, search.terrain.position(corner))
 }
 
@@ -346,14 +314,7 @@ proof fn trace_begins(search: Search, goal: Square, end: Size, last: Square) {
   require search.terrain.position(last) == end, -1 <= last.x < search.terrain.floor.stride - 1
   claim search.is_trace([last], end, goal, end)
 
-  prove every corner: Square {
-    if 0 <= corner.x <= goal.x and end == search.terrain.position(corner) { corner == last }
-  } by {
-    same_corner(search.terrain, last, corner.x, corner.y)
-  }
-
   reached_fits(search, last)
-  inside(search.terrain, last)
 }
 
 proof fn trace_goes_on(
@@ -374,17 +335,10 @@ proof fn trace_goes_on(
   claim search.is_trace([previous] + way, search.terrain.position(previous), goal, end)
 
   inside(search.terrain, way[0])
-  prove search.terrain.position(previous)
-      == search.terrain.floor.position(way[0].x - step.x, way[0].y - step.y) by {
-    cases step.y
-  }
 
   same_corner(search.terrain, previous, way[0].x - step.x, way[0].y - step.y)
   reached_fits(search, previous)
   priced(search.terrain, previous, way[0], step)
-  prove search.costs[search.terrain.position(previous)] < search.costs[next]
-  prove length_along([previous] + way)
-    == length_along(way) + if step.x != 0 and step.y != 0 { 14 } else { 10 }
 }
 
 proof fn is_start(search: Search, position: Int) {
@@ -392,17 +346,12 @@ proof fn is_start(search: Search, position: Int) {
   require every step in grid.around { not search.is_tight(position, step) }
   claim search.terrain.start_price(search.station, position) is not none
 
-  prove has_source(search.terrain, search.station, search.costs, position)
   prove every index in 0..8 {
     not comes_by(search.terrain, search.costs, position, grid.around[index])
   } by {
     step = grid.around[index]
     from = position - search.terrain.down(step) - step.x
-    prove not search.is_tight(position, step)
-    if is_reached(search.costs, from) {
-      prove is_relaxed(search.terrain, search.costs, from)
-      prove is_no_shortcut(search.terrain, search.costs, from, step)
-    }
+    if is_reached(search.costs, from) { prove is_relaxed(search.terrain, search.costs, from) }
   }
 }
 
@@ -423,7 +372,6 @@ proof fn trace_ends(search: Search, goal: Square, end: Size, way: List<Square>, 
   is_start(search, position)
   inside(search.terrain, way[0])
   open_at(search.terrain, way[0].x, way[0].y)
-  prove search.is_way(way, goal)
   pigeonhole_in_range(way, corner => search.terrain.position(corner), 0, search.costs.size)
   if not search.terrain.rules.avoids_first {
     prove every other: List<Square> {

@@ -39,10 +39,6 @@ proof fn seen_to_differ(survey: Survey, square: Square) {
       and not is_clear(survey, :planned, square.x, square.y) {
     is_gone(survey.overlay.cells, square)
   }
-
-  if survey.owners.has(square) {
-    prove survey.owners.get(square) == some(owner_at(survey, square.x, square.y))
-  }
 }
 
 proof fn still_a_way(
