@@ -7,6 +7,8 @@
   door, so rule 8 is taken to win over rule 9.
 - **What if a doubled wall has under 6 squares in all, beside its doors?** It looks just like boxes,
   so it's taken for objects, which can cut a trip. That's safer for the robot, but is against rule 9.
+- **May unseen squares affect the verdict on a square that was seen?** Taken as yes. A ghost that's
+  mostly unseen leaves scraps, which are objects. Rule 1 is read as about the unseen square itself.
 
 ## Rules that must always hold
 1. A square that the robot didn't see is never reported as added or removed, and never makes a trip

@@ -99,25 +99,52 @@ another wall, or is a post that lines up with such a piece. That rule has limits
   least its own width from the corridor's end.
 - A passage between two solid blocks is a doorway in a thick wall.
 - A ghost that happens to fill a doorway from side to side is reported as a shut door.
+- If the alignment puts much of a door outside its doorway, it can pass for a ghost or a rough edge.
+  A trip that needs that door is then unconfirmed, and not impossible.
 
 Elsewhere, ghosts are judged by shape. A long, thin object along a wall looks like one, and so does
-a rack that's cut back a little. Scraps of a faint ghost are listed as small objects. A turned scan
-is rounded to the plan's squares, so add a square to the width if the robot needs a margin.
+a rack that's cut back a little. Scraps of a faint ghost are listed as small objects, and can cut a
+trip. So can the double of a wall that has under 6 squares beside its doors, or a ghost that turning
+has bent. A turned scan is rounded to the plan's squares, so add a square to the width if the robot
+needs a margin.
 
 ## What's proved, and what's tested
-These are about the scan once it's laid on the plan's squares.
+The proofs start from the two maps as they were read and the alignment that was chosen, and end
+before the report is worded. They're about runs that finish, and don't rule out a crash.
 
-- **Proved:** Every differing square is in exactly one patch, and no other square is in any. So no
-  unseen square is reported as added or removed. For trips, an unseen square is marked just as the
-  plan has it, and as in doubt. The search that reads those marks is only tested.
-- **Checked on every run,** by a check that's proved right and can't be skipped: an open route leads
-  from one station to the other, and at every step the whole footprint is on squares that were seen
-  free and aren't planned walls.
-- **Only tested:** reading the maps, finding the alignment, laying the scan on the plan without
-  losing a blocked square, telling ghosts from changes, the ranking and the wording. Lengths,
-  impossible trips and what cuts them are compared with a slow model on generated maps. Doors are only
-  tested too: in generated rooms, a shut door must be an object that stops the trip, and a doubled
-  wall with its door open must cut none.
+**Proved**
+- **Laying the scan.** Every square that the robot saw blocked lands blocked, even off the plan, and
+  no unseen square lands free. A square is laid as free or blocked only if the scan has that reading
+  there, which may be at a corner where two blocked squares meet. The arithmetic that says where a
+  square lands is only tested.
+- **Patches.** Every differing square is in exactly one patch, and no other square is in any. So no
+  unseen square is reported as added or removed.
+- **Trips.** Each pair of stations has a trip. Its lengths on the plan, now and by an open route are
+  each the shortest for the robot's whole footprint, and one is missing only if there's no such way.
+  This takes each patch's kind as given. src/ways.stet and `is_clear` in src/floor.stet say what a
+  way is.
+- **Unseen squares.** In the length for now, an unseen square counts just as the plan has it, and no
+  open route covers one. A trip that's longer or impossible names at least one object that was seen
+  blocked. One is shorter or newly possible only if the robot saw some solid to be free. What went
+  unseen can still affect whether a difference beside it is judged a ghost.
+- **Turning points.** Driving straight from each to the next gives back exactly the open route.
+
+**Checked on every run,** by a check that's proved right and can't be skipped: an open route leads
+from one station to the other, and at every step the whole footprint is on squares that were laid as
+free and aren't planned walls.
+
+**Only tested**
+- Reading the maps, the ranking, and the wording and printing of the report.
+- Finding the alignment, and the warnings. Generated symmetric buildings, and small parts of others,
+  are turned by any angle, and must be put in the right place or get a warning. The search can still
+  miss the right place, most of all for a tiny scan.
+- That blocked squares which touch are still joined once the scan is turned.
+- Telling ghosts from changes, in generated halls with doubled walls, pallets and moved racks.
+- Doors, in generated buildings of up to six rooms, both in place and turned by any angle. A shut
+  door must stop every trip that needs it, and a doubled wall with its doors open must cut none. If
+  the alignment is up to half a square off, the test is only that no open route passes a shut door.
+- Which objects are blamed for a trip, against a slow model on generated maps. Their shares of the
+  detour have only drawn examples.
 
 On four cores, a noisy 1,000 by 600 plan with 20 stations takes under 2 seconds, and a 4,000 by
 2,400 one takes about 45 seconds and 700 MB.
