@@ -187,13 +187,32 @@ test "doubled walls are ghosts and cut no trip, however short the stubs by their
   }
 }
 
+// A turned grid can skip a post that's one square wide, and then the scan shows that it has gone.
+fn has_lost_a_post(survey: Survey) -> Bool {
+  cells = survey.overlay.cells
+  survey.patches.any(patch => {
+    patch.kind is :opening
+      and patch.squares is [post]
+      and grid.sides.all(side => cells.get(post.plus(side))?.tile == :floor)
+  })
+}
+
 // Rounding can take a square from each end of a line, and add one to each side of a doorway.
-test "doubled walls cut no trip in a scan that's turned by any angle" (seed: Int) {
+fn expect_turned_doubles_harmless(seed: Int) {
   var rng = random.new(seed)
   building = random_building(edit rng, narrowest_door: 3, shortest_double: 8)
   trial = turned_at_random(edit rng, building.view([]))
   survey = Survey(Overlay(building.tiles, trial.scan, trial.pose), 3)
   for trip in trips.find(survey, building.stations, rng.between(1, 3)) {
     expect trip.change() is :same | :never_possible
+      or (trip.change() is :shorter(_) and has_lost_a_post(survey))
   }
+}
+
+test "doubled walls cut no trip in a scan that's turned by any angle" (seed: Int) {
+  expect_turned_doubles_harmless(seed)
+}
+
+test "doubled walls cut no trip in a turned scan that skips a post" {
+  expect_turned_doubles_harmless(70688225)
 }
