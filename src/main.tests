@@ -436,3 +436,40 @@ test "turning a scan tears no hole in a shut door" with scenarios {
       .ends_with("A to B   4.0    -  impossible  none   cut by P1\n")
   })
 }
+
+test "no open route crosses a thin strip that a turned scan didn't see" with scenarios {
+  plan = """
+    #######
+    #.....#
+    #.....#
+    #A...B#
+    #.....#
+    #.....#
+    #######
+    """
+  scan = """
+    ????##????
+    ???##.#???
+    ??##...#??
+    ?##.?...#?
+    ##...?...#
+    ?##...?.#?
+    ??##...#??
+    ???##.#???
+    ????##????
+    """
+  with_maps(plan, scan, () => {
+    expect run_command("plan scan -w 1 --pose 45,2.4,-3.2").stdout
+      .contains("A to B   4.0  4.0  same    unconfirmed  ")
+  })
+}
+
+// The gap between the two fences is one square wide, but their ends land three squares apart.
+test "turning a scan doesn't open a gap to a robot that's too wide for it" with scenarios {
+  plan = "......\n......\nA....B\n......\n......\n......"
+  scan = "{".....#......\n".repeat(5)}............\n{"......#.....\n".repeat(6)}"
+  with_maps(plan, scan, () => {
+    expect run_command("plan scan -w 2 --drift 0 --pose 20,-1.5,-4.1").stdout
+      .contains("A to B   4.0  4.0  same    unconfirmed  ")
+  })
+}
