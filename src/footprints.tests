@@ -1,0 +1,62 @@
+// Lays each open route on the turned scan itself, and not on its readings as they were rounded.
+import random
+import ./drawings { column, plan_of, random_drawing }
+import ./grid { Grid, Square }
+import ./overlay { Overlay }
+import ./plan { Station, Tile, is_solid }
+import ./pose { Point, Pose, center_of }
+import ./scan as scans
+import ./survey { Survey }
+import ./trips
+import ./warehouses { Trial, turned_at_random }
+
+// This shares no arithmetic with Placement.
+fn turn(point: Point, degrees: F64) -> Point {
+  angle = point.y.atan2(point.x) + degrees.to_radians()
+  Point { x: point.length() * angle.cos(), y: point.length() * angle.sin() }
+}
+
+// A blocked square whose center is on a planned solid is that solid, and ends where the plan says.
+fn has_room_at(point: Point, tiles: Grid<Tile>, trial: Trial) -> Bool {
+  Pose { degrees, shift } = trial.pose
+  source = turn(point.minus(shift), -degrees).square()
+  match trial.scan.get(source) else :unseen {
+    :free => true
+    :unseen => false
+    :blocked => tiles.get(point.square()) == :floor
+      and is_solid(tiles, turn(center_of(source), degrees).plus(shift).square())
+  }
+}
+
+// Returns points all over the rectangle that the footprint sweeps in one step.
+fn swept_points(from: Square, to: Square, width: Int) -> List<Point> {
+  parts = [-0.49, -0.25, 0.0, 0.25, 0.49]
+  var points = List<Point>()
+  for y in min(from.y, to.y)..max(from.y, to.y) + width {
+    for x in min(from.x, to.x)..max(from.x, to.x) + width {
+      for down in parts {
+        points.extend(parts.map(across => Point { x: F64(x) + across, y: F64(y) + down }))
+      }
+    }
+  }
+
+  points
+}
+
+test "at any turn, no part of an open route's footprint is blocked or unseen" (seed: Int) {
+  var rng = random.new(seed)
+  drawing = random_drawing(seed, 14, 10)
+  (tiles, width) = (plan_of(drawing).tiles, rng.between(1, 2))
+  trial = turned_at_random(edit rng, scans.parse(column(drawing, 1)))
+  floor = tiles.squares_where((_, tile) => tile is :floor)
+  stations = ["A", "B", "C", "D", "E"].filter_map(name => rng.choice(floor)
+    .map(square => Station { name, square }))
+  survey = Survey(Overlay(tiles, trial.scan, trial.pose), rng.below(4))
+  for trip in trips.find(survey, stations, width) {
+    open = trip.open else continue
+    for index, to in open.positions {
+      points = swept_points(open.positions[max(index - 1, 0)], to, width)
+      expect points.all(point => has_room_at(point, tiles, trial))
+    }
+  }
+}
