@@ -45,6 +45,9 @@
   The rest of a door may be one square outside the doorway, if most of its width is inside, and at
   least 3 squares of it.
 - A line that stands only in front of a shut door is no double of its wall.
+- A square of the plan is only partly free if a blocked or unseen square of the scan, or the space
+  beyond the scan's edge, covers any of it. A blocked square that lands on a planned solid doesn't
+  count against the floor beside it.
 - The robot's footprint is lined up with the plan, so it also holds a round robot of that diameter.
   A long robot should be given its diagonal.
 - The robot is at a station when any part of its footprint is over it.

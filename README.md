@@ -85,6 +85,10 @@ cuts a trip if clearing it alone would help, or if it's one of several that have
 unseen squares to be as planned. `route` takes nothing on trust: it's **open**, with its own length,
 only if there's a way that avoids everything unseen or in doubt, and **unconfirmed** if there isn't.
 
+A turned scan is rounded to the plan's squares, so a square can be **partly free**: it's laid as
+free, but something blocked or unseen covers a part of it. `now` may cross it, and no open route
+does. Where the scan shows a planned wall or rack, the plan says just where its edge is.
+
 A doorway that the robot saw blocked from one side to the other is always a new object, whatever its
 width, the wall's thickness or `--drift`. A doubled wall beside it is still a ghost, though in front
 of a door more than 6 wide some of that line may join the object.
@@ -105,8 +109,7 @@ another wall, or is a post that lines up with such a piece. That rule has limits
 Elsewhere, ghosts are judged by shape. A long, thin object along a wall looks like one, and so does
 a rack that's cut back a little. Scraps of a faint ghost are listed as small objects, and can cut a
 trip. So can the double of a wall that has under 6 squares beside its doors, or a ghost that turning
-has bent. A turned scan is rounded to the plan's squares, so add a square to the width if the robot
-needs a margin.
+has bent. An open route leaves no margin, so add to the width if the robot needs one.
 
 ## What's proved, and what's tested
 The proofs start from the two maps as they were read and the alignment that was chosen, and end
@@ -131,14 +134,15 @@ before the report is worded. They're about runs that finish, and don't rule out 
 
 **Checked on every run,** by a check that's proved right and can't be skipped: an open route leads
 from one station to the other, and at every step the whole footprint is on squares that were laid as
-free and aren't planned walls.
+wholly free and aren't planned walls.
 
 **Only tested**
 - Reading the maps, the ranking, and the wording and printing of the report.
 - Finding the alignment, and the warnings. Generated symmetric buildings, and small parts of others,
   are turned by any angle, and must be put in the right place or get a warning. The search can still
   miss the right place, most of all for a tiny scan.
-- That blocked squares which touch are still joined once the scan is turned.
+- That blocked squares which touch are still joined once the scan is turned, and which squares are
+  only partly free. Open routes on generated maps are compared with the turned scan itself.
 - Telling ghosts from changes, in generated halls with doubled walls, pallets and moved racks.
 - Doors, in generated buildings of up to six rooms, both in place and turned by any angle. A shut
   door must stop every trip that needs it, and a doubled wall with its doors open must cut none. If

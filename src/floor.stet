@@ -12,7 +12,7 @@ pub type Covers = u8
 const planned_solid: Covers = 1  // The plan has no floor here.
 const solid: Covers = 2          // The same, less what the robot saw to have gone.
 pub const object: Covers = 4
-pub const doubt: Covers = 8  // The robot didn't see this free, or it's a planned wall.
+pub const doubt: Covers = 8  // The robot didn't see all of this free, or it's a planned wall.
 const off_plan: Covers = planned_solid | solid | doubt
 
 // The three ways to see the building: as it's planned, as it most likely is now, and by only what
@@ -27,9 +27,13 @@ pub table Outlook | forbidden: Covers {
 pub spec fn is_clear(survey: Survey, outlook: Outlook, x: Int, y: Int) -> Bool {
   cells = survey.overlay.cells
   if not (0 <= y < cells.rows.size and 0 <= x < cells.width) { return false }
-  Cell { tile, reading } = cells.rows[y][x]
+  Cell { tile, reading, is_partly_free } = cells.rows[y][x]
   if outlook is :planned { return tile is :floor }
-  if outlook is :confirmed and (reading is not :free or tile is :wall | :outside) { return false }
+  if outlook is :confirmed
+      and (reading is not :free or is_partly_free or tile is :wall | :outside) {
+    return false
+  }
+
   if reading is :unseen { return tile is :floor }
   match kind_at(survey, x, y) {
     some(:object) => false
@@ -69,7 +73,10 @@ fn covers_at(survey: Survey, square: Square) -> Covers {
 
   cell = survey.overlay.cells.get(square) else return off_plan
   var covers: Covers = if cell.tile is :floor { 0 } else { planned_solid | solid }
-  if cell.reading is not :free or cell.tile is :wall | :outside { covers |= doubt }
+  if cell.reading is not :free or cell.is_partly_free or cell.tile is :wall | :outside {
+    covers |= doubt
+  }
+
   owner = survey.owners.at(square) else return covers
   match survey.patches[owner].kind {
     :object => covers | object

@@ -470,6 +470,21 @@ test "turning a scan doesn't open a gap to a robot that's too wide for it" with 
   scan = "{".....#......\n".repeat(5)}............\n{"......#.....\n".repeat(6)}"
   with_maps(plan, scan, () => {
     expect run_command("plan scan -w 2 --drift 0 --pose 20,-1.5,-4.1").stdout
-      .contains("A to B   4.0  4.0  same    unconfirmed  ")
+      .ends_with("A to B   4.0  4.0  same    unconfirmed  shortest way crosses partly free floor\n")
+  })
+}
+
+test "a turned scan of the planned walls leaves room for a robot that just fits" with scenarios {
+  plan = "#######\n#A....#\n#.....#\n#....B#\n#######"
+  scan = """
+    ######?
+    #.....#
+    #.....#
+    #.....#
+    ######?
+    """
+  with_maps(plan, scan, () => {
+    expect run_command("plan scan -w 3 --pose 10,0.59,-0.39").stdout
+      .ends_with("A to B   2.0  2.0  same    open, 2.0  -\n")
   })
 }

@@ -1,11 +1,15 @@
 // The scan, redrawn on the plan's squares.
 import ./grid { Grid, Square }
-import ./plan { Tile }
+import ./plan { Tile, is_solid }
 import ./pose { Placement, Pose }
 import ./scan { Reading }
 
 // What the plan and the robot each say about one square.
-pub data Cell { tile: Tile, reading: Reading }
+pub data Cell {
+  tile: Tile,
+  reading: Reading,
+  is_partly_free: Bool = false,  // It's laid as free, but some of it was blocked or unseen.
+}
 
 pub data Overlay {
   cells: Grid<Cell>,
@@ -134,6 +138,32 @@ fn land(tiles: Grid<Tile>, scan: Grid<Reading>, placement: Placement) -> Landing
   landing
 }
 
+// A turned or shifted square of the scan spills over the one that it lands on. Returns whether one
+// that isn't free covers some of a square of the plan.
+fn is_spilled_on(
+  tiles: Grid<Tile>,
+  scan: Grid<Reading>,
+  placement: Placement,
+  target: Square,
+) -> Bool {
+  nearest = placement.onto_scan(target)
+  for y in nearest.y - 1..=nearest.y + 1 {
+    for x in nearest.x - 1..=nearest.x + 1 {
+      source = Square { x, y }
+      reading = scan.get(source) else :unseen
+      if reading is :free or not placement.overlaps(source, target) { continue }
+
+      // The plan says just where its own walls and racks meet its floor.
+      is_planned = reading is :blocked
+        and tiles.at(target) is :floor
+        and is_solid(tiles, placement.onto_plan(source))
+      if not is_planned { return true }
+    }
+  }
+
+  false
+}
+
 pub fn Overlay.new(tiles: Grid<Tile>, scan: Grid<Reading>, pose: Pose) -> Overlay {
   claim every square: Square { result.cells.get(square)?.tile == tiles.get(square) }
 
@@ -161,7 +191,8 @@ pub fn Overlay.new(tiles: Grid<Tile>, scan: Grid<Reading>, pose: Pose) -> Overla
   landing = land(tiles, scan, placement)
   cells = tiles.map((square, tile) => {
     reading = landing.readings.at(square) else scan.get(placement.onto_scan(square)) else :unseen
-    Cell { tile, reading }
+    is_partly_free = reading is :free and is_spilled_on(tiles, scan, placement, square)
+    Cell { tile, reading, is_partly_free }
   })
 
   Overlay { cells, blocked_beyond: landing.blocked_beyond }

@@ -105,3 +105,20 @@ test "every reading of a crowded scan lands where it was seen, and none is made 
     expect targets.all(target => sources.any(source => distance(pose, source, target) < reach))
   }
 }
+
+test "a square is partly free only beside one that isn't free, in a scan that's not lined up" (
+  seed: Int,
+) {
+  Laid { scan, pose, overlay } = random_laid(seed)
+  placement = pose.placement()
+  for target in overlay.cells.squares_where((_, cell) => cell.is_partly_free) {
+    nearest = placement.onto_scan(target)
+    expect (grid.around[..] + [Square { x: 0, y: 0 }]).any(step => {
+      scan.get(nearest.plus(step)) != :free and distance(pose, nearest.plus(step), target) < 1.42
+    })
+  }
+
+  lined_up = Pose { degrees: 90.0 * F64(seed % 4), shift: Point { x: 8.0, y: 7.0 } }
+  cells = Overlay(overlay.cells.map((_, cell) => cell.tile), scan, lined_up).cells
+  expect cells.squares_where((_, cell) => cell.is_partly_free).is_empty()
+}

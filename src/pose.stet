@@ -96,3 +96,12 @@ pub fn Placement.corner_onto_plan(self, square: Square) -> Square {
 pub fn Placement.onto_scan(self, square: Square) -> Square {
   @rotation.reversed().apply(center_of(square).minus(@shift)).square()
 }
+
+// Whether a square of the scan covers some of a square of the plan, and doesn't only touch it.
+pub fn Placement.overlaps(self, source: Square, target: Square) -> Bool {
+  // Two squares are apart only if they're apart along a side of one of them.
+  on_plan = @move(center_of(source)).minus(center_of(target))
+  on_scan = @rotation.reversed().apply(on_plan)
+  reach = (1.0 + @rotation.cos.abs() + @rotation.sin.abs()) / 2.0
+  [on_plan.x, on_plan.y, on_scan.x, on_scan.y].all(distance => distance.abs() < reach)
+}

@@ -159,6 +159,7 @@ fn Findings.reasons(self, trip: Trip) -> Text {
       and trip.open.map(open => length_of(open.positions)) != likely.length {
     var doubts = List<Text>()
     if likely.crosses_unseen { doubts.push("unseen floor") }
+    if likely.crosses_partly_free { doubts.push("partly free floor") }
     doubtful = likely.patches.filter(patch => ranking.is_doubtful(@patches[patch].kind))
     named = doubtful.filter(patch => trip.open is none or @patches[patch].kind is not :rough_edge)
     if named.size < doubtful.size { doubts.push("rough edges") }

@@ -6,9 +6,11 @@ import ./overlay { Cell }
 
 pub type Width = Int where it >= 1
 
-// The robot saw that this square is free, and it's indoors. A planned wall doesn't count even if it
-// was seen free, since it may be glass.
-fn is_confirmed(cell: Cell) -> Bool { cell.reading is :free and cell.tile is :floor | :shelving }
+// The robot saw that all of this square is free, and it's indoors. A planned wall doesn't count
+// even if it was seen free, since it may be glass.
+fn is_confirmed(cell: Cell) -> Bool {
+  cell.reading is :free and not cell.is_partly_free and cell.tile is :floor | :shelving
+}
 
 // Only `confirm` makes one, so a report can't call any other route open.
 pub type OpenRoute { pub readonly positions: List<Square> }
@@ -29,6 +31,7 @@ spec fn is_seen_free(cells: Grid<Cell>, x: Int, y: Int) -> Bool {
   0 <= y < cells.rows.size
     and 0 <= x < cells.rows[y].size
     and cells.rows[y][x].reading is :free
+    and not cells.rows[y][x].is_partly_free
     and cells.rows[y][x].tile is not :wall
     and cells.rows[y][x].tile is not :outside
 }

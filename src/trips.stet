@@ -14,6 +14,7 @@ import ./ways { can_move, is_shortest, is_way, length_along }
 pub data Likely {
   length: Length,
   crosses_unseen: Bool,
+  crosses_partly_free: Bool,
   patches: List<Size>,  // those that it drives over
 }
 
@@ -271,7 +272,7 @@ fn Site.describe(self, positions: [Square]) -> Likely {
   claim result.length == length_along(positions)
   claim lists_crossed(result.patches, @survey, @width, positions)
 
-  var patches = Set<Size>(), crosses_unseen = false
+  var patches = Set<Size>(), crosses_unseen = false, crosses_partly_free = false
   for index, to in positions {
     from = positions[max(index - 1, 0)]
     for y in min(from.y, to.y)..max(from.y, to.y) + @width {
@@ -291,10 +292,17 @@ fn Site.describe(self, positions: [Square]) -> Likely {
         spec before = patches.keys()
         if @survey.owners.at(Square { x, y }) is some(patch) { patches.add(patch) }
         prove every patch in before { patches.keys().has(patch) }
-        if @survey.overlay.cells.at(Square { x, y }).reading is :unseen { crosses_unseen = true }
+        cell = @survey.overlay.cells.at(Square { x, y })
+        if cell.reading is :unseen { crosses_unseen = true }
+        if cell.is_partly_free { crosses_partly_free = true }
       }
     }
   }
 
-  Likely { length: length_of(positions), crosses_unseen, patches: patches.keys() }
+  Likely {
+    length: length_of(positions),
+    crosses_unseen,
+    crosses_partly_free,
+    patches: patches.keys(),
+  }
 }
