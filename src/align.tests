@@ -2,7 +2,7 @@ import random
 import ./grid { Square }
 import ./plan as plans
 import ./scan as scans
-import ./warehouses { Trial, scan_of, turned_at_random, view_of, warehouse }
+import ./warehouses { Trial, scan_of, turned, turned_at_random, view_of, warehouse }
 
 // Returns how far the found pose puts a square that was seen from where it belongs, at most.
 fn worst_error(trial: Trial, found: Pose) -> F64 {
@@ -101,4 +101,62 @@ test "a scan of any small part is put in the right place, or has a rival" {
   trial = turned_at_random(edit rng, part)
   alignment = find(tiles, trial.scan)
   expect worst_error(trial, alignment.pose) <= 3.0 or alignment.rival is not none
+}
+
+// The robot sees a square part of the building. Its grid has this many more columns, all unseen.
+fn scan_of_part(
+  edit rng: random.Rng,
+  tiles: Grid<Tile>,
+  side: Size,
+  unused_columns: Size,
+) -> Trial {
+  corner = Square {
+    x: rng.between(0, min(tiles.width, 300) - side),
+    y: rng.between(0, tiles.height() - side),
+  }
+
+  view = view_of(tiles)
+  part = unseen_scan(side, side).map((square, _) => view.at(square.plus(corner)))
+  Trial { scan, pose } = if rng.chance(0.5) {
+    turned_at_random(edit rng, part)
+  } else {
+    turned(part, 90.0 * F64(rng.below(4)))
+  }
+
+  Trial {
+    scan: unseen_scan(scan.width + unused_columns, scan.height())
+      .map((square, unseen) => scan.get(square) else unseen),
+    pose: Pose { ..pose, shift: pose.shift.plus(center_of(corner)) },
+  }
+}
+
+fn unseen_scan(width: Size, height: Size) -> Grid<Reading> {
+  scans.parse("{"?".repeat(width)}\n".repeat(height))
+}
+
+fn is_placed_or_warned(seed: Int, plan_width: Size, unused_columns: Size) -> Bool {
+  var rng = random.new(seed)
+  tiles = warehouse(seed, plan_width, 50)
+  trial = scan_of_part(edit rng, tiles, rng.between(25, 40), unused_columns)
+  alignment = find(tiles, trial.scan)
+  worst_error(trial, alignment.pose) <= 3.0 or alignment.rival is not none
+}
+
+test "a scan with a wide unseen margin, or of a long building, isn't misplaced without a warning" {
+  (seed, plan_width, unused_columns) = each((81, 100, 3000), (89, 2100, 0), (45, 1200, 0))
+  expect is_placed_or_warned(seed, plan_width, unused_columns)
+}
+
+test "a scan that could slide along its aisles has a rival" {
+  gaps = [23, 52, 80, 84]
+  tiles = warehouse(0, 100, 58).map((square, tile) => {
+    if tile is :wall { return Tile.wall }
+    gap = gaps.get(square.y / 10 - 1) else return :floor
+    is_rack = square.y % 10 < 2 and 6 <= square.x < 94 and not gap <= square.x < gap + 5
+    if is_rack { :shelving } else { :floor }
+  })
+
+  view = view_of(tiles)
+  scan = unseen_scan(28, 30).map((square, _) => view.at(square.plus(Square { x: 27, y: 22 })))
+  expect find(tiles, scan).rival is not none
 }
