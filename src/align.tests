@@ -124,10 +124,14 @@ fn scan_of_part(
   }
 
   Trial {
-    scan: unseen_scan(scan.width + unused_columns, scan.height())
-      .map((square, unseen) => scan.get(square) else unseen),
+    scan: widened(scan, unused_columns),
     pose: Pose { ..pose, shift: pose.shift.plus(center_of(corner)) },
   }
+}
+
+fn widened(scan: Grid<Reading>, columns: Size) -> Grid<Reading> {
+  unseen_scan(scan.width + columns, scan.height())
+    .map((square, unseen) => scan.get(square) else unseen)
 }
 
 fn unseen_scan(width: Size, height: Size) -> Grid<Reading> {
@@ -159,4 +163,16 @@ test "a scan that could slide along its aisles has a rival" {
   view = view_of(tiles)
   scan = unseen_scan(28, 30).map((square, _) => view.at(square.plus(Square { x: 27, y: 22 })))
   expect find(tiles, scan).rival is not none
+}
+
+test "a part of a building of any length is put in the right place, or has a rival" {
+  seed = each(0..60)
+  expect is_placed_or_warned(seed, plan_width: 50 + 50 * seed, unused_columns: 0)
+}
+
+test "a margin of unseen squares doesn't change where a scan is put" (seed: Int, margin: u16) {
+  var rng = random.new(seed)
+  tiles = warehouse(seed, 70, 50)
+  Trial { scan, .. } = scan_of_part(edit rng, tiles, rng.between(25, 40), unused_columns: 0)
+  expect find(tiles, widened(scan, 1 + Int(margin) % 5000)) == find(tiles, scan)
 }
