@@ -28,6 +28,8 @@
 - The fit is the share of the scan's wall edges that lie on the plan's solids, beyond what chance
   gives. Below 35% the alignment is refused, and below 70% the report warns. `--pose` is never
   refused.
+- The search tries each place that puts the middle of the scan's walls on the plan, or within 200
+  squares of it. Unseen squares have no say in it.
 - If a pose more than 3 squares away scores within 1%, the report warns and names it. For a scan
   with under 625 edges that's 25% over the root of their number, so 5% for 25. Of poses that tie,
   the one with the smaller turn is used, and then the smaller shift.

@@ -138,9 +138,9 @@ wholly free and aren't planned walls.
 
 **Only tested**
 - Reading the maps, the ranking, and the wording and printing of the report.
-- Finding the alignment, and the warnings. Generated symmetric buildings, and small parts of others,
-  are turned by any angle, and must be put in the right place or get a warning. The search can still
-  miss the right place, most of all for a tiny scan.
+- Finding the alignment, and the warnings. Generated symmetric buildings, and small parts of others
+  up to 3,000 squares long, are turned by any angle, and must be put in the right place or get a
+  warning. The search can still miss the right place, most of all for a tiny scan.
 - That blocked squares which touch are still joined once the scan is turned, and which squares are
   only partly free. Open routes on generated maps are compared with the turned scan itself.
 - Telling ghosts from changes, in generated halls with doubled walls, pallets and moved racks.

@@ -1,12 +1,13 @@
 // Finds the turn and the shift that lay a scan on the plan, with no first guess.
 import parallel
+import ./clusters { Bounds }
 import ./directions
 import ./fit { Landmarks }
-import ./grid { Grid }
+import ./grid { Grid, Square }
 import ./plan { Tile }
 import ./pose { Point, Pose, Rotation, center_of }
 import ./scan { Reading }
-import ./shifts { Targets }
+import ./shifts { Tally, Target }
 
 // A rival is another pose that fits about as well, as in a symmetric building.
 pub data Alignment { pose: Pose, percent: Int, rival: Pose? }
@@ -17,8 +18,10 @@ pub type Failure = no_walls | poor_fit(Alignment)
 pub const lowest_percent = 35
 
 // These bound the work, and not the size of a map.
-const most_vote_squares = 1000
-const votes_for_each_turn = 100_000_000
+const work_for_each_turn = 100_000_000
+const fewest_points = 500
+const most_points = 2000
+const widest_margin = 200
 
 // A small scan fits in many places, but is quick to score, so it gets more guesses.
 const fewest_guesses = 48
@@ -36,10 +39,8 @@ const same_pose_distance = 3.0
 
 pub fn find(tiles: Grid<Tile>, scan: Grid<Reading>) -> Alignment {
   landmarks = Landmarks.of(tiles, scan) else fail Failure.no_walls
-  longest_side = max(max(tiles.width, tiles.height()), max(scan.width, scan.height()))
-  scale = F64(longest_side.ceil_div(most_vote_squares))
-  var results = parallel.map(guesses(landmarks, scale), guess => {
-    refined = tidied(landmarks, landmarks.refine(guess, first_step: scale))
+  var results = parallel.map(guesses(landmarks, tiles), guess => {
+    refined = tidied(landmarks, landmarks.refine(guess))
     (landmarks.score(refined), refined)
   })
 
@@ -66,22 +67,45 @@ pub fn measure(tiles: Grid<Tile>, scan: Grid<Reading>, given: Pose) -> Alignment
   Alignment { pose: given, percent: Landmarks.of(tiles, scan)?.percent(given) else 0, rival: none }
 }
 
-// Returns at least one rough pose, the most promising first.
-fn guesses(landmarks: Landmarks, scale: F64) -> List<Pose> {
-  targets = Targets(landmarks.faces.map(center_of), scale)
-  voter_count = (votes_for_each_turn / landmarks.faces.size).clamp(500, shifts.most_voters)
-  voters = landmarks.edges.first_items(voter_count)
+// Returns at least one rough pose, the most promising first. Each is scored as `Landmarks.score`
+// would, but with fewer points, and with each rounded to a square.
+fn guesses(landmarks: Landmarks, tiles: Grid<Tile>) -> List<Pose> {
+  faces = Target(landmarks.closeness)
+  floor = Target(tiles.map((_, tile) => if tile is :floor { fit.full_score } else { 0 }))
+  corner_count = faces.corner_count() + floor.corner_count()
+  point_count = (work_for_each_turn / corner_count).clamp(fewest_points, most_points)
+  edges = landmarks.edges.first_items(point_count)
+  free = landmarks.free.first_items(point_count)
+
+  // The scan is turned about its middle, which may land anywhere on the plan or near it.
+  middle = center_of(landmarks.middle.square())
+  margin = min(pose.round_down(landmarks.radius) + 1, widest_margin)
+  places = Bounds {
+    low: Square { x: -margin, y: -margin },
+    high: Square { x: tiles.width + margin, y: tiles.height() + margin },
+  }
+
   count = (points_for_all_guesses / landmarks.point_count()).clamp(fewest_guesses, most_guesses)
   turns = directions.likely_turns(fit.sample(landmarks.faces), landmarks.edges)
   peaks_by_turn = parallel.map(turns, degrees => {
     rotation = Rotation(degrees)
-    targets.peaks(voters.map(point => rotation.apply(point)), count / 4)
-      .map(peak => (peak.votes, Pose { degrees, shift: peak.shift }))
+    var tally = Tally(places)
+
+    // These weights make all the edges count for as much as all the free squares.
+    tally.add(turned_about(middle, rotation, edges), faces, weight: free.size)
+    tally.add(turned_about(middle, rotation, free), floor, weight: edges.size)
+    tally.peaks(count / 4).map(peak => {
+      (peak.score, Pose { degrees, shift: center_of(peak.shift).minus(rotation.apply(middle)) })
+    })
   })
 
   var peaks = peaks_by_turn.flat_map(found => found)
-  peaks.sort_by(((votes, _)) => -votes)
+  peaks.sort_by(((score, _)) => -score)
   peaks.first_items(count).map(((_, guess)) => guess)
+}
+
+fn turned_about(middle: Point, rotation: Rotation, points: [Point]) -> List<Square> {
+  points.map(point => rotation.apply(point.minus(middle)).square())
 }
 
 // Rounds a pose so that it prints briefly. One that puts each edge in the same square as a quarter

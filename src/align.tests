@@ -170,9 +170,10 @@ test "a part of a building of any length is put in the right place, or has a riv
   expect is_placed_or_warned(seed, plan_width: 50 + 50 * seed, unused_columns: 0)
 }
 
-test "a margin of unseen squares doesn't change where a scan is put" (seed: Int, margin: u16) {
+test "a margin of unseen squares doesn't change where a scan is put" {
+  seed = each(0..10)
   var rng = random.new(seed)
   tiles = warehouse(seed, 70, 50)
   Trial { scan, .. } = scan_of_part(edit rng, tiles, rng.between(25, 40), unused_columns: 0)
-  expect find(tiles, widened(scan, 1 + Int(margin) % 5000)) == find(tiles, scan)
+  expect find(tiles, widened(scan, rng.between(1, 5000))) == find(tiles, scan)
 }

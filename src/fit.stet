@@ -19,11 +19,11 @@ pub fn sample(squares: [Square]) -> List<Point> {
 pub type Landmarks {
   pub readonly faces: List<Square>,
   pub readonly edges: List<Point>,
-  free: List<Point>,
-  middle: Point,  // of the edges
-  radius: F64,
+  pub readonly free: List<Point>,
+  pub readonly middle: Point,  // of the edges
+  pub readonly radius: F64,
+  pub readonly closeness: Grid<u8>,
   tiles: Grid<Tile>,
-  closeness: Grid<F64>,
 } where not faces.is_empty(), not edges.is_empty(), not free.is_empty()
 
 // Returns none if either map has no wall with floor beside it.
@@ -38,18 +38,20 @@ pub fn Landmarks.of(tiles: Grid<Tile>, scan: Grid<Reading>) -> Landmarks? {
   middle = pose.middle_of(edges)
   radius = max(pose.radius_of(edges, middle), 1.0)
   closeness = closeness_to(faces, tiles)
-  Landmarks { faces, edges, free, middle, radius, tiles, closeness }
+  Landmarks { faces, edges, free, middle, radius, closeness, tiles }
 }
 
 // The work of scoring a pose grows with this.
 pub fn Landmarks.point_count(self) -> Int { @edges.size + @free.size }
 
+pub const full_score: u8 = 10
+
 // What an edge scores at 0, 1 and 2 squares from a face. The slope draws a pose in, and the sharp
 // peak keeps a ghost from pulling it halfway between two copies of a wall.
-const closeness_by_distance = [1.0, 0.4, 0.1]
+const closeness_by_distance: [u8; 3] = [full_score, 4, 1]
 
-fn closeness_to(faces: [Square], tiles: Grid<Tile>) -> Grid<F64> {
-  var closeness = tiles.map((_, _) => 0.0)
+fn closeness_to(faces: [Square], tiles: Grid<Tile>) -> Grid<u8> {
+  var closeness = tiles.map((_, _) => u8(0))
   for face in faces {
     for y in -2..=2 {
       for x in -2..=2 {
@@ -84,7 +86,7 @@ fn average(points: [Point], at: Pose, value_at: fn(Square) -> F64) -> F64 {
 // The score is 1 if every edge is on a face and every free square is on the floor. It's only for
 // comparing poses.
 pub fn Landmarks.score(self, at: Pose) -> F64 {
-  average(@edges, at, square => @closeness.get(square) else 0.0)
+  average(@edges, at, square => F64(@closeness.get(square) else 0)) / F64(full_score)
     - average(@free, at, square => if @tiles.get(square) == :floor { 0.0 } else { 1.0 })
 }
 
@@ -124,9 +126,10 @@ pub fn Landmarks.turned(self, at: Pose, degrees: F64) -> Pose {
   Pose { degrees, shift: at.placement().move(@middle).minus(Rotation(degrees).apply(@middle)) }
 }
 
-// Nudges the pose for as long as that helps, in steps that shrink from `first_step` squares.
-pub fn Landmarks.refine(self, start: Pose, first_step: F64) -> Pose {
-  var best = start, best_score = @score(start), step = first_step
+// Nudges the pose for as long as that helps, in steps that shrink. A first guess at the turn is
+// further out at the ends of a larger scan, so that starts with longer steps.
+pub fn Landmarks.refine(self, start: Pose) -> Pose {
+  var best = start, best_score = @score(start), step = (@radius / 500.0).ceil()
   while step > 0.02 {
     turn = (step / @radius).to_degrees()
     nudged = grid.sides.map(side => {

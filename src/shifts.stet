@@ -1,76 +1,97 @@
-// Finds the shifts worth trying for a scan that's already turned.
+// Finds the places worth trying for a scan that's already turned.
 //
-// Each pair of a scan point and a plan point votes for the shift that brings them together. Racks
-// repeat, so many shifts do well, and the caller gets several.
-import ./clusters
-import ./grid { Square }
-import ./pose { Point }
+// Racks repeat, and a few squares may be all that tells one aisle from another. So this scores
+// every whole shift, on the plan's own squares. That's quick because a plan is mostly rectangles: a
+// point is compared only with the corners where the plan's values change, and running sums fill in
+// the rest.
+import ./clusters { Bounds }
+import ./grid { Grid, Square }
 
-// A vote is counted in a u16, and smoothing multiplies it by up to 16.
-pub const most_voters = 2000
+data Corner { x: Int, change: Int }
 
-pub data Peak { shift: Point, votes: Int }
+// What a point scores on each square, which is the sum of the corners above it and to its left.
+// Off the grid that's 0.
+pub type Target { rows: List<List<Corner>> }
 
-// The plan's points on a grid whose squares are `scale` times as wide.
-pub type Targets { scale: F64, squares: List<Square> } where not squares.is_empty()
+pub fn Target.new(values: Grid<u8>) -> Target {
+  rows = List.filled_by(values.height() + 1, y => {
+    var corners = List<Corner>(), before = 0
+    for x in 0..=values.width {
+      rise = value_at(values, x, y) - value_at(values, x, y - 1)
+      if rise != before { corners.push(Corner { x, change: rise - before }) }
+      before = rise
+    }
 
-fn coarse(point: Point, scale: F64) -> Square {
-  Point { x: point.x / scale, y: point.y / scale }.square()
+    corners
+  })
+
+  Target { rows }
 }
 
-pub fn Targets.new(points: [Point], scale: F64) -> Targets {
-  require not points.is_empty()
+fn value_at(values: Grid<u8>, x: Int, y: Int) -> Int { values.get(Square { x, y }) else 0 }
 
-  Targets { scale, squares: Set.of(points.map(point => coarse(point, scale))).keys() }
+// The work of adding a point grows with this.
+pub fn Target.corner_count(self) -> Int { @rows.sum(corners => corners.size) }
+
+// The score of each shift in a rectangle, row by row. Like a target, it's kept as changes.
+pub type Tally { low: Square, width: Size, height: Size, changes: List<i32> }
+
+pub fn Tally.new(shifts: Bounds) -> Tally {
+  (width, height) = (shifts.high.x - shifts.low.x + 1, shifts.high.y - shifts.low.y + 1)
+  Tally { low: shifts.low, width, height, changes: List.filled(width * height, i32(0)) }
 }
 
-// Returns up to `count` shifts that do better than those around them, the best first.
-pub fn Targets.peaks(self, points: [Point], count: Size) -> List<Peak> {
-  require 1 <= points.size <= most_voters
-
-  voters = points.map(point => coarse(point, @scale))
-  (from, to) = (clusters.bounds(voters), clusters.bounds(@squares))
-
-  // The table has a row for each y of a shift, and an empty border that's two squares wide.
-  origin = to.low.minus(from.high).minus(Square { x: 2, y: 2 })
-  far_corner = to.high.minus(from.low).minus(origin)
-  width = far_corner.x + 3
-  var votes = List.filled(width * (far_corner.y + 3), u16(0))
-  target_offsets = @squares.map(square => (square.y - origin.y) * width + square.x - origin.x)
-  for voter in voters {
-    voter_offset = voter.y * width + voter.x
-    for offset in target_offsets { votes[offset - voter_offset] += 1 }
-  }
-
-  smooth(edit votes, 1)
-  smooth(edit votes, width)
-  var peaks = List<Peak>()
-  for index in highest_summits(votes, width, count) {
-    square = origin.plus(Square { x: index % width, y: index / width })
-    shift = Point { x: F64(square.x) * @scale, y: F64(square.y) * @scale }
-    peaks.push(Peak { shift, votes: votes[index] })
-  }
-
-  peaks
-}
-
-// Gathers the votes that rounding has split between neighbors.
-fn smooth(edit votes: List<u16>, stride: Size) {
-  before = copy votes
-  for index in stride..votes.size - stride {
-    votes[index] = before[index - stride] + 2 * before[index] + before[index + stride]
+// Adds what each point would score after each shift, times a weight.
+pub fn Tally.add(edit self, points: [Square], target: Target, weight: Int) {
+  for y, corners in target.rows {
+    for point in points {
+      // A change that comes before the rectangle holds from its edge on.
+      row = max(y - point.y - @low.y, 0)
+      if row >= @height { continue }
+      left = point.x + @low.x
+      edit changes = @changes[row * @width..(row + 1) * @width]
+      for corner in corners {
+        column = max(corner.x - left, 0)
+        if column >= changes.size { break }
+        changes[column] += i32(corner.change * weight)
+      }
+    }
   }
 }
 
-fn highest_summits(votes: [u16], width: Size, count: Size) -> List<Int> {
-  var best = List<Int>(), to_beat: u16 = 0
-  steps = grid.around.map(step => step.y * width + step.x)
-  for index in width + 1..votes.size - width - 1 {
-    if votes[index] > to_beat and steps.all(step => votes[index + step] <= votes[index]) {
-      best.insert(best.partition_point(other => votes[other] >= votes[index]), index)
-      if best.size > count { to_beat = votes[best.remove(count)] }
+pub data Peak { shift: Square, score: Int }
+
+// Returns up to `count` shifts that do as well as any around them, the best first.
+pub fn Tally.peaks(take self, count: Size) -> List<Peak> {
+  Tally { low, width, height, changes } = take self
+  scores = running_sums(changes, width)
+  var best = List<Peak>()
+  for y in 0..height {
+    for x in 0..width {
+      score = scores[y * width + x]
+      if best.size == count and best.last() is some(last) and score <= last.score { continue }
+      is_peak = grid.around.all(step => {
+        (column, row) = (x + step.x, y + step.y)
+        not (0 <= column < width and 0 <= row < height) or scores[row * width + column] <= score
+      })
+
+      if is_peak {
+        peak = Peak { shift: low.plus(Square { x, y }), score }
+        best.insert(best.partition_point(other => other.score >= score), peak)
+        best.truncate(count)
+      }
     }
   }
 
   best
+}
+
+fn running_sums(take changes: List<i32>, width: Size) -> List<i32> {
+  var sums = changes
+  for start in 0..sums.size by width {
+    for index in start + 1..start + width { sums[index] += sums[index - 1] }
+  }
+
+  for index in width..sums.size { sums[index] += sums[index - width] }
+  sums
 }

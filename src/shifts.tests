@@ -1,21 +1,52 @@
-fn points(pairs: [(Int, Int)]) -> List<Point> {
-  pairs.map(((x, y)) => Point { x: F64(x), y: F64(y) })
+import random
+import ./scan as scans
+
+fn blank(width: Size, height: Size) -> Grid<u8> {
+  scans.parse("{".".repeat(width)}\n".repeat(height)).map((_, _) => u8(0))
 }
+
+fn squares(pairs: [(Int, Int)]) -> List<Square> { pairs.map(((x, y)) => Square { x, y }) }
 
 test "the shift that matches the most points comes first, and a partial match next" {
-  targets = Targets(points([(10, 0), (20, 0), (20, 7), (50, 30), (60, 30)]), 1.0)
-  peaks = targets.peaks(points([(-5, 3), (5, 3), (5, 10)]), 2)
-  expect peaks.map(peak => peak.shift) == points([(15, -3), (55, 27)])
-  expect peaks[0].votes > peaks[1].votes
+  var values = blank(70, 40)
+  for square in squares([(10, 0), (20, 0), (20, 7), (50, 30), (60, 30)]) { values.set(square, 1) }
+  var tally = Tally(Bounds { low: Square { x: -20, y: -20 }, high: Square { x: 80, y: 50 } })
+  tally.add(squares([(-5, 3), (5, 3), (5, 10)]), Target(values), weight: 1)
+  expect tally.peaks(2) == [
+    Peak { shift: Square { x: 15, y: -3 }, score: 3 },
+    Peak { shift: Square { x: 55, y: 27 }, score: 2 },
+  ]
 }
 
-test "a coarse grid gives shifts in the plan's own squares" {
-  peaks = Targets(points([(400, 80)]), 4.0).peaks(points([(40, 0)]), 5)
-  expect peaks.map(peak => peak.shift) == points([(360, 80)])
+fn random_square(edit rng: random.Rng) -> Square {
+  Square { x: rng.between(-6, 6), y: rng.between(-6, 6) }
 }
 
-test "the most voters there can be, all in one place, don't overflow the count" {
-  targets = Targets(points(List.filled_by(9, index => (index % 3, index / 3))), 1.0)
-  voters = points(List.filled(most_voters, (0, 0)))
-  expect targets.peaks(voters, 1) == [Peak { shift: Point { x: 1.0, y: 1.0 }, votes: 32_000 }]
+test "the peaks are just those that trying each shift in turn would find" (seed: Int) {
+  var rng = random.new(seed)
+  values = blank(rng.between(1, 8), rng.between(1, 8)).map((_, _) => u8(rng.below(3)))
+  points = List.filled_by(rng.between(1, 12), _ => random_square(edit rng))
+  (low, weight, count) = (random_square(edit rng), rng.between(1, 5), rng.between(1, 30))
+  scores = blank(rng.between(1, 12), rng.between(1, 12)).map((place, _) => {
+    weight * points.sum(point => Int(values.get(point.plus(low).plus(place)) else 0))
+  })
+
+  expected = scores
+    .squares_where(
+      (place, score) => grid.around.all(step => (scores.get(place.plus(step)) else 0) <= score)
+    )
+    .map(place => Peak { shift: low.plus(place), score: scores.at(place) })
+    .sorted_by(peak => -peak.score)
+  var tally =
+    Tally(Bounds { low, high: low.plus(Square { x: scores.width - 1, y: scores.height() - 1 }) })
+  tally.add(points, Target(values), weight)
+  expect tally.peaks(count) == expected.first_items(count)
+}
+
+// A scan gives up to 2,000 edges and 2,000 free squares, and each is weighted by the other's count.
+test "the most points there can be, all in one place, don't overflow the score" {
+  (origin, target) = (Square { x: 0, y: 0 }, Target(blank(3, 3).map((_, _) => u8(10))))
+  var tally = Tally(Bounds { low: origin, high: origin })
+  for _ in 0..2 { tally.add(List.filled(2000, origin), target, weight: 2000) }
+  expect tally.peaks(1) == [Peak { shift: origin, score: 80_000_000 }]
 }
