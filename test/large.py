@@ -29,7 +29,8 @@ for y in range(100, HEIGHT - 40, 40):
 fill(plan, 0, 0, 122, 62, '#')  # A store room, with one door.
 fill(plan, 2, 2, 118, 58, '.')
 fill(plan, 50, 60, 20, 2, '.')
-stations = [f'station s{n} {rng.randrange(50, WIDTH - 50)},{125 + 40 * (n % 11)}' for n in range(19)]
+places = [(rng.randrange(50, WIDTH - 50), 125 + 40 * (n % 11)) for n in range(19)]
+stations = [f'station s{n} {x},{y}' for n, (x, y) in enumerate(places)]
 stations.append('station store 30,30')
 
 world = [row[:] for row in plan]
@@ -40,6 +41,8 @@ fill(world, 600, 20, 100, 40, '?')
 for _ in range(1000 * SCALE * SCALE):
     x, y = rng.randrange(200, WIDTH - 10), rng.randrange(10, HEIGHT - 10)
     world[y][x] = '#'
+for x, y in places:  # A speck that spills onto a station would leave its trips unconfirmed.
+    fill(world, x - 1, y - 1, 3, 3, '.')
 
 side = round(math.hypot(WIDTH, HEIGHT))
 cos, sin = math.cos(math.radians(DEGREES)), math.sin(math.radians(DEGREES))
