@@ -195,6 +195,27 @@ test "a box that's on one of several equal routes isn't blamed" {
   expect cuts_in(drawing).map(((patch, _)) => patch) == [1]
 }
 
+test "a speck on the way to a shut door is charged only for going round it" {
+  drawing = """
+    .......#... .......#...
+    A.........B ..#....#...
+    .......#... .......#...
+    .......#... .......#...
+    .......#... .......#...
+    .......#... .......#...
+    ........... ...........
+    """
+  expect cuts_in(drawing) == [(0, 8), (1, 50)]
+}
+
+test "a box isn't blamed if removed shelving leaves a way round it" {
+  drawing = """
+    .===..#. ......#.
+    A......B ..#...#.
+    """
+  expect cuts_in(drawing) == [(1, 0)]
+}
+
 test "clearing what's blamed mends a trip, and whatever helps alone is blamed" (seed: Int) {
   Trial { survey, width, trips } = random_trial(seed)
   for trip in trips {
