@@ -217,7 +217,7 @@ test "a box isn't blamed if removed shelving leaves a way round it" {
 }
 
 test "clearing what's blamed mends a trip, and whatever helps alone is blamed" (seed: Int) {
-  Trial { survey, width, trips } = random_trial(seed)
+  Trial { survey, width, trips } = each(random_trial(seed), cluttered_trial(seed))
   for trip in trips {
     expect trip.cuts.is_empty() == not trip.is_cut()
     if not trip.is_cut() { continue }
@@ -233,6 +233,60 @@ test "clearing what's blamed mends a trip, and whatever helps alone is blamed" (
       if blamed.has(patch) or survey.patches[patch].kind is not :object { continue }
       expect model.shortest(width, from, to, square => is_clear_now(survey, square, [patch]))
         == trip.now?.length
+    }
+  }
+}
+
+// The trip's length with some objects cleared. Being shorter than planned counts for nothing.
+fn length_without(trial: Trial, trip: Trip, cleared: [Size]) -> Length? {
+  length = try model.shortest(trial.width, trip.from.square, trip.to.square, square => {
+    is_clear_now(trial.survey, square, cleared)
+  })
+
+  max(length, try trip.planned)
+}
+
+// Whether the test passes for the chosen patches with some, or none, of the rest.
+fn any_choice(chosen: [Size], rest: [Size], test: fn([Size]) -> Bool) -> Bool {
+  next = rest.first() else return test(chosen)
+  any_choice(chosen + [next], rest[1..], test) or any_choice(chosen, rest[1..], test)
+}
+
+// Two walls with doors part the stations. Some doors are shut, some shelving has gone, and there
+// are specks all over.
+fn cluttered_trial(seed: Int) -> Trial {
+  var rng = random.new(seed), drawing = ""
+  for _ in 0..7 {
+    pairs = List.filled_by(14, x => {
+      if x == 0 or x == 13 { return ".." }
+      if x == 4 or x == 9 { return ["##", "##", "##", ".#", ".#", ".."][rng.below(6)] }
+      if rng.chance(0.75) { ".." } else { [".#", "=.", "=.", "=#"][rng.below(4)] }
+    })
+
+    drawing.add("{pairs.map(pair => pair[..1]).join("")} {pairs.map(pair => pair[1..]).join("")}\n")
+  }
+
+  survey = Survey(overlay_of(drawing), 0)
+  stations = [("A", 0), ("B", 13), ("C", 13)].map(((name, x)) => Station {
+    name,
+    square: Square { x, y: rng.below(7) },
+  })
+
+  Trial { survey, width: 1, trips: find(survey, stations, 1) }
+}
+
+test "whatever is blamed could help, and by as much as it's charged" (seed: Int) {
+  for trial in [random_trial(seed), cluttered_trial(seed)] {
+    for trip in trial.trips {
+      blamed = trip.cuts.map(cut => cut.patch)
+      for cut in trip.cuts {
+        expect (cut.delay > 0) == (trip.now is not none)
+        expect any_choice([], blamed.filter(patch => patch != cut.patch), others => {
+          after = length_without(trial, trip, others + [cut.patch]) else return false
+          before = length_without(trial, trip, others) else return true
+          trip.now is not none and before - after >= cut.delay
+        })
+      }
     }
   }
 }
