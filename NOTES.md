@@ -19,7 +19,8 @@
    the robot saw to be free.
 4. Nothing that the robot saw blocked is lost when the scan is turned and shifted onto the plan.
 5. A trip is called impossible only if there's no route, and its length is that of the shortest.
-6. Every trip that became longer or impossible names a change that cuts it.
+6. Every trip that became longer or impossible names a change that cuts it, and no change is
+   blamed for more than clearing it could save.
 7. If the scan doesn't fit the plan, or fits it in two ways, I'm told so.
 8. A doorway that was seen shut is never a ghost or a rough edge, and no trip goes through it.
 9. A doubled wall with its doors open is never taken for a shut door that cuts a trip.
@@ -54,7 +55,8 @@
   A long robot should be given its diagonal.
 - The robot is at a station when any part of its footprint is over it.
 - A diagonal step needs the whole square that it sweeps, so it can't cut a corner.
-- Objects that have to be cleared together share a trip's detour equally. One that helps alone gets
-  what it would save, so the figures needn't add up to the detour.
+- An object that helps alone gets what clearing it would save. Of those that have to be cleared
+  together, each gets what it would still cost once the rest had gone, scaled down if that's more
+  than the detour in all. So two shut doors in a row get half each, and the figures needn't add up.
 - Rough edges are only counted, unless they leave a trip unconfirmed. `--details` lists them all.
 - Blank lines, and spaces around a row, are ignored. Rows of different lengths are refused.

@@ -147,8 +147,9 @@ wholly free and aren't planned walls.
 - Doors, in generated buildings of up to six rooms, both in place and turned by any angle. A shut
   door must stop every trip that needs it, and a doubled wall with its doors open must cut none. If
   the alignment is up to half a square off, the test is only that no open route passes a shut door.
-- Which objects are blamed for a trip, against a slow model on generated maps. Their shares of the
-  detour have only drawn examples.
+- Which objects are blamed for a trip, against a slow model on generated maps. Clearing them all
+  must mend the trip, and each must be able to save what it's charged.
 
-On four cores, a noisy 1,000 by 600 plan with 20 stations takes under 2 seconds, and a 4,000 by
-2,400 one takes about 45 seconds and 700 MB.
+On four cores, a noisy 1,000 by 600 plan with 20 stations takes about 2 seconds, and a 4,000 by
+2,400 one takes about a minute and 700 MB. It can take several times as long if the racks are
+slanted, or if most trips are cut by several objects together.

@@ -15,11 +15,12 @@ pub const object: Covers = 4
 pub const doubt: Covers = 8  // The robot didn't see all of this free, or it's a planned wall.
 const off_plan: Covers = planned_solid | solid | doubt
 
-// The three ways to see the building: as it's planned, as it most likely is now, and by only what
-// the robot saw to be free.
+// The ways to see the building: as it's planned, as it most likely is now, the same with every
+// object cleared away, and by only what the robot saw to be free.
 pub table Outlook | forbidden: Covers {
   planned         | planned_solid
   likely          | (solid | object)
+  cleared         | solid
   confirmed       | (solid | object | doubt)
 }
 
@@ -36,7 +37,7 @@ pub spec fn is_clear(survey: Survey, outlook: Outlook, x: Int, y: Int) -> Bool {
 
   if reading is :unseen { return tile is :floor }
   match kind_at(survey, x, y) {
-    some(:object) => false
+    some(:object) => outlook is :cleared
     some(:removed_shelving | :opening) => true
     some(:ghost | :rough_edge) | none => tile is :floor
   }

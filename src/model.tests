@@ -1,5 +1,6 @@
 // A slow, plain way to measure a trip, which shares no code with the search.
 import ./grid { Square }
+import ./survey { Survey }
 
 // Whether `is_clear` holds of every square in a rectangle.
 fn fits(x: Int, y: Int, width: Int, height: Int, is_clear: fn(Square) -> Bool) -> Bool {
@@ -55,4 +56,15 @@ pub fn joins(from: Square, to: Square, is_clear: fn(Square) -> Bool) -> Bool {
   }
 
   reached.has(to)
+}
+
+// Whether the square is clear now, or would be if some patches were cleared away.
+pub fn is_clear_now(survey: Survey, square: Square, cleared: [Size]) -> Bool {
+  cell = survey.overlay.cells.get(square) else return false
+  owner = survey.owners.at(square) else return cell.tile is :floor
+  match survey.patches[owner].kind {
+    :object => cleared.has(owner)
+    :removed_shelving | :opening => true
+    :ghost | :rough_edge => cell.tile is :floor
+  }
 }

@@ -9,8 +9,8 @@ import ./ways { can_move, is_lower_bound, is_way, length_along }
 // Lengths are in tenths of a square.
 pub type Length = Int
 
-const straight_step: Length = 10
-const diagonal_step: Length = 14
+pub const straight_step: Length = 10
+pub const diagonal_step: Length = 14
 
 pub fn length_of(positions: [Square]) -> Length {
   claim result == length_along(positions)
@@ -188,11 +188,17 @@ pub fn Search.lengths_if_cleared(edit self, cleared: [Size], goals: [Square]) ->
   }
 
   @settle(seeds.keys(), entry => history.push(entry))
-  lengths =
-    goals.map(goal => @best_end(goal).map(position => @costs[position] / @terrain.length_weight))
+  lengths = goals.map(goal => @length_at(try @best_end(goal)))
   for entry in reverse history { @costs[entry.position] = entry.cost }
   for position in cleared { @terrain.covers[position] = @terrain.floor.covers[position] }
   lengths
+}
+
+// Returns the length from the station to a position, or none if there's no way there.
+pub fn Search.length_at(self, position: Size) -> Length? {
+  require not @terrain.rules.avoids_first
+
+  if @costs[position] == unreached { none } else { @costs[position] / @terrain.length_weight }
 }
 
 fn Search.best_end(self, goal: Square) -> Size? {

@@ -2,6 +2,7 @@
 part proofs/trips
 
 import parallel
+import ./clearing { Clearing }
 import ./floor as floors { Floor, fits, is_clear, kind_at, owner_at }
 import ./grid { Square }
 import ./plan { Station }
@@ -145,17 +146,18 @@ fn Site.trips_from(self, from: Station, goals: [Station]) -> List<Trip> {
     )
   }
 
-  @blame_alone(edit trips, edit now)
+  @blame_alone(edit trips, now)
   has_impossible = trips.any(trip => trip.change() is :impossible)
   reopened_routes = if has_impossible { @routes(least_blocked, from, goals) } else { [] }
+  var clearing = Clearing(@survey, @floor, from.square)
   for index, edit trip in trips {
     invariant every at, each in trips { @is_ready(each, from, goals[at], planned_routes[at]) }
     invariant every at in 0..index { is_explained(trips[at], @survey) }
 
     proof helped_by_what_went(trip, @survey, @width)
     match trip.change() {
-      :longer(detour) => @blame_together(edit trip, planned_routes[index], detour)
-      :impossible => @blame_together(edit trip, reopened_routes[index], 0)
+      :longer(_) => @blame_together(edit trip, planned_routes[index], edit clearing)
+      :impossible => @blame_together(edit trip, reopened_routes[index], edit clearing)
       :same | :shorter(_) | :newly_possible | :never_possible => {}
     }
   }
@@ -217,7 +219,7 @@ fn Site.routes(self, rules: Rules, from: Station, goals: [Station]) -> List<List
 
 // An object cuts a trip if clearing it alone would help. That finds both of two shut doors, when
 // the planned route used only one.
-fn Site.blame_alone(self, edit trips: List<Trip>, edit now: Search) {
+fn Site.blame_alone(self, edit trips: List<Trip>, take search: Search) {
   claim trips.size == old trips.size
   claim every index, trip in trips {
     identical(trip, Trip { ..(old trips)[index], cuts: trip.cuts })
@@ -226,6 +228,7 @@ fn Site.blame_alone(self, edit trips: List<Trip>, edit now: Search) {
   cut = List.filled_by(trips.size, index => index).filter(index => trips[index].is_cut())
   if cut.is_empty() { return }
   goals = cut.map(index => trips[index].to.square)
+  var now = search
   for patch, positions in @lost {
     for goal, length in now.lengths_if_cleared(positions, goals) {
       edit trip = trips[cut[goal]]
@@ -239,9 +242,14 @@ fn Site.blame_alone(self, edit trips: List<Trip>, edit now: Search) {
   }
 }
 
-// Two objects in one aisle both cut a trip, though clearing either alone does nothing. So blame all
-// that stand on the planned route that they obstruct least, in equal shares.
-fn Site.blame_together(self, edit trip: Trip, planned_route: List<Square>?, detour: Length) {
+// Two objects in one aisle both cut a trip, though clearing either alone does nothing. So blame
+// those that have to go from the planned route that's least obstructed.
+fn Site.blame_together(
+  self,
+  edit trip: Trip,
+  planned_route: List<Square>?,
+  edit clearing: Clearing,
+) {
   claim identical(trip, Trip { ..old trip, cuts: trip.cuts })
   claim if planned_route is some(way)
       and is_way(@survey, :planned, @width, way, trip.from.square, trip.to.square) {
@@ -252,31 +260,64 @@ fn Site.blame_together(self, edit trip: Trip, planned_route: List<Square>?, deto
   positions = planned_route else panic("a trip that's cut has a route on the plan")
   crossed = @describe(positions).patches
   objects = crossed.filter(patch => @survey.patches[patch].kind is :object)
-  for patch in objects {
-    if not trip.cuts.any(cut => cut.patch == patch) {
-      trip.cuts.push(Cut { patch, delay: detour / objects.size })
+  needed = shares(trip, objects, edit clearing)
+  for index, share in needed {
+    invariant every done in 0..index {
+      any cut in trip.cuts { cut.patch == needed[done].patch }
+    }
+
+    if not trip.cuts.any(cut => cut.patch == share.patch) { trip.cuts.push(share) }
+  }
+
+  proof if not objects.is_empty() { is_named(@survey, needed[0].patch, trip.cuts) }
+  proof if objects.is_empty()
+      and is_way(@survey, :planned, @width, positions, trip.from.square, trip.to.square) {
+    still_a_way(@survey, @width, positions, trip.from.square, trip.to.square, crossed)
+  }
+}
+
+// Returns the objects of a route that can't stay, each with what it would still cost if the rest
+// were cleared. Those costs are scaled down if they add up to more than the detour.
+fn shares(trip: Trip, objects: [Size], edit clearing: Clearing) -> List<Cut> {
+  claim result.is_empty() == objects.is_empty()
+  claim every share in result { objects.has(share.patch) }
+
+  planned = trip.planned else panic("a trip that's cut has a length on the plan")
+  detour = (trip.now?.length else planned) - planned
+  var needed = List<Cut>()
+  for index, patch in objects {
+    others = needed.map(cut => cut.patch) + objects[index + 1..]
+    if trip.cuts.first_where(cut => cut.patch == patch) is some(alone) {
+      needed.push(alone)
+    } else if others.is_empty() {
+      // Something has to go, and this is all that's left.
+      needed.push(Cut { patch, delay: detour })
+    } else if clearing.length_to(trip.to.square, others) is some(length) {
+      // Any way at all mends a trip that's impossible.
+      if trip.now is not none and length > planned {
+        needed.push(Cut { patch, delay: length - planned })
+      }
+    } else {
+      needed.push(Cut { patch, delay: 0 })
     }
   }
 
-  prove every patch in objects {
-    any cut in trip.cuts { cut.patch == patch }
-  }
-
-  proof if not names_an_object(trip.cuts, @survey)
-      and is_way(@survey, :planned, @width, positions, trip.from.square, trip.to.square) {
-    still_a_way(@survey, @width, positions, trip.from.square, trip.to.square, crossed, trip.cuts)
-  }
+  total = needed.sum(cut => cut.delay)
+  if total <= detour { return needed }
+  needed.map(cut => Cut { ..cut, delay: (cut.delay * detour).ceil_div(total) })
 }
 
 fn Site.describe(self, positions: [Square]) -> Likely {
   claim result.length == length_along(positions)
   claim lists_crossed(result.patches, @survey, @width, positions)
+  claim every patch in result.patches { has_a_square(@survey, patch) }
 
   var patches = Set<Size>(), crosses_unseen = false, crosses_partly_free = false
   for index, to in positions {
     from = positions[max(index - 1, 0)]
     for y in min(from.y, to.y)..max(from.y, to.y) + @width {
       for x in min(from.x, to.x)..max(from.x, to.x) + @width {
+        invariant every patch in patches.keys() { has_a_square(@survey, patch) }
         invariant every done in 0..index {
           lists_swept(patches.keys(), @survey, @width, positions, done)
         }

@@ -1,6 +1,6 @@
 import random
 import ./drawings { overlay_of, plan_of, random_drawing }
-import ./model
+import ./model { is_clear_now }
 import ./overlay { Cell }
 import ./scan { Reading }
 
@@ -72,17 +72,6 @@ fn random_trial(seed: Int) -> Trial {
     ["A", "B", "C"].filter_map(name => rng.choice(floor).map(square => Station { name, square }))
   width = rng.between(1, 3)
   Trial { survey, width, trips: find(survey, stations, width) }
-}
-
-// Whether the square is clear now, or would be if some patches were cleared away.
-fn is_clear_now(survey: Survey, square: Square, cleared: [Size]) -> Bool {
-  cell = survey.overlay.cells.get(square) else return false
-  owner = survey.owners.at(square) else return cell.tile is :floor
-  match survey.patches[owner].kind {
-    :object => cleared.has(owner)
-    :removed_shelving | :opening => true
-    :ghost | :rough_edge => cell.tile is :floor
-  }
 }
 
 test "every length matches a plain model" (seed: Int) {

@@ -41,6 +41,18 @@ proof fn seen_to_differ(survey: Survey, square: Square) {
   }
 }
 
+spec fn has_a_square(survey: Survey, patch: Size) -> Bool {
+  patch < survey.patches.size and survey.patches[patch].squares.size > 0
+}
+
+proof fn is_named(survey: Survey, patch: Size, cuts: [Cut]) {
+  require has_a_square(survey, patch), survey.patches[patch].kind is :object
+  require any cut in cuts { cut.patch == patch }
+  claim names_an_object(cuts, survey)
+
+  prove is_added(survey.overlay.cells, survey.patches[patch].squares[0])
+}
+
 proof fn still_a_way(
   survey: Survey,
   width: Width,
@@ -48,16 +60,12 @@ proof fn still_a_way(
   from: Square,
   to: Square,
   crossed: [Size],
-  cuts: [Cut],
 ) {
   require is_way(survey, :planned, width, way, from, to), lists_crossed(crossed, survey, width, way)
   require every patch in crossed {
-    if patch < survey.patches.size and survey.patches[patch].kind is :object {
-      any cut in cuts { cut.patch == patch }
-    }
+    if patch < survey.patches.size { survey.patches[patch].kind is not :object }
   }
 
-  require not names_an_object(cuts, survey)
   claim is_way(survey, :likely, width, way, from, to)
 
   prove every x: Int {
