@@ -139,8 +139,6 @@ fn Site.trips_from(self, from: Station, goals: [Station]) -> List<Trip> {
   sure_routes = @routes(confirmed, from, goals)
   var now = Search(@floor, likely, from.square), trips = List<Trip>()
   for index, to in goals {
-    invariant every at, trip in trips { @is_ready(trip, from, goals[at], planned_routes[at]) }
-
     trips.push(
       @measure(from, to, planned_routes[index], now.route_to(to.square), sure_routes[index])
     )

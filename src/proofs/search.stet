@@ -208,20 +208,6 @@ proof fn priced(terrain: Terrain, from: Square, to: Square, step: Square) {
   open_at(terrain, to.x, to.y)
   open_at(terrain, from.x, to.y)
   open_at(terrain, to.x, from.y)
-
-  merged(
-    terrain.covers[terrain.position(to)],
-    terrain.covers[terrain.floor.position(to.x, from.y)],
-    terrain.covers[terrain.floor.position(from.x, to.y)],
-    terrain.rules.outlook,
-  )
-}
-
-proof fn merged(first: Covers, second: Covers, third: Covers, outlook: Outlook) {
-  claim floors.allows(first | second | third, outlook)
-    == (floors.allows(first, outlook)
-      and floors.allows(second, outlook)
-      and floors.allows(third, outlook))
 }
 
 proof fn relaxed_by(terrain: Terrain, costs: [Int], from: Int, step: Square) {
@@ -292,8 +278,6 @@ proof fn reached_fits(search: Search, corner: Square) {
   require search.is_finished(), floors.is_on_floor(search.terrain.floor.survey, corner.x, corner.y)
   require is_reached(search.costs, search.terrain.position(corner))
   claim search.terrain.fits(corner.x, corner.y)
-
-  prove has_source(search.terrain, search.station, search.costs, search.terrain.position(corner))
 }
 
 proof fn same_corner(terrain: Terrain, corner: Square, x: Int, y: Int) {

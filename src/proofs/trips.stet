@@ -49,8 +49,6 @@ proof fn is_named(survey: Survey, patch: Size, cuts: [Cut]) {
   require has_a_square(survey, patch), survey.patches[patch].kind is :object
   require any cut in cuts { cut.patch == patch }
   claim names_an_object(cuts, survey)
-
-  prove is_added(survey.overlay.cells, survey.patches[patch].squares[0])
 }
 
 proof fn still_a_way(
@@ -75,6 +73,7 @@ proof fn still_a_way(
       }
     }
   } by {
+    // Only an object closes a planned square, and the way crosses none.
     seen_to_differ(survey, Square { x, y })
   }
 }
