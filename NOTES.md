@@ -8,7 +8,17 @@
 - **What if a doubled wall has under 6 squares in all, beside its doors?** It looks just like boxes,
   so it's taken for objects, which can cut a trip. That's safer for the robot, but is against rule 9.
 - **May unseen squares affect the verdict on a square that was seen?** Taken as yes. A ghost that's
-  mostly unseen leaves scraps, which are objects. Rule 1 is read as about the unseen square itself.
+  mostly unseen leaves scraps, which are objects and can cut a trip. If a ghost could skip unseen
+  squares, they could hide real boxes instead. Rule 1 is read as about the unseen square itself.
+- **Should a trip count as cut if only a ghost or a rough edge is in its way?** Taken as no, so it's
+  "same" and "unconfirmed". But real things can look like those: a box that's one square deep in an
+  aisle that the robot just fits, the front of a long pallet within `--drift` of a wall, or a
+  barrier in line with two racks. Each can really stop the trip, and none is ranked as doing so.
+- **May an open route touch a square that's only partly free?** Taken as no, since the spec promises
+  room. So in a turned scan, a station or a tight gap beside an object is often unconfirmed.
+- **Should what the scan shows beyond the plan count against the fit?** Taken as yes, since that's
+  also how a wrong alignment looks. A perfect scan of twice the plan's area gets a warning, and a
+  larger one may be refused and need `--pose`.
 
 ## Rules that must always hold
 1. A square that the robot didn't see is never reported as added or removed, and never makes a trip

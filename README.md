@@ -67,7 +67,8 @@ named `X,Y`, counting right and down from `0,0`.
 - **Plan:** `.` floor, `#` wall, `=` shelving, and `?` for what's outside the building. A letter or
   a digit is a station on the floor. A line such as `station dock 3,14` adds one with any name.
 - **Scan:** `.` free, `#` blocked and `?` unseen. It may be turned by any angle, and may cover only
-  part of the building. Finding a turn that isn't a right angle takes some straight walls.
+  part of the building. Finding a turn that isn't a right angle takes some straight walls. What it
+  shows beyond the plan lowers the fit, so a scan of much more than the plan may need `--pose`.
 
 ## Reading the report
 | Patch | What it is | Trips treat it as |
@@ -107,9 +108,11 @@ another wall, or is a post that lines up with such a piece. That rule has limits
   A trip that needs that door is then unconfirmed, and not impossible.
 
 Elsewhere, ghosts are judged by shape. A long, thin object along a wall looks like one, and so does
-a rack that's cut back a little. Scraps of a faint ghost are listed as small objects, and can cut a
-trip. So can the double of a wall that has under 6 squares beside its doors, or a ghost that turning
-has bent. An open route leaves no margin, so add to the width if the robot needs one.
+a rack that's cut back a little, a barrier in line with two racks, or the front of a pallet whose
+inside wasn't seen. So an unconfirmed trip may really be impossible. Scraps of a faint ghost are
+listed as small objects, and can cut a trip. So can the double of a wall that has under 6 squares
+beside its doors, or a ghost that turning has bent. An open route leaves no margin, so add to the
+width if the robot needs one.
 
 ## What's proved, and what's tested
 The proofs start from the two maps as they were read and the alignment that was chosen, and end
