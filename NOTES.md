@@ -1,41 +1,50 @@
 # Notes
 
 ## Open questions about the spec
-- **Is a gap in the very corner of a room a doorway?** Taken as no, since the wall doesn't go on
-  beyond it, and another wall's double can fill such a gap. README.md has the rule for doorways.
-- **What if a ghost fills an open doorway from side to side?** The scan is the same as for a shut
-  door, so rule 8 is taken to win over rule 9.
-- **What if a doubled wall has under 6 squares in all, beside its doors?** It looks just like boxes,
-  so it's taken for objects, which can cut a trip. That's safer for the robot, but is against rule 9.
-- **May unseen squares affect the verdict on a square that was seen?** Taken as yes. A ghost that's
-  mostly unseen leaves scraps, which are objects and can cut a trip. If a ghost could skip unseen
-  squares, they could hide real boxes instead. Rule 1 is read as about the unseen square itself.
-- **Should a trip count as cut if only a ghost or a rough edge is in its way?** Taken as no, so it's
-  "same" and "unconfirmed". But real things can look like those: a box that's one square deep in an
-  aisle that the robot just fits, the front of a long pallet within `--drift` of a wall, or a
-  barrier in line with two racks. Each can really stop the trip, and none is ranked as doing so.
-- **May an open route touch a square that's only partly free?** Taken as no, since the spec promises
-  room. So in a turned scan, a station or a tight gap beside an object is often unconfirmed.
-- **Should what the scan shows beyond the plan count against the fit?** Taken as yes, since that's
-  also how a wrong alignment looks. A perfect scan of twice the plan's area gets a warning, and a
-  larger one may be refused and need `--pose`.
+- **Is a scan that saw nothing one that can't be aligned?** Taken as yes, so without a `--pose` it
+  exits with 1. With one, it changes no patch and no trip.
+- **Has a scan seen a square that it lays as unseen, if something blocked covers a part of it?**
+  Taken as no for its reading and its kind. But that part was seen, so it closes the square to open
+  routes, until a later scan sees it wholly free.
+- **Is a square that's only partly free a sighting?** Taken as yes, since it's laid as free. So it
+  replaces an earlier blocked reading and can deny a patch, though it opens no route.
+- **What if the last scan sees only a scrap of a ghost that earlier scans saw whole?** Taken as the
+  ticket words it: the scrap is an object, and those scans neither show it nor deny it. So it's a
+  new object, `1 of 1`, and can cut a trip.
 
 ## Rules that must always hold
 1. A square that the robot didn't see is never reported as added or removed, and never makes a trip
-   longer, shorter or impossible.
-2. Every square where the scan and the plan differ is in exactly one patch, and no other square is
-   in any.
+   longer, shorter or impossible. A scan has no say about a square that it didn't see, and adding
+   one that saw nothing changes no patch and no trip.
+2. Every square whose last sighting differs from the plan is in exactly one patch, and no other
+   square is in any.
 3. A route reported as open has room for the robot's whole footprint at every step, on squares that
-   the robot saw to be free.
-4. Nothing that the robot saw blocked is lost when the scan is turned and shifted onto the plan.
+   some scan saw wholly free, and that no later scan saw anything blocked on.
+4. Nothing that the robot saw blocked is lost when a scan is turned and shifted onto the plan.
 5. A trip is called impossible only if there's no route, and its length is that of the shortest.
 6. Every trip that became longer or impossible names a change that cuts it, and no change is
    blamed for more than clearing it could save.
-7. If the scan doesn't fit the plan, or fits it in two ways, I'm told so.
-8. A doorway that was seen shut is never a ghost or a rough edge, and no trip goes through it.
-9. A doubled wall with its doors open is never taken for a shut door that cuts a trip.
+7. If a scan doesn't fit the plan, or fits it in two ways, I'm told so.
+8. A doorway that's shut by its squares' last sightings is a new object, even if no one scan saw all
+   of it, and no trip goes through it.
+9. A doubled wall that has at least 6 squares beside its doors, and whose doors are open by their
+   last sightings, is never taken for a shut door that cuts a trip. If it fills a doorway from side
+   to side, rule 8 wins.
 
 ## Other rules
+- Scans are given oldest first, and each is aligned and judged by itself. A square takes its reading
+  and its kind from the last scan that saw it, free or blocked.
+- `--pose 2:DEGREES,X,Y` is for scan 2 alone, and a pose with no number is for every scan that has
+  none of its own. Of repeats, the last wins. A number that's no scan's is a bad option.
+- A scan shows an object, removed shelving or an opening if it gave the last sighting of one of its
+  squares, or by itself has a square of that kind within `--drift` of one. Otherwise it denies the
+  patch if it saw more than half of its squares to be as planned.
+- An object that just one scan shows, and at least two deny, is a passing object, unless it holds
+  part of a shut door. Trips treat it like a ghost, and it ranks just after new objects.
+- Every file is read before any scan is aligned, so a bad file is reported before a scan that
+  doesn't fit. Of several scans that don't fit, the first is named.
+- Unseen squares may affect the verdict on a square that was seen. A ghost can't skip them, so one
+  that's mostly unseen leaves scraps, which are objects.
 - The fit is the share of the scan's wall edges that lie on the plan's solids, beyond what chance
   gives. Below 35% the alignment is refused, and below 70% the report warns. `--pose` is never
   refused.
