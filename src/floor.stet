@@ -28,7 +28,7 @@ pub table Outlook | forbidden: Covers {
 pub spec fn is_clear(survey: Survey, outlook: Outlook, x: Int, y: Int) -> Bool {
   cells = survey.overlay.cells
   if not (0 <= y < cells.rows.size and 0 <= x < cells.width) { return false }
-  Cell { tile, reading, is_partly_free } = cells.rows[y][x]
+  Cell { tile, reading, is_partly_free, .. } = cells.rows[y][x]
   if outlook is :planned { return tile is :floor }
   if outlook is :confirmed
       and (reading is not :free or is_partly_free or tile is :wall | :outside) {

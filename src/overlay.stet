@@ -8,7 +8,8 @@ import ./scan { Reading }
 pub data Cell {
   tile: Tile,
   reading: Reading,
-  is_partly_free: Bool = false,  // It's laid as free, but some of it was blocked or unseen.
+  is_partly_free: Bool = false,     // It's laid as free, but some of it was blocked or unseen.
+  is_partly_blocked: Bool = false,  // It's laid as free or unseen, but some of it was blocked.
 }
 
 pub data Overlay {
@@ -138,30 +139,32 @@ fn land(tiles: Grid<Tile>, scan: Grid<Reading>, placement: Placement) -> Landing
   landing
 }
 
-// A turned or shifted square of the scan spills over the one that it lands on. Returns whether one
-// that isn't free covers some of a square of the plan.
-fn is_spilled_on(
+// A turned or shifted square of the scan spills over the one that it lands on. Returns the most
+// cautious reading that covers some of a square of the plan, which is laid as free or unseen.
+fn spill_on(
   tiles: Grid<Tile>,
   scan: Grid<Reading>,
   placement: Placement,
   target: Square,
-) -> Bool {
+  laid: Reading,
+) -> Reading {
   nearest = placement.onto_scan(target)
+  var spill = laid
   for y in nearest.y - 1..=nearest.y + 1 {
     for x in nearest.x - 1..=nearest.x + 1 {
       source = Square { x, y }
       reading = scan.get(source) else :unseen
-      if reading is :free or not placement.overlaps(source, target) { continue }
+      if reading is :free or reading == spill or not placement.overlaps(source, target) { continue }
 
       // The plan says just where its own walls and racks meet its floor.
       is_planned = reading is :blocked
         and tiles.at(target) is :floor
         and is_solid(tiles, placement.onto_plan(source))
-      if not is_planned { return true }
+      if not is_planned { spill = more_cautious(spill, reading) }
     }
   }
 
-  false
+  spill
 }
 
 pub fn Overlay.new(tiles: Grid<Tile>, scan: Grid<Reading>, pose: Pose) -> Overlay {
@@ -191,8 +194,10 @@ pub fn Overlay.new(tiles: Grid<Tile>, scan: Grid<Reading>, pose: Pose) -> Overla
   landing = land(tiles, scan, placement)
   cells = tiles.map((square, tile) => {
     reading = landing.readings.at(square) else scan.get(placement.onto_scan(square)) else :unseen
-    is_partly_free = reading is :free and is_spilled_on(tiles, scan, placement, square)
-    Cell { tile, reading, is_partly_free }
+    if reading is :blocked { return Cell { tile, reading } }
+    spill = spill_on(tiles, scan, placement, square, reading)
+    is_partly_free = reading is :free and spill is not :free
+    Cell { tile, reading, is_partly_free, is_partly_blocked: spill is :blocked }
   })
 
   Overlay { cells, blocked_beyond: landing.blocked_beyond }

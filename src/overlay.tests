@@ -122,3 +122,19 @@ test "a square is partly free only beside one that isn't free, in a scan that's 
   cells = Overlay(overlay.cells.map((_, cell) => cell.tile), scan, lined_up).cells
   expect cells.squares_where((_, cell) => cell.is_partly_free).is_empty()
 }
+
+// The scan is a row that's shifted right by 0.3, so each of its squares spills onto the next.
+fn partly_blocked(plan: Str, scan: Str) -> List<Int> {
+  pose = Pose { degrees: 0.0, shift: Point { x: 0.3, y: 0.0 } }
+  Overlay(plans.parse(plan).tiles, scans.parse(scan), pose).cells
+    .squares_where((_, cell) => cell.is_partly_blocked)
+    .map(square => square.x)
+}
+
+test "a free or unseen square is partly blocked if something blocked spills onto it" {
+  expect partly_blocked(".........", "#.#?.?.#") == [1, 3, 8]
+}
+
+test "a planned solid spills onto shelving that has gone, but not onto the floor" {
+  expect partly_blocked("#.=.==", "#.#?#.") == [5]
+}
