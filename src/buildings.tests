@@ -140,7 +140,7 @@ test "in a building of several rooms, no trip goes through a shut door" (seed: I
   var rng = random.new(seed)
   building = random_building(edit rng, narrowest_door: 1)
   shut = building.doors.filter(_ => rng.chance(0.6))
-  survey = Survey(Overlay(building.tiles, building.view(shut), in_place), rng.between(0, 5))
+  survey = Survey([Overlay(building.tiles, building.view(shut), in_place)], rng.between(0, 5))
   for door in shut {
     expect door.leaf.all(square => kind_at(survey, square) == :object)
   }
@@ -155,7 +155,7 @@ test "no trip goes through a shut door in a scan that's turned by any angle" (se
   building = random_building(edit rng, narrowest_door: 1)
   shut = building.doors.filter(_ => rng.chance(0.6))
   trial = turned_at_random(edit rng, building.view(shut))
-  survey = Survey(Overlay(building.tiles, trial.scan, trial.pose), rng.between(0, 5))
+  survey = Survey([Overlay(building.tiles, trial.scan, trial.pose)], rng.between(0, 5))
   for trip in trips.find(survey, building.stations, 1) {
     if not building.has_way(trip, shut) { expect trip.change() == :impossible }
   }
@@ -168,7 +168,7 @@ test "no open route goes through a shut door, even if the alignment is a little 
   trial = turned_at_random(edit rng, building.view(shut))
   error = Point { x: rng.float() - 0.5, y: rng.float() - 0.5 }
   pose = Pose { ..trial.pose, shift: trial.pose.shift.plus(error) }
-  survey = Survey(Overlay(building.tiles, trial.scan, pose), rng.between(0, 5))
+  survey = Survey([Overlay(building.tiles, trial.scan, pose)], rng.between(0, 5))
   for trip in trips.find(survey, building.stations, 1) {
     if not building.has_way(trip, shut) { expect trip.open is none }
   }
@@ -180,7 +180,7 @@ test "doubled walls are ghosts and cut no trip, however short the stubs by their
 ) {
   var rng = random.new(seed)
   building = random_building(edit rng, narrowest_door: 1, shortest_double: 6)
-  survey = Survey(Overlay(building.tiles, building.view([]), in_place), 3)
+  survey = Survey([Overlay(building.tiles, building.view([]), in_place)], 3)
   expect building.doubles.all(square => kind_at(survey, square) == :ghost)
   for trip in trips.find(survey, building.stations, rng.between(1, 3)) {
     expect trip.change() is :same | :never_possible
@@ -202,7 +202,7 @@ fn expect_turned_doubles_harmless(seed: Int) {
   var rng = random.new(seed)
   building = random_building(edit rng, narrowest_door: 3, shortest_double: 8)
   trial = turned_at_random(edit rng, building.view([]))
-  survey = Survey(Overlay(building.tiles, trial.scan, trial.pose), 3)
+  survey = Survey([Overlay(building.tiles, trial.scan, trial.pose)], 3)
   for trip in trips.find(survey, building.stations, rng.between(1, 3)) {
     expect trip.change() is :same | :never_possible
       or (trip.change() is :shorter(_) and has_lost_a_post(survey))

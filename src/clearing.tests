@@ -5,7 +5,7 @@ import ./model
 test "the length with any choice of objects cleared matches a plain model" (seed: Int) {
   var rng = random.new(seed)
   (survey, width) =
-    (Survey(overlay_of(random_drawing(seed, 11, 8)), rng.below(4)), rng.between(1, 3))
+    (Survey([overlay_of(random_drawing(seed, 11, 8))], rng.below(4)), rng.between(1, 3))
   squares = survey.overlay.cells.squares_where((_, cell) => cell.tile is :floor)
   from = rng.choice(squares) else return
   floor = Floor(survey, width)

@@ -20,6 +20,13 @@ pub fn overlay_of(drawing: Str) -> Overlay {
   Overlay(plan_of(drawing).tiles, scans.parse(column(drawing, 1)), in_place)
 }
 
+// Here each line has a row of the plan, and then that row of each scan, oldest first.
+pub fn overlays_of(drawing: Str) -> List<Overlay> {
+  List.filled_by(drawing.lines()[0].words().count() - 1, index => {
+    Overlay(plan_of(drawing).tiles, scans.parse(column(drawing, index + 1)), in_place)
+  })
+}
+
 pub fn kind_at(survey: Survey, square: Square) -> Kind? {
   survey.owners.at(square).map(owner => survey.patches[owner].kind)
 }

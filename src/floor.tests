@@ -1,7 +1,7 @@
 import ./drawings { overlay_of, random_drawing }
 
 test "a position covers whatever is under any square of its footprint" (seed: Int, extra: u8) {
-  survey = Survey(overlay_of(random_drawing(seed, 9, 7)), 2)
+  survey = Survey([overlay_of(random_drawing(seed, 9, 7))], 2)
   width = 1 + Int(extra) % 12
   floor = Floor(survey, width)
   for position, covers in floor.covers {
@@ -20,7 +20,7 @@ test "a position covers whatever is under any square of its footprint" (seed: In
 }
 
 test "a robot is at a station from each position that's over it" {
-  floor = Floor(Survey(overlay_of("... ...\n... ...\n... ..."), 0), 2)
+  floor = Floor(Survey([overlay_of("... ...\n... ...\n... ...")], 0), 2)
   expect "{floor.positions_over(Square { x: 1, y: 0 }).map(position => floor.square(position))}"
     == "[0,0, 1,0]"
 }

@@ -51,7 +51,7 @@ test "at any turn, no part of an open route's footprint is blocked or unseen" (s
   floor = tiles.squares_where((_, tile) => tile is :floor)
   stations = ["A", "B", "C", "D", "E"].filter_map(name => rng.choice(floor)
     .map(square => Station { name, square }))
-  survey = Survey(Overlay(tiles, trial.scan, trial.pose), rng.below(4))
+  survey = Survey([Overlay(tiles, trial.scan, trial.pose)], rng.below(4))
   for trip in trips.find(survey, stations, width) {
     open = trip.open else continue
     for index, to in open.positions {

@@ -53,9 +53,9 @@ fn Hall.survey(self, edit rng: random.Rng, blocked: [Square], free: [Square] = [
   var view = view_of(@tiles)
   for square in free { view.set(square, :free) }
   for square in blocked { view.set(square, :blocked) }
-  if rng.chance(0.5) { return Survey(Overlay(@tiles, view, in_place), @max_drift) }
+  if rng.chance(0.5) { return Survey([Overlay(@tiles, view, in_place)], @max_drift) }
   trial = turned_at_random(edit rng, view)
-  Survey(Overlay(@tiles, trial.scan, trial.pose), @max_drift)
+  Survey([Overlay(@tiles, trial.scan, trial.pose)], @max_drift)
 }
 
 // A turned grid may miss some of the squares, and those then don't differ from the plan.
@@ -117,7 +117,7 @@ test "a rack that's drawn a little out of place is neither added nor removed" (s
 // A square beside a ghost's line is part of it, so that's one more than the drift.
 test "nothing that's far from every solid is put down to drift" (seed: Int, drift: u8) {
   max_drift = Int(drift) % 4
-  survey = Survey(overlay_of(random_drawing(seed, 20, 14)), max_drift)
+  survey = Survey([overlay_of(random_drawing(seed, 20, 14))], max_drift)
   cells = survey.overlay.cells
   solids = cells.squares_where((_, cell) => cell.tile.is_solid)
   for patch in survey.patches {
@@ -145,7 +145,8 @@ fn mirrored(square: Square, is_transposed: Bool) -> Square {
 test "a mirror image gets the same verdicts" (seed: Int, drift: u8, is_transposed: Bool) {
   overlay = overlay_of(random_drawing(seed, 14, 14))
   cells = overlay.cells.map((square, _) => overlay.cells.at(mirrored(square, is_transposed)))
-  (survey, image) = (Survey(overlay, drift % 4), Survey(Overlay { ..overlay, cells }, drift % 4))
+  (survey, image) =
+    (Survey([overlay], drift % 4), Survey([Overlay { ..overlay, cells }], drift % 4))
   expect cells.map((square, _) => kind_at(image, square)).rows
     == cells.map((square, _) => kind_at(survey, mirrored(square, is_transposed))).rows
 }
@@ -156,7 +157,8 @@ test "seeing a wall or not changes no verdict on the floor" (seed: Int, drift: u
     if cell.tile.is_solid { Cell { ..cell, reading: :unseen } } else { cell }
   })
 
-  (survey, blind) = (Survey(overlay, drift % 4), Survey(Overlay { ..overlay, cells }, drift % 4))
+  (survey, blind) =
+    (Survey([overlay], drift % 4), Survey([Overlay { ..overlay, cells }], drift % 4))
   for square in cells.squares_where((_, cell) => cell.tile is :floor) {
     expect kind_at(blind, square) == kind_at(survey, square)
   }

@@ -64,7 +64,7 @@ fn run(options: Options) {
   plan = load(options.plan, plans.parse)
   scan = load(options.scan, scans.parse)
   alignment = alignment_of(plan.tiles, scan, options.pose)
-  survey = Survey(Overlay(plan.tiles, scan, alignment.pose), options.drift)
+  survey = Survey([Overlay(plan.tiles, scan, alignment.pose)], options.drift)
   findings = Findings(survey.patches, trips.find(survey, plan.stations, options.width))
   var sections: List<Text> = [
     report.alignment_section(alignment),

@@ -3,7 +3,7 @@ import ./survey { Survey }
 import ./trips as all_trips
 
 fn ranked(drawing: Str, max_drift: Size) -> List<(Text, Impact)> {
-  survey = Survey(overlay_of(drawing), max_drift)
+  survey = Survey([overlay_of(drawing)], max_drift)
   rank(survey.patches, all_trips.find(survey, plan_of(drawing).stations, 1))
     .map(impact => { ("{survey.patches[impact.patch].squares[0]}", impact) })
 }

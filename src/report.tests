@@ -3,7 +3,7 @@ import ./survey { Survey }
 import ./trips as all_trips
 
 fn sections(drawing: Str, width: Int) -> Text {
-  survey = Survey(overlay_of(drawing), 3)
+  survey = Survey([overlay_of(drawing)], 3)
   findings = Findings(survey.patches, all_trips.find(survey, plan_of(drawing).stations, width))
   findings.patch_section() + findings.trip_section(width)
 }

@@ -71,7 +71,7 @@ fn Rooms.survey(self, max_drift: Size, reading_at: fn(Int, Int) -> Reading) -> S
     if @is_floor(at.x, at.y) { reading_at(at.x, at.y) } else { Reading.blocked }
   })
 
-  Survey(Overlay(tiles, scan, in_place), max_drift)
+  Survey([Overlay(tiles, scan, in_place)], max_drift)
 }
 
 fn Rooms.trip(self, survey: Survey) -> Trip {

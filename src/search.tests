@@ -2,7 +2,7 @@ import ./drawings { overlay_of, plan_of }
 import ./survey { Survey }
 
 fn route_text(drawing: Str, width: Int, rules: Rules) -> Text {
-  floor = Floor(Survey(overlay_of(drawing), 0), width)
+  floor = Floor(Survey([overlay_of(drawing)], 0), width)
   [from, to] = plan_of(drawing).stations else panic("the drawing has two stations")
   found = Search(floor, rules, from.square).route_to(to.square) else return "none"
   "{length_of(found)} {found}"

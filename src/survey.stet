@@ -1,10 +1,12 @@
-// The differences between a scan and the plan, grouped into patches.
+// The differences between the scans and the plan, grouped into patches.
 import ./clusters
+import ./doorways
 import ./drift { Cause }
 import ./grid { Grid, Square, copies_of }
 import ./overlay { Cell, Overlay }
 import ./plan { Tile }
 import ./scan { Reading }
+import ./sightings
 
 // A patch's squares may be `reach` apart.
 pub table Kind     | reach: Size {
@@ -56,7 +58,7 @@ pub spec fn times_listed(square: Square, patches: [Patch]) -> Int {
 }
 
 pub type Survey {
-  pub readonly overlay: Overlay,
+  pub readonly overlay: Overlay,  // Each square's last sighting.
   pub readonly patches: List<Patch>,
   pub readonly owners: Grid<Size?>,  // The position in `patches` of each square's patch.
 }
@@ -79,11 +81,25 @@ pub type Survey {
     every square in patch.squares { @owners.get(square) is some(some(_)) }
   }
 
-// `max_drift` is how far the robot may have misplaced a wall.
-pub fn Survey.new(take overlay: Overlay, max_drift: Size) -> Survey {
-  claim identical(result.overlay, old overlay)
+// The scans are oldest first. `max_drift` is how far the robot may have misplaced a wall.
+pub fn Survey.new(scans: [Overlay], max_drift: Size) -> Survey {
+  require not scans.is_empty()
 
-  causes = drift.find_causes(overlay, max_drift)
+  claim identical(result.overlay, sightings.latest(scans))
+
+  overlay = sightings.latest(scans)
+  verdicts = scans.map(scan => drift.find_causes(scan, max_drift))
+  var causes = overlay.cells.map((square, _) => {
+    last = sightings.last_to_see(scans, square) else return Cause.change
+    verdicts[last].at(square)
+  })
+
+  // Several scans may each have seen a part of a shut door, and taken it for drift.
+  doors = doorways.find(overlay, overlay.cells.map((_, cell) => cell.tile)).shut
+  for door in doors {
+    for square in door.squares { causes.set(square, :change) }
+  }
+
   kinds = overlay.cells.map((square, cell) => kind_of(cell.tile, cell.reading, causes.at(square)))
   var patches = List<Patch>()
   for index, kind in Kind.all {

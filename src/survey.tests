@@ -1,7 +1,7 @@
-import ./drawings { overlay_of, random_drawing }
+import ./drawings { overlay_of, overlays_of, random_drawing }
 
-fn patches_in(drawing: Str) -> List<Text> {
-  Survey(overlay_of(drawing), 0).patches.map(patch => "{patch.kind.name} {patch.squares}")
+fn patches_in(drawing: Str, max_drift: Size = 0) -> List<Text> {
+  Survey(overlays_of(drawing), max_drift).patches.map(patch => "{patch.kind.name} {patch.squares}")
 }
 
 test "groups differences that touch and are of one kind" {
@@ -22,7 +22,7 @@ test "every differing square is in exactly one patch, and no other is in any" (
   max_drift: u8,
 ) {
   drawing = random_drawing(seed, 14, 9)
-  survey = Survey(overlay_of(drawing), max_drift % 5)
+  survey = Survey([overlay_of(drawing)], max_drift % 5)
   for y, line in drawing.lines() {
     for x in 0..14 {
       square = Square { x, y }
@@ -33,4 +33,29 @@ test "every differing square is in exactly one patch, and no other is in any" (
         == survey.patches.find_where(patch => patch.squares.has(square))
     }
   }
+}
+
+test "what a later scan saw gone isn't reported, and what it didn't see still is" {
+  expect patches_in("...==.. #.#..## .??#??.")
+    == ["object [2,0]", "object [5,0]", "removed_shelving [4,0]"]
+}
+
+test "squares that different scans saw last make one patch" {
+  expect patches_in(".... .#?? ??#.") == ["object [1,0, 2,0]"]
+}
+
+test "a square keeps the kind that the last scan to see it gave it" {
+  drawing = """
+    ######## ######## ########
+    ........ ........ ????....
+    ........ ######## ????..#.
+    ........ ........ ????....
+    """
+  expect patches_in(drawing, 3) == ["object [6,2]", "ghost [0,2, 1,2, 2,2, 3,2]"]
+}
+
+test "a door is shut if its last sightings close it, though each scan took its part for drift" {
+  expect patches_in("###..### ####.###", 3) == ["rough_edge [3,0]"]
+  expect patches_in("###..### ####.### ????####", 3) == ["object [3,0, 4,0]"]
+  expect patches_in("###..### ####.### ###.####", 3) == ["rough_edge [4,0]"]
 }

@@ -5,7 +5,7 @@ import ./overlay { Cell }
 import ./scan { Reading }
 
 fn only_trip(drawing: Str, width: Width) -> Trip {
-  find(Survey(overlay_of(drawing), 3), plan_of(drawing).stations, width)[0]
+  find(Survey([overlay_of(drawing)], 3), plan_of(drawing).stations, width)[0]
 }
 
 fn open_length(trip: Trip) -> Length? { trip.open.map(open => length_of(open.positions)) }
@@ -58,7 +58,7 @@ test "no open route goes through a planned wall, which may be glass" {
 
 test "fewer than two stations make no trips" {
   drawing = each(".. ..", "A. ..")
-  expect find(Survey(overlay_of(drawing), 3), plan_of(drawing).stations, 1).is_empty()
+  expect find(Survey([overlay_of(drawing)], 3), plan_of(drawing).stations, 1).is_empty()
 }
 
 data Trial { survey: Survey, width: Width, trips: List<Trip> }
@@ -66,7 +66,7 @@ data Trial { survey: Survey, width: Width, trips: List<Trip> }
 // Two of the stations may be on the same square.
 fn random_trial(seed: Int) -> Trial {
   var rng = random.new(seed)
-  survey = Survey(overlay_of(random_drawing(seed, 11, 8)), rng.below(4))
+  survey = Survey([overlay_of(random_drawing(seed, 11, 8))], rng.below(4))
   floor = survey.overlay.cells.squares_where((_, cell) => cell.tile is :floor)
   stations =
     ["A", "B", "C"].filter_map(name => rng.choice(floor).map(square => Station { name, square }))
@@ -96,7 +96,7 @@ test "a robot that saw nothing changes no trip, and confirms none" (seed: Int) {
   var blind = copy survey.overlay
   blind.cells = blind.cells.map((_, cell) => Cell { ..cell, reading: :unseen })
   for trip in trips {
-    [unseen] = find(Survey(blind, 3), [trip.from, trip.to], width) else panic("there's one pair")
+    [unseen] = find(Survey([blind], 3), [trip.from, trip.to], width) else panic("there's one pair")
     expect unseen.change() is :same | :never_possible and unseen.open is none
   }
 }
@@ -105,7 +105,7 @@ test "a robot that saw nothing changes no trip, and confirms none" (seed: Int) {
 fn Trial.rerun(self, max_drift: Size, reading_at: fn(Cell) -> Reading) -> List<Trip> {
   var overlay = copy @survey.overlay
   overlay.cells = overlay.cells.map((_, cell) => Cell { ..cell, reading: reading_at(cell) })
-  survey = Survey(overlay, max_drift)
+  survey = Survey([overlay], max_drift)
   @trips.flat_map(trip => find(survey, [trip.from, trip.to], @width))
 }
 
@@ -145,7 +145,7 @@ test "with no drift, every trip is just as if the unseen squares were seen as pl
 }
 
 fn cuts_in(drawing: Str) -> List<(Size, Length)> {
-  trip = find(Survey(overlay_of(drawing), 0), plan_of(drawing).stations, 1)[0]
+  trip = find(Survey([overlay_of(drawing)], 0), plan_of(drawing).stations, 1)[0]
   trip.cuts.map(cut => (cut.patch, cut.delay)).sorted()
 }
 
@@ -255,7 +255,7 @@ fn cluttered_trial(seed: Int) -> Trial {
     drawing.add("{pairs.map(pair => pair[..1]).join("")} {pairs.map(pair => pair[1..]).join("")}\n")
   }
 
-  survey = Survey(overlay_of(drawing), 0)
+  survey = Survey([overlay_of(drawing)], 0)
   stations = [("A", 0), ("B", 13), ("C", 13)].map(((name, x)) => Station {
     name,
     square: Square { x, y: rng.below(7) },
