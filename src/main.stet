@@ -1,4 +1,4 @@
-// mapcheck PLAN SCAN --width SQUARES
+// mapcheck PLAN SCAN... --width SQUARES
 //
 // Reads the files and writes the report. No other module uses a port.
 import cli
@@ -9,30 +9,34 @@ import ./grid { BadMap, Grid }
 import ./overlay { Overlay }
 import ./picture
 import ./plan as plans { Tile }
-import ./pose { Pose }
+import ./pose { GivenPose }
 import ./report { Findings }
 import ./route { Width }
 import ./scan as scans { Reading }
 import ./survey { Survey }
 import ./trips
 
-// Compares a robot's scanned grid with a warehouse plan.
+type ScanFiles = List<cli.File> where it.size > 0
+
+// Compares a robot's scanned grids with a warehouse plan.
 data Options {
-  plan: cli.File,   // the plan: . floor, # wall, = shelving, ? outside, letters for stations
-  scan: cli.File,   // the robot's grid: . free, # blocked, ? unseen
-  width: Width,     // how many squares wide the robot is
-  drift: Size = 3,  // how far a ghost may be from its wall, or 0 for no ghosts
-  pose: Pose?,      // use this alignment, and don't search for one
-  map: Bool,        // draw the plan with the patches marked on it
-  details: Bool,    // list each patch's squares and each open route
+  plan: cli.File,          // the plan: . floor, # wall, = shelving, ? outside, letters for stations
+  scans: ScanFiles,        // the robot's grids, oldest first: . free, # blocked, ? unseen
+  width: Width,            // how many squares wide the robot is
+  drift: Size = 3,         // how far a ghost may be from its wall, or 0 for no ghosts
+  poses: List<GivenPose>,  // use this alignment and don't search, or with N: do so for scan N alone
+  map: Bool,               // draw the plan with the patches marked on it
+  details: Bool,           // list each patch's squares and each open route
 }
+  where poses.all(given => 1 <= (given.scan else 1) <= scans.size),
+    "--pose has a number that's no scan's"
 
 Options is cli.Cli {
   plan as "PLAN",
-  scan as "SCAN",
+  scans as "SCAN",
   width as "-w --width SQUARES",
   drift as "--drift SQUARES",
-  pose as "--pose DEGREES,X,Y"
+  poses as "--pose [N:]DEGREES,X,Y"
 }
 
 data Failure { exit_code: u8, message: Text }
@@ -45,29 +49,47 @@ fn load<T: Owned>(file: cli.File, parse: fn(Str) -> T fails BadMap) -> T {
   }
 }
 
-fn alignment_of(tiles: Grid<Tile>, scan: Grid<Reading>, given: Pose?) -> Alignment {
-  if given is some(pose) { return align.measure(tiles, scan, pose) }
+fn alignment_of(
+  tiles: Grid<Tile>,
+  scan: Grid<Reading>,
+  index: Size,
+  options: Options,
+) -> Alignment {
+  if pose.given_for(index + 1, options.poses) is some(given) {
+    return align.measure(tiles, scan, given)
+  }
+
   align.find(tiles, scan) catch e {
     reason = match e {
       :no_walls => "each needs a wall with floor beside it"
       :poor_fit(best) => "the best fit, at {best.pose}, is only {best.percent}%"
     }
 
+    (name, option): (Text, Text) = if options.scans.size > 1 {
+      ("{options.scans[index].text()}", "--pose {index + 1}:DEGREES,X,Y")
+    } else {
+      ("the scan", "--pose")
+    }
+
     fail Failure {
       exit_code: 1,
-      message: "can't align the scan with the plan: {reason}. If you know where it lies, give --pose",
+      message: "can't align {name} with the plan: {reason}. If you know where it lies, give {option}",
     }
   }
 }
 
 fn run(options: Options) {
   plan = load(options.plan, plans.parse)
-  scan = load(options.scan, scans.parse)
-  alignment = alignment_of(plan.tiles, scan, options.pose)
-  survey = Survey([Overlay(plan.tiles, scan, alignment.pose)], options.drift)
+  grids = options.scans.map(file => load(file, scans.parse))
+  alignments =
+    List.filled_by(grids.size, index => alignment_of(plan.tiles, grids[index], index, options))
+  survey = Survey(
+    List.filled_by(grids.size, index => Overlay(plan.tiles, grids[index], alignments[index].pose)),
+    options.drift,
+  )
   findings = Findings(survey.patches, trips.find(survey, plan.stations, options.width))
   var sections: List<Text> = [
-    report.alignment_section(alignment),
+    report.alignment_section(alignments),
     findings.patch_section(),
     findings.trip_section(options.width),
   ]

@@ -488,3 +488,56 @@ test "a turned scan of the planned walls leaves room for a robot that just fits"
       .ends_with("A to B   2.0  2.0  same    open, 2.0  -\n")
   })
 }
+
+// The scans are saved as scan1, scan2 and so on.
+fn run_on(plan: Str, scans: [Text], options: Str) -> CommandResult {
+  var files: List<(Text, Text)> = [("plan", plan)]
+  for index, scan in scans { files.push(("scan{index + 1}", scan)) }
+  var outcome = CommandResult {}
+  scenarios.run(main, autostart: false, files: [], () => {
+    for (name, text) in files { scenarios.write_file(name, text) }
+    outcome = run_command("{files.map(file => file.0).join(" ")} {options}")
+  })
+
+  outcome
+}
+
+test "each scan's lines and warnings have its number, and so does the pose that's suggested"
+    with scenarios {
+  room = "########\n#......#\n#......#\n#......#\n########"
+  expect run_on(room, [room, room], "-w 1 --pose=1:0,20,0").stdout.lines()[..6] == [
+    "Alignment",
+    "Scan 1: Turn the scan 0 degrees clockwise, and put its top left square at 20,0. The fit is 0%.",
+    "Scan 1: Warning: that's a poor fit, so what follows may be wrong.",
+    "Scan 2: Turn the scan 0 degrees clockwise, and put its top left square at 0,0. The fit is 100%.",
+    "Scan 2: Warning: it fits about as well another way. To see that, add --pose=2:180,7,4",
+    "",
+  ]
+}
+
+test "one scan may be given its pose by number, and isn't numbered in the report" with scenarios {
+  with_maps(room_plan, room_scan, () => {
+    expect run_command("-w 1 plan scan --pose 1:180,11,6 --pose 0,0,0")
+      == run_command("-w 1 plan scan")
+  })
+}
+
+test "refuses a pose for a scan that isn't there, and a plan with no scan" with scenarios {
+  with_maps(room_plan, room_scan, () => {
+    expect run_command("-w 1 plan scan scan --pose={each(-1, 0, 3)}:0,0,0")
+      == refusal("--pose has a number that's no scan's (see --help)")
+    expect run_command("-w 1 plan").exit_code == 2
+  })
+}
+
+test "names the scan that can't be aligned, unless another file is bad" with scenarios {
+  stderr = "mapcheck: can't align scan2 with the plan: each needs a wall with floor beside it. "
+    + "If you know where it lies, give --pose 2:DEGREES,X,Y\n"
+  scans: List<Text> = [room_scan, "...", each(room_scan, "")]
+  expect run_on(room_plan, scans, "-w 1")
+    == if scans[2] == "" {
+      refusal("scan3: there's no grid in it")
+    } else {
+      CommandResult { exit_code: 1, stderr }
+    }
+}

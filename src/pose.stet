@@ -75,6 +75,31 @@ pub Pose is FromText {
   }
 }
 
+// A pose that the user gave, perhaps for just one of the scans, which count from 1.
+pub data GivenPose { scan: Int?, pose: Pose }
+
+pub GivenPose is Shown {
+  fn text(self) -> Text {
+    if @scan is some(number) { "{number}:{@pose}" } else { "{@pose}" }
+  }
+}
+
+pub GivenPose is FromText {
+  misfit = Pose.misfit
+
+  fn read(text: Str) -> GivenPose? {
+    (number, rest) = text.cut(':')
+    numbered = rest else return GivenPose { scan: none, pose: try Pose.read(text) }
+    GivenPose { scan: try number.to_int(), pose: try Pose.read(numbered) }
+  }
+}
+
+// A scan's own pose comes before one with no number. Of repeats, the last wins.
+pub fn given_for(scan: Int, poses: [GivenPose]) -> Pose? {
+  own = poses.last_where(given => given.scan == scan)
+  own?.pose else poses.last_where(given => given.scan is none)?.pose
+}
+
 // A pose that's ready to move many squares.
 pub type Placement { rotation: Rotation, shift: Point }
 

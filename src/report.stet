@@ -3,6 +3,7 @@ import unicode
 import ./align { Alignment }
 import ./clusters
 import ./grid { Square }
+import ./pose { GivenPose }
 import ./ranking { Impact }
 import ./search { Length, length_of }
 import ./survey { Kind, Patch }
@@ -19,17 +20,23 @@ table title(kind: Kind) -> Str {
   :rough_edge       => "rough edge"
 }
 
-pub fn alignment_section(alignment: Alignment) -> Text {
-  pose = alignment.pose
+// A scan is given its number only if there are several.
+pub fn alignment_section(alignments: [Alignment]) -> Text {
   var text = "Alignment\n"
-  text.add("Turn the scan {pose.degrees} degrees clockwise, and put its top left square ")
-  text.add("at {pose.shift.x},{pose.shift.y}. The fit is {alignment.percent}%.\n")
-  if alignment.percent < good_percent {
-    text.add("Warning: that's a poor fit, so what follows may be wrong.\n")
-  }
+  for index, alignment in alignments {
+    scan: Int? = if alignments.size > 1 { index + 1 } else { none }
+    label: Text = if scan is some(number) { "Scan {number}: " } else { "" }
+    pose = alignment.pose
+    text.add("{label}Turn the scan {pose.degrees} degrees clockwise, and put its top left square ")
+    text.add("at {pose.shift.x},{pose.shift.y}. The fit is {alignment.percent}%.\n")
+    if alignment.percent < good_percent {
+      text.add("{label}Warning: that's a poor fit, so what follows may be wrong.\n")
+    }
 
-  if alignment.rival is some(rival) {
-    text.add("Warning: it fits about as well another way. To see that, add --pose={rival}\n")
+    if alignment.rival is some(rival) {
+      text.add("{label}Warning: it fits about as well another way. ")
+      text.add("To see that, add --pose={GivenPose { scan, pose: rival }}\n")
+    }
   }
 
   text
