@@ -90,7 +90,7 @@ fn run(options: Options) {
   findings = Findings(survey.patches, trips.find(survey, plan.stations, options.width))
   var sections: List<Text> = [
     report.alignment_section(alignments),
-    findings.patch_section(),
+    findings.patch_section(grids.size),
     findings.trip_section(options.width),
   ]
   if options.details { sections.push(findings.detail_section()) }

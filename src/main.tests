@@ -541,3 +541,248 @@ test "names the scan that can't be aligned, unless another file is bad" with sce
       CommandResult { exit_code: 1, stderr }
     }
 }
+
+// Each line of the drawing has a row of the plan, and then that row of each scan.
+fn run_drawing(drawing: Str, options: Str) -> CommandResult {
+  scan_count = drawing.lines()[0].words().count() - 1
+  run_on(
+    column(drawing, 0),
+    List.filled_by(scan_count, index => column(drawing, index + 1)),
+    options,
+  )
+}
+
+test "a pallet that a later scan saw gone isn't reported, and that scan's border closes no route"
+    with scenarios {
+  drawing = """
+    ############################## #################### #################
+    #............................# #................... ................#
+    #............................# #...............##.. ................#
+    #.A........................B.# #...............##.. ................#
+    #............................# #...............##.. ................#
+    #............................# #................... ................#
+    #.....==========.............# #.....##########.... ###.............#
+    #.....==========.............# #.....##########.... ###.............#
+    #............................# #................... ................#
+    #............................# #..##............... ................#
+    #............................# #..##............... ................#
+    #............................# #................... ................#
+    ############################## #################### #################
+    """
+  stdout = """
+    Alignment
+    Scan 1: Turn the scan 0 degrees clockwise, and put its top left square at 0,0. The fit is 87%.
+    Scan 2: Turn the scan 0 degrees clockwise, and put its top left square at 13.3,0. The fit is 100%.
+
+    Patches
+    patch  kind        squares  where        seen    effect
+    P1     new object        4  3,9 to 4,10  1 of 1  -
+
+    Trips for a robot 2 squares wide
+    trip    plan   now  change  route       why
+    A to B  24.0  24.0  same    open, 24.0  -
+
+    """
+  expect run_drawing(drawing, "--width 2 --pose 0,0,0 --pose 2:0,13.3,0")
+    == CommandResult { stdout }
+}
+
+test "an object isn't passing if two scans show it, or if only one denies it" with scenarios {
+  drawing = """
+    ############################## ############################## ##############################
+    #.........==========.........# #.........##########..???????# #.........##########..???????#
+    #.........==========.........# #.........##########..???????# #.........##########..???????#
+    #.........==========.........# #.........##########..???????# #.........##########..???????#
+    #............................# #............................# #............................#
+    #.A........................B.# #............................# #............................#
+    #............................# #............................# #............................#
+    #............................# #............................# #............................#
+    #.........==========.........# #.........##########.........# #.........##########.........#
+    #.........==========.........# #.........##########.........# #.........##########.........#
+    #.........==========.........# #.........##########.........# #.........##########.........#
+    #.........==========.........# #.........##########.........# #.........##########.........#
+    ############################## ############################## ##############################
+    """
+  later = """
+    ############################## ##############################
+    #.........##########.........# #.........##########.........#
+    #.........##########.........# #.........##########....###..#
+    #.........##########.........# #.........##########....###..#
+    #............................# #............................#
+    #.............##.............# #.............##.............#
+    #.............##.............# #.............##.............#
+    #............................# #............................#
+    #.........##########.........# #.............######.........#
+    #.........##########.........# #.............######.........#
+    #.........##########.........# #.............######.........#
+    #.........##########.........# #.............######.........#
+    ############################## ##############################
+    """
+  scans: List<Text> = [column(drawing, 1), column(drawing, 2), column(later, 0), column(later, 1)]
+  stdout = """
+    Alignment
+    Scan 1: Turn the scan 0 degrees clockwise, and put its top left square at 0,0. The fit is 100%.
+    Scan 2: Turn the scan 0 degrees clockwise, and put its top left square at 0,0. The fit is 100%.
+    Scan 3: Turn the scan 0 degrees clockwise, and put its top left square at 0,0. The fit is 96%.
+    Scan 4: Turn the scan 0 degrees clockwise, and put its top left square at 0,0. The fit is 89%.
+
+    Patches
+    patch  kind              squares  where          seen    effect
+    P1     new object              4  14,5 to 15,6   2 of 4  stops 1 trip
+    P2     new object              6  24,2 to 26,3   1 of 2  -
+    P3     removed shelving       16  10,8 to 13,11  1 of 4  -
+
+    Trips for a robot 2 squares wide
+    trip    plan  now  change      route  why
+    A to B  24.0    -  impossible  none   cut by P1
+
+    """
+  expect run_on(column(drawing, 0), scans, "--width 2 --pose 0,0,0") == CommandResult { stdout }
+}
+
+test "a shut door stops a trip, though only the last of three scans shows it" with scenarios {
+  drawing = """
+    ##################### ##################### ##################### #####################
+    #.A.................# #...................# #...................# #...................#
+    #...................# #...................# #...................# #...................#
+    #...................# #...................# #...................# #...................#
+    #...................# #...................# #...................# #...................#
+    #...................# #...................# #...................# #...................#
+    ########....######### ########....######### ########....######### #####################
+    #...................# #...................# #...................# #...................#
+    #...................# #...................# #...................# #...................#
+    #...................# #...................# #...................# #...................#
+    #.................B.# #...................# #...................# #...................#
+    ##################### ##################### ##################### #####################
+    """
+  stdout = """
+    Alignment
+    Scan 1: Turn the scan 0 degrees clockwise, and put its top left square at 0,0. The fit is 100%.
+    Scan 2: Turn the scan 0 degrees clockwise, and put its top left square at 0,0. The fit is 100%.
+    Scan 3: Turn the scan 0 degrees clockwise, and put its top left square at 0,0. The fit is 95%.
+
+    Patches
+    patch  kind        squares  where        seen    effect
+    P1     new object        4  8,6 to 11,6  1 of 3  stops 1 trip
+
+    Trips for a robot 2 squares wide
+    trip    plan  now  change      route  why
+    A to B  18.8    -  impossible  none   cut by P1
+
+    """
+  expect run_drawing(drawing, "--width 2 --pose 0,0,0") == CommandResult { stdout }
+}
+
+test "a door is shut if two scans each saw half of it" with scenarios {
+  drawing = """
+    ##################### ##########??????????? ??????????###########
+    #.A.................# #.........??????????? ??????????..........#
+    #...................# #.........??????????? ??????????..........#
+    #...................# #.........??????????? ??????????..........#
+    #...................# #.........??????????? ??????????..........#
+    #...................# ##########??????????? ??????????###########
+    ########....######### ##########??????????? ??????????###########
+    #...................# #.........??????????? ??????????..........#
+    #...................# #.........??????????? ??????????..........#
+    #...................# #.........??????????? ??????????..........#
+    #.................B.# #.........??????????? ??????????..........#
+    ##################### ##########??????????? ??????????###########
+    """
+  stdout = """
+    Alignment
+    Scan 1: Turn the scan 0 degrees clockwise, and put its top left square at 0,0. The fit is 92%.
+    Scan 2: Turn the scan 0 degrees clockwise, and put its top left square at 0,0. The fit is 93%.
+
+    Patches
+    patch  kind          squares  where        seen    effect
+    P1     new object          4  8,6 to 11,6  2 of 2  stops 1 trip
+    P2     likely ghost       19  1,5 to 19,5  -       -
+
+    Trips for a robot 2 squares wide
+    trip    plan  now  change      route  why
+    A to B  18.8    -  impossible  none   cut by P1
+
+    """
+  expect run_drawing(drawing, "--width 2 --pose 0,0,0") == CommandResult { stdout }
+}
+
+test "each scan is aligned by itself" with scenarios {
+  plan = """
+    ##############################
+    #............................#
+    #............................#
+    #.A........................B.#
+    #............................#
+    #............................#
+    #.....==========.............#
+    #.....==========.............#
+    #............................#
+    #............................#
+    #............................#
+    #............................#
+    ##############################
+    """
+  turned = """
+    #############
+    #...........#
+    #...........#
+    #...........#
+    #...........#
+    #...........#
+    #....##.....#
+    #....##.....#
+    #....##.....#
+    #....##.....#
+    #....##.....#
+    #....##.....#
+    #....##.....#
+    #....##.....#
+    #....##.....#
+    #....##.....#
+    #...........#
+    #...........#
+    #...........#
+    #...........#
+    #.......###.#
+    #.......###.#
+    #...........#
+    #...........#
+    #...........#
+    #...........#
+    #...........#
+    #...........#
+    #...........#
+    #############
+    """
+  corner = """
+    ??????????????????????????????
+    ??????????????????????????????
+    ??????????????????????????????
+    ??????????????????????????????
+    ??????????????????????????????
+    ??????????????????????????????
+    ????????????????????.........#
+    ????????????????????.........#
+    ????????????????????.........#
+    ????????????????????.........#
+    ????????????????????.........#
+    ????????????????????.........#
+    ????????????????????##########
+    """
+  stdout = """
+    Alignment
+    Scan 1: Turn the scan -90 degrees clockwise, and put its top left square at 0,12. The fit is 94%.
+    Scan 2: Turn the scan 0 degrees clockwise, and put its top left square at 0,0. The fit is 100%.
+    Scan 2: Warning: it fits about as well another way. To see that, add --pose=2:-90,17,29
+
+    Patches
+    patch  kind        squares  where         seen    effect
+    P1     new object        6  20,2 to 21,4  1 of 1  lengthens 1 trip by 1.6
+
+    Trips for a robot 2 squares wide
+    trip    plan   now  change         route       why
+    A to B  24.0  25.6  longer by 1.6  open, 25.6  cut by P1
+
+    """
+  expect run_on(plan, [turned, corner], "--width 2") == CommandResult { stdout }
+}

@@ -67,13 +67,21 @@ fn length_text(length: Length?) -> Text {
   "{tenths / 10}.{tenths % 10}"
 }
 
+// With one scan, the table of patches leaves this column out.
+const seen_column = 4
+
+fn seen_text(patch: Patch) -> Text {
+  seen = patch.seen else return "-"
+  "{seen.shows} of {seen.shows + seen.denies}"
+}
+
 // A turned scan has hundreds of rough edges, so those that affect no trip share one line.
-pub fn Findings.patch_section(self) -> Text {
+pub fn Findings.patch_section(self, scan_count: Size) -> Text {
   if @patches.is_empty() {
     return "Patches\nNothing that the robot saw differs from the plan.\n"
   }
 
-  var rows: List<List<Text>> = [["patch", "kind", "squares", "where", "effect"]]
+  var rows: List<List<Text>> = [["patch", "kind", "squares", "where", "seen", "effect"]]
   var minor_patches = 0, minor_squares = 0
   for impact in @impacts {
     patch = @patches[impact.patch]
@@ -89,8 +97,13 @@ pub fn Findings.patch_section(self) -> Text {
       title(patch.kind),
       "{patch.squares.size}",
       place,
+      seen_text(patch),
       effect(impact),
     ])
+  }
+
+  if scan_count == 1 {
+    for edit row in rows { _ = row.remove(seen_column) }
   }
 
   var text = "Patches\n"

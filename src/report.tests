@@ -5,7 +5,7 @@ import ./trips as all_trips
 fn sections(drawing: Str, width: Int) -> Text {
   survey = Survey([overlay_of(drawing)], 3)
   findings = Findings(survey.patches, all_trips.find(survey, plan_of(drawing).stations, width))
-  findings.patch_section() + findings.trip_section(width)
+  findings.patch_section(1) + findings.trip_section(width)
 }
 
 test "names the ghost that leaves a trip unconfirmed, and only counts a harmless rough edge" {

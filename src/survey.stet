@@ -7,6 +7,7 @@ import ./overlay { Cell, Overlay }
 import ./plan { Tile }
 import ./scan { Reading }
 import ./sightings
+import ./witnesses { Seen, Witness }
 
 // A patch's squares may be `reach` apart.
 pub table Kind     | reach: Size {
@@ -30,7 +31,8 @@ table kind_of(tile: Tile, reading: Reading, cause: Cause) -> Kind? {
   :wall              | :free    | :change     => :opening
 }
 
-pub data Patch { kind: Kind, squares: List<Square> }
+// Ghosts and rough edges have no `seen`.
+pub data Patch { kind: Kind, squares: List<Square>, seen: Seen? = none }
 
 // The plan has floor here, and the robot saw it blocked.
 pub spec fn is_added(cells: Grid<Cell>, square: Square) -> Bool {
@@ -100,7 +102,7 @@ pub fn Survey.new(scans: [Overlay], max_drift: Size) -> Survey {
     for square in door.squares { causes.set(square, :change) }
   }
 
-  kinds = overlay.cells.map((square, cell) => kind_of(cell.tile, cell.reading, causes.at(square)))
+  kinds = kinds_of(overlay, causes)
   var patches = List<Patch>()
   for index, kind in Kind.all {
     invariant every square: Square {
@@ -111,8 +113,18 @@ pub fn Survey.new(scans: [Overlay], max_drift: Size) -> Survey {
     patches.append(patches_of(kind, kinds))
   }
 
+  alone = List.filled_by(scans.size, index => Witness(kinds_of(scans[index], verdicts[index])))
+  for edit patch in patches {
+    if patch.kind is :ghost | :rough_edge { continue }
+    patch.seen = witnesses.count(patch.kind, patch.squares, scans, alone, max_drift)
+  }
+
   owners = owners_of(patches, kinds)
   Survey { overlay, patches, owners }
+}
+
+fn kinds_of(overlay: Overlay, causes: Grid<Cause>) -> Grid<Kind?> {
+  overlay.cells.map((square, cell) => kind_of(cell.tile, cell.reading, causes.at(square)))
 }
 
 fn patches_of(kind: Kind, kinds: Grid<Kind?>) -> List<Patch> {
