@@ -94,7 +94,10 @@ fn run(options: Options) {
     findings.trip_section(options.width),
   ]
   if options.details { sections.push(findings.detail_section()) }
-  if options.map { sections.push(picture.map_section(survey, plan.stations)) }
+  if options.map {
+    sections.push(picture.map_section(survey, plan.stations, grids.size))
+  }
+
   output = sections.join("\n")
   io.with_stdout(add => add(output)) catch e {
     fail Failure { exit_code: 3, message: "the output is incomplete: {e.text()}" }

@@ -786,3 +786,73 @@ test "each scan is aligned by itself" with scenarios {
     """
   expect run_on(plan, [turned, corner], "--width 2") == CommandResult { stdout }
 }
+
+test "a passing object cuts no trip, and one that shifts within the drift isn't passing"
+    with scenarios {
+  drawing = """
+    ############################## ##############################
+    #.........==========.........# #.........##########.........#
+    #.........==========.........# #.........##########.........#
+    #.........==========.........# #.........##########.........#
+    #............................# #............................#
+    #.A........................B.# #............................#
+    #............................# #............................#
+    #............................# #............................#
+    #.........==========.........# #..##.....##########.........#
+    #.........==========.........# #..##.....##########.........#
+    #.........==========.........# #.........##########.........#
+    #.........==========.........# #.........##########.........#
+    ############################## ##############################
+    """
+  later = """
+    ############################## ##############################
+    #.........##########.........# #.........##########.........#
+    #.........##########.........# #.........##########.........#
+    #.........##########.........# #.........##########.........#
+    #............................# #............................#
+    #............................# #.............##.............#
+    #............................# #.............##.............#
+    #............................# #............................#
+    #.....##..##########.........# #...##....##########.........#
+    #.....##..##########.........# #...##....##########.........#
+    #.........##########.........# #.........##########.........#
+    #.........##########.........# #.........##########.........#
+    ############################## ##############################
+    """
+  scans: List<Text> = [column(drawing, 1), column(later, 0), column(later, 1)]
+  stdout = """
+    Alignment
+    Scan 1: Turn the scan 0 degrees clockwise, and put its top left square at 0,0. The fit is 96%.
+    Scan 2: Turn the scan 0 degrees clockwise, and put its top left square at 0,0. The fit is 96%.
+    Scan 3: Turn the scan 0 degrees clockwise, and put its top left square at 0,0. The fit is 92%.
+
+    Patches
+    patch  kind            squares  where         seen    effect
+    P1     new object            4  4,8 to 5,9    3 of 3  -
+    P2     passing object        4  14,5 to 15,6  1 of 3  casts doubt on 1 trip
+
+    Trips for a robot 2 squares wide
+    trip    plan   now  change  route        why
+    A to B  24.0  24.0  same    unconfirmed  shortest way crosses P2
+
+    Map
+    ##############################
+    #.........==========.........#
+    #.........==========.........#
+    #.........==========.........#
+    #............................#
+    #.A...........**...........B.#
+    #.............**.............#
+    #............................#
+    #...++....==========.........#
+    #...++....==========.........#
+    #.........==========.........#
+    #.........==========.........#
+    ##############################
+    + new object   - removed shelving   / opening   ~ likely ghost   , rough edge   * passing object
+    # wall   = shelving   . floor   ? unseen floor   @ station with a longer name
+
+    """
+  expect run_on(column(drawing, 0), scans, "--width 2 --pose 0,0,0 --map")
+    == CommandResult { stdout }
+}

@@ -3,14 +3,18 @@ import ./overlay { Cell }
 import ./plan { Station }
 import ./survey { Kind, Survey }
 
-const legend = """
-  + new object   - removed shelving   / opening   ~ likely ghost   , rough edge
-  # wall   = shelving   . floor   ? unseen floor   @ station with a longer name
-
+fn legend(scan_count: Size) -> Text {
+  passing = if scan_count > 1 { "   * passing object" } else { "" }
   """
+    + new object   - removed shelving   / opening   ~ likely ghost   , rough edge{passing}
+    # wall   = shelving   . floor   ? unseen floor   @ station with a longer name
+
+    """
+}
 
 table patch_mark(kind: Kind) -> Char {
   :object           => '+'
+  :passing_object   => '*'
   :removed_shelving => '-'
   :opening          => '/'
   :ghost            => '~'
@@ -26,7 +30,7 @@ fn plain_mark(cell: Cell) -> Char {
   }
 }
 
-pub fn map_section(survey: Survey, stations: [Station]) -> Text {
+pub fn map_section(survey: Survey, stations: [Station], scan_count: Size) -> Text {
   var marks = survey.overlay.cells.map((_, cell) => plain_mark(cell))
   for station in stations {
     marks.set(station.square, if station.name.char_list() is [only] { only } else { '@' })
@@ -43,5 +47,5 @@ pub fn map_section(survey: Survey, stations: [Station]) -> Text {
     text.add("\n")
   }
 
-  text + legend
+  text + legend(scan_count)
 }

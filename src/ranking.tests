@@ -1,9 +1,9 @@
-import ./drawings { overlay_of, plan_of }
+import ./drawings { overlays_of, plan_of }
 import ./survey { Survey }
 import ./trips as all_trips
 
 fn ranked(drawing: Str, max_drift: Size) -> List<(Text, Impact)> {
-  survey = Survey([overlay_of(drawing)], max_drift)
+  survey = Survey(overlays_of(drawing), max_drift)
   rank(survey.patches, all_trips.find(survey, plan_of(drawing).stations, 1))
     .map(impact => { ("{survey.patches[impact.patch].squares[0]}", impact) })
 }
@@ -33,4 +33,13 @@ test "counts the trips that a removal helps, and those that a rough edge leaves 
   expect ranked(drawing, 3) == [("4,1", Impact { patch: 0, helped: 1 })]
   expect ranked("#### ####\nA..B .#..\n.... .?..", 3)
     == [("1,1", Impact { patch: 0, unconfirmed: 1 })]
+}
+
+test "a passing object ranks after new objects and before removed shelving, whatever its size" {
+  drawing = """
+    A......B ........ ........ ..###...
+    ........ ........ ........ ........
+    ====.... ####...# ####...# .......#
+    """
+  expect ranked(drawing, 0).map(((square, _)) => square) == ["7,2", "2,0", "0,2"]
 }

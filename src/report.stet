@@ -14,6 +14,7 @@ const good_percent = 70
 
 table title(kind: Kind) -> Str {
   :object           => "new object"
+  :passing_object   => "passing object"
   :removed_shelving => "removed shelving"
   :opening          => "opening in a wall"
   :ghost            => "likely ghost"

@@ -9,9 +9,11 @@ import ./scan { Reading }
 import ./sightings
 import ./witnesses { Seen, Witness }
 
-// A patch's squares may be `reach` apart.
+// A patch's squares may be `reach` apart. No square is a passing object by itself, since that's
+// decided for a whole patch.
 pub table Kind     | reach: Size {
   object           | 1
+  passing_object   | 1
   removed_shelving | 1
   opening          | 1
   ghost            | 2
@@ -48,7 +50,7 @@ pub spec fn is_gone(cells: Grid<Cell>, square: Square) -> Bool {
 
 pub spec fn is_evidence_of(kind: Kind, cells: Grid<Cell>, square: Square) -> Bool {
   match kind {
-    :object => is_added(cells, square)
+    :object | :passing_object => is_added(cells, square)
     :removed_shelving => is_gone(cells, square) and cells.at(square).tile is :shelving
     :opening => is_gone(cells, square) and cells.at(square).tile is :wall
     :ghost | :rough_edge => is_added(cells, square) or is_gone(cells, square)
@@ -98,9 +100,8 @@ pub fn Survey.new(scans: [Overlay], max_drift: Size) -> Survey {
 
   // Several scans may each have seen a part of a shut door, and taken it for drift.
   doors = doorways.find(overlay, overlay.cells.map((_, cell) => cell.tile)).shut
-  for door in doors {
-    for square in door.squares { causes.set(square, :change) }
-  }
+  door_squares = Set.of(doors.flat_map(door => door.squares))
+  for square in door_squares { causes.set(square, :change) }
 
   kinds = kinds_of(overlay, causes)
   var patches = List<Patch>()
@@ -117,10 +118,19 @@ pub fn Survey.new(scans: [Overlay], max_drift: Size) -> Survey {
   for edit patch in patches {
     if patch.kind is :ghost | :rough_edge { continue }
     patch.seen = witnesses.count(patch.kind, patch.squares, scans, alone, max_drift)
+    if is_passing(patch, door_squares) { patch.kind = :passing_object }
   }
 
   owners = owners_of(patches, kinds)
   Survey { overlay, patches, owners }
+}
+
+fn is_passing(patch: Patch, door_squares: Set<Square>) -> Bool {
+  patch.kind is :object
+    and patch.seen is some(seen)
+    and seen.shows == 1
+    and seen.denies >= 2
+    and not patch.squares.any(square => door_squares.has(square))
 }
 
 fn kinds_of(overlay: Overlay, causes: Grid<Cause>) -> Grid<Kind?> {

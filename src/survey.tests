@@ -59,3 +59,25 @@ test "a door is shut if its last sightings close it, though each scan took its p
   expect patches_in("###..### ####.### ????####", 3) == ["object [3,0, 4,0]"]
   expect patches_in("###..### ####.### ###.####", 3) == ["rough_edge [4,0]"]
 }
+
+test "an object is passing if just one scan shows it and two deny it" {
+  expect patches_in("... ... ... .#.") == ["passing_object [1,0]"]
+  expect patches_in("..... .###. ..?.. ..?..") == ["object [2,0]"]
+  expect patches_in("... ... ... .#. ???") == ["passing_object [1,0]"]
+  expect patches_in("... ... .?. .#.") == ["object [1,0]"]
+  expect patches_in("... .#. ... ... .#.") == ["object [1,0]"]
+}
+
+test "shelving and walls that only the last scan saw gone aren't passing" {
+  expect patches_in("=.# #.# #.# ...") == ["removed_shelving [0,0]", "opening [2,0]"]
+}
+
+test "a box that touches a shut door isn't passing, but one in an open doorway is" {
+  drawing = """
+    ###..### ###..### ###..### {each("########", "####.###")}
+    ........ ........ ........ ..#.....
+    """
+  is_shut = drawing.contains("########")
+  expect patches_in(drawing)
+    == [if is_shut { "object [3,0, 4,0, 2,1]" } else { "passing_object [3,0, 2,1]" }]
+}
