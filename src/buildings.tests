@@ -216,3 +216,24 @@ test "doubled walls cut no trip in a scan that's turned by any angle" (seed: Int
 test "doubled walls cut no trip in a turned scan that skips a post" {
   expect_turned_doubles_harmless(70688225)
 }
+
+test "a shut door stops its trips if scans saw it open before, and then each saw a part" (
+  seed: Int,
+) {
+  var rng = random.new(seed)
+  building = random_building(edit rng, narrowest_door: 1)
+  shut = building.doors.filter(_ => rng.chance(0.6))
+  (view, parts) = (building.view(shut), building.tiles.map((_, _) => rng.below(3)))
+  views = List.filled(rng.below(4), building.view([])) + List.filled_by(3, part => {
+    view.map((square, reading) => if parts.at(square) == part { reading } else { :unseen })
+  })
+
+  survey = Survey(views.map(each => Overlay(building.tiles, each, in_place)), rng.between(0, 5))
+  for door in shut {
+    expect door.leaf.all(square => kind_at(survey, square) == :object)
+  }
+
+  for trip in trips.find(survey, building.stations, 1) {
+    if not building.has_way(trip, shut) { expect trip.change() == :impossible }
+  }
+}

@@ -3,6 +3,7 @@ import random
 import ./drawings { column, plan_of, random_drawing }
 import ./grid { Grid, Square }
 import ./overlay { Overlay }
+import ./passes { random_passes }
 import ./plan { Station, Tile, is_solid }
 import ./pose { Point, Pose, center_of }
 import ./scan as scans
@@ -58,5 +59,37 @@ test "at any turn, no part of an open route's footprint is blocked or unseen" (s
       points = swept_points(open.positions[max(index - 1, 0)], to, width)
       expect points.all(point => has_room_at(point, tiles, trial))
     }
+  }
+}
+
+fn is_blocked_at(point: Point, tiles: Grid<Tile>, trial: Trial) -> Bool {
+  source = turn(point.minus(trial.pose.shift), -trial.pose.degrees).square()
+  trial.scan.get(source) == :blocked and not has_room_at(point, tiles, trial)
+}
+
+test "some scan saw each square of an open route wholly free, and no later one saw it blocked" (
+  seed: Int,
+  is_wide: Bool,
+) {
+  (passes, width) = (random_passes(seed), 1 + Int(is_wide))
+  survey = Survey(passes.overlays(), passes.max_drift)
+  var squares = Set<Square>()
+  for trip in trips.find(survey, passes.stations, width) {
+    open = trip.open else continue
+    for index, to in open.positions {
+      points = swept_points(open.positions[max(index - 1, 0)], to, width)
+      squares.extend(points.map(point => point.square()))
+    }
+  }
+
+  for square in squares {
+    points = swept_points(square, square, 1)
+    last_free = passes.trials.find_last_where(trial => {
+      points.all(point => has_room_at(point, passes.tiles, trial))
+    })
+
+    expect last_free is some(index) and passes.trials[index + 1..].all(trial => {
+      not points.any(point => is_blocked_at(point, passes.tiles, trial))
+    })
   }
 }

@@ -1,0 +1,173 @@
+// Generates several passes of a robot over one site, and checks them against a slow, plain model.
+import random
+import ./doorways
+import ./drawings { column, in_place, kind_at, plan_of, random_drawing }
+import ./grid { Grid, Square }
+import ./overlay { Cell, Overlay }
+import ./plan { Station, Tile }
+import ./report { Findings }
+import ./scan as scans { Reading }
+import ./survey { Kind, Patch, Survey }
+import ./trips
+import ./warehouses { Trial, turned_at_random }
+import ./witnesses { Seen }
+
+pub data Passes { tiles: Grid<Tile>, stations: List<Station>, trials: List<Trial>, max_drift: Size }
+
+// Each pass sees a part of the site, with some of its lasting changes and a few specks of its own.
+// Some draw the top wall twice, and half are turned by any angle.
+pub fn random_passes(seed: Int) -> Passes {
+  var rng = random.new(seed)
+  wall = "#".repeat(14)
+  drawing = "{wall} {wall}\n" + random_drawing(seed, 14, 9)
+  (tiles, lasting) = (plan_of(drawing).tiles, scans.parse(column(drawing, 1)))
+  trials = List.filled_by(rng.between(1, 5), _ => {
+    (left, right, is_changed) = (rng.between(-7, 7), rng.between(7, 21), rng.chance(0.6))
+    doubled_row: Int? = if rng.chance(0.3) { rng.between(1, 3) } else { none }
+    view = tiles.map((square, tile) => {
+      if not left <= square.x < right { return Reading.unseen }
+      if rng.chance(0.04) { return Reading.all[rng.below(3)] }
+      if doubled_row == square.y { return :blocked }
+      if is_changed { lasting.at(square) } else if tile.is_solid { :blocked } else { :free }
+    })
+
+    if rng.chance(0.5) {
+      turned_at_random(edit rng, view)
+    } else {
+      Trial { scan: view, pose: in_place }
+    }
+  })
+
+  floor = tiles.squares_where((_, tile) => tile is :floor)
+  stations = ["A", "B", "C", "D"].filter_map(name => {
+    rng.choice(floor).map(square => Station { name, square })
+  })
+
+  Passes { tiles, stations, trials, max_drift: rng.below(4) }
+}
+
+pub fn Passes.overlays(self) -> List<Overlay> {
+  @trials.map(trial => Overlay(@tiles, trial.scan, trial.pose))
+}
+
+// Each scan as it's judged by itself, and for each square the last of them that saw it.
+data Model { alone: List<Survey>, last: Map<Square, Size>, doors: List<Square>, max_drift: Size }
+
+fn model_of(passes: Passes) -> Model {
+  var last = Map<Square, Size>()
+  var cells = passes.tiles.map((_, tile) => Cell { tile, reading: :unseen })
+  for index, overlay in passes.overlays() {
+    for square in overlay.cells.squares_where((_, cell) => cell.reading is not :unseen) {
+      last[square] = index
+      cells.set(square, overlay.cells.at(square))
+    }
+  }
+
+  doors = doorways.find(Overlay { cells, blocked_beyond: Set() }, passes.tiles).shut
+  Model {
+    alone: passes.overlays().map(overlay => Survey([overlay], passes.max_drift)),
+    last,
+    doors: doors.flat_map(door => door.squares),
+    max_drift: passes.max_drift,
+  }
+}
+
+fn Model.kind(self, square: Square) -> Kind? {
+  if @doors.has(square) { :object } else { kind_at(@alone[try @last.get(square)], square) }
+}
+
+fn Model.seen(self, squares: [Square]) -> Seen? {
+  kind = try @kind(squares[0])
+  if kind is :ghost | :rough_edge { return none }
+  var seen = Seen { shows: 0, denies: 0 }
+  for index, survey in @alone {
+    own = survey.patches.filter(patch => patch.kind == kind).flat_map(patch => patch.squares)
+    shows = squares.any(square => {
+      @last.get(square) == index or own.any(other => {
+        (other.x - square.x).abs() <= @max_drift and (other.y - square.y).abs() <= @max_drift
+      })
+    })
+
+    as_planned = squares.count(square => {
+      survey.overlay.cells.at(square).reading is not :unseen and kind_at(survey, square) is none
+    })
+
+    if shows { seen.shows += 1 } else if as_planned > squares.size - as_planned { seen.denies += 1 }
+  }
+
+  seen
+}
+
+test "each square's patch, each kind and each count match the model" (seed: Int) {
+  passes = random_passes(seed)
+  (survey, model) = (Survey(passes.overlays(), passes.max_drift), model_of(passes))
+  for square in passes.tiles.squares_where((_, _) => true) {
+    expect survey.patches.count(patch => patch.squares.has(square))
+      == Int(model.kind(square) is not none)
+  }
+
+  for patch in survey.patches {
+    seen = model.seen(patch.squares)
+    expect patch.seen == seen
+    for square in patch.squares {
+      is_passing = model.kind(square) == :object
+        and seen is some(Seen { shows: 1, denies: 2.. })
+        and not patch.squares.any(each => model.doors.has(each))
+      expect patch.kind == if is_passing { :passing_object } else { model.kind(square) }
+    }
+  }
+}
+
+fn Passes.report(self, overlays: [Overlay], width: Int) -> Text {
+  survey = Survey(overlays, @max_drift)
+  findings = Findings(survey.patches, trips.find(survey, @stations, width))
+  findings.patch_section(scan_count: 2) + findings.trip_section(width) + findings.detail_section()
+}
+
+test "a scan that saw nothing changes no patch and no trip, wherever it comes" (seed: Int) {
+  var rng = random.new(seed)
+  (passes, width) = (random_passes(seed), rng.between(1, 2))
+  blind = turned_at_random(edit rng, passes.tiles.map((_, _) => Reading.unseen))
+  var overlays = passes.overlays()
+  overlays.insert(rng.between(0, overlays.size), Overlay(passes.tiles, blind.scan, blind.pose))
+  expect passes.report(overlays, width) == passes.report(passes.overlays(), width)
+}
+
+test "what two scans saw as an object in one place is never passing" (seed: Int) {
+  passes = random_passes(seed)
+  alone = model_of(passes).alone
+  for patch in Survey(passes.overlays(), passes.max_drift).patches {
+    if patch.kind is not :passing_object { continue }
+    expect patch.squares.all(square => alone.count(own => kind_at(own, square) == :object) == 1)
+  }
+}
+
+// Shelving is left out, since a later scan may take a sliver of a missing rack for a rough edge.
+test "a later scan of some free floor closes no route, whatever its border crosses" (seed: Int) {
+  var rng = random.new(seed)
+  (passes, width) = (random_passes(seed), rng.between(1, 2))
+  view = passes.tiles.map((square, _) => {
+    is_clear = grid.around.all(step => passes.tiles.get(square.plus(step)) != :shelving)
+    if is_clear and passes.tiles.at(square) is :floor and rng.chance(0.7) {
+      Reading.free
+    } else {
+      :unseen
+    }
+  })
+
+  later = turned_at_random(edit rng, view)
+  overlays = passes.overlays() + [Overlay(passes.tiles, later.scan, later.pose)]
+  before = trips.find(Survey(passes.overlays(), passes.max_drift), passes.stations, width)
+  after = trips.find(Survey(overlays, passes.max_drift), passes.stations, width)
+  for index, trip in before {
+    if trip.open is not none { expect after[index].open is not none }
+  }
+}
+
+test "the generated passes have every kind of patch" {
+  kinds = List
+    .filled_by(100, seed => random_passes(seed))
+    .flat_map(passes => Survey(passes.overlays(), passes.max_drift).patches)
+    .map(patch => patch.kind)
+  expect Kind.all.all(kind => kinds.count(found => found == kind) >= 10)
+}
