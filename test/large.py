@@ -1,5 +1,5 @@
 #!/usr/bin/env python3
-"""Runs the built program, $PROGRAM, on a large warehouse whose scan is turned and noisy.
+"""Runs the built program, $PROGRAM, on a large warehouse whose scans are turned and noisy.
 
 It's 100 by 60 meters in squares of 10 cm. An argument multiplies both sides.
 """
@@ -38,6 +38,7 @@ fill(world, 52, 62, 16, 10, '#')  # A pallet at the door.
 fill(world, 100, 300, 60, 12, '.')  # Shelving that's gone.
 fill(world, 400, HEIGHT - 5, 300, 1, '#')  # A doubled wall.
 fill(world, 600, 20, 100, 40, '?')
+swept = [row[:] for row in world]
 for _ in range(1000 * SCALE * SCALE):
     x, y = rng.randrange(200, WIDTH - 10), rng.randrange(10, HEIGHT - 10)
     world[y][x] = '#'
@@ -45,24 +46,32 @@ for x, y in places:  # A speck that spills onto a station would leave its trips 
     fill(world, x - 1, y - 1, 3, 3, '.')
 
 side = round(math.hypot(WIDTH, HEIGHT))
-cos, sin = math.cos(math.radians(DEGREES)), math.sin(math.radians(DEGREES))
 
 
-def reading(across, down):
-    x = round(cos * (across - side / 2) - sin * (down - side / 2) + WIDTH / 2)
-    y = round(sin * (across - side / 2) + cos * (down - side / 2) + HEIGHT / 2)
-    return world[y][x].replace('=', '#') if 0 <= x < WIDTH and 0 <= y < HEIGHT else '?'
+def write_scan(name, rows, degrees):
+    cos, sin = math.cos(math.radians(degrees)), math.sin(math.radians(degrees))
+
+    def reading(across, down):
+        x = round(cos * (across - side / 2) - sin * (down - side / 2) + WIDTH / 2)
+        y = round(sin * (across - side / 2) + cos * (down - side / 2) + HEIGHT / 2)
+        return rows[y][x].replace('=', '#') if 0 <= x < WIDTH and 0 <= y < HEIGHT else '?'
+
+    with open(name, 'w') as file:
+        file.write('\n'.join(''.join(reading(x, y) for x in range(side)) for y in range(side)))
+
+
+def run(*scans):
+    start = time.time()
+    command = [os.environ['PROGRAM'], 'plan', *scans, '--width', '8']
+    output = subprocess.run(command, capture_output=True, text=True, check=True).stdout
+    print(f'{WIDTH} by {HEIGHT} took {time.time() - start:.1f} s with {" ".join(scans)}')
+    return output
 
 
 with open('plan', 'w') as file:
     file.write('\n'.join([''.join(row) for row in plan] + stations))
-with open('scan', 'w') as file:
-    file.write('\n'.join(''.join(reading(x, y) for x in range(side)) for y in range(side)))
-
-start = time.time()
-command = [os.environ['PROGRAM'], 'plan', 'scan', '--width', '8']
-report = subprocess.run(command, capture_output=True, text=True, check=True).stdout
-print(f'{WIDTH} by {HEIGHT} took {time.time() - start:.1f} s')
+write_scan('scan', world, DEGREES)
+report = run('scan')
 
 
 def expect(pattern, count=1):
@@ -84,5 +93,23 @@ expect_patch(r'P\d+ +removed shelving', (100, 300, 159, 311))
 expect_patch(r'P\d+ +likely ghost', (400, HEIGHT - 5, 699, HEIGHT - 5))
 expect(r'^P\d+ +opening', 0)
 expect(r'^P1 .* stops 19 trips$')
+expect(r' to store .* impossible +none +cut by P1\b', 19)
+expect(r'^s\d+ to s\d+ .* open, ', 171)
+
+# The aisles are swept of specks, and two later passes each see a half of the building. In the last,
+# somebody stands where the other two saw floor.
+left, right = ([row[:] for row in world[:100] + swept[100:]] for _ in range(2))
+fill(left, WIDTH // 2 + 50, 0, WIDTH // 2 - 50, HEIGHT, '?')
+fill(right, 0, 0, WIDTH // 2 - 50, HEIGHT, '?')
+fill(right, WIDTH // 2, 40, 6, 6, '#')
+write_scan('left', left, -31.0)
+write_scan('right', right, 64.5)
+report = run('scan', 'left', 'right')
+
+expect(r'^Scan \d: Turn the scan', 3)
+expect(r'Warning', 0)
+expect_patch(r'P1 +new object', (52, 62, 67, 71))
+expect(r'^P1 .* 2 of 2 +stops 19 trips$')
+expect(r'^P\d+ +passing object +\d\d +\d+,(39|40|41) to .* 1 of 3 ')
 expect(r' to store .* impossible +none +cut by P1\b', 19)
 expect(r'^s\d+ to s\d+ .* open, ', 171)
