@@ -27,6 +27,8 @@ pub fn split(squares: [Square], reach: Size) -> List<List<Square>> {
     result.sum(cluster => copies_of(square, cluster)) == copies_of(square, squares)
   }
 
+  claim every cluster in result { cluster.size > 0 }
+
   var clusters = List<List<Square>>(), positions = Map<Size, Size>()
   square_labels = labels(squares, reach)
   for index, square in squares {

@@ -89,21 +89,109 @@ pub type Survey {
 pub fn Survey.new(scans: [Overlay], max_drift: Size) -> Survey {
   require not scans.is_empty()
 
-  claim identical(result.overlay, sightings.latest(scans))
+  claim sightings.is_latest(result.overlay, scans)
+
+  // Floor that's blocked by a shut door is never put down to drift, or to something passing.
+  claim every square in shut_door_squares(result.overlay) {
+    every patch in result.patches {
+      if patch.squares.has(square) and is_added(result.overlay.cells, square) {
+        patch.kind is :object
+      }
+    }
+  }
+
+  claim every patch in result.patches { is_denied_if_passing(patch) }
 
   overlay = sightings.latest(scans)
   verdicts = scans.map(scan => drift.find_causes(scan, max_drift))
+  door_squares = shut_door_squares(overlay)
+  kinds = last_kinds(overlay, scans, verdicts, door_squares)
+  alone = List.filled_by(scans.size, index => Witness(kinds_of(scans[index], verdicts[index])))
+  var patches = all_patches(kinds)
+  for edit patch in patches {
+    invariant every each in patches { is_denied_if_passing(each) }
+    invariant every square in door_squares {
+      every each in patches {
+        if each.squares.has(square) and is_added(overlay.cells, square) { each.kind is :object }
+      }
+    }
+
+    if patch.kind is :ghost | :rough_edge { continue }
+    seen = witnesses.count(patch.kind, patch.squares, scans, alone, max_drift)
+    patch.seen = seen
+    if is_passing(patch, seen, door_squares) { patch.kind = :passing_object }
+  }
+
+  owners = owners_of(patches, kinds)
+  Survey { overlay, patches, owners }
+}
+
+spec fn is_denied_if_passing(patch: Patch) -> Bool {
+  if patch.kind is :passing_object {
+    patch.seen is some(seen) and seen.shows == 1 and seen.denies >= 2
+  }
+}
+
+fn is_passing(patch: Patch, seen: Seen, door_squares: Set<Square>) -> Bool {
+  patch.kind is :object
+    and seen.shows == 1
+    and seen.denies >= 2
+    and not patch.squares.any(square => door_squares.has(square))
+}
+
+fn shut_door_squares(overlay: Overlay) -> Set<Square> {
+  doors = doorways.find(overlay, overlay.cells.map((_, cell) => cell.tile))
+  Set.of(doors.shut.flat_map(door => door.squares))
+}
+
+// Each square has the kind that the last scan to see it gave it. A shut door is the exception,
+// since several scans may each have seen a part of it, and taken that for drift.
+fn last_kinds(
+  overlay: Overlay,
+  scans: [Overlay],
+  verdicts: [Grid<Cause>],
+  door_squares: Set<Square>,
+) -> Grid<Kind?> {
+  claim every square: Square {
+    if result.get(square) is some(some(kind)) {
+      kind is not :passing_object and is_evidence_of(kind, overlay.cells, square)
+    } else {
+      not is_added(overlay.cells, square) and not is_gone(overlay.cells, square)
+    }
+  }
+
+  claim every square in door_squares {
+    if is_added(overlay.cells, square) { result.get(square) == some(some(:object)) }
+  }
+
   var causes = overlay.cells.map((square, _) => {
     last = sightings.last_to_see(scans, square) else return Cause.change
     verdicts[last].at(square)
   })
 
-  // Several scans may each have seen a part of a shut door, and taken it for drift.
-  doors = doorways.find(overlay, overlay.cells.map((_, cell) => cell.tile)).shut
-  door_squares = Set.of(doors.flat_map(door => door.squares))
-  for square in door_squares { causes.set(square, :change) }
+  for square in door_squares {
+    invariant every done in door_squares { _rest.has(done) or causes.get(done) == :change }
 
-  kinds = kinds_of(overlay, causes)
+    causes.set(square, :change)
+  }
+
+  kinds_of(overlay, causes)
+}
+
+fn kinds_of(overlay: Overlay, causes: Grid<Cause>) -> Grid<Kind?> {
+  overlay.cells.map((square, cell) => kind_of(cell.tile, cell.reading, causes.at(square)))
+}
+
+fn all_patches(kinds: Grid<Kind?>) -> List<Patch> {
+  claim every square: Square {
+    times_listed(square, result) == if kinds.get(square) is some(some(_)) { 1 } else { 0 }
+  }
+
+  claim every patch in result {
+    patch.squares.size > 0
+      and every square in patch.squares { kinds.has(square) and kinds.at(square) == patch.kind }
+  }
+
   var patches = List<Patch>()
   for index, kind in Kind.all {
     invariant every square: Square {
@@ -114,27 +202,7 @@ pub fn Survey.new(scans: [Overlay], max_drift: Size) -> Survey {
     patches.append(patches_of(kind, kinds))
   }
 
-  alone = List.filled_by(scans.size, index => Witness(kinds_of(scans[index], verdicts[index])))
-  for edit patch in patches {
-    if patch.kind is :ghost | :rough_edge { continue }
-    patch.seen = witnesses.count(patch.kind, patch.squares, scans, alone, max_drift)
-    if is_passing(patch, door_squares) { patch.kind = :passing_object }
-  }
-
-  owners = owners_of(patches, kinds)
-  Survey { overlay, patches, owners }
-}
-
-fn is_passing(patch: Patch, door_squares: Set<Square>) -> Bool {
-  patch.kind is :object
-    and patch.seen is some(seen)
-    and seen.shows == 1
-    and seen.denies >= 2
-    and not patch.squares.any(square => door_squares.has(square))
-}
-
-fn kinds_of(overlay: Overlay, causes: Grid<Cause>) -> Grid<Kind?> {
-  overlay.cells.map((square, cell) => kind_of(cell.tile, cell.reading, causes.at(square)))
+  patches
 }
 
 fn patches_of(kind: Kind, kinds: Grid<Kind?>) -> List<Patch> {
@@ -145,6 +213,7 @@ fn patches_of(kind: Kind, kinds: Grid<Kind?>) -> List<Patch> {
 
   claim every patch in result {
     patch.kind == kind
+      and patch.squares.size > 0
       and every square in patch.squares { kinds.has(square) and kinds.at(square) == kind }
   }
 
