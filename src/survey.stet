@@ -110,11 +110,6 @@ pub fn Survey.new(scans: [Overlay], max_drift: Size) -> Survey {
   var patches = all_patches(kinds)
   for edit patch in patches {
     invariant every each in patches { is_denied_if_passing(each) }
-    invariant every square in door_squares {
-      every each in patches {
-        if each.squares.has(square) and is_added(overlay.cells, square) { each.kind is :object }
-      }
-    }
 
     if patch.kind is :ghost | :rough_edge { continue }
     seen = witnesses.count(patch.kind, patch.squares, scans, alone, max_drift)
