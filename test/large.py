@@ -44,6 +44,7 @@ for _ in range(1000 * SCALE * SCALE):
     world[y][x] = '#'
 for x, y in places:  # A speck that spills onto a station would leave its trips unconfirmed.
     fill(world, x - 1, y - 1, 3, 3, '.')
+fill(world, WIDTH // 2 - 10, 30, 26, 26, '.')  # A speck here would show the passer-by, below.
 
 side = round(math.hypot(WIDTH, HEIGHT))
 
