@@ -1,6 +1,10 @@
 # Notes
 
 ## Open questions about the spec
+- **What if a later scan's border takes in only a sliver of removed shelving?** By itself that scan
+  can judge the sliver a rough edge, and each square takes its kind from the last scan that saw it.
+  That rule is taken to win over "the border closes no route", which then holds only for floor.
+  The sliver counts as shelving, so a shortcut through the missing rack can be lost.
 - **Is a scan that saw nothing one that can't be aligned?** Taken as yes, so without a `--pose` it
   exits with 1. With one, it changes no patch and no trip.
 - **Has a scan seen a square that it lays as unseen, if something blocked covers a part of it?**

@@ -2,7 +2,8 @@
 
 Lays a warehouse robot's scanned grid over the building plan, tells new objects and removed shelving
 from the ghosts that drift draws, and reports which trips between stations became longer or
-impossible for a robot of a given width.
+impossible for a robot of a given width. Given several scans of one site, it goes by what was seen
+last, and tells passers-by from what stays.
 
 Build it with `stet build`, and try the example:
 
@@ -54,14 +55,15 @@ Map
 | `--width SQUARES` | The robot's width. Its footprint is a square with that side. Required. |
 | `--drift SQUARES` | How far a ghost may be from its wall, 3 by default. With 0, every difference is real. |
 | `--pose DEGREES,X,Y` | Use this alignment, as the report words it, and don't search for one. |
+| `--pose N:DEGREES,X,Y` | The same for scan N alone, counting from 1. A pose with no number is for the rest. Of repeats, the last wins. |
 | `--map` | Draw the plan with the patches marked on it. |
 | `--details` | List each patch's squares, and where each open route turns. |
 
-It exits with 0 after a report, 1 if the maps can't be aligned, 2 for a bad option or file, and 3 if
+It exits with 0 after a report, 1 if a scan can't be aligned, 2 for a bad option or file, and 3 if
 the output was lost.
 
 ## The maps
-Each is a rectangle of characters, one for each square, and both have the same scale. A square is
+Each is a rectangle of characters, one for each square, and all have the same scale. A square is
 named `X,Y`, counting right and down from `0,0`.
 
 - **Plan:** `.` floor, `#` wall, `=` shelving, and `?` for what's outside the building. A letter or
@@ -74,6 +76,7 @@ named `X,Y`, counting right and down from `0,0`.
 | Patch | What it is | Trips treat it as |
 |-|-|-|
 | new object | floor that was seen blocked | blocked |
+| passing object | an object that just one of several scans shows, and at least two deny | planned, but in doubt |
 | removed shelving | shelving that was seen free | free |
 | opening in a wall | a wall that was seen free, perhaps glass | free, but in doubt |
 | likely ghost | a long, thin line beside a wall or rack, or missing from one that seems to have moved | planned, but in doubt |
@@ -114,17 +117,100 @@ listed as small objects, and can cut a trip. So can the double of a wall that ha
 beside its doors, or a ghost that turning has bent. An open route leaves no margin, so add to the
 width if the robot needs one.
 
+## Several scans
+Give any number of scans after the plan, oldest first. Here the second pass saw the whole building,
+and the third only its left half. By then the pallet had gone, and somebody was in an aisle.
+
+    tmp/main example/plan.txt example/scan.txt example/scan2.txt example/scan3.txt --width 2 --map
+
+```
+Alignment
+Scan 1: Turn the scan 90 degrees clockwise, and put its top left square at 40,-3. The fit is 88%.
+Scan 2: Turn the scan 0 degrees clockwise, and put its top left square at 0,0. The fit is 94%.
+Scan 3: Turn the scan 0 degrees clockwise, and put its top left square at 0,0. The fit is 97%.
+
+Patches
+patch  kind              squares  where          seen    effect
+P1     new object              4  26,3 to 27,4   2 of 2  stops 3 trips
+P2     passing object          4  17,7 to 18,8   1 of 3  -
+P3     removed shelving       12  23,9 to 28,10  2 of 2  helps 1 trip
+
+Trips for a robot 2 squares wide
+trip    plan   now  change          route       why
+A to D  34.4     -  impossible      none        cut by P1
+B to D  39.0     -  impossible      none        cut by P1
+C to D  33.8     -  impossible      none        cut by P1
+A to B   9.0   9.0  same            open, 9.0   -
+A to C  40.4  38.6  shorter by 1.8  open, 38.6  -
+B to C  34.0  34.0  same            open, 34.0  -
+
+Map
+########################################
+#........................#.............#
+#.A......................#.............#
+#.........................++.........D.#
+#....==============.......++...........#
+#....==============......#.............#
+#........................###############
+#................**....................#
+#................**....................#
+#....==============....------=====.....#
+#....==============....------=====.....#
+#......................................#
+#.B....................................#
+#....................................C.#
+#......................................#
+########################################
++ new object   - removed shelving   / opening   ~ likely ghost   , rough edge   * passing object
+# wall   = shelving   . floor   ? unseen floor   @ station with a longer name
+```
+
+Each scan is aligned and judged by itself. Then each square takes its reading and its kind from the
+last scan that saw it, free or blocked, and those squares form the patches. A doorway that's shut by
+its squares' last sightings is a new object, even if no one scan saw all of it.
+
+In `seen`, `1 of 3` means that one scan shows the patch and two deny it.
+
+- A scan **shows** a patch if it gave the last sighting of one of its squares, or by itself has a
+  square of that kind within `--drift` of one, both across and down.
+- Otherwise, it **denies** the patch if it saw more than half of its squares to be as planned.
+- Otherwise, it has no say.
+
+An object that just one scan shows, and at least two deny, is a **passing object**, unless it holds
+part of a shut door. It cuts no trip, but no open route crosses it. Among patches that cut no trip,
+it ranks just after new objects.
+
+An open route may use floor or removed shelving that some scan saw wholly free, unless a later scan
+has something blocked on any of it. So scans of two halves can make one open route, and the border
+of a later scan closes no floor.
+
+These rules have limits:
+
+- **Something that was put down just before the last scan looks like a passing object.** A trip that
+  it really stops is then "same" and unconfirmed. Another scan of the spot settles it.
+- A passer-by is a new object if fewer than two scans deny it, or if another scan has any object
+  within `--drift` of it.
+- A later scan's verdict wins, even if it saw less. If it saw just a scrap of a ghost, that's an
+  object. If its border takes in just a sliver of a missing rack, that can be a rough edge, which
+  trips take for shelving that's still there.
+
 ## What's proved, and what's tested
-The proofs start from the two maps as they were read and the alignment that was chosen, and end
+The proofs start from the maps as they were read and the alignments that were chosen, and end
 before the report is worded. They're about runs that finish, and don't rule out a crash.
 
 **Proved**
-- **Laying the scan.** Every square that the robot saw blocked lands blocked, even off the plan, and
+- **Laying a scan.** Every square that the robot saw blocked lands blocked, even off the plan, and
   no unseen square lands free. A square is laid as free or blocked only if the scan has that reading
   there, which may be at a corner where two blocked squares meet. The arithmetic that says where a
   square lands is only tested.
-- **Patches.** Every differing square is in exactly one patch, and no other square is in any. So no
-  unseen square is reported as added or removed.
+- **Last sightings.** Each square has the reading of the last scan that saw it, and is unseen only
+  if none did. It counts as wholly free just if some scan laid it so, and no later scan laid it as
+  blocked or partly blocked. What follows goes by those readings.
+- **Patches.** Every square whose last sighting differs from the plan is in exactly one patch, and no
+  other square is in any. So no unseen square is reported as added or removed.
+- **Shut doors and passing objects.** The blocked floor of each door that was found shut is in a new
+  object. An object is passing only if its count has one scan that shows it, and at least two that
+  deny it. Finding the doors and counting the scans are only tested.
 - **Trips.** Each pair of stations has a trip. Its lengths on the plan, now and by an open route are
   each the shortest for the robot's whole footprint, and one is missing only if there's no such way.
   This takes each patch's kind as given. src/ways.stet and `is_clear` in src/floor.stet say what a
@@ -136,16 +222,19 @@ before the report is worded. They're about runs that finish, and don't rule out 
 - **Turning points.** Driving straight from each to the next gives back exactly the open route.
 
 **Checked on every run,** by a check that's proved right and can't be skipped: an open route leads
-from one station to the other, and at every step the whole footprint is on squares that were laid as
+from one station to the other, and at every step the whole footprint is on squares that count as
 wholly free and aren't planned walls.
 
 **Only tested**
-- Reading the maps, the ranking, and the wording and printing of the report.
+- Reading the maps and the options, the ranking, and the wording and printing of the report.
 - Finding the alignment, and the warnings. Generated symmetric buildings, and small parts of others
   up to 3,000 squares long, are turned by any angle, and must be put in the right place or get a
   warning. The search can still miss the right place, most of all for a tiny scan.
 - That blocked squares which touch are still joined once the scan is turned, and which squares are
-  only partly free. Open routes on generated maps are compared with the turned scan itself.
+  only partly free or partly blocked. Open routes on generated maps are compared with the turned
+  scans themselves.
+- With several scans, each square's kind, the `seen` counts and which objects are passing, against a
+  slow model on generated passes. Adding a scan that saw nothing must change no patch and no trip.
 - Telling ghosts from changes, in generated halls with doubled walls, pallets and moved racks.
 - Doors, in generated buildings of up to six rooms, both in place and turned by any angle. A shut
   door must stop every trip that needs it, and a doubled wall with its doors open must cut none. If
@@ -154,5 +243,6 @@ wholly free and aren't planned walls.
   must mend the trip, and each must be able to save what it's charged.
 
 On four cores, a noisy 1,000 by 600 plan with 20 stations takes about 2 seconds, and a 4,000 by
-2,400 one takes about a minute and 700 MB. It can take several times as long if the racks are
-slanted, or if most trips are cut by several objects together.
+2,400 one takes about a minute and 750 MB. It can take several times as long if the racks are
+slanted, or if most trips are cut by several objects together. Time and memory grow in step with the
+number of scans.

@@ -77,6 +77,15 @@ test "the example has each kind of finding" with scenarios {
   })
 }
 
+const example_scan2: Str = embed "../example/scan2.txt"
+const example_scan3: Str = embed "../example/scan3.txt"
+const example_report3: Str = embed "../example/report3.txt"
+
+test "the example with three scans has a passing object, and no pallet" with scenarios {
+  expect run_on(example_plan, [example_scan, example_scan2, example_scan3], "--width 2 --map")
+    == CommandResult { stdout: example_report3 }
+}
+
 test "refuses a width or a drift that's out of range" with scenarios {
   with_maps(room_plan, room_scan, () => {
     expect run_command("plan scan -w 0") == refusal("--width must be at least 1 (see --help)")

@@ -81,3 +81,9 @@ test "a box that touches a shut door isn't passing, but one in an open doorway i
   expect patches_in(drawing)
     == [if is_shut { "object [3,0, 4,0, 2,1]" } else { "passing_object [3,0, 2,1]" }]
 }
+
+// NOTES.md puts this to the owner.
+test "a sliver of a missing rack is a rough edge, if that's all that the last scan saw of it" {
+  expect patches_in("..====.. ........ ...?????", 3)
+    == ["removed_shelving [3,0, 4,0, 5,0]", "rough_edge [2,0]"]
+}
