@@ -206,8 +206,8 @@ before the report is worded. They're about runs that finish, and don't rule out 
 - **Last sightings.** Each square has the reading of the last scan that saw it, and is unseen only
   if none did. It counts as wholly free just if some scan laid it so, and no later scan laid it as
   blocked or partly blocked. What follows goes by those readings.
-- **Patches.** Every square whose last sighting differs from the plan is in exactly one patch, and no
-  other square is in any. So no unseen square is reported as added or removed.
+- **Patches.** Every square whose last sighting differs from the plan is in exactly one patch, and
+  no other square is in any. So no unseen square is reported as added or removed.
 - **Shut doors and passing objects.** The blocked floor of each door that was found shut is in a new
   object. An object is passing only if its count has one scan that shows it, and at least two that
   deny it. Finding the doors and counting the scans are only tested.
