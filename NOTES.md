@@ -1,20 +1,10 @@
 # Notes
 
 ## Open questions about the spec
-- **What if a later scan's border takes in only a sliver of removed shelving?** By itself that scan
-  can judge the sliver a rough edge, and each square takes its kind from the last scan that saw it.
-  That rule is taken to win over "the border closes no route", which then holds only for floor.
-  The sliver counts as shelving, so a shortcut through the missing rack can be lost.
-- **Is a scan that saw nothing one that can't be aligned?** Taken as yes, so without a `--pose` it
-  exits with 1. With one, it changes no patch and no trip.
-- **Has a scan seen a square that it lays as unseen, if something blocked covers a part of it?**
-  Taken as no for its reading and its kind. But that part was seen, so it closes the square to open
-  routes, until a later scan sees it wholly free.
-- **Is a square that's only partly free a sighting?** Taken as yes, since it's laid as free. So it
-  replaces an earlier blocked reading and can deny a patch, though it opens no route.
-- **What if the last scan sees only a scrap of a ghost that earlier scans saw whole?** Taken as the
-  ticket words it: the scrap is an object, and those scans neither show it nor deny it. So it's a
-  new object, `1 of 1`, and can cut a trip.
+- **Is a shut door a speck, if it has no more squares than `--speck`?** The ticket makes no exception
+  for one, but rule 8 says that it's a new object and that no trip goes through it. Rule 8 is taken
+  to win, as it does over passing objects. So an object that holds part of a shut door is never a
+  speck, however small it is.
 
 ## Rules that must always hold
 1. A square that the robot didn't see is never reported as added or removed, and never makes a trip
@@ -34,10 +24,20 @@
 9. A doubled wall that has at least 6 squares beside its doors, and whose doors are open by their
    last sightings, is never taken for a shut door that cuts a trip. If it fills a doorway from side
    to side, rule 8 wins.
+10. A speck never makes a trip longer or impossible.
+11. A later scan that sees free squares where a rack or a wall was found gone never puts them back.
 
 ## Other rules
 - Scans are given oldest first, and each is aligned and judged by itself. A square takes its reading
-  and its kind from the last scan that saw it, free or blocked.
+  and its kind from the last scan that saw it, free or blocked. But one that a scan judged to be
+  removed shelving or an opening keeps that kind until a later scan sees it blocked.
+- A scan hasn't seen a square that it lays as unseen, even if something blocked covers a part of it.
+  But that part closes the square to open routes, until a later scan sees it wholly free.
+- A square that's only partly free is a sighting. It replaces an earlier blocked reading and can
+  deny a patch, though it opens no route.
+- If the last scan sees only a scrap of a ghost, the scrap is an object. Earlier scans that saw the
+  whole ghost neither show it nor deny it.
+- A scan that saw nothing can't be aligned, so without a `--pose` it exits with 1.
 - `--pose 2:DEGREES,X,Y` is for scan 2 alone, and a pose with no number is for every scan that has
   none of its own. Of repeats, the last wins. A number that's no scan's is a bad option.
 - A scan shows an object, removed shelving or an opening if it gave the last sighting of one of its
@@ -45,6 +45,9 @@
   patch if it saw more than half of its squares to be as planned.
 - An object that just one scan shows, and at least two deny, is a passing object, unless it holds
   part of a shut door. Trips treat it like a ghost, and it ranks just after new objects.
+- An object of `--speck` squares or fewer, new or passing, is a speck, unless two or more scans show
+  it or it holds part of a shut door. `--speck` is 0 by default. Trips treat a speck like a rough
+  edge, and it comes just before those in rank, in the `Not listed` lines and under `why`.
 - Every file is read before any scan is aligned, so a bad file is reported before a scan that
   doesn't fit. Of several scans that don't fit, the first is named.
 - Unseen squares may affect the verdict on a square that was seen. A ghost can't skip them, so one
@@ -81,5 +84,6 @@
 - An object that helps alone gets what clearing it would save. Of those that have to be cleared
   together, each gets what it would still cost once the rest had gone, scaled down if that's more
   than the detour in all. So two shut doors in a row get half each, and the figures needn't add up.
-- Rough edges are only counted, unless they leave a trip unconfirmed. `--details` lists them all.
+- Specks and rough edges are only counted, unless they leave a trip unconfirmed. `--details` lists
+  them all. One that isn't listed still has its number, so the table's numbers can skip some.
 - Blank lines, and spaces around a row, are ignored. Rows of different lengths are refused.
