@@ -167,7 +167,8 @@ Map
 
 Each scan is aligned and judged by itself. Then each square takes its reading and its kind from the
 last scan that saw it, free or blocked, and those squares form the patches. A doorway that's shut by
-its squares' last sightings is a new object, even if no one scan saw all of it.
+its squares' last sightings is a new object, even if no one scan saw all of it. A square that a scan
+judged to be removed shelving or an opening keeps that kind until a later scan sees it blocked.
 
 In `seen`, `1 of 3` means that one scan shows the patch and two deny it.
 
@@ -182,7 +183,7 @@ it ranks just after new objects.
 
 An open route may use floor or removed shelving that some scan saw wholly free, unless a later scan
 has something blocked on any of it. So scans of two halves can make one open route, and the border
-of a later scan closes no floor.
+of a later scan closes no route.
 
 These rules have limits:
 
@@ -190,9 +191,8 @@ These rules have limits:
   it really stops is then "same" and unconfirmed. Another scan of the spot settles it.
 - A passer-by is a new object if fewer than two scans deny it, or if another scan has any object
   within `--drift` of it.
-- A later scan's verdict wins, even if it saw less. If it saw just a scrap of a ghost, that's an
-  object. If its border takes in just a sliver of a missing rack, that can be a rough edge, which
-  trips take for shelving that's still there.
+- On blocked floor, a later scan's verdict wins, even if it saw less. If it saw just a scrap of a
+  ghost, that's an object.
 
 ## What's proved, and what's tested
 The proofs start from the maps as they were read and the alignments that were chosen, and end

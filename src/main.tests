@@ -865,3 +865,77 @@ test "a passing object cuts no trip, and one that shifts within the drift isn't 
   expect run_on(column(drawing, 0), scans, "--width 2 --pose 0,0,0 --map")
     == CommandResult { stdout }
 }
+
+test "the border of a later scan doesn't put back a rack that was found gone" with scenarios {
+  drawing = """
+    #################### ####################
+    #........A.........# #..................#
+    #..................# #..................#
+    #..==============..# #..#####....#####..#
+    #..==============..# #..#####....#####..#
+    #..==============..# #..#####....#####..#
+    #..==============..# #..#####....#####..#
+    #..................# #..................#
+    #........B.........# #..................#
+    #################### ####################
+    """
+  border = """
+    ####################
+    #..................#
+    #..................#
+    #..#####....#####..#
+    """
+  scans: List<Text> = [column(drawing, 1), border]
+  stdout = """
+    Alignment
+    Scan 1: Turn the scan 0 degrees clockwise, and put its top left square at 0,0. The fit is 100%.
+    Scan 2: Turn the scan 0 degrees clockwise, and put its top left square at 0,0. The fit is 100%.
+
+    Patches
+    patch  kind              squares  where        seen    effect
+    P1     removed shelving       16  8,3 to 11,6  2 of 2  helps 1 trip
+
+    Trips for a robot 2 squares wide
+    trip    plan  now  change           route      why
+    A to B  20.0  6.0  shorter by 14.0  open, 6.0  -
+
+    """
+  expect run_on(column(drawing, 0), scans, "--width 2 --pose 0,0,0") == CommandResult { stdout }
+}
+
+test "a rack that was seen again is judged afresh by the next scan" with scenarios {
+  drawing = """
+    #################### #################### ####################
+    #........A.........# #..................# #..................#
+    #..................# #..................# #..................#
+    #..==============..# #..#####....#####..# #..##############..#
+    #..==============..# #..#####....#####..# #..##############..#
+    #..==============..# #..#####....#####..# #..##############..#
+    #..==============..# #..#####....#####..# #..##############..#
+    #..................# #..................# #..................#
+    #........B.........# #..................# #..................#
+    #################### #################### ####################
+    """
+  border = """
+    ####################
+    #..................#
+    #..................#
+    #..#####....#####..#
+    """
+  scans: List<Text> = [column(drawing, 1), column(drawing, 2), border]
+  stdout = """
+    Alignment
+    Scan 1: Turn the scan 0 degrees clockwise, and put its top left square at 0,0. The fit is 100%.
+    Scan 2: Turn the scan 0 degrees clockwise, and put its top left square at 0,0. The fit is 100%.
+    Scan 3: Turn the scan 0 degrees clockwise, and put its top left square at 0,0. The fit is 100%.
+
+    Patches
+    Not listed: 1 rough edge of 4 squares in all.
+
+    Trips for a robot 2 squares wide
+    trip    plan   now  change  route       why
+    A to B  20.0  20.0  same    open, 20.0  -
+
+    """
+  expect run_on(column(drawing, 0), scans, "--width 2 --pose 0,0,0") == CommandResult { stdout }
+}

@@ -73,7 +73,17 @@ fn model_of(passes: Passes) -> Model {
 }
 
 fn Model.kind(self, square: Square) -> Kind? {
-  if @doors.has(square) { :object } else { kind_at(@alone[try @last.get(square)], square) }
+  if @doors.has(square) { return :object }
+  var kind: Kind? = none
+  for survey in @alone {
+    match survey.overlay.cells.at(square).reading {
+      :unseen => {}
+      :free if kind is some(:removed_shelving | :opening) => {}
+      :free | :blocked => kind = kind_at(survey, square)
+    }
+  }
+
+  kind
 }
 
 fn Model.seen(self, squares: [Square]) -> Seen? {
@@ -142,13 +152,12 @@ test "what two scans saw as an object in one place is never passing" (seed: Int)
   }
 }
 
-// Shelving is left out, since a later scan may take a sliver of a missing rack for a rough edge.
-test "a later scan of some free floor closes no route, whatever its border crosses" (seed: Int) {
-  var rng = random.new(seed)
-  (passes, width) = (random_passes(seed), rng.between(1, 2))
-  view = passes.tiles.map((square, _) => {
-    is_clear = grid.around.all(step => passes.tiles.get(square.plus(step)) != :shelving)
-    if is_clear and passes.tiles.at(square) is :floor and rng.chance(0.7) {
+// Adds a scan that sees nothing blocked, and sees free some of the squares that were last seen so.
+// It may see any floor free too.
+fn Passes.with_free_pass(self, edit rng: random.Rng) -> List<Overlay> {
+  cells = Survey(@overlays(), @max_drift).overlay.cells
+  view = cells.map((_, cell) => {
+    if (cell.tile is :floor or cell.reading is :free) and rng.chance(0.7) {
       Reading.free
     } else {
       :unseen
@@ -156,11 +165,27 @@ test "a later scan of some free floor closes no route, whatever its border cross
   })
 
   later = turned_at_random(edit rng, view)
-  overlays = passes.overlays() + [Overlay(passes.tiles, later.scan, later.pose)]
+  @overlays() + [Overlay(@tiles, later.scan, later.pose)]
+}
+
+test "a later scan of some free squares closes no route, whatever its border crosses" (seed: Int) {
+  var rng = random.new(seed)
+  (passes, width) = (random_passes(seed), rng.between(1, 2))
+  overlays = passes.with_free_pass(edit rng)
   before = trips.find(Survey(passes.overlays(), passes.max_drift), passes.stations, width)
   after = trips.find(Survey(overlays, passes.max_drift), passes.stations, width)
   for index, trip in before {
     if trip.open is not none { expect after[index].open is not none }
+  }
+}
+
+test "a later scan of some free squares puts back no rack and no wall" (seed: Int) {
+  var rng = random.new(seed)
+  passes = random_passes(seed)
+  after = Survey(passes.with_free_pass(edit rng), passes.max_drift)
+  for patch in Survey(passes.overlays(), passes.max_drift).patches {
+    if patch.kind is not :removed_shelving | :opening { continue }
+    expect patch.squares.all(square => kind_at(after, square) == patch.kind)
   }
 }
 

@@ -139,8 +139,8 @@ fn shut_door_squares(overlay: Overlay) -> Set<Square> {
   Set.of(doors.shut.flat_map(door => door.squares))
 }
 
-// Each square has the kind that the last scan to see it gave it. A shut door is the exception,
-// since several scans may each have seen a part of it, and taken that for drift.
+// Each square has the kind that the last scan to see it gave it. There are two exceptions, where a
+// scan that saw only a part may have taken it for drift: a shut door, and a solid that's gone.
 fn last_kinds(
   overlay: Overlay,
   scans: [Overlay],
@@ -159,11 +159,7 @@ fn last_kinds(
     if is_added(overlay.cells, square) { result.get(square) == some(some(:object)) }
   }
 
-  var causes = overlay.cells.map((square, _) => {
-    last = sightings.last_to_see(scans, square) else return Cause.change
-    verdicts[last].at(square)
-  })
-
+  var causes = overlay.cells.map((square, _) => last_cause(scans, verdicts, square))
   for square in door_squares {
     invariant every done in door_squares { _rest.has(done) or causes.get(done) == :change }
 
@@ -171,6 +167,25 @@ fn last_kinds(
   }
 
   kinds_of(overlay, causes)
+}
+
+fn last_cause(scans: [Overlay], verdicts: [Grid<Cause>], square: Square) -> Cause {
+  last = sightings.last_to_see(scans, square) else return :change
+  cause = verdicts[last].at(square)
+  if cause is :change or is_still_gone(scans, verdicts, square) { :change } else { cause }
+}
+
+// Whether some scan judged a square to be removed shelving or an opening, and no later one saw it
+// blocked.
+fn is_still_gone(scans: [Overlay], verdicts: [Grid<Cause>], square: Square) -> Bool {
+  for index, scan in reverse scans {
+    cell = scan.at(square)
+    if cell.reading is :blocked { return false }
+    kind = kind_of(cell.tile, cell.reading, verdicts[index].at(square))
+    if kind is some(:removed_shelving | :opening) { return true }
+  }
+
+  false
 }
 
 fn kinds_of(overlay: Overlay, causes: Grid<Cause>) -> Grid<Kind?> {

@@ -82,8 +82,30 @@ test "a box that touches a shut door isn't passing, but one in an open doorway i
     == [if is_shut { "object [3,0, 4,0, 2,1]" } else { "passing_object [3,0, 2,1]" }]
 }
 
-// NOTES.md puts this to the owner.
-test "a sliver of a missing rack is a rough edge, if that's all that the last scan saw of it" {
-  expect patches_in("..====.. ........ ...?????", 3)
+test "what was found gone stays so, though a later scan takes a sliver of it for a rough edge" {
+  expect patches_in("..====.. ...?????", 3) == ["rough_edge [2,0]"]
+  expect patches_in("..====.. ........ ...?????", 3) == ["removed_shelving [2,0, 3,0, 4,0, 5,0]"]
+  expect patches_in("..####.. ........ ...????? ???????? ...#????", 3)
+    == ["opening [2,0]", "opening [4,0, 5,0]"]
+}
+
+test "a square that was found gone is judged afresh once a scan has seen it blocked" {
+  expect patches_in("..====.. ........ ..#????? ...?????", 3)
     == ["removed_shelving [3,0, 4,0, 5,0]", "rough_edge [2,0]"]
+}
+
+test "an opening stays one, though a later scan takes it for a wall that drifted" {
+  drawing = """
+    ........ ........ ........
+    ........ ........ ########
+    ######## {each("........", "????????")} ........
+    ........ ........ ........
+    """
+  is_found_gone = not drawing.contains("?")
+  expect patches_in(drawing, 3).map(patch => "{patch.cut(' ').0}")
+    == if is_found_gone { ["opening", "ghost"] } else { ["ghost"] }
+}
+
+test "an object doesn't keep its kind, if the last scan takes it for a rough edge" {
+  expect patches_in("#... ###. ##..", 3) == ["rough_edge [1,0]"]
 }
