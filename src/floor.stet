@@ -39,7 +39,7 @@ pub spec fn is_clear(survey: Survey, outlook: Outlook, x: Int, y: Int) -> Bool {
   match kind_at(survey, x, y) {
     some(:object) => outlook is :cleared
     some(:removed_shelving | :opening) => true
-    some(:passing_object | :ghost | :rough_edge) | none => tile is :floor
+    some(:passing_object | :ghost | :speck | :rough_edge) | none => tile is :floor
   }
 }
 
@@ -62,8 +62,8 @@ pub spec fn fits(survey: Survey, outlook: Outlook, width: Int, left: Int, top: I
 
 pub spec fn allows(covers: Covers, outlook: Outlook) -> Bool { (covers & outlook.forbidden) == 0 }
 
-// Passing objects, ghosts and rough edges leave a square as it was planned, and so does not seeing
-// it.
+// Passing objects, ghosts, specks and rough edges leave a square as it was planned, and so does not
+// seeing it.
 fn covers_at(survey: Survey, square: Square) -> Covers {
   claim if survey.overlay.cells.get(square) is some(unseen) and unseen.reading is :unseen {
     result == if unseen.tile is :floor { doubt } else { planned_solid | solid | doubt }
@@ -83,7 +83,7 @@ fn covers_at(survey: Survey, square: Square) -> Covers {
   match survey.patches[owner].kind {
     :object => covers | object
     :removed_shelving | :opening => covers & ~solid
-    :passing_object | :ghost | :rough_edge => covers
+    :passing_object | :ghost | :speck | :rough_edge => covers
   }
 }
 

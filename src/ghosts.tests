@@ -124,7 +124,7 @@ test "nothing that's far from every solid is put down to drift" (seed: Int, drif
     reach = match patch.kind {
       :ghost => max_drift + 1
       :rough_edge => 1
-      :object | :passing_object | :removed_shelving | :opening => continue
+      :object | :passing_object | :speck | :removed_shelving | :opening => continue
     }
 
     expect max_drift > 0

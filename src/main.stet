@@ -24,6 +24,7 @@ data Options {
   scans: ScanFiles,        // the robot's grids, oldest first: . free, # blocked, ? unseen
   width: Width,            // how many squares wide the robot is
   drift: Size = 3,         // how far a ghost may be from its wall, or 0 for no ghosts
+  speck: Size = 0,         // set aside an object of this many squares or fewer as a speck
   poses: List<GivenPose>,  // use this alignment and don't search, or with N: do so for scan N alone
   map: Bool,               // draw the plan with the patches marked on it
   details: Bool,           // list each patch's squares and each open route
@@ -36,6 +37,7 @@ Options is cli.Cli {
   scans as "SCAN",
   width as "-w --width SQUARES",
   drift as "--drift SQUARES",
+  speck as "--speck SQUARES",
   poses as "--pose [N:]DEGREES,X,Y"
 }
 
@@ -86,6 +88,7 @@ fn run(options: Options) {
   survey = Survey(
     List.filled_by(grids.size, index => Overlay(plan.tiles, grids[index], alignments[index].pose)),
     options.drift,
+    options.speck,
   )
   findings = Findings(survey.patches, trips.find(survey, plan.stations, options.width))
   var sections: List<Text> = [
@@ -95,7 +98,7 @@ fn run(options: Options) {
   ]
   if options.details { sections.push(findings.detail_section()) }
   if options.map {
-    sections.push(picture.map_section(survey, plan.stations, grids.size))
+    sections.push(picture.map_section(survey, plan.stations, grids.size, options.speck))
   }
 
   output = sections.join("\n")

@@ -93,6 +93,20 @@ test "refuses a width or a drift that's out of range" with scenarios {
   })
 }
 
+test "refuses a --speck that's no whole number" with scenarios {
+  with_maps(room_plan, room_scan, () => {
+    outcome =
+      run_command("plan scan -w 1 --pose 0,0,0 {each("--speck few", "--speck=-1", "--speck 1.5")}")
+    expect outcome.exit_code == 2 and outcome.stdout == "" and outcome.stderr.contains("--speck")
+  })
+}
+
+test "--speck 0 changes nothing" with scenarios {
+  with_maps(room_plan, room_scan, () => {
+    expect run_command("plan scan -w 1 --map --speck 0") == run_command("plan scan -w 1 --map")
+  })
+}
+
 test "warns of a poor fit, and of a second one" with scenarios {
   room = "########\n#......#\n#......#\n#......#\n########"
   with_maps(room, room, () => {
@@ -938,4 +952,198 @@ test "a rack that was seen again is judged afresh by the next scan" with scenari
 
     """
   expect run_on(column(drawing, 0), scans, "--width 2 --pose 0,0,0") == CommandResult { stdout }
+}
+
+test "specks share a line, just before the rough edges, and have a mark of their own"
+    with scenarios {
+  drawing = """
+    ###################### ######################
+    #....................# #....................#
+    #....................# #...##......###......#
+    #....................# #...##......##.......#
+    #....................# #....................#
+    #.A................B.# #....................#
+    #....................# #....................#
+    #....................# #....................#
+    #....................# #...............#....#
+    #....................# #....................#
+    #....................# #.........#..........#
+    ###################### ######################
+    """
+  stdout = """
+    Alignment
+    Turn the scan 0 degrees clockwise, and put its top left square at 0,0. The fit is 84%.
+
+    Patches
+    patch  kind        squares  where         effect
+    P1     new object        5  12,2 to 14,3  -
+    Not listed: 2 specks of 5 squares in all.
+    Not listed: 1 rough edge of 1 square in all.
+
+    Trips for a robot 1 square wide
+    trip    plan   now  change  route       why
+    A to B  17.0  17.0  same    open, 17.0  -
+
+    Map
+    ######################
+    #....................#
+    #...::......+++......#
+    #...::......++.......#
+    #....................#
+    #.A................B.#
+    #....................#
+    #....................#
+    #...............:....#
+    #....................#
+    #.........,..........#
+    ######################
+    + new object   - removed shelving   / opening   ~ likely ghost   , rough edge   : speck
+    # wall   = shelving   . floor   ? unseen floor   @ station with a longer name
+
+    """
+  expect run_drawing(drawing, "--width 1 --pose 0,0,0 --speck 4 --map") == CommandResult { stdout }
+}
+
+test "a speck that leaves a trip unconfirmed is listed and named" with scenarios {
+  drawing = """
+    #################### ####################
+    #......======......# #......######......#
+    #......======......# #......######......#
+    #..................# #..................#
+    #.A..............B.# #.........#........#
+    #..................# #..................#
+    #......======......# #......######......#
+    #......======......# #......######......#
+    #################### ####################
+    """
+  stdout = """
+    Alignment
+    Turn the scan 0 degrees clockwise, and put its top left square at 0,0. The fit is 98%.
+
+    Patches
+    patch  kind   squares  where  effect
+    P1     speck        1  10,4   casts doubt on 1 trip
+
+    Trips for a robot 2 squares wide
+    trip    plan   now  change  route        why
+    A to B  14.0  14.0  same    unconfirmed  shortest way crosses P1
+
+    Squares of each patch
+    P1 speck: 10,4
+
+    Open routes, by where the footprint's top left square starts, turns and stops
+
+    """
+  expect run_drawing(drawing, "--width 2 --pose 0,0,0 --speck 1 --details")
+    == CommandResult { stdout }
+}
+
+test "an open route that steps around a speck says so" with scenarios {
+  drawing = """
+    ###################### ######################
+    #....................# #....................#
+    #....................# #....................#
+    #....................# #....................#
+    #....................# #....................#
+    #.A................B.# #.........#..........#
+    #....................# #.........#..........#
+    #....................# #....................#
+    #....................# #....................#
+    #....................# #....................#
+    #....................# #....................#
+    ###################### ######################
+    """
+  stdout = """
+    Alignment
+    Turn the scan 0 degrees clockwise, and put its top left square at 0,0. The fit is 97%.
+
+    Patches
+    Not listed: 1 speck of 2 squares in all.
+
+    Trips for a robot 1 square wide
+    trip    plan   now  change  route       why
+    A to B  17.0  17.0  same    open, 17.8  shortest way crosses specks
+
+    """
+  expect run_drawing(drawing, "--width 1 --pose 0,0,0 --speck 2") == CommandResult { stdout }
+}
+
+test "a post that several scans show is no speck, but a small passing object is" with scenarios {
+  drawing = """
+    ###################### ###################### ###################### ######################
+    #....................# #....................# #....................# #....................#
+    #....................# #....................# #....................# #.........##.........#
+    #....................# #....................# #....................# #....................#
+    #....................# #....................# #....................# #....................#
+    #.A................B.# #....................# #....................# #....................#
+    #....................# #....................# #....................# #....................#
+    #....................# #....................# #....................# #..............###...#
+    #....................# #....#...............# #....#...............# #....#.........###...#
+    #....................# #....................# #....................# #....................#
+    #....................# #....................# #....................# #....................#
+    ###################### ###################### ###################### ######################
+    """
+  stdout = """
+    Alignment
+    Scan 1: Turn the scan 0 degrees clockwise, and put its top left square at 0,0. The fit is 98%.
+    Scan 2: Turn the scan 0 degrees clockwise, and put its top left square at 0,0. The fit is 98%.
+    Scan 3: Turn the scan 0 degrees clockwise, and put its top left square at 0,0. The fit is 87%.
+
+    Patches
+    patch  kind            squares  where         seen    effect
+    P1     new object            1  5,8           3 of 3  -
+    P2     passing object        6  15,7 to 17,8  1 of 3  -
+    Not listed: 1 speck of 2 squares in all.
+
+    Trips for a robot 1 square wide
+    trip    plan   now  change  route       why
+    A to B  17.0  17.0  same    open, 17.0  -
+
+    Map
+    ######################
+    #....................#
+    #.........::.........#
+    #....................#
+    #....................#
+    #.A................B.#
+    #....................#
+    #..............***...#
+    #....+.........***...#
+    #....................#
+    #....................#
+    ######################
+    + new object   - removed shelving   / opening   ~ likely ghost   , rough edge   * passing object   : speck
+    # wall   = shelving   . floor   ? unseen floor   @ station with a longer name
+
+    """
+  expect run_drawing(drawing, "--width 1 --pose 0,0,0 --speck 2 --map") == CommandResult { stdout }
+}
+
+test "a speck that's listed says how often it was seen" with scenarios {
+  drawing = """
+    #################### #################### ####################
+    #......======......# #......######......# #......######......#
+    #......======......# #......######......# #......######......#
+    #..................# #..................# #..................#
+    #.A..............B.# #..................# #.........#........#
+    #..................# #..................# #..................#
+    #......======......# #......######......# #......######......#
+    #......======......# #......######......# #......######......#
+    #################### #################### ####################
+    """
+  stdout = """
+    Alignment
+    Scan 1: Turn the scan 0 degrees clockwise, and put its top left square at 0,0. The fit is 100%.
+    Scan 2: Turn the scan 0 degrees clockwise, and put its top left square at 0,0. The fit is 98%.
+
+    Patches
+    patch  kind   squares  where  seen    effect
+    P1     speck        1  10,4   1 of 2  casts doubt on 1 trip
+
+    Trips for a robot 2 squares wide
+    trip    plan   now  change  route        why
+    A to B  14.0  14.0  same    unconfirmed  shortest way crosses P1
+
+    """
+  expect run_drawing(drawing, "--width 2 --pose 0,0,0 --speck 3") == CommandResult { stdout }
 }

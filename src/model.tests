@@ -65,6 +65,6 @@ pub fn is_clear_now(survey: Survey, square: Square, cleared: [Size]) -> Bool {
   match survey.patches[owner].kind {
     :object => cleared.has(owner)
     :removed_shelving | :opening => true
-    :passing_object | :ghost | :rough_edge => cell.tile is :floor
+    :passing_object | :ghost | :speck | :rough_edge => cell.tile is :floor
   }
 }

@@ -189,10 +189,16 @@ test "a later scan of some free squares puts back no rack and no wall" (seed: In
   }
 }
 
-test "the generated passes have every kind of patch" {
-  kinds = List
+fn generated_kinds(max_speck: Size) -> List<Kind> {
+  List
     .filled_by(100, seed => random_passes(seed))
-    .flat_map(passes => Survey(passes.overlays(), passes.max_drift).patches)
+    .flat_map(passes => Survey(passes.overlays(), passes.max_drift, max_speck).patches)
     .map(patch => patch.kind)
+}
+
+// Most of the passing objects are single squares, so any `max_speck` makes specks of them.
+test "the generated passes have every kind of patch" {
+  kinds =
+    generated_kinds(max_speck: 0) + generated_kinds(max_speck: 1).filter(kind => kind is :speck)
   expect Kind.all.all(kind => kinds.count(found => found == kind) >= 10)
 }

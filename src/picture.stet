@@ -3,10 +3,11 @@ import ./overlay { Cell }
 import ./plan { Station }
 import ./survey { Kind, Survey }
 
-fn legend(scan_count: Size) -> Text {
+fn legend(scan_count: Size, max_speck: Size) -> Text {
   passing = if scan_count > 1 { "   * passing object" } else { "" }
+  speck = if max_speck > 0 { "   : speck" } else { "" }
   """
-    + new object   - removed shelving   / opening   ~ likely ghost   , rough edge{passing}
+    + new object   - removed shelving   / opening   ~ likely ghost   , rough edge{passing}{speck}
     # wall   = shelving   . floor   ? unseen floor   @ station with a longer name
 
     """
@@ -18,6 +19,7 @@ table patch_mark(kind: Kind) -> Char {
   :removed_shelving => '-'
   :opening          => '/'
   :ghost            => '~'
+  :speck            => ':'
   :rough_edge       => ','
 }
 
@@ -30,7 +32,7 @@ fn plain_mark(cell: Cell) -> Char {
   }
 }
 
-pub fn map_section(survey: Survey, stations: [Station], scan_count: Size) -> Text {
+pub fn map_section(survey: Survey, stations: [Station], scan_count: Size, max_speck: Size) -> Text {
   var marks = survey.overlay.cells.map((_, cell) => plain_mark(cell))
   for station in stations {
     marks.set(station.square, if station.name.char_list() is [only] { only } else { '@' })
@@ -47,5 +49,5 @@ pub fn map_section(survey: Survey, stations: [Station], scan_count: Size) -> Tex
     text.add("\n")
   }
 
-  text + legend(scan_count)
+  text + legend(scan_count, max_speck)
 }

@@ -14,7 +14,9 @@ pub data Impact {
 }
 
 // No open route may cross a patch of these kinds, though a likely route may.
-pub fn is_doubtful(kind: Kind) -> Bool { kind is :passing_object | :ghost | :rough_edge | :opening }
+pub fn is_doubtful(kind: Kind) -> Bool {
+  kind is :passing_object | :ghost | :speck | :rough_edge | :opening
+}
 
 // Returns an impact for each patch, the worst first.
 pub fn rank(patches: [Patch], trips: [Trip]) -> List<Impact> {

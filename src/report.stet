@@ -18,8 +18,14 @@ table title(kind: Kind) -> Str {
   :removed_shelving => "removed shelving"
   :opening          => "opening in a wall"
   :ghost            => "likely ghost"
+  :speck            => "speck"
   :rough_edge       => "rough edge"
 }
+
+// A scan can have hundreds of these, so one is named only if it leaves a trip unconfirmed.
+const minor_kinds: List<Kind> = [:speck, :rough_edge]
+
+fn plural_title(minor_kind: Kind) -> Text { "{title(minor_kind)}s" }
 
 // A scan is given its number only if there are several.
 pub fn alignment_section(alignments: [Alignment]) -> Text {
@@ -76,18 +82,18 @@ fn seen_text(patch: Patch) -> Text {
   "{seen.shows} of {seen.shows + seen.denies}"
 }
 
-// A turned scan has hundreds of rough edges, so those that affect no trip share one line.
+// The patches of a minor kind that affect no trip share one line.
 pub fn Findings.patch_section(self, scan_count: Size) -> Text {
   if @patches.is_empty() {
     return "Patches\nNothing that the robot saw differs from the plan.\n"
   }
 
   var rows: List<List<Text>> = [["patch", "kind", "squares", "where", "seen", "effect"]]
-  var minor_patches = 0, minor_squares = 0
+  var unlisted = List<Size>()
   for impact in @impacts {
     patch = @patches[impact.patch]
-    if patch.kind is :rough_edge and impact.unconfirmed == 0 {
-      (minor_patches, minor_squares) = (minor_patches + 1, minor_squares + patch.squares.size)
+    if minor_kinds.has(patch.kind) and impact.unconfirmed == 0 {
+      unlisted.push(impact.patch)
       continue
     }
 
@@ -109,9 +115,12 @@ pub fn Findings.patch_section(self, scan_count: Size) -> Text {
 
   var text = "Patches\n"
   if rows.size > 1 { text.add(unicode.format_table(rows, [:left, :left, :right])) }
-  if minor_patches > 0 {
-    text.add("Not listed: {minor_patches.with_noun("rough edge", "rough edges")} ")
-    text.add("of {minor_squares.with_noun("square", "squares")} in all.\n")
+  for kind in minor_kinds {
+    patches = unlisted.filter(patch => @patches[patch].kind == kind)
+    if patches.is_empty() { continue }
+    squares = patches.sum(patch => @patches[patch].squares.size)
+    text.add("Not listed: {patches.size.with_noun(title(kind), plural_title(kind))} ")
+    text.add("of {squares.with_noun("square", "squares")} in all.\n")
   }
 
   text
@@ -181,9 +190,14 @@ fn Findings.reasons(self, trip: Trip) -> Text {
     var doubts = List<Text>()
     if likely.crosses_unseen { doubts.push("unseen floor") }
     if likely.crosses_partly_free { doubts.push("partly free floor") }
-    doubtful = likely.patches.filter(patch => ranking.is_doubtful(@patches[patch].kind))
-    named = doubtful.filter(patch => trip.open is none or @patches[patch].kind is not :rough_edge)
-    if named.size < doubtful.size { doubts.push("rough edges") }
+    var named = likely.patches.filter(patch => ranking.is_doubtful(@patches[patch].kind))
+    for kind in minor_kinds {
+      if trip.open is not none and named.any(patch => @patches[patch].kind == kind) {
+        doubts.push(plural_title(kind))
+        named.retain(patch => @patches[patch].kind != kind)
+      }
+    }
+
     if not named.is_empty() { doubts.push(@names(named)) }
     parts.push("shortest way crosses {doubts.join(", ")}")
   }

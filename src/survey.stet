@@ -9,14 +9,15 @@ import ./scan { Reading }
 import ./sightings
 import ./witnesses { Seen, Witness }
 
-// A patch's squares may be `reach` apart. No square is a passing object by itself, since that's
-// decided for a whole patch.
+// A patch's squares may be `reach` apart. No square is a passing object or a speck by itself, since
+// that's decided for a whole patch. Among patches that cut no trip, this is the order of rank.
 pub table Kind     | reach: Size {
   object           | 1
   passing_object   | 1
   removed_shelving | 1
   opening          | 1
   ghost            | 2
+  speck            | 1
   rough_edge       | 1
 }
 
@@ -50,7 +51,7 @@ pub spec fn is_gone(cells: Grid<Cell>, square: Square) -> Bool {
 
 pub spec fn is_evidence_of(kind: Kind, cells: Grid<Cell>, square: Square) -> Bool {
   match kind {
-    :object | :passing_object => is_added(cells, square)
+    :object | :passing_object | :speck => is_added(cells, square)
     :removed_shelving => is_gone(cells, square) and cells.at(square).tile is :shelving
     :opening => is_gone(cells, square) and cells.at(square).tile is :wall
     :ghost | :rough_edge => is_added(cells, square) or is_gone(cells, square)
@@ -85,13 +86,14 @@ pub type Survey {
     every square in patch.squares { @owners.get(square) is some(some(_)) }
   }
 
-// The scans are oldest first. `max_drift` is how far the robot may have misplaced a wall.
-pub fn Survey.new(scans: [Overlay], max_drift: Size) -> Survey {
+// The scans are oldest first. `max_drift` is how far the robot may have misplaced a wall, and
+// `max_speck` is the most squares that a speck may have.
+pub fn Survey.new(scans: [Overlay], max_drift: Size, max_speck: Size = 0) -> Survey {
   require not scans.is_empty()
 
   claim sightings.is_latest(result.overlay, scans)
 
-  // Floor that's blocked by a shut door is never put down to drift, or to something passing.
+  // Floor that's blocked by a shut door is never put down to drift, a speck or something passing.
   claim every square in shut_door_squares(result.overlay) {
     every patch in result.patches {
       if patch.squares.has(square) and is_added(result.overlay.cells, square) {
@@ -114,7 +116,9 @@ pub fn Survey.new(scans: [Overlay], max_drift: Size) -> Survey {
     if patch.kind is :ghost | :rough_edge { continue }
     seen = witnesses.count(patch.kind, patch.squares, scans, alone, max_drift)
     patch.seen = seen
-    if is_passing(patch, seen, door_squares) { patch.kind = :passing_object }
+    if patch.kind is :object and not patch.squares.any(square => door_squares.has(square)) {
+      patch.kind = kind_of_object(patch.squares.size, seen, max_speck)
+    }
   }
 
   owners = owners_of(patches, kinds)
@@ -127,11 +131,10 @@ spec fn is_denied_if_passing(patch: Patch) -> Bool {
   }
 }
 
-fn is_passing(patch: Patch, seen: Seen, door_squares: Set<Square>) -> Bool {
-  patch.kind is :object
-    and seen.shows == 1
-    and seen.denies >= 2
-    and not patch.squares.any(square => door_squares.has(square))
+// This is for an object that holds no part of a shut door.
+fn kind_of_object(size: Size, seen: Seen, max_speck: Size) -> Kind {
+  if size <= max_speck and seen.shows < 2 { return :speck }
+  if seen.shows == 1 and seen.denies >= 2 { :passing_object } else { :object }
 }
 
 fn shut_door_squares(overlay: Overlay) -> Set<Square> {
@@ -149,7 +152,7 @@ fn last_kinds(
 ) -> Grid<Kind?> {
   claim every square: Square {
     if result.get(square) is some(some(kind)) {
-      kind is not :passing_object and is_evidence_of(kind, overlay.cells, square)
+      kind is not :passing_object | :speck and is_evidence_of(kind, overlay.cells, square)
     } else {
       not is_added(overlay.cells, square) and not is_gone(overlay.cells, square)
     }

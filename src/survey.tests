@@ -1,7 +1,8 @@
 import ./drawings { overlay_of, overlays_of, random_drawing }
 
-fn patches_in(drawing: Str, max_drift: Size = 0) -> List<Text> {
-  Survey(overlays_of(drawing), max_drift).patches.map(patch => "{patch.kind.name} {patch.squares}")
+fn patches_in(drawing: Str, max_drift: Size = 0, max_speck: Size = 0) -> List<Text> {
+  Survey(overlays_of(drawing), max_drift, max_speck).patches
+    .map(patch => "{patch.kind.name} {patch.squares}")
 }
 
 test "groups differences that touch and are of one kind" {
@@ -108,4 +109,28 @@ test "an opening stays one, though a later scan takes it for a wall that drifted
 
 test "an object doesn't keep its kind, if the last scan takes it for a rough edge" {
   expect patches_in("#... ###. ##..", 3) == ["rough_edge [1,0]"]
+}
+
+test "an object of up to the given size is a speck, whether it's new or passing" {
+  expect patches_in("...... ##.###", max_speck: 2) == ["speck [0,0, 1,0]", "object [3,0, 4,0, 5,0]"]
+  expect patches_in("...... ...... ...... ##.###", max_speck: 2)
+    == ["speck [0,0, 1,0]", "passing_object [3,0, 4,0, 5,0]"]
+}
+
+test "what two scans show is no speck, even if it moved within the drift" {
+  expect patches_in("... .#. ... .#.", max_speck: 9) == ["object [1,0]"]
+  expect patches_in("... #.. ..#", 2, max_speck: 9) == ["object [2,0]"]
+  expect patches_in("... #.. ..#", 1, max_speck: 9) == ["speck [2,0]"]
+}
+
+test "only an object can be a speck" {
+  expect patches_in("=..#..#. ......##", 3, max_speck: 9)
+    == ["removed_shelving [0,0]", "opening [3,0]", "rough_edge [7,0]"]
+}
+
+// NOTES.md puts this to the owner.
+test "a shut door is no speck, however small, but a box in an open doorway is" {
+  expect patches_in("###.### #######", max_speck: 9) == ["object [3,0]"]
+  expect patches_in("###..### ####.### ????####", 3, max_speck: 9) == ["object [3,0, 4,0]"]
+  expect patches_in("###..### ####.###", max_speck: 9) == ["speck [3,0]"]
 }
