@@ -140,7 +140,8 @@ test "in a building of several rooms, no trip goes through a shut door" (seed: I
   var rng = random.new(seed)
   building = random_building(edit rng, narrowest_door: 1)
   shut = building.doors.filter(_ => rng.chance(0.6))
-  survey = Survey([Overlay(building.tiles, building.view(shut), in_place)], rng.between(0, 5))
+  overlay = Overlay(building.tiles, building.view(shut), in_place)
+  survey = Survey([overlay], rng.between(0, 5), max_speck: each(0, 1000))
   for door in shut {
     expect door.leaf.all(square => kind_at(survey, square) == :object)
   }
@@ -155,7 +156,8 @@ test "no trip goes through a shut door in a scan that's turned by any angle" (se
   building = random_building(edit rng, narrowest_door: 1)
   shut = building.doors.filter(_ => rng.chance(0.6))
   trial = turned_at_random(edit rng, building.view(shut))
-  survey = Survey([Overlay(building.tiles, trial.scan, trial.pose)], rng.between(0, 5))
+  overlay = Overlay(building.tiles, trial.scan, trial.pose)
+  survey = Survey([overlay], rng.between(0, 5), max_speck: each(0, 1000))
   for trip in trips.find(survey, building.stations, 1) {
     if not building.has_way(trip, shut) { expect trip.change() == :impossible }
   }
@@ -228,7 +230,8 @@ test "a shut door stops its trips if scans saw it open before, and then each saw
     view.map((square, reading) => if parts.at(square) == part { reading } else { :unseen })
   })
 
-  survey = Survey(views.map(each => Overlay(building.tiles, each, in_place)), rng.between(0, 5))
+  overlays = views.map(seen => Overlay(building.tiles, seen, in_place))
+  survey = Survey(overlays, rng.between(0, 5), max_speck: each(0, 1000))
   for door in shut {
     expect door.leaf.all(square => kind_at(survey, square) == :object)
   }

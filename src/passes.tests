@@ -3,6 +3,7 @@ import random
 import ./doorways
 import ./drawings { column, in_place, kind_at, plan_of, random_drawing }
 import ./grid { Grid, Square }
+import ./model { is_clear_now, shortest }
 import ./overlay { Cell, Overlay }
 import ./plan { Station, Tile }
 import ./report { Findings }
@@ -108,9 +109,9 @@ fn Model.seen(self, squares: [Square]) -> Seen? {
   seen
 }
 
-test "each square's patch, each kind and each count match the model" (seed: Int) {
-  passes = random_passes(seed)
-  (survey, model) = (Survey(passes.overlays(), passes.max_drift), model_of(passes))
+test "each square's patch, each kind and each count match the model" (seed: Int, size: u8) {
+  (passes, max_speck) = (random_passes(seed), each(0, 1 + Int(size) % 5))
+  (survey, model) = (Survey(passes.overlays(), passes.max_drift, max_speck), model_of(passes))
   for square in passes.tiles.squares_where((_, _) => true) {
     expect survey.patches.count(patch => patch.squares.has(square))
       == Int(model.kind(square) is not none)
@@ -120,16 +121,19 @@ test "each square's patch, each kind and each count match the model" (seed: Int)
     seen = model.seen(patch.squares)
     expect patch.seen == seen
     for square in patch.squares {
-      is_passing = model.kind(square) == :object
-        and seen is some(Seen { shows: 1, denies: 2.. })
-        and not patch.squares.any(each => model.doors.has(each))
-      expect patch.kind == if is_passing { :passing_object } else { model.kind(square) }
+      is_loose =
+        model.kind(square) == :object and not patch.squares.any(each => model.doors.has(each))
+      is_post = seen is some(Seen { shows: 2.., .. })
+      is_speck = is_loose and patch.squares.size <= max_speck and not is_post
+      is_passing = is_loose and seen is some(Seen { shows: 1, denies: 2.. })
+      expect patch.kind
+        == if is_speck { :speck } else if is_passing { :passing_object } else { model.kind(square) }
     }
   }
 }
 
-fn Passes.report(self, overlays: [Overlay], width: Int) -> Text {
-  survey = Survey(overlays, @max_drift)
+fn Passes.report(self, overlays: [Overlay], width: Int, max_speck: Size) -> Text {
+  survey = Survey(overlays, @max_drift, max_speck)
   findings = Findings(survey.patches, trips.find(survey, @stations, width))
   findings.patch_section(scan_count: 2) + findings.trip_section(width) + findings.detail_section()
 }
@@ -140,7 +144,9 @@ test "a scan that saw nothing changes no patch and no trip, wherever it comes" (
   blind = turned_at_random(edit rng, passes.tiles.map((_, _) => Reading.unseen))
   var overlays = passes.overlays()
   overlays.insert(rng.between(0, overlays.size), Overlay(passes.tiles, blind.scan, blind.pose))
-  expect passes.report(overlays, width) == passes.report(passes.overlays(), width)
+  max_speck = each(0, rng.between(1, 5))
+  expect passes.report(overlays, width, max_speck)
+    == passes.report(passes.overlays(), width, max_speck)
 }
 
 test "what two scans saw as an object in one place is never passing" (seed: Int) {
@@ -149,6 +155,27 @@ test "what two scans saw as an object in one place is never passing" (seed: Int)
   for patch in Survey(passes.overlays(), passes.max_drift).patches {
     if patch.kind is not :passing_object { continue }
     expect patch.squares.all(square => alone.count(own => kind_at(own, square) == :object) == 1)
+  }
+}
+
+test "a trip is as long as if the specks weren't there, and its open route is as if they were" (
+  seed: Int,
+) {
+  var rng = random.new(seed)
+  (passes, width) = (random_passes(seed), rng.between(1, 2))
+  plain = Survey(passes.overlays(), passes.max_drift)
+  survey = Survey(passes.overlays(), passes.max_drift, rng.between(1, 5))
+  specks = plain.owners
+    .squares_where((square, _) => kind_at(survey, square) == :speck)
+    .filter_map(square => plain.owners.at(square))
+  before = trips.find(plain, passes.stations, width)
+  for index, trip in trips.find(survey, passes.stations, width) {
+    expect trip.now?.length == shortest(width, trip.from.square, trip.to.square, square => {
+      is_clear_now(plain, square, cleared: specks)
+    })
+
+    expect trip.cuts.all(cut => survey.patches[cut.patch].kind is :object)
+    expect trip.open?.positions == before[index].open?.positions
   }
 }
 
