@@ -103,15 +103,32 @@ pub fn Survey.new(scans: [Overlay], max_drift: Size, max_speck: Size = 0) -> Sur
   }
 
   claim every patch in result.patches { is_denied_if_passing(patch) }
+  claim every patch in result.patches {
+    is_speck_if_due(patch, shut_door_squares(result.overlay), max_speck)
+  }
+
+  // A rack or a wall that a scan found gone isn't put back, unless a later scan sees it blocked.
+  claim every patch in result.patches {
+    every square in patch.squares {
+      if is_gone(result.overlay.cells, square)
+          and is_found_gone(scans, verdicts_of(scans, max_drift), square) {
+        patch.kind is :removed_shelving | :opening
+      }
+    }
+  }
 
   overlay = sightings.latest(scans)
-  verdicts = scans.map(scan => drift.find_causes(scan, max_drift))
+  verdicts = verdicts_of(scans, max_drift)
   door_squares = shut_door_squares(overlay)
   kinds = last_kinds(overlay, scans, verdicts, door_squares)
   alone = List.filled_by(scans.size, index => Witness(kinds_of(scans[index], verdicts[index])))
   var patches = all_patches(kinds)
-  for edit patch in patches {
+  for index, edit patch in patches {
     invariant every each in patches { is_denied_if_passing(each) }
+    invariant every done in 0..index { is_speck_if_due(patches[done], door_squares, max_speck) }
+    invariant every later in index..patches.size {
+      patches[later].kind is not :passing_object | :speck
+    }
 
     if patch.kind is :ghost | :rough_edge { continue }
     seen = witnesses.count(patch.kind, patch.squares, scans, alone, max_drift)
@@ -129,6 +146,32 @@ spec fn is_denied_if_passing(patch: Patch) -> Bool {
   if patch.kind is :passing_object {
     patch.seen is some(seen) and seen.shows == 1 and seen.denies >= 2
   }
+}
+
+// An object is a speck just if it's small, fewer than two scans show it, and it's no shut door.
+spec fn is_speck_if_due(patch: Patch, door_squares: Set<Square>, max_speck: Int) -> Bool {
+  if patch.kind is :object | :passing_object | :speck {
+    patch.seen is some(seen)
+      and (patch.kind is :speck)
+        == (patch.squares.size <= max_speck
+          and seen.shows <= 1
+          and every square in patch.squares { not door_squares.has(square) })
+  }
+}
+
+// Whether some scan saw a solid free and didn't put that down to drift, and no later scan saw it
+// blocked.
+spec fn is_found_gone(scans: [Overlay], verdicts: [Grid<Cause>], square: Square) -> Bool {
+  any index in 0..min(scans.size, verdicts.size) {
+    is_gone(scans[index].cells, square)
+      and verdicts[index].get(square) == :change
+      and every later in index + 1..scans.size { scans[later].at(square).reading is not :blocked }
+  }
+}
+
+// Judges each scan by itself.
+fn verdicts_of(scans: [Overlay], max_drift: Size) -> List<Grid<Cause>> {
+  scans.map(scan => drift.find_causes(scan, max_drift))
 }
 
 // This is for an object that holds no part of a shut door.
@@ -162,9 +205,20 @@ fn last_kinds(
     if is_added(overlay.cells, square) { result.get(square) == some(some(:object)) }
   }
 
+  claim every square: Square {
+    if is_gone(overlay.cells, square) and is_found_gone(scans, verdicts, square) {
+      result.get(square) is some(some(:removed_shelving | :opening))
+    }
+  }
+
   var causes = overlay.cells.map((square, _) => last_cause(scans, verdicts, square))
   for square in door_squares {
     invariant every done in door_squares { _rest.has(done) or causes.get(done) == :change }
+    invariant every other: Square {
+      if overlay.cells.has(other) and is_found_gone(scans, verdicts, other) {
+        causes.get(other) == :change
+      }
+    }
 
     causes.set(square, :change)
   }
@@ -173,6 +227,8 @@ fn last_kinds(
 }
 
 fn last_cause(scans: [Overlay], verdicts: [Grid<Cause>], square: Square) -> Cause {
+  claim if is_found_gone(scans, verdicts, square) { result is :change }
+
   last = sightings.last_to_see(scans, square) else return :change
   cause = verdicts[last].at(square)
   if cause is :change or is_still_gone(scans, verdicts, square) { :change } else { cause }
@@ -181,6 +237,8 @@ fn last_cause(scans: [Overlay], verdicts: [Grid<Cause>], square: Square) -> Caus
 // Whether some scan judged a square to be removed shelving or an opening, and no later one saw it
 // blocked.
 fn is_still_gone(scans: [Overlay], verdicts: [Grid<Cause>], square: Square) -> Bool {
+  claim result == is_found_gone(scans, verdicts, square)
+
   for index, scan in reverse scans {
     cell = scan.at(square)
     if cell.reading is :blocked { return false }
