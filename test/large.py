@@ -61,11 +61,11 @@ def write_scan(name, rows, degrees):
         file.write('\n'.join(''.join(reading(x, y) for x in range(side)) for y in range(side)))
 
 
-def run(*scans):
+def run(*args):
     start = time.time()
-    command = [os.environ['PROGRAM'], 'plan', *scans, '--width', '8']
+    command = [os.environ['PROGRAM'], 'plan', *args, '--width', '8']
     output = subprocess.run(command, capture_output=True, text=True, check=True).stdout
-    print(f'{WIDTH} by {HEIGHT} took {time.time() - start:.1f} s with {" ".join(scans)}')
+    print(f'{WIDTH} by {HEIGHT} took {time.time() - start:.1f} s with {" ".join(args)}')
     return output
 
 
@@ -95,6 +95,15 @@ expect_patch(r'P\d+ +likely ghost', (400, HEIGHT - 5, 699, HEIGHT - 5))
 expect(r'^P\d+ +opening', 0)
 expect(r'^P1 .* stops 19 trips$')
 expect(r' to store .* impossible +none +cut by P1\b', 19)
+expect(r'^s\d+ to s\d+ .* open, ', 171)
+
+# With the specks set aside, few new objects are left, and the pallet still stops its trips.
+small_objects = len(re.findall(r'^P\d+ +new object +[1-4] ', report, re.MULTILINE))
+assert small_objects > 500, f'there are only {small_objects} small objects'
+report = run('scan', '--speck', '4')
+expect(r'^P\d+ +new object +[1-4] ', 0)
+expect(rf'^Not listed: {small_objects:,} specks of ')
+expect(r'^P1 .* stops 19 trips$')
 expect(r'^s\d+ to s\d+ .* open, ', 171)
 
 # The aisles are swept of specks, and two later passes each see a half of the building. In the last,
