@@ -54,6 +54,7 @@ Map
 |-|-|
 | `--width SQUARES` | The robot's width. Its footprint is a square with that side. Required. |
 | `--drift SQUARES` | How far a ghost may be from its wall, 3 by default. With 0, every difference is real. |
+| `--speck SQUARES` | Set aside an object of this many squares or fewer as a speck, 0 by default. |
 | `--pose DEGREES,X,Y` | Use this alignment, as the report words it, and don't search for one. |
 | `--pose N:DEGREES,X,Y` | The same for scan N alone, counting from 1. A pose with no number is for the rest. Of repeats, the last wins. |
 | `--map` | Draw the plan with the patches marked on it. |
@@ -80,6 +81,7 @@ named `X,Y`, counting right and down from `0,0`.
 | removed shelving | shelving that was seen free | free |
 | opening in a wall | a wall that was seen free, perhaps glass | free, but in doubt |
 | likely ghost | a long, thin line beside a wall or rack, or missing from one that seems to have moved | planned, but in doubt |
+| speck | an object of `--speck` squares or fewer, that just one scan shows | planned, but in doubt |
 | rough edge | a bump or a dent that's one square deep | planned, but in doubt |
 
 Patches are ranked by the trips that they stop, and then by the distance that they add. An object
@@ -94,28 +96,42 @@ free, but something blocked or unseen covers a part of it. `now` may cross it, a
 does. Where the scan shows a planned wall or rack, the plan says just where its edge is.
 
 A doorway that the robot saw blocked from one side to the other is always a new object, whatever its
-width, the wall's thickness or `--drift`. A doubled wall beside it is still a ghost, though in front
-of a door more than 6 wide some of that line may join the object.
+width, the wall's thickness, `--drift` or `--speck`. A doubled wall beside it is still a ghost,
+though in front of a door more than 6 wide some of that line may join the object.
 
 A **doorway** is floor, along a row or a column, that goes right through a wall (`#`) which lies in
 that line on both sides. A piece of wall lies in the line if it's longer than it's thick, joins
 another wall, or is a post that lines up with such a piece. That rule has limits:
 
-- These are no doorways, so a door there can still pass for a ghost: a gap in the very corner of a
-  room, with no stub of wall on one side; one between racks, or in a row of nothing but pillars; and
-  one with another wall standing in either end of its mouth. In a corridor, a doorway must be at
-  least its own width from the corridor's end.
+- These are no doorways, so a door there can still pass for a ghost or a speck: a gap in the very
+  corner of a room, with no stub of wall on one side; one between racks, or in a row of nothing but
+  pillars; and one with another wall standing in either end of its mouth. In a corridor, a doorway
+  must be at least its own width from the corridor's end.
 - A passage between two solid blocks is a doorway in a thick wall.
 - A ghost that happens to fill a doorway from side to side is reported as a shut door.
-- If the alignment puts much of a door outside its doorway, it can pass for a ghost or a rough edge.
-  A trip that needs that door is then unconfirmed, and not impossible.
+- If the alignment puts much of a door outside its doorway, it can pass for a ghost, a speck or a
+  rough edge. A trip that needs that door is then unconfirmed, and not impossible.
 
 Elsewhere, ghosts are judged by shape. A long, thin object along a wall looks like one, and so does
 a rack that's cut back a little, a barrier in line with two racks, or the front of a pallet whose
 inside wasn't seen. So an unconfirmed trip may really be impossible. Scraps of a faint ghost are
-listed as small objects, and can cut a trip. So can the double of a wall that has under 6 squares
-beside its doors, or a ghost that turning has bent. An open route leaves no margin, so add to the
-width if the robot needs one.
+listed as small objects, and can cut a trip, unless `--speck` sets them aside. So can the double of
+a wall that has under 6 squares beside its doors, or a ghost that turning has bent. An open route
+leaves no margin, so add to the width if the robot needs one.
+
+## Specks
+With `--speck 4`, an object of 4 squares or fewer, new or passing, is a **speck**. It cuts no trip,
+but no open route crosses it. One that two or more scans show stays a new object, since it's
+probably a post, and so does one that holds part of a shut door.
+
+Specks are reported like rough edges, and come just before them. One is in the table only if it
+leaves a trip unconfirmed, and that trip gives its number under `why`. A trip with an open route
+just says `specks`. The rest share a line, such as `Not listed: 2 specks of 5 squares in all.`
+`--details` lists them all, and the map marks them `:`.
+
+**A small real thing looks the same as a speck,** and so does a large one of which little was seen.
+A trip that it really stops is then unconfirmed, and not impossible. With `--speck 4`, that happens
+to the box just outside D's doorway in the first example. Another scan of the spot settles it.
 
 ## Several scans
 Give any number of scans after the plan, oldest first. Here the second pass saw the whole building,
@@ -192,7 +208,7 @@ These rules have limits:
 - A passer-by is a new object if fewer than two scans deny it, or if another scan has any object
   within `--drift` of it.
 - On blocked floor, a later scan's verdict wins, even if it saw less. If it saw just a scrap of a
-  ghost, that's an object.
+  ghost, that's an object, or with `--speck` perhaps a speck.
 
 ## What's proved, and what's tested
 The proofs start from the maps as they were read and the alignments that were chosen, and end
@@ -211,6 +227,12 @@ before the report is worded. They're about runs that finish, and don't rule out 
 - **Shut doors and passing objects.** The blocked floor of each door that was found shut is in a new
   object. An object is passing only if its count has one scan that shows it, and at least two that
   deny it. Finding the doors and counting the scans are only tested.
+- **Specks.** An object is a speck just if it has no more squares than `--speck`, its count has at
+  most one scan that shows it, and it holds no part of a door that was found shut. The length for
+  now takes a speck's squares as floor, so it makes no trip longer or impossible. No open route
+  covers one.
+- **What was found gone.** If a scan judged a square to be removed shelving or an opening, and no
+  later scan laid it as blocked, it's still in a patch of that kind. The judging is only tested.
 - **Trips.** Each pair of stations has a trip. Its lengths on the plan, now and by an open route are
   each the shortest for the robot's whole footprint, and one is missing only if there's no such way.
   This takes each patch's kind as given. src/ways.stet and `is_clear` in src/floor.stet say what a
@@ -234,13 +256,15 @@ wholly free and aren't planned walls.
   only partly free or partly blocked. Open routes on generated maps are compared with the turned
   scans themselves.
 - With several scans, each square's kind, the `seen` counts and which objects are passing, against a
-  slow model on generated passes. Adding a scan that saw nothing must change no patch and no trip.
+  slow model on generated passes. Adding a scan that saw nothing must change no patch and no trip,
+  and a later one that sees some of the free squares again must close no route.
 - Telling ghosts from changes, in generated halls with doubled walls, pallets and moved racks.
 - Doors, in generated buildings of up to six rooms, both in place and turned by any angle. A shut
-  door must stop every trip that needs it, and a doubled wall with its doors open must cut none. If
-  the alignment is up to half a square off, the test is only that no open route passes a shut door.
+  door must stop every trip that needs it, with or without `--speck`, and a doubled wall with its
+  doors open must cut none. If the alignment is up to half a square off, the test is only that no
+  open route passes a shut door.
 - Which objects are blamed for a trip, against a slow model on generated maps. Clearing them all
-  must mend the trip, and each must be able to save what it's charged.
+  must mend the trip, and each must be able to save what it's charged. No speck may be blamed.
 
 On four cores, a noisy 1,000 by 600 plan with 20 stations takes about 2 seconds, and a 4,000 by
 2,400 one takes about a minute and 750 MB. It can take several times as long if the racks are
