@@ -214,6 +214,10 @@ These rules have limits:
 The proofs start from the maps as they were read and the alignments that were chosen, and end
 before the report is worded. They're about runs that finish, and don't rule out a crash.
 
+Two gaps run through all of them. **The alignment isn't proved,** and if it's wrong, so is the whole
+report, even an open route. Nor is the judging, which tells a real change from a ghost or a rough
+edge. What's proved of a trip takes each patch's kind as given.
+
 **Proved**
 - **Laying a scan.** Every square that the robot saw blocked lands blocked, even off the plan, and
   no unseen square lands free. A square is laid as free or blocked only if the scan has that reading
@@ -223,20 +227,22 @@ before the report is worded. They're about runs that finish, and don't rule out 
   if none did. It counts as wholly free just if some scan laid it so, and no later scan laid it as
   blocked or partly blocked. What follows goes by those readings.
 - **Patches.** Every square whose last sighting differs from the plan is in exactly one patch, and
-  no other square is in any. So no unseen square is reported as added or removed.
+  no other square is in any. So no unseen square is reported as added or removed. Which squares go
+  together in a patch is only tested.
 - **Shut doors and passing objects.** The blocked floor of each door that was found shut is in a new
-  object. An object is passing only if its count has one scan that shows it, and at least two that
-  deny it. Finding the doors and counting the scans are only tested.
-- **Specks.** An object is a speck just if it has no more squares than `--speck`, its count has at
-  most one scan that shows it, and it holds no part of a door that was found shut. The length for
-  now takes a speck's squares as floor, so it makes no trip longer or impossible. No open route
-  covers one.
+  object. An object is passing only if one scan is counted as showing it, and at least two as
+  denying it. Finding the doors and counting the scans are only tested.
+- **Which objects are specks.** An object is a speck exactly when it has no more squares than
+  `--speck`, at most one scan is counted as showing it, and it's no part of a door that was found
+  shut.
+- **Specks and trips.** A speck should never make a trip longer or impossible. What's proved is that
+  its own squares count as floor in the length for now, and that no open route covers them. But a
+  speck beside a small gap in a rack can get that gap judged a rough edge, which does cut a trip.
 - **What was found gone.** If a scan judged a square to be removed shelving or an opening, and no
-  later scan laid it as blocked, it's still in a patch of that kind. The judging is only tested.
+  later scan laid it as blocked, it's still in a patch of that kind.
 - **Trips.** Each pair of stations has a trip. Its lengths on the plan, now and by an open route are
   each the shortest for the robot's whole footprint, and one is missing only if there's no such way.
-  This takes each patch's kind as given. src/ways.stet and `is_clear` in src/floor.stet say what a
-  way is.
+  src/ways.stet and `is_clear` in src/floor.stet say what a way is.
 - **Unseen squares.** In the length for now, an unseen square counts just as the plan has it, and no
   open route covers one. A trip that's longer or impossible names at least one object that was seen
   blocked. One is shorter or newly possible only if the robot saw some solid to be free. What went
@@ -251,7 +257,8 @@ wholly free and aren't planned walls.
 - Reading the maps and the options, the ranking, and the wording and printing of the report.
 - Finding the alignment, and the warnings. Generated symmetric buildings, and small parts of others
   up to 3,000 squares long, are turned by any angle, and must be put in the right place or get a
-  warning. The search can still miss the right place, most of all for a tiny scan.
+  warning. The search can still choose the wrong place with no warning, even for a scan of most of
+  the building. REVIEWS.md has two examples. If you know where a scan lies, give `--pose`.
 - That blocked squares which touch are still joined once the scan is turned, and which squares are
   only partly free or partly blocked. Open routes on generated maps are compared with the turned
   scans themselves.
