@@ -214,9 +214,9 @@ These rules have limits:
 The proofs start from the maps as they were read and the alignments that were chosen, and end
 before the report is worded. They're about runs that finish, and don't rule out a crash.
 
-Two gaps run through all of them. **The alignment isn't proved,** and if it's wrong, so is the whole
-report, even an open route. Nor is the judging, which tells a real change from a ghost or a rough
-edge. What's proved of a trip takes each patch's kind as given.
+Two steps that they rely on are only tested. One is **finding the alignment:** if that's wrong, even
+an open route can't be trusted. The other is **judging** whether a difference is a real change, a
+ghost or a rough edge. What's proved of a trip takes each patch's kind as given.
 
 **Proved**
 - **Laying a scan.** Every square that the robot saw blocked lands blocked, even off the plan, and
