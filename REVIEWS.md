@@ -121,3 +121,148 @@ Each of these follows the rules as they're written. All were tried with `--speck
   was put down before the last of three scans, which is a passing object.
 - **A speck is listed if it lies on the shortest way of an unconfirmed trip,** even if it's easy to
   drive round, and unseen floor is all that leaves the trip unconfirmed.
+
+## 2027-01-09, a second look at the same code: four more bugs
+
+This one looked at how differences are judged: doors, ghosts and pallets. Bugs 1 to 3 are still open.
+
+**Tried**
+- 6,000 halls with a doubled wall and one pallet, each also without the ghost, which found bug 4.
+- About 5,000 buildings with a plain door shut, 2 to 8 wide in walls 1 to 3 thick. Each was a new
+  object, even with `--speck 8`. Other shapes of doorway, drawn by hand, found bug 5.
+- 3,000 unchanged buildings turned by any angle, which found bug 6. None that aligned without a
+  warning had a false opening.
+- 7,000 buildings with one wall or all of them drawn twice. No double of 6 squares or more was taken
+  for a shut door.
+- Gaps of several sizes cut through racks and walls, which found bug 7.
+- 1,200 scans that were mirrored, at the wrong scale or of another building.
+- The largest numbers that the options take, a link, swapped files, and the 23 given cases.
+- At 1,000 by 600: up to 10% noise with widths of 1 to 16, slanted racks, and racks drawn as walls
+  with `--drift 20`. The slowest took 19 s. 600 stations took 32 s and 4.4 GB. Nothing panicked.
+
+### Bug 4. A doubled wall hides a solid pallet nearby, and the trip that it stops
+A pallet of 4 by 3 shuts the only way round the rack. The top wall has a ghost, which doesn't touch
+the pallet. Run it with `--width 1`.
+
+```
+##########################   ##########################
+#........................#   #........................#
+#........................#   #..........###############
+#.......A................#   #........................#
+#........................#   #....................#####
+#====================....#   ##########################
+#====================....#   ##########################
+#........................#   #........................#
+#.......B................#   #........................#
+#........................#   #........................#
+#########................#   #########................#
+#########................#   #########................#
+##########################   ##########################
+```
+
+- **Right:** a new object at 21,4 to 24,6 that "stops 1 trip", and a likely ghost along row 2. The
+  pallet is reported just so if the ghost is erased. SPEC.md asks for doubled walls to be told from
+  new objects. The pallet was seen whole and is neither long nor thin, so README.md's limits on
+  ghosts don't cover it.
+- **Got:** one "likely ghost" of 26 squares, and no new object. A to B is "same" and unconfirmed.
+
+In 3,000 halls with a pallet of 3 to 6 squares a side near the doubled wall, 97 pallets were wholly
+taken for ghosts, the largest 4 by 6. With `--drift 5` it was 158, the largest 6 by 6. Without the
+ghost, none was.
+
+### Bug 5. A shut door is a ghost, a speck or a passer-by if its doorway has a frame
+The door is shut from side to side, and its posts stand out by a square. Run it with `--width 1`.
+
+```
+########################   ########################
+#....==============....#   #....##############....#
+#....==============....#   #....##############....#
+#..A...................#   #......................#
+#.......#......#.......#   #.......#......#.......#
+#########......#########   ########################
+#.......#......#.......#   #.......#......#.......#
+#......................#   #......................#
+#......................#   #......................#
+#..........B...........#   #......................#
+#......................#   #......................#
+########################   ########################
+```
+
+- **Right:** a new object at 9,5 to 14,5, and A to B "impossible", by rule 8. That's the report if
+  the four squares that stand out are taken off both maps. README.md lists the gaps that are no
+  doorways, and this isn't one of them.
+- **Got:** a "likely ghost", and A to B is "same" and unconfirmed.
+
+Without the rack, the door is a speck under `--speck 6`, and a passing object if two earlier scans
+saw it open. A doorway with a step in its sides fails too. For that, take off the four squares, and
+make the plan's rows 5 and 6 `########........########` and `#########......#########`. A door that
+fills row 5 is then a ghost.
+
+### Bug 6. An open door is reported shut when the scan is turned
+Nothing has changed here. The scan is turned by 13 degrees, and a square is blocked if any of it is.
+Its column 5 is free right through the doorway. Run it with `--width 1 --speck 4`.
+
+```
+###########   ??##??????????
+#.........#   ??######??????
+#.A.......#   ??###########?
+#.........#   ??##....######
+###..######   ?##.........##
+###..######   ?####.##...##?
+#.........#   ?####.#######?
+#.........#   ?####.#######?
+#.B.......#   ##......#####?
+###########   ###........##?
+              #######...##??
+              ???#########??
+              ???????#####??
+```
+
+- **Right:** no new object, and A to B "same", though perhaps unconfirmed. The plan and the scan both
+  show the door open, and by rule 5 a trip is impossible only if there's no route.
+- **Got:** a "new object" of 2 squares at 3,4 to 4,5 that "stops 1 trip", and A to B "impossible",
+  with no warning. `--speck` doesn't set it aside.
+
+Of unchanged buildings whose scans showed a way through every door, this hit 49 of 284 with doors 2
+wide. It was 3 of 344 if each square of the scan took what's under its center, and 2 of 719 with
+doors 3 wide. It wasn't seen with doors of 4 or 6.
+
+### Bug 7. A way that was cut through a rack is a ghost, and the trip is "impossible"
+A lane 2 wide has been cleared right through the rack, and a pallet shuts the way round. Run it with
+`--width 2`.
+
+```
+####################   ####################
+#.....A............#   #..................#
+#..................#   #..................#
+#==============....#   ######..#######....#
+#==============....#   ######..############
+#==============....#   ######..############
+#==============....#   ######..############
+#==============....#   ######..#######....#
+#==============....#   ######..#######....#
+#..................#   #..................#
+#.....B............#   #..................#
+####################   ####################
+```
+
+- **Right:** what `--drift 0` gives: removed shelving at 6,3 to 7,8, and A to B "open, 8.0". The
+  robot saw the whole lane free. README.md calls missing squares a ghost if their rack seems to have
+  moved, but all the rest of this one was seen in its place. The same lane through a rack 5 deep is
+  removed shelving.
+- **Got:** the lane is a "likely ghost" with no effect, and A to B is "impossible", "cut by P1".
+
+### More gaps for the owner to decide
+Each of these follows the rules as they're written.
+
+- **A mirrored scan gets no warning.** That's what a map whose rows count upward would give.
+  example/scan2.txt with its lines reversed fits 80%, and reports three false openings, and calls
+  two open trips impossible. 287 of 300 mirrored warehouses got no warning. Nor did 12 of 600 scans
+  of another building, or 9 of 300 at the wrong scale.
+- **A rack that's put back is still reported as removed.** Scan 1 sees it gone, and scans 2 and 3 see
+  all four of its sides, but not its inside. The inside is "removed shelving", "1 of 1".
+- **Not seeing a wall can close a way.** A gap of 10 in a thin rack is removed shelving, and gives an
+  open route, with a wall's ghost 3 squares from it. If the wall behind that ghost is unseen, the gap
+  is a ghost too, and the trip has no route. NOTES.md allows that, but its rule 1 reads otherwise.
+- **Drift along a wall narrows its doors.** In a room that's drawn twice, 2 squares apart, a door 6
+  wide gets a new object of 2 squares, which stops a robot 5 wide. `--speck 4` sets it aside.
