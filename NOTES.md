@@ -1,10 +1,7 @@
 # Notes
 
 ## Open questions about the spec
-- **Is a shut door a speck, if it has no more squares than `--speck`?** The ticket makes no exception
-  for one, but rule 8 says that it's a new object and that no trip goes through it. Rule 8 is taken
-  to win, as it does over passing objects. So an object that holds part of a shut door is never a
-  speck, however small it is.
+None.
 
 ## Rules that must always hold
 1. A square that the robot didn't see is never reported as added or removed, and never makes a trip
