@@ -1147,3 +1147,118 @@ test "a speck that's listed says how often it was seen" with scenarios {
     """
   expect run_drawing(drawing, "--width 2 --pose 0,0,0 --speck 3") == CommandResult { stdout }
 }
+
+// Whether a report leaves its scan unturned, and puts it within a square of a place.
+fn is_put_near(report: Str, x: F64, y: F64) -> Bool {
+  words = report.lines()[1].words().list()
+  [some(found_x), some(found_y)] =
+    words[13].trim_suffix(".").split(',').map(part => part.to_float()) else panic("it's X,Y")
+  words[3] == "0" and (found_x - x).abs() <= 1.0 and (found_y - y).abs() <= 1.0
+}
+
+test "a scan whose grid is half a square off isn't turned upside down" with scenarios {
+  plan = """
+    ###################################
+    ##................................#
+    ##........A.......................#
+    ##................................#
+    #......======================.....#
+    #......======================.....#
+    #......======================.....#
+    #.................................#
+    #.........B.......................#
+    #.................................#
+    #......======================.....#
+    #......======================.....#
+    #......======================.....#
+    #.................................#
+    #.................................#
+    ###################################
+    """
+  scan = """
+    ###################################
+    ###################################
+    ###...............................#
+    ###...............................#
+    ###....#######################....#
+    ##.....#######################....#
+    ##.....#######################....#
+    ##.....#######################....#
+    ##................................#
+    ##................................#
+    ##.....#######################....#
+    """
+  stdout = """
+    Alignment
+    Turn the scan 0 degrees clockwise, and put its top left square at -0.5,-0.5. The fit is 100%.
+
+    Patches
+    patch  kind          squares  where         effect
+    P1     likely ghost       42  1,1 to 33,10  -
+    P2     likely ghost       26  7,4 to 29,7   -
+    Not listed: 1 rough edge of 1 square in all.
+
+    Trips for a robot 1 square wide
+    trip    plan   now  change  route       why
+    A to B  12.8  12.8  same    open, 14.8  shortest way crosses partly free floor, P2
+
+    """
+  expect run_on(plan, [scan], "--width 1 --pose 0,-0.5,-0.5") == CommandResult { stdout }
+  expect is_put_near(run_on(plan, [scan], "--width 1").stdout, -0.5, -0.5)
+}
+
+test "a removed rack doesn't put a scan in the wrong aisle" with scenarios {
+  plan = """
+    ############################################
+    ####.......................................#
+    ####................A......................#
+    ####.......................................#
+    #....=================================.....#
+    #....=================================.....#
+    #..........................................#
+    #...................B......................#
+    #..........................................#
+    #....=================================.....#
+    #....=================================.....#
+    #..........................................#
+    #...................C......................#
+    #..........................................#
+    #..........................................#
+    #..........................................#
+    #..........................................#
+    #..........................................#
+    ############################################
+    """
+  scan = """
+    ############################################
+    ####.......................................#
+    ####.......................................#
+    ####.......................................#
+    #....#################################.....#
+    #....#################################.....#
+    #..........................................#
+    #..........................................#
+    #..........................................#
+    #..........................................#
+    #..........................................#
+    #..........................................#
+    #..........................................#
+    """
+  stdout = """
+    Alignment
+    Turn the scan 0 degrees clockwise, and put its top left square at 0,0. The fit is 100%.
+
+    Patches
+    patch  kind              squares  where         effect
+    P1     removed shelving       66  5,9 to 37,10  helps 2 trips
+
+    Trips for a robot 1 square wide
+    trip    plan   now  change           route       why
+    A to B  35.8  35.8  same             open, 35.8  -
+    A to C  40.8  37.8  shorter by 3.0   open, 37.8  -
+    B to C  35.8   5.0  shorter by 30.8  open, 5.0   -
+
+    """
+  expect run_on(plan, [scan], "--width 1 --pose 0,0,0") == CommandResult { stdout }
+  expect is_put_near(run_on(plan, [scan], "--width 1").stdout, 0.0, 0.0)
+}
