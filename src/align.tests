@@ -1,4 +1,5 @@
 import random
+import ./drawings { column, plan_of, random_drawing }
 import ./grid { Square }
 import ./plan as plans
 import ./scan as scans
@@ -176,4 +177,76 @@ test "a margin of unseen squares doesn't change where a scan is put" {
   tiles = warehouse(seed, 70, 50)
   Trial { scan, .. } = scan_of_part(edit rng, tiles, rng.between(25, 40), unused_columns: 0)
   expect find(tiles, widened(scan, rng.between(1, 5000))) == find(tiles, scan)
+}
+
+// Whether a place that fits at least as well as the one that's used is near it, or else the report
+// names some place that's far from it and fits as well.
+fn is_told_of(place: Pose, found: Alignment, landmarks: Landmarks) -> Bool {
+  if not is_as_good_elsewhere(place, found, landmarks) { return true }
+  found.rival is some(rival) and is_as_good_elsewhere(rival, found, landmarks)
+}
+
+fn is_as_good_elsewhere(place: Pose, found: Alignment, landmarks: Landmarks) -> Bool {
+  landmarks.percent(place) >= found.percent and landmarks.distance(place, found.pose) > 3.0
+}
+
+// Its aisles are all alike, and only a small office in one corner tells its two ends apart.
+fn plain_hall(edit rng: random.Rng) -> Grid<Tile> {
+  (length, depth, aisle) = (rng.between(20, 34), rng.between(2, 3), rng.between(3, 4))
+  office = rng.between(1, 3)
+  (wall, floor) = ("{"#".repeat(length + 10)}\n", "#{".".repeat(length + 8)}#\n")
+  first_aisle = "#{"#".repeat(office)}{".".repeat(length + 8 - office)}#\n".repeat(aisle)
+  rack = "#....{"=".repeat(length)}....#\n".repeat(depth) + floor.repeat(aisle)
+  plans.parse(wall + first_aisle + rack.repeat(2) + floor.repeat(3 * rng.below(2)) + wall).tiles
+}
+
+// The robot sees the top of the building. Its last rack may be gone, and its
+// grid may be half a square off, with a square blocked if any of it is.
+fn scan_of_changed(edit rng: random.Rng, tiles: Grid<Tile>) -> Trial {
+  first_gone = rng.between(7, 16)
+  world = tiles.map((square, tile) => {
+    tile is :wall or (tile is :shelving and square.y < first_gone)
+  })
+
+  is_half_off = rng.chance(0.5)
+  view = unseen_scan(tiles.width, rng.between(10, 14)).map((square, _) => {
+    covered = [(0, 0), (1, 0), (0, 1), (1, 1)].first_items(if is_half_off { 4 } else { 1 })
+      .map(((x, y)) => square.minus(Square { x, y }))
+    if covered.any(each => world.get(each) == true) { Reading.blocked } else { :free }
+  })
+
+  Trial { scan, pose } = if rng.chance(0.3) {
+    turned_at_random(edit rng, view)
+  } else {
+    turned(view, 90.0 * F64(rng.below(4)))
+  }
+
+  offset = if is_half_off { -0.5 } else { 0.0 }
+  Trial { scan, pose: Pose { ..pose, shift: pose.shift.plus(Point { x: offset, y: offset }) } }
+}
+
+test "a scan of a changed site, or half a square off, isn't put where it fits worse unannounced" {
+  seed = each(0..60)
+  var rng = random.new(seed)
+  tiles = plain_hall(edit rng)
+  trial = scan_of_changed(edit rng, tiles)
+  landmarks = Landmarks.of(tiles, trial.scan) else panic("both have walls")
+  expect is_told_of(trial.pose, find(tiles, trial.scan), landmarks)
+}
+
+test "no quarter turn and whole shift fits as well unannounced, when each is tried" (seed: Int) {
+  var rng = random.new(seed)
+  drawing = random_drawing(seed, 14, 10)
+  (tiles, whole) = (plan_of(drawing).tiles, scans.parse(column(drawing, 1)))
+  scan = unseen_scan(rng.between(6, 14), rng.between(6, 10)).map((square, _) => whole.at(square))
+  landmarks = Landmarks.of(tiles, scan) else return
+  found = find(tiles, scan) catch _ { return }
+  for degrees in [0.0, 90.0, 180.0, -90.0] {
+    for y in -14..24 {
+      for x in -14..28 {
+        place = Pose { degrees, shift: center_of(Square { x, y }) }
+        expect is_told_of(place, found, landmarks)
+      }
+    }
+  }
 }
