@@ -15,7 +15,8 @@ None.
 5. A trip is called impossible only if there's no route, and its length is that of the shortest.
 6. Every trip that became longer or impossible names a change that cuts it, and no change is
    blamed for more than clearing it could save.
-7. If a scan doesn't fit the plan, or fits it in two ways, I'm told so.
+7. If a scan doesn't fit the plan, I'm told so. If another place, more than 3 squares away, has at
+   least as high a fit as the one used, I'm told of such a place, within README.md's limit.
 8. A doorway that's shut by its squares' last sightings is a new object, even if no one scan saw all
    of it, and no trip goes through it.
 9. A doubled wall that has at least 6 squares beside its doors, and whose doors are open by their
@@ -54,9 +55,14 @@ None.
   refused.
 - The search tries each place that puts the middle of the scan's walls on the plan, or within 200
   squares of it. Unseen squares have no say in it.
-- If a pose more than 3 squares away scores within 1%, the report warns and names it. For a scan
-  with under 625 edges that's 25% over the root of their number, so 5% for 25. Of poses that tie,
-  the one with the smaller turn is used, and then the smaller shift.
+- Places are ranked by a score, which unlike the fit counts free squares on solids heavily against
+  one. The best is used, and of those that tie, the one with the smaller turn, and then the smaller
+  shift. But another place is used if its fit falls short of 100% by at most a quarter as much, and
+  gains more than a third of what its score loses.
+- Fits are compared as they're printed, in whole percents. Two places are as far apart as the wall
+  square that moves most between them.
+- If no other place fits as well, the report still warns of one that scores within 1% of the best.
+  For a scan with under 625 edges that's 25% over the root of their number, so 5% for 25.
 - A square of the scan lands on the plan's square that's under its center. If two land on one,
   blocked wins over unseen, and unseen over free. If two blocked squares that meet at a corner land
   apart, the square under that corner is blocked too.

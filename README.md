@@ -73,6 +73,23 @@ named `X,Y`, counting right and down from `0,0`.
   part of the building. Finding a turn that isn't a right angle takes some straight walls. What it
   shows beyond the plan lowers the fit, so a scan of much more than the plan may need `--pose`.
 
+## Where a scan lies
+A scan can't always settle where it lies. If another place, more than 3 squares away, has at least
+as high a fit as the one used, the report warns and names such a place. It also warns of one that
+matches the walls and the free floor about as well. The place that's used needn't have the highest
+fit, since a wrong one can gain by laying new objects on racks. That search has limits:
+
+- It tries the four quarter turns, and the turns that lay a main wall of the scan along one of the
+  plan. At each, it tries every whole shift that puts the middle of the scan's walls on the plan or
+  within 200 squares of it. Only the most promising places are then nudged by parts of a square or
+  of a degree. So a place that fits as well only at some other turn or shift can be missed.
+- If the scan has over 500 free squares, or over 500 blocked ones beside them, the shifts may be
+  compared on a sample. A place whose fit is within a few percent of the one used can then be missed.
+- If much has changed on the site, the right place may fit worse than a wrong one, and needn't be
+  named.
+
+If you know where a scan lies, give `--pose`. No other place is then looked for.
+
 ## Reading the report
 | Patch | What it is | Trips treat it as |
 |-|-|-|
@@ -257,8 +274,9 @@ wholly free and aren't planned walls.
 - Reading the maps and the options, the ranking, and the wording and printing of the report.
 - Finding the alignment, and the warnings. Generated symmetric buildings, and small parts of others
   up to 3,000 squares long, are turned by any angle, and must be put in the right place or get a
-  warning. The search can still choose the wrong place with no warning, even for a scan of most of
-  the building. REVIEWS.md has two examples. If you know where a scan lies, give `--pose`.
+  warning. With a rack gone or a grid half a square off, a true place that fits as well must be used,
+  or else one that fits as well must be named. On small maps, every quarter turn and whole shift is
+  tried, and none may fit as well without such a warning.
 - That blocked squares which touch are still joined once the scan is turned, and which squares are
   only partly free or partly blocked. Open routes on generated maps are compared with the turned
   scans themselves.

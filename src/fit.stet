@@ -91,28 +91,37 @@ pub fn Landmarks.score(self, at: Pose) -> F64 {
 }
 
 // This is 100 if all of the scan's edges lie on the plan's solids, and 0 if no more do than chance
-// would put there. The free squares show what chance is. It's measured exactly, which suits a
-// cramped plan, and to within a square, which suits thin walls, and the better figure counts.
+// would put there. The free squares show what chance is.
 pub fn Landmarks.percent(self, at: Pose) -> Int {
-  exact = @contrast(at, [])
-  pose.round_down(100.0 * max(max(exact, @contrast(at, grid.around)), 0.0) + 0.5)
+  pose.round_down(100.0 * max(@fit(at), 0.0) + 0.5)
 }
 
-fn Landmarks.contrast(self, at: Pose, slack: [Square]) -> F64 {
+// The fit is measured exactly, which suits a cramped plan, and to within a square, which suits thin
+// walls. The better figure counts.
+pub type Slack = exact | one_square
+
+// The same as a share, before it's rounded.
+pub fn Landmarks.fit(self, at: Pose) -> F64 {
+  max(@fit_with(:exact, at), @fit_with(:one_square, at))
+}
+
+fn Landmarks.fit_with(self, slack: Slack, at: Pose) -> F64 {
   placement = at.placement()
-  hits = @edges.count(point => @is_near_solid(placement.move(point).square(), slack))
-  misses = @free.count(point => {
-    square = placement.move(point).square()
-    @tiles.get(square) != :floor or @is_near_solid(square, slack)
-  })
-
-  // If most of the floor is near a solid, hits prove little, and the figure stays low.
-  chance = F64(misses) / F64(@free.size)
-  (F64(hits) / F64(@edges.size) - chance) / max(1.0 - chance, 0.5)
+  hits = @edges.count(point => is_near_solid(@tiles, placement.move(point).square(), slack))
+  misses = @free.count(point => not is_clear_floor(@tiles, placement.move(point).square(), slack))
+  contrast(F64(hits) / F64(@edges.size), chance: F64(misses) / F64(@free.size))
 }
 
-fn Landmarks.is_near_solid(self, square: Square, slack: [Square]) -> Bool {
-  is_solid(@tiles, square) or slack.any(step => is_solid(@tiles, square.plus(step)))
+// If most of the floor is near a solid, hits prove little, and the figure stays low.
+pub fn contrast(hits: F64, chance: F64) -> F64 { (hits - chance) / max(1.0 - chance, 0.5) }
+
+pub fn is_near_solid(tiles: Grid<Tile>, square: Square, slack: Slack) -> Bool {
+  is_solid(tiles, square)
+    or (slack is :one_square and grid.around.any(step => is_solid(tiles, square.plus(step))))
+}
+
+pub fn is_clear_floor(tiles: Grid<Tile>, square: Square, slack: Slack) -> Bool {
+  tiles.get(square) == :floor and not is_near_solid(tiles, square, slack)
 }
 
 // Returns how far apart two poses put an edge of the scan, at most.
@@ -126,10 +135,12 @@ pub fn Landmarks.turned(self, at: Pose, degrees: F64) -> Pose {
   Pose { degrees, shift: at.placement().move(@middle).minus(Rotation(degrees).apply(@middle)) }
 }
 
+pub fn Landmarks.refine(self, start: Pose) -> Pose { @climb(start, at => @score(at)) }
+
 // Nudges the pose for as long as that helps, in steps that shrink. A first guess at the turn is
 // further out at the ends of a larger scan, so that starts with longer steps.
-pub fn Landmarks.refine(self, start: Pose) -> Pose {
-  var best = start, best_score = @score(start), step = (@radius / 500.0).ceil()
+pub fn Landmarks.climb(self, start: Pose, score_of: fn(Pose) -> F64) -> Pose {
+  var best = start, best_score = score_of(start), step = (@radius / 500.0).ceil()
   while step > 0.02 {
     turn = (step / @radius).to_degrees()
     nudged = grid.sides.map(side => {
@@ -141,7 +152,7 @@ pub fn Landmarks.refine(self, start: Pose) -> Pose {
 
     before = best_score
     for candidate in nudged {
-      score = @score(candidate)
+      score = score_of(candidate)
       if score > best_score + 1e-6 { (best, best_score) = (candidate, score) }
     }
 

@@ -77,6 +77,15 @@ pub fn Grid.map<T: Plain, U: Plain>(self, value_at: fn(Square, T) -> U) -> Grid<
   Grid { width: @width, rows }
 }
 
+// Makes a grid that's a square larger on each side. Its square 1,1 is this one's 0,0.
+pub fn Grid.padded<T: Plain>(self, border: T) -> Grid<T> {
+  rows = List.filled_by(@rows.size + 2, y => {
+    List.filled_by(@width + 2, x => @get(Square { x: x - 1, y: y - 1 }) else border)
+  })
+
+  Grid { width: @width + 2, rows }
+}
+
 // Lists the squares that pass a test, row by row.
 pub fn Grid.squares_where(self, test: fn(Square, T) -> Bool) -> List<Square> {
   claim every square: Square {

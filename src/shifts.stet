@@ -86,6 +86,28 @@ pub fn Tally.peaks(take self, count: Size) -> List<Peak> {
   best
 }
 
+// Returns the `count` shifts that score best in two tallies together, the best first. They needn't
+// be peaks.
+pub fn best_of_both(
+  take first: Tally,
+  take second: Tally,
+  count: Size,
+  score_of: fn(Int, Int) -> F64,
+) -> List<(F64, Square)> {
+  Tally { low, width, changes, .. } = take first
+  (firsts, seconds) = (running_sums(changes, width), running_sums(take second.changes, width))
+  var best = List<(F64, Square)>()
+  for index in 0..firsts.size {
+    score = score_of(firsts[index], seconds[index])
+    if best.size == count and best.last() is some(last) and score <= last.0 { continue }
+    shift = low.plus(Square { x: index % width, y: index / width })
+    best.insert(best.partition_point(other => other.0 >= score), (score, shift))
+    best.truncate(count)
+  }
+
+  best
+}
+
 fn running_sums(take changes: List<i32>, width: Size) -> List<i32> {
   var sums = changes
   for start in 0..sums.size by width {

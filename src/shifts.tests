@@ -50,3 +50,27 @@ test "the most points there can be, all in one place, don't overflow the score" 
   for _ in 0..2 { tally.add(List.filled(2000, origin), target, weight: 2000) }
   expect tally.peaks(1) == [Peak { shift: origin, score: 80_000_000 }]
 }
+
+test "the best of two tallies are just those that trying each shift in turn would find" (
+  seed: Int,
+) {
+  var rng = random.new(seed)
+  values = blank(rng.between(1, 8), rng.between(1, 8)).map((_, _) => u8(rng.below(3)))
+  (one, other, low) = (random_square(edit rng), random_square(edit rng), random_square(edit rng))
+  (places, count) = (blank(rng.between(1, 12), rng.between(1, 12)), rng.between(1, 30))
+  expected = places
+    .squares_where((_, _) => true)
+    .map(place => low.plus(place))
+    .map(shift => {
+      (
+        F64(Int(values.get(one.plus(shift)) else 0) - Int(values.get(other.plus(shift)) else 0)),
+        shift,
+      )
+    })
+    .sorted_by(((score, _)) => -score)
+  high = low.plus(Square { x: places.width - 1, y: places.height() - 1 })
+  var first = Tally(Bounds { low, high }), second = Tally(Bounds { low, high })
+  first.add([one], Target(values), weight: 1)
+  second.add([other], Target(values), weight: 1)
+  expect best_of_both(first, second, count, (a, b) => F64(a - b)) == expected.first_items(count)
+}

@@ -1,0 +1,113 @@
+// Tries a scan at every whole shift of each likely turn, and returns the rough poses that do best.
+// It uses fewer points than `Landmarks` does, and rounds each to a square.
+import parallel
+import ./clusters { Bounds }
+import ./directions
+import ./fit { Landmarks, Slack }
+import ./grid { Grid, Square }
+import ./plan { Tile }
+import ./pose { Point, Pose, Rotation, center_of }
+import ./shifts { Tally, Target }
+
+// These bound the work, and not the size of a map.
+const work_for_each_turn = 100_000_000
+const fewest_points = 500
+const most_points = 2000
+const widest_margin = 200
+
+// A small scan fits in many places, but is quick to score, so it gets more guesses.
+const fewest_guesses = 48
+const most_guesses = 400
+const points_for_all_guesses = 100_000
+
+// Only 29 whole shifts are within 3 squares of a place, so the best 32 always include another.
+const fits_for_each_turn = 32
+
+// The scan is turned about its middle, which may land anywhere on the plan or near it.
+pub type Sweep {
+  landmarks: read Landmarks,
+  tiles: read Grid<Tile>,
+  faces: Target,
+  floor: Target,
+  edges: [Point],
+  free: [Point],
+  middle: Point,
+  places: Bounds,
+  turns: List<F64>,
+}
+
+pub fn Sweep.new(landmarks: Landmarks, tiles: Grid<Tile>) -> Sweep {
+  faces = Target(landmarks.closeness)
+  floor = Target(tiles.map((_, tile) => if tile is :floor { fit.full_score } else { 0 }))
+  corner_count = faces.corner_count() + floor.corner_count()
+  point_count = (work_for_each_turn / corner_count).clamp(fewest_points, most_points)
+  margin = min(pose.round_down(landmarks.radius) + 1, widest_margin)
+  Sweep {
+    landmarks,
+    tiles,
+    faces,
+    floor,
+    edges: landmarks.edges.first_items(point_count),
+    free: landmarks.free.first_items(point_count),
+    middle: center_of(landmarks.middle.square()),
+    places: Bounds {
+      low: Square { x: -margin, y: -margin },
+      high: Square { x: tiles.width + margin, y: tiles.height() + margin },
+    },
+    turns: directions.likely_turns(fit.sample(landmarks.faces), landmarks.edges),
+  }
+}
+
+// Returns at least one pose, in the order that `Landmarks.score` would put them in.
+pub fn Sweep.best_by_score(self) -> List<Pose> {
+  count = (points_for_all_guesses / @landmarks.point_count()).clamp(fewest_guesses, most_guesses)
+  peaks_by_turn = parallel.map(@turns, degrees => {
+    var tally = Tally(@places)
+
+    // These weights make all the edges count for as much as all the free squares.
+    tally.add(@turned(@edges, degrees), @faces, weight: @free.size)
+    tally.add(@turned(@free, degrees), @floor, weight: @edges.size)
+    tally.peaks(count / 4).map(peak => (peak.score, @pose_at(degrees, peak.shift)))
+  })
+
+  var peaks = peaks_by_turn.flat_map(found => found)
+  peaks.sort_by(((score, _)) => -score)
+  peaks.first_items(count).map(((_, guess)) => guess)
+}
+
+// The same for `Landmarks.fit`.
+pub fn Sweep.best_by_fit(self) -> List<Pose> {
+  var fits = Slack.all.flat_map(slack => @best_fits_with(slack))
+  fits.sort_by(((share, _)) => -share)
+  fits.map(((_, guess)) => guess)
+}
+
+fn Sweep.best_fits_with(self, slack: Slack) -> List<(F64, Pose)> {
+  // A square just off the plan can be near a solid.
+  (tiles, border) = (@tiles.padded(:outside), Square { x: 1, y: 1 })
+  places = Bounds { low: @places.low.plus(border), high: @places.high.plus(border) }
+  solids = Target(tiles.map((square, _) => u8(fit.is_near_solid(tiles, square, slack))))
+  floor = Target(tiles.map((square, _) => u8(fit.is_clear_floor(tiles, square, slack))))
+  fits_by_turn = parallel.map(@turns, degrees => {
+    var on_solids = Tally(places), on_floor = Tally(places)
+    on_solids.add(@turned(@edges, degrees), solids, weight: 1)
+    on_floor.add(@turned(@free, degrees), floor, weight: 1)
+    best = shifts.best_of_both(on_solids, on_floor, fits_for_each_turn, (hits, clear) => {
+      fit.contrast(F64(hits) / F64(@edges.size), chance: F64(@free.size - clear) / F64(@free.size))
+    })
+
+    best.map(((share, shift)) => (share, @pose_at(degrees, shift.minus(border))))
+  })
+
+  fits_by_turn.flat_map(found => found)
+}
+
+fn Sweep.turned(self, points: [Point], degrees: F64) -> List<Square> {
+  rotation = Rotation(degrees)
+  points.map(point => rotation.apply(point.minus(@middle)).square())
+}
+
+// Returns the pose that puts the middle on a square.
+fn Sweep.pose_at(self, degrees: F64, place: Square) -> Pose {
+  Pose { degrees, shift: center_of(place).minus(Rotation(degrees).apply(@middle)) }
+}
