@@ -1262,3 +1262,36 @@ test "a removed rack doesn't put a scan in the wrong aisle" with scenarios {
   expect run_on(plan, [scan], "--width 1 --pose 0,0,0") == CommandResult { stdout }
   expect is_put_near(run_on(plan, [scan], "--width 1").stdout, 0.0, 0.0)
 }
+
+test "a doubled wall doesn't hide a pallet that stands clear of it" with scenarios {
+  drawing = """
+    ########################## ##########################
+    #........................# #........................#
+    #........................# #..........###############
+    #.......A................# #........................#
+    #........................# #....................#####
+    #====================....# ##########################
+    #====================....# ##########################
+    #........................# #........................#
+    #.......B................# #........................#
+    #........................# #........................#
+    #########................# #########................#
+    #########................# #########................#
+    ########################## ##########################
+    """
+  stdout = """
+    Alignment
+    Turn the scan 0 degrees clockwise, and put its top left square at 0,0. The fit is 82%.
+
+    Patches
+    patch  kind          squares  where         effect
+    P1     new object         12  21,4 to 24,6  stops 1 trip
+    P2     likely ghost       14  11,2 to 24,2  -
+
+    Trips for a robot 1 square wide
+    trip    plan  now  change      route  why
+    A to B  29.8    -  impossible  none   cut by P1
+
+    """
+  expect run_drawing(drawing, "--width 1 --pose 0,0,0") == CommandResult { stdout }
+}
