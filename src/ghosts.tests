@@ -1,5 +1,6 @@
 // Generates what drift and real changes do to a warehouse, and checks the verdict on each.
 import random
+import ./clusters { Bounds }
 import ./drawings { in_place, kind_at, overlay_of, random_drawing }
 import ./grid { Grid, Square }
 import ./overlay { Cell, Overlay }
@@ -162,4 +163,58 @@ test "seeing a wall or not changes no verdict on the floor" (seed: Int, drift: u
   for square in cells.squares_where((_, cell) => cell.tile is :floor) {
     expect kind_at(blind, square) == kind_at(survey, square)
   }
+}
+
+// The top wall is drawn again, up to the corner or nearly so, and a pallet stands near that corner.
+// Its sides may be ragged.
+test "a pallet and a doubled wall that don't touch are each judged as they are alone" (seed: Int) {
+  var rng = random.new(seed)
+  hall = random_hall(edit rng)
+  max_drift = rng.between(1, 6)
+  (distance, length) = (rng.between(1, max_drift), max(6, 2 * max_drift) + rng.below(16))
+  double = rectangle(rng.between(1, 2) - clearance, distance - clearance, length, 1)
+  (width, height, is_ragged) = (rng.between(3, 6), rng.between(3, 5), rng.chance(0.5))
+  left = rng.between(1, 5) - clearance
+  top = distance + rng.between(2, 3) - clearance
+  block = rectangle(left, top, width, height)
+  bumps = (rectangle(left, top - 1, width, 1) + rectangle(left + width, top, 1, 3)).filter(
+    square => {
+      is_ragged and rng.chance(0.3) and not double.any(other => other.touches(square))
+    }
+  )
+
+  pallet = block + bumps
+  alone = hall.survey_in_place(pallet, max_drift)
+  both = hall.survey_in_place(pallet + double, max_drift)
+  expect are_judged(both, block, :object) and are_judged(both, double, :ghost)
+  expect pallet.all(square => kind_at(both, square) == kind_at(alone, square))
+}
+
+fn Hall.survey_in_place(self, blocked: [Square], max_drift: Size) -> Survey {
+  var view = view_of(@tiles)
+  for square in blocked { view.set(square, :blocked) }
+  Survey([Overlay(@tiles, view, in_place)], max_drift)
+}
+
+test "a solid block with nothing touching it is an object, whatever else is on the map" (
+  seed: Int,
+  drift: u8,
+) {
+  var rng = random.new(seed)
+  overlay = overlay_of(random_drawing(seed, 20, 14))
+  low = Square { x: rng.between(1, 6), y: rng.between(1, 6) }
+  block = Bounds { low, high: low.plus(Square { x: rng.between(2, 4), y: rng.between(2, 4) }) }
+  doubled_row = rng.between(1, 3)
+  cells = overlay.cells.map((square, cell) => {
+    if square.x == 0 or square.y == 0 { return Cell { tile: :wall, reading: :blocked } }
+    if block.has(square) { return Cell { tile: :floor, reading: :blocked } }
+    if grid.around.any(step => block.has(square.plus(step))) {
+      return Cell { tile: :floor, reading: :free }
+    }
+
+    if square.y == doubled_row { Cell { tile: :floor, reading: :blocked } } else { cell }
+  })
+
+  survey = Survey([Overlay { ..overlay, cells }], drift % 7)
+  expect are_judged(survey, cells.squares_where((square, _) => block.has(square)), :object)
 }
