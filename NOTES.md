@@ -24,6 +24,8 @@ None.
    to side, rule 8 wins.
 10. A speck never makes a trip longer or impossible.
 11. A later scan that sees free squares where a rack or a wall was found gone never puts them back.
+12. A solid block of at least 3 by 3 that doesn't touch a double is an object, just as it is without
+    the double, whatever `--drift` is. The double stays a ghost.
 
 ## Other rules
 - Scans are given oldest first, and each is aligned and judged by itself. A square takes its reading
@@ -71,6 +73,8 @@ None.
 - A ghost is at least 6 squares long, and at least twice `--drift`. It may skip its wall's doorways,
   which don't count toward that length. It's mostly at most 2 thick, and it's the same whether or
   not the wall behind it was seen.
+- A block of 3 by 3 is measured on the plan's squares, once the scan is laid. Scraps that join it
+  to a double may count as part of that double.
 - A single blocked square in open floor is an object. So is a shut door, however narrow.
 - A door is shut if blocked squares inside the doorway, touching at a side or a corner, join its two
   sides. In a thick wall they needn't keep to one row, and what's behind them doesn't matter.

@@ -129,6 +129,11 @@ another wall, or is a post that lines up with such a piece. That rule has limits
 - If the alignment puts much of a door outside its doorway, it can pass for a ghost, a speck or a
   rough edge. A trip that needs that door is then unconfirmed, and not impossible.
 
+A solid block of at least 3 by 3 that doesn't touch a doubled wall is always an object, whatever
+`--drift` is, and the double is still a ghost. That goes by the squares as they're laid on the plan.
+So a pallet can still be taken for part of a ghost if it touches one, if scraps join the two, or if
+turning has left it with no whole 3 by 3.
+
 Elsewhere, ghosts are judged by shape. A long, thin object along a wall looks like one, and so does
 a rack that's cut back a little, a barrier in line with two racks, or the front of a pallet whose
 inside wasn't seen. So an unconfirmed trip may really be impossible. Scraps of a faint ghost are
@@ -283,7 +288,8 @@ wholly free and aren't planned walls.
 - With several scans, each square's kind, the `seen` counts and which objects are passing, against a
   slow model on generated passes. Adding a scan that saw nothing must change no patch and no trip,
   and a later one that sees some of the free squares again must close no route.
-- Telling ghosts from changes, in generated halls with doubled walls, pallets and moved racks.
+- Telling ghosts from changes, in generated halls with doubled walls, pallets and moved racks. A
+  solid block that's clear of a double must be an object, and the double a ghost, with any drift.
 - Doors, in generated buildings of up to six rooms, both in place and turned by any angle. A shut
   door must stop every trip that needs it, with or without `--speck`, and a doubled wall with its
   doors open must cut none. If the alignment is up to half a square off, the test is only that no

@@ -219,6 +219,10 @@ test "doubled walls cut no trip in a turned scan that skips a post" {
   expect_turned_doubles_harmless(70688225)
 }
 
+test "two turned doubles that meet in a solid block are no pallet" {
+  expect_turned_doubles_harmless(-286679013134086)
+}
+
 test "a shut door stops its trips if scans saw it open before, and then each saw a part" (
   seed: Int,
 ) {

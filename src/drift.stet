@@ -28,6 +28,7 @@ type Evidence {
   tiles: Grid<Tile>,
   mouths: List<Mouth>,
   narrow_doorways: Set<Square>,  // only those that are shut
+  door_squares: Set<Square>,
   causes: Grid<Cause>,
 }
 
@@ -41,6 +42,7 @@ pub fn find_causes(overlay: Overlay, max_drift: Size) -> Grid<Cause> {
     tiles,
     mouths: doors.mouths,
     narrow_doorways: Set.of(narrow_doors.flat_map(door => door.doorway)),
+    door_squares: Set.of(doors.shut.flat_map(door => door.squares)),
     causes: overlay.cells.map((_, _) => Cause.change),
   }
 
@@ -52,16 +54,15 @@ pub fn find_causes(overlay: Overlay, max_drift: Size) -> Grid<Cause> {
 
   // A shut door is real, whatever it looks like. This comes last, so that the door doesn't take the
   // ghost beside it for its rim.
-  for door in doors.shut {
-    for square in door.squares { evidence.causes.set(square, :change) }
-  }
+  for square in evidence.door_squares { evidence.causes.set(square, :change) }
 
   take evidence.causes
 }
 
 fn Evidence.explain(edit self, difference: Difference, max_drift: Size) {
   squares = @causes.squares_where((square, _) => @has(difference, square))
-  lines = @ghost_lines(difference, squares, max_drift)
+  pallets = if difference is :extra { @pallets(squares, max_drift) } else { Set() }
+  lines = @ghost_lines(difference, squares, max_drift, @mouths, pallets)
   for square in squares {
     if lines.has(square) or grid.around.any(step => lines.has(square.plus(step))) {
       @causes.set(square, :ghost)
@@ -90,12 +91,45 @@ fn Evidence.has(self, difference: Difference, square: Square) -> Bool {
   }
 }
 
-// Tries each offset that drift allows, and returns the squares of the lines that one explains.
+// A pallet is a solid block of at least 3 by 3 extra squares that stands clear of any line. Returns
+// their squares and all that touch them, since a turned scan leaves their sides ragged.
+fn Evidence.pallets(self, squares: [Square], max_drift: Size) -> Set<Square> {
+  var pallets = Set<Square>()
+  for group in clusters.split(squares.filter(square => not @door_squares.has(square)), reach: 1) {
+    middles = group.filter(square => grid.around.all(step => @has(:extra, square.plus(step))))
+    if middles.is_empty() { continue }
+
+    // Only what's joined to a block has a say. If a line touches it, it may be a bulge in that.
+    lines = @ghost_lines(:extra, group, max_drift, mouths: [], pallets: Set())
+    for block in clusters.split(middles, reach: 1) {
+      covered = widened(widened(Set.of(block)))
+      if not covered.any(square => lines.has(square) and @is_thin(:extra, square)) {
+        pallets.add_all(covered)
+      }
+    }
+  }
+
+  pallets
+}
+
+fn widened(squares: Set<Square>) -> Set<Square> {
+  var wider = copy squares
+  for square in squares {
+    for step in grid.around { wider.add(square.plus(step)) }
+  }
+
+  wider
+}
+
+// Tries each offset that drift allows, and returns the squares of the lines that one explains. A
+// line may skip the given mouths. A pallet is no part of a line, and doesn't spoil one.
 fn Evidence.ghost_lines(
   self,
   difference: Difference,
   squares: [Square],
   max_drift: Size,
+  mouths: [Mouth],
+  pallets: Set<Square>,
 ) -> Set<Square> {
   var lines = Set<Square>()
   if shortest_ghost(max_drift) > max(@tiles.width, @tiles.height()) { return lines }
@@ -107,7 +141,13 @@ fn Evidence.ghost_lines(
         :missing => @has_moved(square, offset, max_drift)
       })
 
-      for run in runs_of(explained, @doorway_gaps(difference, offset)) {
+      gaps = doorway_gaps(mouths, difference, offset)
+      var runs = runs_of(explained, gaps)
+      if explained.any(square => pallets.has(square)) {
+        runs += runs_of(explained.filter(square => not pallets.has(square)), gaps)
+      }
+
+      for run in runs {
         // What stands only in front of a door doubles no wall.
         if run.squares.all(square => @is_before_door(square, offset)) { continue }
         if @is_line(difference, run, max_drift) { lines.extend(run.squares) }
@@ -115,13 +155,13 @@ fn Evidence.ghost_lines(
     }
   }
 
-  lines
+  lines.difference(pallets)
 }
 
 // Returns the squares that a line at this offset leaves out, because its wall has a doorway there.
-fn Evidence.doorway_gaps(self, difference: Difference, offset: Square) -> Set<Square> {
+fn doorway_gaps(mouths: [Mouth], difference: Difference, offset: Square) -> Set<Square> {
   var gaps = Set<Square>()
-  for mouth in @mouths {
+  for mouth in mouths {
     match difference {
       :missing => gaps.extend(mouth.squares)
       :extra => if mouth.outward.x * offset.x + mouth.outward.y * offset.y > 0 {

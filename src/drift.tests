@@ -190,3 +190,27 @@ test "a doorway doesn't make a ghost of the boxes on each side of it" {
     .............. ..##......###. ..++......+++.
     """)
 }
+
+test "a pallet doesn't make an object of a short double, or join it" {
+  expect_verdicts("""
+    ########## ########## ..........
+    #......... #......... ..........
+    #......... #######... .~~~~~~...
+    #......... #......... ..........
+    #......... ####...... .+++......
+    #......... ####...... .+++......
+    #......... ####...... .+++......
+    #......... ####...... .+++......
+    #......... ####...... .+++......
+    #......... ####...... .+++......
+    """)
+}
+
+test "a bulge in a thick double is no pallet" {
+  expect_verdicts("""
+    ############ ############ ............
+    ............ ############ ~~~~~~~~~~~~
+    ............ ############ ~~~~~~~~~~~~
+    ............ ....###..... ....~~~.....
+    """)
+}
