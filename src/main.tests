@@ -1295,3 +1295,98 @@ test "a doubled wall doesn't hide a pallet that stands clear of it" with scenari
     """
   expect run_drawing(drawing, "--width 1 --pose 0,0,0") == CommandResult { stdout }
 }
+
+test "a shut door with a frame is no ghost" with scenarios {
+  drawing = """
+    ######################## ########################
+    #....==============....# #....##############....#
+    #....==============....# #....##############....#
+    #..A...................# #......................#
+    #.......#......#.......# #.......#......#.......#
+    #########......######### ########################
+    #.......#......#.......# #.......#......#.......#
+    #......................# #......................#
+    #......................# #......................#
+    #..........B...........# #......................#
+    #......................# #......................#
+    ######################## ########################
+    """
+  stdout = """
+    Alignment
+    Turn the scan 0 degrees clockwise, and put its top left square at 0,0. The fit is 93%.
+
+    Patches
+    patch  kind        squares  where        effect
+    P1     new object        6  9,5 to 14,5  stops 1 trip
+
+    Trips for a robot 1 square wide
+    trip    plan  now  change      route  why
+    A to B  12.8    -  impossible  none   cut by P1
+
+    """
+  expect run_drawing(drawing, "--width 1 --pose 0,0,0") == CommandResult { stdout }
+}
+
+test "a shut door with a frame is no speck" with scenarios {
+  drawing = """
+    ######################## ######################## ######################## ########################
+    #......................# #......................# #......................# #......................#
+    #......................# #......................# #......................# #......................#
+    #..A...................# #......................# #......................# #......................#
+    #.......#......#.......# #.......#......#.......# #.......#......#.......# #.......#......#.......#
+    #########......######### #########......######### #########......######### ########################
+    #.......#......#.......# #.......#......#.......# #.......#......#.......# #.......#......#.......#
+    #......................# #......................# #......................# #......................#
+    #......................# #......................# #......................# #......................#
+    #..........B...........# #......................# #......................# #......................#
+    #......................# #......................# #......................# #......................#
+    ######################## ######################## ######################## ########################
+    """
+  stdout = """
+    Alignment
+    Scan 1: Turn the scan 0 degrees clockwise, and put its top left square at 0,0. The fit is 100%.
+    Scan 2: Turn the scan 0 degrees clockwise, and put its top left square at 0,0. The fit is 100%.
+    Scan 3: Turn the scan 0 degrees clockwise, and put its top left square at 0,0. The fit is 93%.
+
+    Patches
+    patch  kind        squares  where        seen    effect
+    P1     new object        6  9,5 to 14,5  1 of 3  stops 1 trip
+
+    Trips for a robot 2 squares wide
+    trip    plan  now  change      route  why
+    A to B  12.4    -  impossible  none   cut by P1
+
+    """
+  expect run_drawing(drawing, "--width 2 --pose 0,0,0 --speck 6") == CommandResult { stdout }
+}
+
+test "a shut door is no ghost if its doorway has a step in its sides" with scenarios {
+  drawing = """
+    ######################## ########################
+    #....==============....# #....##############....#
+    #....==============....# #....##############....#
+    #..A...................# #......................#
+    #......................# #......................#
+    ########........######## ########################
+    #########......######### #########......#########
+    #......................# #......................#
+    #......................# #......................#
+    #..........B...........# #......................#
+    #......................# #......................#
+    ######################## ########################
+    """
+  stdout = """
+    Alignment
+    Turn the scan 0 degrees clockwise, and put its top left square at 0,0. The fit is 92%.
+
+    Patches
+    patch  kind        squares  where        effect
+    P1     new object        8  8,5 to 15,5  stops 1 trip
+
+    Trips for a robot 1 square wide
+    trip    plan  now  change      route  why
+    A to B  11.6    -  impossible  none   cut by P1
+
+    """
+  expect run_drawing(drawing, "--width 1 --pose 0,0,0") == CommandResult { stdout }
+}
