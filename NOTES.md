@@ -18,7 +18,7 @@ None.
 7. If a scan doesn't fit the plan, I'm told so. If another place, more than 3 squares away, has at
    least as high a fit as the one used, I'm told of such a place, within README.md's limit.
 8. A doorway that's shut by its squares' last sightings is a new object, even if no one scan saw all
-   of it, and no trip goes through it.
+   of it, and no trip goes through it. A frame or a step in its sides makes no difference.
 9. A doubled wall that has at least 6 squares beside its doors, and whose doors are open by their
    last sightings, is never taken for a shut door that cuts a trip. If it fills a doorway from side
    to side, rule 8 wins.
@@ -80,6 +80,9 @@ None.
   sides. In a thick wall they needn't keep to one row, and what's behind them doesn't matter.
   The rest of a door may be one square outside the doorway, if most of its width is inside, and at
   least 3 squares of it.
+- A doorway takes in the floor between its posts, as far as both stand out. So a double that crosses
+  there is a shut door, or part of one. A door may meet a step at just a corner, and a doorway's
+  width is that of its narrowest part.
 - A line that stands only in front of a shut door is no double of its wall.
 - A square of the plan is only partly free if a blocked or unseen square of the scan, or the space
   beyond the scan's edge, covers any of it. A blocked square that lands on a planned solid doesn't

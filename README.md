@@ -118,14 +118,24 @@ though in front of a door more than 6 wide some of that line may join the object
 
 A **doorway** is floor, along a row or a column, that goes right through a wall (`#`) which lies in
 that line on both sides. A piece of wall lies in the line if it's longer than it's thick, joins
-another wall, or is a post that lines up with such a piece. That rule has limits:
+another wall, or is a post that lines up with such a piece or with its frame.
+
+A doorway may have a **frame:** posts that stand out from one face of the wall or both, or steps in
+its sides. The floor between the two sides is all part of the doorway, so a door may be shut anywhere
+in it. A frame may go on for 3 squares beyond the wall, or beyond a step, and each side may step in
+or out by 2 squares at a time. Those rules have limits:
 
 - These are no doorways, so a door there can still pass for a ghost or a speck: a gap in the very
   corner of a room, with no stub of wall on one side; one between racks, or in a row of nothing but
-  pillars; and one with another wall standing in either end of its mouth. In a corridor, a doorway
-  must be at least its own width from the corridor's end.
+  pillars; one with another wall standing across either end of its mouth; and one beside a lone post
+  that stands out differently from every frame in its wall. In a corridor, a doorway must be at
+  least its own width from the corridor's end.
+- Posts that both stand out by over 3 squares make a corridor, and the floor between them is no part
+  of the doorway. Nor is the floor beyond a step of over 2, between posts with a rack among them, or
+  in a frame that widens while one of its sides runs on for over 3. A door that's shut only there is
+  missed too, and so is one that slants from a single post to the wall across the doorway.
 - A passage between two solid blocks is a doorway in a thick wall.
-- A ghost that happens to fill a doorway from side to side is reported as a shut door.
+- A ghost that happens to fill a doorway or its frame from side to side is reported as a shut door.
 - If the alignment puts much of a door outside its doorway, it can pass for a ghost, a speck or a
   rough edge. A trip that needs that door is then unconfirmed, and not impossible.
 
@@ -293,7 +303,7 @@ wholly free and aren't planned walls.
 - Doors, in generated buildings of up to six rooms, both in place and turned by any angle. A shut
   door must stop every trip that needs it, with or without `--speck`, and a doubled wall with its
   doors open must cut none. If the alignment is up to half a square off, the test is only that no
-  open route passes a shut door.
+  open route passes a shut door. Doorways with posts and steps are generated between two rooms.
 - Which objects are blamed for a trip, against a slow model on generated maps. Clearing them all
   must mend the trip, and each must be able to save what it's charged. No speck may be blamed.
 

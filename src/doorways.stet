@@ -4,9 +4,14 @@ import ./grid { Grid, Square }
 import ./overlay { Overlay }
 import ./plan { Tile }
 
+// A frame may go on for this many rows beyond a gap in the wall, and each of its sides may step in
+// or out by this much from one row to the next. Anything larger could be a room.
+const deepest_frame = 3
+const widest_step = 2
+
 pub data ShutDoor {
-  width: Int,
-  doorway: List<Square>,  // the whole gap, through the thickness of the wall
+  width: Int,             // at its narrowest
+  doorway: List<Square>,  // the whole gap, through the thickness of the wall and its frame
   squares: List<Square>,  // the blocked squares that close it
 }
 
@@ -20,8 +25,8 @@ pub fn find(overlay: Overlay, tiles: Grid<Tile>) -> Doors {
   for is_transposed in [false, true] {
     view = View { tiles, is_transposed }
     for doorway in view.doorways() {
-      doors.mouths.push(view.mouth(doorway.columns, doorway.rows.first, outward: -1))
-      doors.mouths.push(view.mouth(doorway.columns, doorway.rows.last, outward: 1))
+      doors.mouths.push(view.mouth(doorway, doorway.faces.first, outward: -1))
+      doors.mouths.push(view.mouth(doorway, doorway.faces.last, outward: 1))
       if view.door_in(doorway, overlay) is some(door) { doors.shut.push(door) }
     }
   }
@@ -47,7 +52,34 @@ data Span { first: Int, last: Int }
 fn Span.size(self) -> Int { @last - @first + 1 }
 fn Span.list(self) -> List<Int> { List.filled_by(@size(), index => @first + index) }
 
-data Doorway { columns: Span, rows: Span }
+// It has a span of columns in each row from `top` down. `faces` are the rows of the wall itself.
+data Doorway { top: Int, spans: List<Span>, faces: Span }
+
+fn Doorway.narrowest(self) -> Span {
+  @spans.min_by(span => span.size()) else panic("a doorway has a row")
+}
+
+fn Doorway.squares(self) -> List<Square> {
+  var squares = List<Square>()
+  for index, span in @spans {
+    for x in span.first..=span.last { squares.push(Square { x, y: @top + index }) }
+  }
+
+  squares
+}
+
+// Whether some squares touch both of its sides, perhaps only at a corner.
+fn Doorway.is_spanned_by(self, squares: [Square]) -> Bool {
+  squares.any(square => @spans_near(square.y).any(span => square.x <= span.first))
+    and squares.any(square => @spans_near(square.y).any(span => square.x >= span.last))
+}
+
+fn Doorway.spans_near(self, y: Int) -> List<Span> {
+  [y - 1, y, y + 1].filter_map(row => @spans.get(row - @top))
+}
+
+// Floor between two pieces of wall, and whether it comes straight out on each face of that wall.
+data Gap { columns: Span, is_clear_above: Bool, is_clear_below: Bool }
 
 // A run of wall squares along a row. The wall's section at one of them is the rows that it fills
 // there without a break.
@@ -57,23 +89,50 @@ data Piece { columns: Span, left_section: Span, right_section: Span, thinnest: S
 // Otherwise the piece is a pillar, or a wall that crosses the row.
 fn Piece.runs_along(self) -> Bool { @columns.size() > @thinnest.size() or not @is_even }
 
+// The sections that a post may line up with: the wall's own, and those of a frame at either end.
+fn Piece.outlines(self) -> List<Span> {
+  [@thinnest, @left_section, @right_section].filter(section => {
+    max(@thinnest.first - section.first, section.last - @thinnest.last) <= deepest_frame
+  })
+}
+
+// A doorway comes out on both faces of its wall, either straight or through a frame. The gap across
+// a room, or between two pillars that are set against a wall, runs into that wall instead.
 fn View.doorways(self) -> List<Doorway> {
+  var doorways = Map<(Int, List<Span>), Doorway>()
+  for (gap, rows) in @stacked_gaps() {
+    above = @frame(gap.columns, rows.first, outward: -1)
+    below = @frame(gap.columns, rows.last, outward: 1)
+    if above.is_empty() and not gap.is_clear_above { continue }
+    if below.is_empty() and not gap.is_clear_below { continue }
+    top = rows.first - above.size
+    spans = above.reversed() + List.filled(rows.size(), gap.columns) + below
+
+    // The gaps on both sides of a step lead to the same doorway.
+    edit doorway = doorways.get_or_insert((top, spans), Doorway { top, spans, faces: rows })
+    doorway.faces.last = rows.last
+  }
+
+  doorways.values()
+}
+
+// In a thick wall, the same gap is in several rows. Returns each with its rows, from the top down.
+fn View.stacked_gaps(self) -> List<(Gap, Span)> {
   size = @flip(Square { x: @tiles.width, y: @tiles.height() })
-  var doorways = List<Doorway>(), latest = Map<Span, Size>()
+  var stacks = List<(Gap, Span)>(), latest = Map<Gap, Size>()
   var sections = List.filled(size.x, Span { first: -1, last: -1 })
   for y in 0..size.y {
-    for columns in @gaps(@pieces(y, edit sections), y) {
-      // In a thick wall, the same gap in each row makes one doorway.
-      if latest.get(columns) is some(index) and doorways[index].rows.last == y - 1 {
-        doorways[index].rows.last = y
+    for gap in @gaps(@pieces(y, edit sections), y) {
+      if latest.get(gap) is some(index) and stacks[index].1.last == y - 1 {
+        stacks[index].1.last = y
       } else {
-        latest[columns] = doorways.size
-        doorways.push(Doorway { columns, rows: Span { first: y, last: y } })
+        latest[gap] = stacks.size
+        stacks.push((gap, Span { first: y, last: y }))
       }
     }
   }
 
-  doorways
+  stacks
 }
 
 // `sections` keeps each column's latest section, so that it's measured only at its first row.
@@ -106,19 +165,16 @@ fn View.pieces(self, y: Int, edit sections: List<Span>) -> List<Piece> {
   pieces
 }
 
-// Returns the columns of each stretch of floor where a wall stops, and then goes on along the row.
-fn View.gaps(self, pieces: [Piece], y: Int) -> List<Span> {
+// Returns each stretch of floor where a wall stops, and then goes on along the row.
+fn View.gaps(self, pieces: [Piece], y: Int) -> List<Gap> {
   // A post between two doors is part of the wall that it lines up with.
-  walls = Set.of(pieces.filter(piece => piece.runs_along()).map(piece => piece.thinnest))
-  var gaps = List<Span>()
+  walls = Set.of(pieces.filter(piece => piece.runs_along()).flat_map(piece => piece.outlines()))
+  var gaps = List<Gap>()
   for index in 1..pieces.size {
     (left, right) = (pieces[index - 1], pieces[index])
-    gap = Span { first: left.columns.last + 1, last: right.columns.first - 1 }
-    if walls.has(left.thinnest)
-        and walls.has(right.thinnest)
-        and @leads_through(left, gap, right)
-        and @is_floor(gap, y) {
-      gaps.push(gap)
+    columns = Span { first: left.columns.last + 1, last: right.columns.first - 1 }
+    if walls.has(left.thinnest) and walls.has(right.thinnest) and @is_floor(columns, y) {
+      gaps.push(@gap_between(left, columns, right, y))
     }
   }
 
@@ -133,66 +189,121 @@ fn View.is_floor(self, columns: Span, y: Int) -> Bool {
   true
 }
 
-// A doorway comes out on both faces of its wall. The gap across a room, or between two pillars that
-// are set against a wall, runs into that wall instead.
-fn View.leads_through(self, left: Piece, gap: Span, right: Piece) -> Bool {
+fn View.gap_between(self, left: Piece, columns: Span, right: Piece, y: Int) -> Gap {
   // Between two walls that cross the row, a gap is in a corridor only if it's clear for some way.
   is_between_walls =
     sticks_out(left.right_section, left.thinnest) and sticks_out(right.left_section, right.thinnest)
-  margin = if is_between_walls { gap.size() } else { 1 }
-  @is_clear(gap.first, left.thinnest, margin) and @is_clear(gap.last, right.thinnest, margin)
+  margin = if is_between_walls { columns.size() } else { 1 }
+  Gap {
+    columns,
+    is_clear_above: @is_clear(columns.first, left.thinnest.first - margin, y)
+      and @is_clear(columns.last, right.thinnest.first - margin, y),
+    is_clear_below: @is_clear(columns.first, y, left.thinnest.last + margin)
+      and @is_clear(columns.last, y, right.thinnest.last + margin),
+  }
 }
 
 fn sticks_out(section: Span, wall: Span) -> Bool {
   section.first < wall.first and wall.last < section.last
 }
 
-// Whether a column has no wall in these rows, or within a margin of them.
-fn View.is_clear(self, x: Int, rows: Span, margin: Int) -> Bool {
-  for y in rows.first - margin..=rows.last + margin {
+// Whether a column has no wall from one row to another.
+fn View.is_clear(self, x: Int, top: Int, bottom: Int) -> Bool {
+  for y in top..=bottom {
     if @is_tile(:wall, x, y) { return false }
   }
 
   true
 }
 
-fn View.mouth(self, columns: Span, y: Int, outward: Int) -> Mouth {
+// Returns the floor between a gap's two sides in each row outward, for as long as both go on. It
+// returns nothing unless they soon come out into the open.
+fn View.frame(self, columns: Span, row: Int, outward: Int) -> List<Span> {
+  left = @jamb(columns.first, row, outward, inward: 1)
+  right = @jamb(columns.last, row, outward, inward: -1)
+  depth = min(left.size, right.size)
+  var spans = List<Span>(), last = columns
+  for index in 0..depth {
+    span = Span { first: left[index], last: right[index] }
+    is_joined = max(span.first, last.first) <= min(span.last, last.last)
+    if not (is_joined and @is_floor(span, row + (index + 1) * outward)) { return [] }
+    spans.push(span)
+    last = span
+  }
+
+  // One side may be a wall that crosses the row. But if the gap widens too, it has led into a room.
+  widens = spans.any(span => span.first < columns.first or span.last > columns.last)
+  length = if widens { max(left.size, right.size) } else { depth }
+  beyond = row + (depth + 1) * outward
+  is_open = not @is_tile(:wall, last.first, beyond) and not @is_tile(:wall, last.last, beyond)
+  if is_open and length <= deepest_frame { spans } else { [] }
+}
+
+// Follows one side of a gap outward from a row, and returns the gap's end column in each row. It
+// stops where that side does, or once it's too long for a frame.
+fn View.jamb(self, x: Int, row: Int, outward: Int, inward: Int) -> List<Int> {
+  var ends = List<Int>()
+  for depth in 1..=deepest_frame + 1 {
+    end = @next_end(ends.last() else x, row + depth * outward, outward, inward) else break
+    ends.push(end)
+  }
+
+  ends
+}
+
+// A gap ended at column x in the row before. Returns where it ends in this row, or none if that
+// side doesn't go on within a step.
+fn View.next_end(self, x: Int, y: Int, outward: Int, inward: Int) -> Int? {
+  is_narrower = @is_tile(:wall, x, y)
+  for step in 0..=widest_step {
+    end = if is_narrower { x + step * inward } else { x - step * inward }
+
+    // A side that's set back must still be joined to the row before.
+    if step > 0 and not is_narrower and not @is_tile(:wall, end, y - outward) { break }
+    if @is_tile(:wall, end - inward, y) and not @is_tile(:wall, end, y) { return end }
+  }
+
+  none
+}
+
+fn View.mouth(self, doorway: Doorway, y: Int, outward: Int) -> Mouth {
   Mouth {
-    squares: columns.list().map(x => @flip(Square { x, y })),
+    squares: doorway.spans[y - doorway.top].list().map(x => @flip(Square { x, y })),
     outward: @flip(Square { x: 0, y: outward }),
   }
 }
 
 // A door is a chain of blocked squares from one side to the other. It needn't keep to one row.
 fn View.door_in(self, doorway: Doorway, overlay: Overlay) -> ShutDoor? {
-  var gap = List<Square>()
-  for y in doorway.rows.first..=doorway.rows.last {
-    for x in doorway.columns.first..=doorway.columns.last { gap.push(@flip(Square { x, y })) }
-  }
-
-  blocked = (gap + @strays(doorway, overlay)).filter(square => is_blocked(overlay, square))
-  chains = clusters.split(blocked, reach: 1).filter(chain => {
-    bounds = clusters.bounds(chain)
-    Span { first: @flip(bounds.low).x, last: @flip(bounds.high).x } == doorway.columns
-  })
-
+  inside = doorway.squares()
+  blocked = (inside + @strays(doorway, overlay)).filter(square => @is_blocked(overlay, square))
+  chains = clusters.split(blocked, reach: 1).filter(chain => doorway.is_spanned_by(chain))
   if chains.is_empty() { return none }
-  ShutDoor { width: doorway.columns.size(), doorway: gap, squares: chains.flat_map(chain => chain) }
+  ShutDoor {
+    width: doorway.narrowest().size(),
+    doorway: inside.map(square => @flip(square)),
+    squares: chains.flat_map(chain => chain).map(square => @flip(square)),
+  }
 }
 
-fn is_blocked(overlay: Overlay, square: Square) -> Bool {
-  overlay.cells.get(square) is some(cell) and cell.tile is :floor and cell.reading is :blocked
+fn View.is_blocked(self, overlay: Overlay, square: Square) -> Bool {
+  overlay.cells.get(@flip(square)) is some(cell)
+    and cell.tile is :floor
+    and cell.reading is :blocked
 }
 
 // Turning a scan can round a square of a door out of its doorway. So if most of the doorway's
 // columns are blocked, this returns the squares at both ends of each of the others.
 fn View.strays(self, doorway: Doorway, overlay: Overlay) -> List<Square> {
-  Doorway { columns, rows } = doorway
-  clear = columns.list().filter(x => {
-    not rows.list().any(y => is_blocked(overlay, @flip(Square { x, y })))
-  })
+  inside = doorway.squares()
+  blocked = Set.of(inside.filter(square => @is_blocked(overlay, square)).map(square => square.x))
+  columns = doorway.narrowest().list()
+  count = columns.count(x => blocked.has(x))
 
   // Two blocked columns could be just the rough edges of an open doorway's sides.
-  if columns.size() - clear.size <= max(clear.size, 2) { return [] }
-  clear.flat_map(x => [rows.first - 1, rows.last + 1].map(y => @flip(Square { x, y })))
+  if count <= max(columns.size - count, 2) { return [] }
+  clear = Set.of(inside.filter(square => not blocked.has(square.x)))
+  clear.keys()
+    .flat_map(square => [-1, 1].map(down => square.plus(Square { x: 0, y: down })))
+    .filter(square => not clear.has(square))
 }

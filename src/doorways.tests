@@ -113,3 +113,50 @@ test "a line between the end of a wall and the side of another is no door" {
     ..#...#.. ..#...#.. .........
     """)
 }
+
+test "a door may be anywhere between the posts of its frame, however near the next wall is" {
+  expect_doors("""
+    ###################### ###################### ......................
+    ...................... ...................... ......................
+    ..#...#.#...#..#...#.. ..#####.#...#..##..#.. ...+++..........+.....
+    ###...###...####...### ###...##########.#.### .........+++.....+....
+    ..#...#.#...#..#...#.. ..#...#.#...#..#..##.. ..................+...
+    ...................... ...................... ......................
+    ###################### ###################### ......................
+    """)
+}
+
+test "a post between two framed doors is part of their wall" {
+  expect_doors("""
+    ..#...#...#.. ..#...#####.. .......+++...
+    ###...#...### #######...### ...+++.......
+    ..#...#...#.. ..#...#...#.. .............
+    """)
+}
+
+test "a door in a doorway with steps may meet a side at just a corner" {
+  expect_doors("""
+    ###.....###...####....### ###.###.##########.##.### ....+++....+++...........
+    ####...#####...####...### ####...#####...####...### .........................
+    """)
+}
+
+test "the floor between posts that stand far out, or far back, is no part of the doorway" {
+  expect_doors("""
+    ..#..#................ ..####................ ......................
+    ..#..#................ ..#..#................ ......................
+    ..#..#................ ..#..#................ ......................
+    ..#..#....#........#.. ..#..#....##########.. ......................
+    ###..#########..###### ###..#########..###### ......................
+    """)
+}
+
+test "the corner of a room is no frame, even if another door is near" {
+  expect_doors("""
+    .#......# .#......# .........
+    .#......# .#......# .........
+    ........# ........# .........
+    .#......# .######## .........
+    ###....## ###....## .........
+    """)
+}

@@ -128,7 +128,6 @@ test "only an object can be a speck" {
     == ["removed_shelving [0,0]", "opening [3,0]", "rough_edge [7,0]"]
 }
 
-// NOTES.md puts this to the owner.
 test "a shut door is no speck, however small, but a box in an open doorway is" {
   expect patches_in("###.### #######", max_speck: 9) == ["object [3,0]"]
   expect patches_in("###..### ####.### ????####", 3, max_speck: 9) == ["object [3,0, 4,0]"]
