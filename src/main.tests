@@ -1390,3 +1390,34 @@ test "a shut door is no ghost if its doorway has a step in its sides" with scena
     """
   expect run_drawing(drawing, "--width 1 --pose 0,0,0") == CommandResult { stdout }
 }
+
+test "a speck beside a gap in a rack doesn't close it" with scenarios {
+  drawing = """
+    #################### ####################
+    #........A.........# #..................#
+    #..................# #..................#
+    #..................# #..............#####
+    #==============....# #########..#########
+    #..................# #.........#....#####
+    #..................# #.........#........#
+    #..................# #..................#
+    #........B.........# #..................#
+    #################### ####################
+    """
+  stdout = """
+    Alignment
+    Turn the scan 0 degrees clockwise, and put its top left square at 0,0. The fit is 85%.
+
+    Patches
+    patch  kind              squares  where         effect
+    P1     new object             12  15,3 to 18,5  -
+    P2     removed shelving        2  9,4 to 10,4   helps 1 trip
+    Not listed: 1 speck of 2 squares in all.
+
+    Trips for a robot 1 square wide
+    trip    plan  now  change          route      why
+    A to B  16.0  7.0  shorter by 9.0  open, 7.0  -
+
+    """
+  expect run_drawing(drawing, "--width 1 --pose 0,0,0 --speck 4") == CommandResult { stdout }
+}
