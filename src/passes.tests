@@ -5,7 +5,7 @@ import ./drawings { column, in_place, kind_at, plan_of, random_drawing }
 import ./grid { Grid, Square }
 import ./model { is_clear_now, shortest }
 import ./overlay { Cell, Overlay }
-import ./plan { Station, Tile }
+import ./plan as plans { Plan, Station, Tile }
 import ./report { Findings }
 import ./scan as scans { Reading }
 import ./survey { Kind, Patch, Survey }
@@ -179,6 +179,64 @@ test "a trip is as long as if the specks weren't there, and its open route is as
   }
 }
 
+// The scans as they'd be if the last to see each of some squares had seen it free.
+fn with_free(overlays: [Overlay], squares: [Square]) -> List<Overlay> {
+  var freed = copy overlays
+  for square in squares {
+    last = overlays.find_last_where(overlay => overlay.cells.at(square).reading is not :unseen)
+      else panic("it was seen")
+    freed[last].cells.set(square, Cell { tile: :floor, reading: :free })
+  }
+
+  freed
+}
+
+fn speck_squares(survey: Survey) -> List<Square> {
+  survey.patches.filter(patch => patch.kind is :speck).flat_map(patch => patch.squares)
+}
+
+// Two thin racks run from wall to wall, so each trip needs a gap in one. Every pass sees some rows,
+// with its own gaps and scraps.
+fn rack_passes(seed: Int) -> Passes {
+  var rng = random.new(seed)
+  (aisle, rack) = ("..........\n".repeat(4), "==========\n")
+  Plan { tiles, stations } = plans.parse("A.........\n{aisle}{rack}{aisle}{rack}{aisle}.........B")
+  trials = List.filled_by(rng.between(1, 4), _ => {
+    (top, bottom) = (rng.between(-12, 7), rng.between(8, 28))
+    clutter = 0.3 * rng.float()
+    scan = tiles.map((square, tile) => {
+      if not top <= square.y < bottom { return Reading.unseen }
+      if rng.chance(if tile.is_solid { 0.7 } else { clutter }) { :blocked } else { :free }
+    })
+
+    Trial { scan, pose: in_place }
+  })
+
+  Passes { tiles, stations, trials, max_drift: rng.between(1, 3) }
+}
+
+fn any_passes(seed: Int) -> Passes {
+  if each(false, true) { rack_passes(seed) } else { random_passes(seed) }
+}
+
+test "no trip is worse than if the robot had seen the specks' squares free" (seed: Int) {
+  var rng = random.new(seed)
+  (passes, width, max_speck) = (any_passes(seed), rng.between(1, 2), rng.between(1, 6))
+  survey = Survey(passes.overlays(), passes.max_drift, max_speck)
+  specks = speck_squares(survey)
+  swept = Survey(with_free(passes.overlays(), specks), passes.max_drift, max_speck)
+  without = trips.find(swept, passes.stations, width)
+  for index, trip in trips.find(survey, passes.stations, width) {
+    if without[index].now is some(best) {
+      expect trip.now is some(now) and now.length <= best.length
+    }
+  }
+
+  for square in passes.tiles.squares_where((square, _) => not specks.has(square)) {
+    expect kind_at(survey, square) == kind_at(swept, square)
+  }
+}
+
 // Adds a scan that sees nothing blocked, and sees free some of the squares that were last seen so.
 // It may see any floor free too.
 fn Passes.with_free_pass(self, edit rng: random.Rng) -> List<Overlay> {
@@ -208,9 +266,9 @@ test "a later scan of some free squares closes no route, whatever its border cro
 
 test "a later scan of some free squares puts back no rack and no wall" (seed: Int) {
   var rng = random.new(seed)
-  passes = random_passes(seed)
-  after = Survey(passes.with_free_pass(edit rng), passes.max_drift)
-  for patch in Survey(passes.overlays(), passes.max_drift).patches {
+  (passes, max_speck) = (any_passes(seed), each(0, rng.between(1, 6)))
+  after = Survey(passes.with_free_pass(edit rng), passes.max_drift, max_speck)
+  for patch in Survey(passes.overlays(), passes.max_drift, max_speck).patches {
     if patch.kind is not :removed_shelving | :opening { continue }
     expect patch.squares.all(square => kind_at(after, square) == patch.kind)
   }
