@@ -22,7 +22,8 @@ None.
 9. A doubled wall that has at least 6 squares beside its doors, and whose doors are open by their
    last sightings, is never taken for a shut door that cuts a trip. If it fills a doorway from side
    to side, rule 8 wins.
-10. A speck never makes a trip longer or impossible.
+10. A speck never makes a trip longer or impossible. With the same poses, no trip's `now` is worse
+    than if the scan that shows a speck had seen its squares free. Open routes avoid specks.
 11. A later scan that sees free squares where a rack or a wall was found gone never puts them back.
 12. A solid block of at least 3 by 3 that doesn't touch a double is an object, just as it is without
     the double, whatever `--drift` is. The double stays a ghost.
@@ -48,6 +49,9 @@ None.
 - An object of `--speck` squares or fewer, new or passing, is a speck, unless two or more scans show
   it or it holds part of a shut door. `--speck` is 0 by default. Trips treat a speck like a rough
   edge, and it comes just before those in rank, in the `Not listed` lines and under `why`.
+- With `--speck`, a scan's walls and racks are also judged without each of its objects that's a
+  speck in that scan alone, or of which later scans ever left a scrap that small. What's gone either
+  way is gone, as rule 11 needs. So a gap stays one if the speck beside it turns out to be a post.
 - Every file is read before any scan is aligned, so a bad file is reported before a scan that
   doesn't fit. Of several scans that don't fit, the first is named.
 - Unseen squares may affect the verdict on a square that was seen. A ghost can't skip them, so one

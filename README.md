@@ -156,6 +156,9 @@ With `--speck 4`, an object of 4 squares or fewer, new or passing, is a **speck*
 but no open route crosses it. One that two or more scans show stays a new object, since it's
 probably a post, and so does one that holds part of a shut door.
 
+Everything else is judged as if the scan that shows a speck had seen its squares free. So a gap in a
+rack is still a gap with a speck beside it, and stays one whatever later scans see of that speck.
+
 Specks are reported like rough edges, and come just before them. One is in the table only if it
 leaves a trip unconfirmed, and that trip gives its number under `why`. A trip with an open route
 just says `specks`. The rest share a line, such as `Not listed: 2 specks of 5 squares in all.`
@@ -268,8 +271,8 @@ ghost or a rough edge. What's proved of a trip takes each patch's kind as given.
   `--speck`, at most one scan is counted as showing it, and it's no part of a door that was found
   shut.
 - **Specks and trips.** A speck should never make a trip longer or impossible. What's proved is that
-  its own squares count as floor in the length for now, and that no open route covers them. But a
-  speck beside a small gap in a rack can get that gap judged a rough edge, which does cut a trip.
+  its own squares count as floor in the length for now, and that no open route covers them. That it
+  sways no verdict on other squares is only tested.
 - **What was found gone.** If a scan judged a square to be removed shelving or an opening, and no
   later scan laid it as blocked, it's still in a patch of that kind.
 - **Trips.** Each pair of stations has a trip. Its lengths on the plan, now and by an open route are
@@ -298,6 +301,8 @@ wholly free and aren't planned walls.
 - With several scans, each square's kind, the `seen` counts and which objects are passing, against a
   slow model on generated passes. Adding a scan that saw nothing must change no patch and no trip,
   and a later one that sees some of the free squares again must close no route.
+- Specks, on generated passes. No trip may be worse than with their squares seen free, and a later
+  scan of free squares must put back no rack that was found gone beside one.
 - Telling ghosts from changes, in generated halls with doubled walls, pallets and moved racks. A
   solid block that's clear of a double must be an object, and the double a ghost, with any drift.
 - Doors, in generated buildings of up to six rooms, both in place and turned by any angle. A shut

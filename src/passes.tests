@@ -1,5 +1,6 @@
 // Generates several passes of a robot over one site, and checks them against a slow, plain model.
 import random
+import ./clusters
 import ./doorways
 import ./drawings { column, in_place, kind_at, plan_of, random_drawing }
 import ./grid { Grid, Square }
@@ -8,6 +9,7 @@ import ./overlay { Cell, Overlay }
 import ./plan as plans { Plan, Station, Tile }
 import ./report { Findings }
 import ./scan as scans { Reading }
+import ./search { length_of }
 import ./survey { Kind, Patch, Survey }
 import ./trips
 import ./warehouses { Trial, turned_at_random }
@@ -51,36 +53,95 @@ pub fn Passes.overlays(self) -> List<Overlay> {
   @trials.map(trial => Overlay(@tiles, trial.scan, trial.pose))
 }
 
-// Each scan as it's judged by itself, and for each square the last of them that saw it.
-data Model { alone: List<Survey>, last: Map<Square, Size>, doors: List<Square>, max_drift: Size }
+// The kind that each scan gives each square, and for each square the last scan that saw it.
+data Model {
+  overlays: List<Overlay>,
+  alone: List<Grid<Kind?>>,
+  last: Map<Square, Size>,
+  doors: List<Square>,
+  max_drift: Size,
+}
 
-fn model_of(passes: Passes) -> Model {
+fn model_of(overlays: [Overlay], max_drift: Size) -> Model {
+  tiles = overlays[0].cells.map((_, cell) => cell.tile)
   var last = Map<Square, Size>()
-  var cells = passes.tiles.map((_, tile) => Cell { tile, reading: :unseen })
-  for index, overlay in passes.overlays() {
+  var cells = tiles.map((_, tile) => Cell { tile, reading: :unseen })
+  for index, overlay in overlays {
     for square in overlay.cells.squares_where((_, cell) => cell.reading is not :unseen) {
       last[square] = index
       cells.set(square, overlay.cells.at(square))
     }
   }
 
-  doors = doorways.find(Overlay { cells, blocked_beyond: Set() }, passes.tiles).shut
+  doors = doorways.find(Overlay { cells, blocked_beyond: Set() }, tiles).shut
   Model {
-    alone: passes.overlays().map(overlay => Survey([overlay], passes.max_drift)),
+    overlays: copy overlays,
+    alone: overlays.map(overlay => {
+      survey = Survey([overlay], max_drift)
+      tiles.map((square, _) => kind_at(survey, square))
+    }),
     last,
     doors: doors.flat_map(door => door.squares),
-    max_drift: passes.max_drift,
+    max_drift,
   }
+}
+
+fn Model.is_speck(self, squares: [Square], max_speck: Size) -> Bool {
+  is_post = @seen(squares) is some(Seen { shows: 2.., .. })
+  @is_loose(squares) and squares.size <= max_speck and not is_post
+}
+
+fn Model.is_loose(self, squares: [Square]) -> Bool {
+  @kind(squares[0]) == :object and not squares.any(square => @doors.has(square))
+}
+
+fn Model.objects(self) -> List<List<Square>> {
+  clusters.split(@last.keys().filter(square => @kind(square) == :object), reach: 1)
+}
+
+// The specks are objects, and all else is as it would be if their squares had been seen free.
+fn Model.ignoring_specks(self, max_speck: Size) -> Model {
+  specks = @objects().filter(squares => @is_speck(squares, max_speck)).flat_map(squares => squares)
+  if specks.is_empty() { return self }
+  var alone = model_of(with_free(@overlays, specks), @max_drift).ignoring_specks(max_speck).alone
+  for square in specks { alone[@last[square]].set(square, :object) }
+  Model { ..self, alone }
+}
+
+// Each scan also finds gone what it would without the objects that were ever small.
+fn model_with_specks(overlays: [Overlay], max_drift: Size, max_speck: Size) -> Model {
+  var model = model_of(overlays, max_drift).ignoring_specks(max_speck)
+  for index, overlay in overlays {
+    own = model_of([overlay], max_drift)
+    lasts = List.filled_by(overlays.size - index - 1, count => index + 1 + count)
+    former = own.objects().filter(squares => {
+      own.is_speck(squares, max_speck) or lasts.any(last => {
+        left = squares.filter(square => {
+          overlays[index + 1..=last].all(later => later.at(square).reading is :unseen)
+        })
+
+        left != squares and clusters.split(left, reach: 1).any(scrap => scrap.size <= max_speck)
+      })
+    })
+
+    if former.is_empty() { continue }
+    swept = Survey(with_free([overlay], former.flat_map(squares => squares)), max_drift)
+    for patch in swept.patches.filter(patch => patch.kind is :removed_shelving | :opening) {
+      for square in patch.squares { model.alone[index].set(square, patch.kind) }
+    }
+  }
+
+  model
 }
 
 fn Model.kind(self, square: Square) -> Kind? {
   if @doors.has(square) { return :object }
   var kind: Kind? = none
-  for survey in @alone {
-    match survey.overlay.cells.at(square).reading {
+  for index, overlay in @overlays {
+    match overlay.cells.at(square).reading {
       :unseen => {}
       :free if kind is some(:removed_shelving | :opening) => {}
-      :free | :blocked => kind = kind_at(survey, square)
+      :free | :blocked => kind = @alone[index].at(square)
     }
   }
 
@@ -91,8 +152,8 @@ fn Model.seen(self, squares: [Square]) -> Seen? {
   kind = try @kind(squares[0])
   if kind is :ghost | :rough_edge { return none }
   var seen = Seen { shows: 0, denies: 0 }
-  for index, survey in @alone {
-    own = survey.patches.filter(patch => patch.kind == kind).flat_map(patch => patch.squares)
+  for index, kinds in @alone {
+    own = kinds.squares_where((_, found) => found == kind)
     shows = squares.any(square => {
       @last.get(square) == index or own.any(other => {
         (other.x - square.x).abs() <= @max_drift and (other.y - square.y).abs() <= @max_drift
@@ -100,7 +161,7 @@ fn Model.seen(self, squares: [Square]) -> Seen? {
     })
 
     as_planned = squares.count(square => {
-      survey.overlay.cells.at(square).reading is not :unseen and kind_at(survey, square) is none
+      @overlays[index].cells.at(square).reading is not :unseen and kinds.at(square) is none
     })
 
     if shows { seen.shows += 1 } else if as_planned > squares.size - as_planned { seen.denies += 1 }
@@ -110,8 +171,9 @@ fn Model.seen(self, squares: [Square]) -> Seen? {
 }
 
 test "each square's patch, each kind and each count match the model" (seed: Int, size: u8) {
-  (passes, max_speck) = (random_passes(seed), each(0, 1 + Int(size) % 5))
-  (survey, model) = (Survey(passes.overlays(), passes.max_drift, max_speck), model_of(passes))
+  (passes, max_speck) = (any_passes(seed), each(0, 1 + Int(size) % 5))
+  survey = Survey(passes.overlays(), passes.max_drift, max_speck)
+  model = model_with_specks(passes.overlays(), passes.max_drift, max_speck)
   for square in passes.tiles.squares_where((_, _) => true) {
     expect survey.patches.count(patch => patch.squares.has(square))
       == Int(model.kind(square) is not none)
@@ -120,12 +182,9 @@ test "each square's patch, each kind and each count match the model" (seed: Int,
   for patch in survey.patches {
     seen = model.seen(patch.squares)
     expect patch.seen == seen
+    is_speck = model.is_speck(patch.squares, max_speck)
+    is_passing = model.is_loose(patch.squares) and seen is some(Seen { shows: 1, denies: 2.. })
     for square in patch.squares {
-      is_loose =
-        model.kind(square) == :object and not patch.squares.any(each => model.doors.has(each))
-      is_post = seen is some(Seen { shows: 2.., .. })
-      is_speck = is_loose and patch.squares.size <= max_speck and not is_post
-      is_passing = is_loose and seen is some(Seen { shows: 1, denies: 2.. })
       expect patch.kind
         == if is_speck { :speck } else if is_passing { :passing_object } else { model.kind(square) }
     }
@@ -151,10 +210,10 @@ test "a scan that saw nothing changes no patch and no trip, wherever it comes" (
 
 test "what two scans saw as an object in one place is never passing" (seed: Int) {
   passes = random_passes(seed)
-  alone = model_of(passes).alone
+  alone = model_of(passes.overlays(), passes.max_drift).alone
   for patch in Survey(passes.overlays(), passes.max_drift).patches {
     if patch.kind is not :passing_object { continue }
-    expect patch.squares.all(square => alone.count(own => kind_at(own, square) == :object) == 1)
+    expect patch.squares.all(square => alone.count(own => own.at(square) == :object) == 1)
   }
 }
 
@@ -163,19 +222,19 @@ test "a trip is as long as if the specks weren't there, and its open route is as
 ) {
   var rng = random.new(seed)
   (passes, width) = (random_passes(seed), rng.between(1, 2))
-  plain = Survey(passes.overlays(), passes.max_drift)
   survey = Survey(passes.overlays(), passes.max_drift, rng.between(1, 5))
-  specks = plain.owners
-    .squares_where((square, _) => kind_at(survey, square) == :speck)
-    .filter_map(square => plain.owners.at(square))
-  before = trips.find(plain, passes.stations, width)
-  for index, trip in trips.find(survey, passes.stations, width) {
-    expect trip.now?.length == shortest(width, trip.from.square, trip.to.square, square => {
-      is_clear_now(plain, square, cleared: specks)
-    })
-
+  for trip in trips.find(survey, passes.stations, width) {
+    (from, to) = (trip.from.square, trip.to.square)
+    expect trip.now?.length
+      == shortest(width, from, to, square => is_clear_now(survey, square, cleared: []))
     expect trip.cuts.all(cut => survey.patches[cut.patch].kind is :object)
-    expect trip.open?.positions == before[index].open?.positions
+    expect trip.open.map(open => length_of(open.positions)) == shortest(width, from, to, square => {
+      cell = survey.overlay.at(square)
+      cell.reading is :free
+        and not cell.is_partly_free
+        and cell.tile is not :wall
+        and is_clear_now(survey, square, cleared: [])
+    })
   }
 }
 
@@ -232,8 +291,10 @@ test "no trip is worse than if the robot had seen the specks' squares free" (see
     }
   }
 
+  // More may have been found gone beside something that was a speck before the later scans.
   for square in passes.tiles.squares_where((square, _) => not specks.has(square)) {
     expect kind_at(survey, square) == kind_at(swept, square)
+      or kind_at(survey, square) is some(:removed_shelving | :opening)
   }
 }
 
@@ -265,6 +326,14 @@ test "a later scan of some free squares closes no route, whatever its border cro
 }
 
 test "a later scan of some free squares puts back no rack and no wall" (seed: Int) {
+  expect_nothing_put_back(seed)
+}
+
+test "nor does one that leaves just a scrap of what lay beside a gap" {
+  expect_nothing_put_back(each(1539, -958611141044))
+}
+
+fn expect_nothing_put_back(seed: Int) {
   var rng = random.new(seed)
   (passes, max_speck) = (any_passes(seed), each(0, rng.between(1, 6)))
   after = Survey(passes.with_free_pass(edit rng), passes.max_drift, max_speck)

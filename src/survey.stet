@@ -7,6 +7,7 @@ import ./overlay { Cell, Overlay }
 import ./plan { Tile }
 import ./scan { Reading }
 import ./sightings
+import ./specks
 import ./witnesses { Seen, Witness }
 
 // A patch's squares may be `reach` apart. No square is a passing object or a speck by itself, since
@@ -111,14 +112,25 @@ pub fn Survey.new(scans: [Overlay], max_drift: Size, max_speck: Size = 0) -> Sur
   claim every patch in result.patches {
     every square in patch.squares {
       if is_gone(result.overlay.cells, square)
-          and is_found_gone(scans, verdicts_of(scans, max_drift), square) {
+          and is_found_gone(scans, specks.verdicts_of(scans, max_drift, max_speck), square) {
         patch.kind is :removed_shelving | :opening
       }
     }
   }
 
+  from_verdicts(scans, specks.verdicts_of(scans, max_drift, max_speck), max_drift, max_speck)
+}
+
+// The same for scans that have each been judged.
+pub fn from_verdicts(
+  scans: [Overlay],
+  verdicts: [Grid<Cause>],
+  max_drift: Size,
+  max_speck: Size,
+) -> Survey {
+  require not scans.is_empty()
+
   overlay = sightings.latest(scans)
-  verdicts = verdicts_of(scans, max_drift)
   door_squares = shut_door_squares(overlay)
   kinds = last_kinds(overlay, scans, verdicts, door_squares)
   alone = List.filled_by(scans.size, index => Witness(kinds_of(scans[index], verdicts[index])))
@@ -167,11 +179,6 @@ spec fn is_found_gone(scans: [Overlay], verdicts: [Grid<Cause>], square: Square)
       and verdicts[index].get(square) == :change
       and every later in index + 1..scans.size { scans[later].at(square).reading is not :blocked }
   }
-}
-
-// Judges each scan by itself.
-fn verdicts_of(scans: [Overlay], max_drift: Size) -> List<Grid<Cause>> {
-  scans.map(scan => drift.find_causes(scan, max_drift))
 }
 
 // This is for an object that holds no part of a shut door.

@@ -133,3 +133,31 @@ test "a shut door is no speck, however small, but a box in an open doorway is" {
   expect patches_in("###..### ####.### ????####", 3, max_speck: 9) == ["object [3,0, 4,0]"]
   expect patches_in("###..### ####.###", max_speck: 9) == ["speck [3,0]"]
 }
+
+fn kinds_in(drawing: Str, max_speck: Size) -> List<Text> {
+  patches_in(drawing, 3, max_speck).map(patch => "{patch.cut(' ').0}")
+}
+
+test "a gap beside a speck stays one, whatever a later scan sees of the speck" {
+  later = each("...?..", "...#..", "......")
+  drawing = """
+    ...... ...... ??????
+    ====== ##..## ??????
+    ...... ...#.. {later}
+    ...... ...#.. {later}
+    """
+  expect kinds_in(drawing, max_speck: 2).has("removed_shelving")
+}
+
+test "a gap beside a larger object is a rough edge, unless later scans leave only a speck of it" {
+  (near, far) = each(("...#..", "...#.."), ("??????", "......"))
+  drawing = """
+    ...... ...... ??????
+    ====== ##..## ??????
+    ...... ...#.. {near}
+    ...... ...#.. {far}
+    ...... ...#.. {far}
+    """
+  expect kinds_in(drawing, max_speck: 2)
+    == if far == "......" { ["speck", "removed_shelving"] } else { ["object", "rough_edge"] }
+}

@@ -1,0 +1,78 @@
+// Keeps specks from swaying the verdict on anything else.
+//
+// A speck beside a gap in a rack looks like the rack's new edge, and one at the end of a faint
+// ghost can spoil its line. So a scan is judged again as if it had seen its specks' squares free.
+import ./clusters
+import ./drift { Cause }
+import ./grid { Grid, Square }
+import ./overlay { Cell, Overlay }
+import ./sightings
+import ./survey { Patch }
+
+// Returns the verdicts of each scan, oldest first. A speck's own squares are still real changes.
+pub fn verdicts_of(scans: [Overlay], max_drift: Size, max_speck: Size) -> List<Grid<Cause>> {
+  plain = scans.map(scan => drift.find_causes(scan, max_drift))
+  if max_speck == 0 { return plain }
+  var verdicts = without_specks(scans, plain, max_drift, max_speck)
+
+  // What was found gone stays so, even if later scans leave no speck beside it. So a solid is also
+  // judged without each object that may have been a speck before them.
+  for index, scan in scans {
+    own = survey.from_verdicts(scans[index..=index], plain[index..=index], max_drift, max_speck)
+    former = own.patches.filter(patch => may_have_been_speck(patch, scans[index + 1..], max_speck))
+    if former.is_empty() { continue }
+    var swept = copy scan
+    for square in former.flat_map(patch => patch.squares) { clear(edit swept, square) }
+    causes = drift.find_causes(swept, max_drift)
+    verdicts[index] = verdicts[index].map((square, cause) => {
+      if scan.at(square).tile.is_solid and causes.at(square) is :change {
+        Cause.change
+      } else {
+        cause
+      }
+    })
+  }
+
+  verdicts
+}
+
+// Frees each speck's squares in the scan that shows it, and judges that scan again. That may leave
+// new specks, so it goes on until there are none.
+fn without_specks(
+  scans: [Overlay],
+  plain: [Grid<Cause>],
+  max_drift: Size,
+  max_speck: Size,
+) -> List<Grid<Cause>> {
+  var swept = copy scans, verdicts = copy plain
+  loop {
+    patches = survey.from_verdicts(swept, verdicts, max_drift, max_speck).patches
+    var changed = Set<Size>()
+    for square in patches.filter(patch => patch.kind is :speck).flat_map(patch => patch.squares) {
+      index = sightings.last_to_see(swept, square) else panic("a speck was seen")
+      clear(edit swept[index], square)
+      changed.add(index)
+    }
+
+    if changed.is_empty() { return verdicts }
+    for index in changed { verdicts[index] = drift.find_causes(swept[index], max_drift) }
+  }
+}
+
+// Whether one scan's patch is a speck by itself, or the scans after it ever left a scrap of it
+// that's small enough.
+fn may_have_been_speck(patch: Patch, later: [Overlay], max_speck: Size) -> Bool {
+  if patch.kind is not :object { return patch.kind is :speck }
+  var left = copy patch.squares
+  for scan in later {
+    left.retain(square => scan.at(square).reading is :unseen)
+    if left.size == patch.squares.size { continue }
+    if clusters.split(left, reach: 1).any(scrap => scrap.size <= max_speck) { return true }
+  }
+
+  false
+}
+
+fn clear(edit scan: Overlay, square: Square) {
+  scan.cells.set(square, Cell { tile: :floor, reading: :free })
+}
