@@ -1,7 +1,9 @@
 # Notes
 
 ## Open questions about the spec
-None.
+- **Does a gap stay open if the speck beside it turns out to be a post?** The ticket only frees the
+  squares of specks. But the first scan alone finds that gap gone, and rule 11 says that a later
+  scan doesn't put it back. Rule 11 is taken to win, so with `--speck` the gap stays removed shelving.
 
 ## Rules that must always hold
 1. A square that the robot didn't see is never reported as added or removed, and never makes a trip
@@ -51,7 +53,7 @@ None.
   edge, and it comes just before those in rank, in the `Not listed` lines and under `why`.
 - With `--speck`, a scan's walls and racks are also judged without each of its objects that's a
   speck in that scan alone, or of which later scans ever left a scrap that small. What's gone either
-  way is gone, as rule 11 needs. So a gap stays one if the speck beside it turns out to be a post.
+  way is gone, as rule 11 needs.
 - Every file is read before any scan is aligned, so a bad file is reported before a scan that
   doesn't fit. Of several scans that don't fit, the first is named.
 - Unseen squares may affect the verdict on a square that was seen. A ghost can't skip them, so one

@@ -84,7 +84,7 @@ fit, since a wrong one can gain by laying new objects on racks. That search has 
   within 200 squares of it. Only the most promising places are then nudged by parts of a square or
   of a degree. So a place that fits as well only at some other turn or shift can be missed.
 - If the scan has over 500 free squares, or over 500 blocked ones beside them, the shifts may be
-  compared on a sample. A place whose fit is within a few percent of the one used can then be missed.
+  compared on a sample. A place that fits at most a few percent better can then be missed.
 - If much has changed on the site, the right place may fit worse than a wrong one, and needn't be
   named.
 
@@ -121,9 +121,9 @@ that line on both sides. A piece of wall lies in the line if it's longer than it
 another wall, or is a post that lines up with such a piece or with its frame.
 
 A doorway may have a **frame:** posts that stand out from one face of the wall or both, or steps in
-its sides. The floor between the two sides is all part of the doorway, so a door may be shut anywhere
-in it. A frame may go on for 3 squares beyond the wall, or beyond a step, and each side may step in
-or out by 2 squares at a time. Those rules have limits:
+its sides. The floor between the two sides is all part of the doorway, so a door may be shut
+anywhere in it. A frame may go on for 3 squares beyond the wall, or beyond a step, and each side may
+step in or out by 2 squares at a time. Those rules have limits:
 
 - These are no doorways, so a door there can still pass for a ghost or a speck: a gap in the very
   corner of a room, with no stub of wall on one side; one between racks, or in a row of nothing but
@@ -292,9 +292,9 @@ wholly free and aren't planned walls.
 - Reading the maps and the options, the ranking, and the wording and printing of the report.
 - Finding the alignment, and the warnings. Generated symmetric buildings, and small parts of others
   up to 3,000 squares long, are turned by any angle, and must be put in the right place or get a
-  warning. With a rack gone or a grid half a square off, a true place that fits as well must be used,
-  or else one that fits as well must be named. On small maps, every quarter turn and whole shift is
-  tried, and none may fit as well without such a warning.
+  warning. With a rack gone or a grid half a square off, a true place that fits as well must be
+  used, or else one that fits as well must be named. On small maps, every quarter turn and whole
+  shift is tried, and none may fit as well without such a warning.
 - That blocked squares which touch are still joined once the scan is turned, and which squares are
   only partly free or partly blocked. Open routes on generated maps are compared with the turned
   scans themselves.
@@ -315,4 +315,4 @@ wholly free and aren't planned walls.
 On four cores, a noisy 1,000 by 600 plan with 20 stations takes about 2 seconds, and a 4,000 by
 2,400 one takes about a minute and 750 MB. It can take several times as long if the racks are
 slanted, or if most trips are cut by several objects together. Time and memory grow in step with the
-number of scans.
+number of scans, and with many of them `--speck` can nearly double both.

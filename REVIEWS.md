@@ -1,5 +1,7 @@
 # Reviews
 
+Each review describes the code of its day. Bugs 1 to 5 have since been fixed, and 6 and 7 are open.
+
 ## 2027-01-09, at 46a682c: three bugs
 
 **Tried**
