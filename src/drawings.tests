@@ -9,9 +9,13 @@ import ./survey { Kind, Survey }
 
 pub const in_place = Pose { degrees: 0.0, shift: Point { x: 0.0, y: 0.0 } }
 
-// Each line of the drawing has a row of the plan, and then that row of the scan.
+// Each line of a drawing has a row of the plan, and then that row of each scan, oldest first.
 pub fn column(drawing: Str, index: Size) -> Text {
   drawing.lines().map(line => line.words().list()[index]).join("\n")
+}
+
+pub fn columns(drawing: Str) -> List<Text> {
+  List.filled_by(drawing.lines()[0].words().count(), index => column(drawing, index))
 }
 
 pub fn plan_of(drawing: Str) -> Plan { plans.parse(column(drawing, 0)) }

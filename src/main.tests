@@ -1,9 +1,19 @@
 // These tests run the real main on a simulated machine.
 import server/scenarios { CommandResult, run_command }
-import ./drawings { column, random_drawing }
+import ./drawings { column, columns, random_drawing }
+import ./pose { Pose }
 
-fn with_maps(plan: Str, scan: Str, scene: fn()) {
-  scenarios.run(main, autostart: false, files: [("plan", plan), ("scan", scan)], scene)
+// The first map is saved as plan. One scan is saved as scan, and several as scan1, scan2 and so on.
+fn mapcheck(maps: [Text], arguments: Str) -> CommandResult {
+  names = List.filled_by(maps.size, index => file_name(index, scan_count: maps.size - 1))
+  var files = List<(Str, [u8])>(), outcome = CommandResult {}
+  for index, map in maps { files.push((names[index], map.bytes)) }
+  scenarios.run(main, autostart: false, files: files, () => { outcome = run_command(arguments) })
+  outcome
+}
+
+fn file_name(index: Size, scan_count: Int) -> Text {
+  if index == 0 { "plan" } else if scan_count == 1 { "scan" } else { "scan{index}" }
 }
 
 fn refusal(message: Str) -> CommandResult {
@@ -46,10 +56,9 @@ test "reports the alignment, the patches and the trips" with scenarios {
     A to B  10.6  10.6  same    open, 10.6  -
 
     """
-  with_maps(room_plan, room_scan, () => {
-    expect run_command("-w 1 plan scan") == CommandResult { stdout }
-    expect run_command("-w 1 plan scan --pose 180,11,6") == CommandResult { stdout }
-  })
+  expect mapcheck([room_plan, room_scan], "-w 1 plan scan") == CommandResult { stdout }
+  expect mapcheck([room_plan, room_scan], "-w 1 plan scan --pose 180,11,6")
+    == CommandResult { stdout }
 }
 
 test "lists each patch's squares and each open route" with scenarios {
@@ -62,9 +71,7 @@ test "lists each patch's squares and each open route" with scenarios {
     A to B: 1,1 5,5 10,5
 
     """
-  with_maps(room_plan, room_scan, () => {
-    expect run_command("-w 1 plan scan --details").stdout.ends_with(details)
-  })
+  expect mapcheck([room_plan, room_scan], "-w 1 plan scan --details").stdout.ends_with(details)
 }
 
 const example_plan: Str = embed "../example/plan.txt"
@@ -72,9 +79,8 @@ const example_scan: Str = embed "../example/scan.txt"
 const example_report: Str = embed "../example/report.txt"
 
 test "the example has each kind of finding" with scenarios {
-  with_maps(example_plan, example_scan, () => {
-    expect run_command("plan scan --width 2 --map") == CommandResult { stdout: example_report }
-  })
+  expect mapcheck([example_plan, example_scan], "plan scan --width 2 --map")
+    == CommandResult { stdout: example_report }
 }
 
 const example_scan2: Str = embed "../example/scan2.txt"
@@ -82,56 +88,50 @@ const example_scan3: Str = embed "../example/scan3.txt"
 const example_report3: Str = embed "../example/report3.txt"
 
 test "the example with three scans has a passing object, and no pallet" with scenarios {
-  expect run_on(example_plan, [example_scan, example_scan2, example_scan3], "--width 2 --map")
-    == CommandResult { stdout: example_report3 }
+  expect mapcheck(
+    [example_plan, example_scan, example_scan2, example_scan3],
+    "plan scan1 scan2 scan3 --width 2 --map",
+  ) == CommandResult { stdout: example_report3 }
 }
 
 test "refuses a width or a drift that's out of range" with scenarios {
-  with_maps(room_plan, room_scan, () => {
-    expect run_command("plan scan -w 0") == refusal("--width must be at least 1 (see --help)")
-    expect run_command("plan scan -w 1 --drift=-1").exit_code == 2
-  })
+  expect mapcheck([room_plan, room_scan], "plan scan -w 0")
+    == refusal("--width must be at least 1 (see --help)")
+  expect mapcheck([room_plan, room_scan], "plan scan -w 1 --drift=-1").exit_code == 2
 }
 
 test "refuses a --speck that's no whole number" with scenarios {
-  with_maps(room_plan, room_scan, () => {
-    outcome =
-      run_command("plan scan -w 1 --pose 0,0,0 {each("--speck few", "--speck=-1", "--speck 1.5")}")
-    expect outcome.exit_code == 2 and outcome.stdout == "" and outcome.stderr.contains("--speck")
-  })
+  outcome = mapcheck(
+    [room_plan, room_scan],
+    "plan scan -w 1 --pose 0,0,0 {each("--speck few", "--speck=-1", "--speck 1.5")}",
+  )
+  expect outcome.exit_code == 2 and outcome.stdout == "" and outcome.stderr.contains("--speck")
 }
 
 test "--speck 0 changes nothing" with scenarios {
-  with_maps(room_plan, room_scan, () => {
-    expect run_command("plan scan -w 1 --map --speck 0") == run_command("plan scan -w 1 --map")
-  })
+  expect mapcheck([room_plan, room_scan], "plan scan -w 1 --map --speck 0")
+    == mapcheck([room_plan, room_scan], "plan scan -w 1 --map")
 }
 
 test "warns of a poor fit, and of a second one" with scenarios {
   room = "########\n#......#\n#......#\n#......#\n########"
-  with_maps(room, room, () => {
-    expect run_command("-w 1 plan scan").stdout
-      .contains("another way. To see that, add --pose=180,7,4\n")
-    expect run_command("-w 1 plan scan --pose=-30,2,2").stdout
-      .contains("Warning: that's a poor fit")
-  })
+  expect mapcheck([room, room], "-w 1 plan scan").stdout
+    .contains("another way. To see that, add --pose=180,7,4\n")
+  expect mapcheck([room, room], "-w 1 plan scan --pose=-30,2,2").stdout
+    .contains("Warning: that's a poor fit")
 }
 
 test "says so if it can't align the maps" with scenarios {
   stderr = "mapcheck: can't align the scan with the plan: each needs a wall with floor beside it. "
     + "If you know where it lies, give --pose\n"
-  with_maps(room_plan, "..?", () => {
-    expect run_command("-w 1 plan scan") == CommandResult { exit_code: 1, stderr }
-  })
+  expect mapcheck([room_plan, "..?"], "-w 1 plan scan") == CommandResult { exit_code: 1, stderr }
 }
 
 test "names the file and the line of a mistake" with scenarios {
-  with_maps("A.#\n", "", () => {
-    expect run_command("-w 1 plan lost") == refusal("lost: no such file or folder")
-    expect run_command("-w 1 plan scan") == refusal("scan: there's no grid in it")
-    expect run_command("-w 1 plan plan")
-      == refusal("plan:1: column 1 has 'A', but a square must be '.', '#' or '?'")
-  })
+  expect mapcheck(["A.#\n", ""], "-w 1 plan lost") == refusal("lost: no such file or folder")
+  expect mapcheck(["A.#\n", ""], "-w 1 plan scan") == refusal("scan: there's no grid in it")
+  expect mapcheck(["A.#\n", ""], "-w 1 plan plan")
+    == refusal("plan:1: column 1 has 'A', but a square must be '.', '#' or '?'")
 }
 
 type Side = Int where 1 <= it <= 10
@@ -152,14 +152,13 @@ test "any two maps get a report, or are refused for not fitting" (
   width: Side,
 ) with scenarios {
   plan = with_stations(column(random_drawing(seeds.0, plan_size.0, plan_size.1), 0))
-  with_maps(plan, column(random_drawing(seeds.1, scan_size.0, scan_size.1), 1), () => {
-    outcome = run_command("plan scan -w {width} --map --details")
-    if outcome.exit_code == 0 {
-      expect outcome.stdout.starts_with("Alignment\n") and outcome.stderr == ""
-    } else {
-      expect outcome.exit_code == 1 and outcome.stderr.starts_with("mapcheck: can't align")
-    }
-  })
+  scan = column(random_drawing(seeds.1, scan_size.0, scan_size.1), 1)
+  outcome = mapcheck([plan, scan], "plan scan -w {width} --map --details")
+  if outcome.exit_code == 0 {
+    expect outcome.stdout.starts_with("Alignment\n") and outcome.stderr == ""
+  } else {
+    expect outcome.exit_code == 1 and outcome.stderr.starts_with("mapcheck: can't align")
+  }
 }
 
 // Returns the characters of a map that the footprint sweeps between two positions.
@@ -175,37 +174,28 @@ test "driving by the printed turning points is safe, and as long as the report s
 ) with scenarios {
   (drawing, width) = (random_drawing(seed, 12, 8), 1 + Int(is_wide))
   (plan, scan) = (with_stations(column(drawing, 0)), column(drawing, 1))
-  with_maps(plan, scan, () => {
-    report = run_command("plan scan -w {width} --pose 0,0,0 --details").stdout
-    printed = report.cut_text("\nA to B: ").1
-    expect (printed is not none) == report.contains("  open, ")
-    points = (printed else return).words().map(word => {
-      [some(x), some(y)] = word.split(',').map(part => part.to_int()) else panic("it's X,Y")
-      (x, y)
-    })
+  report = mapcheck([plan, scan], "plan scan -w {width} --pose 0,0,0 --details").stdout
+  printed = report.cut_text("\nA to B: ").1
+  expect (printed is not none) == report.contains("  open, ")
+  points = (printed else return).words().map(word => {
+    [some(x), some(y)] = word.split(',').map(part => part.to_int()) else panic("it's X,Y")
+    (x, y)
+  })
 
-    var at = points[0], tenths = 0
-    expect swept(plan, width, at, at).contains("A")
-    for point in points[1..] {
-      while at != point {
-        next = (at.0 + (point.0 - at.0).sign(), at.1 + (point.1 - at.1).sign())
-        expect swept(scan, width, at, next).trim_chars(".") == ""
-        expect not swept(plan, width, at, next).chars.any(tile => tile is '#' | '?')
-        tenths += if next.0 != at.0 and next.1 != at.1 { 14 } else { 10 }
-        at = next
-      }
+  var at = points[0], tenths = 0
+  expect swept(plan, width, at, at).contains("A")
+  for point in points[1..] {
+    while at != point {
+      next = (at.0 + (point.0 - at.0).sign(), at.1 + (point.1 - at.1).sign())
+      expect swept(scan, width, at, next).trim_chars(".") == ""
+      expect not swept(plan, width, at, next).chars.any(tile => tile is '#' | '?')
+      tenths += if next.0 != at.0 and next.1 != at.1 { 14 } else { 10 }
+      at = next
     }
+  }
 
-    expect swept(plan, width, at, at).contains("B")
-    expect report.contains("  open, {tenths / 10}.{tenths % 10}  ")
-  })
-}
-
-// The drawing has a plan and a scan that's already in place.
-fn expect_report(drawing: Str, width: Int, stdout: Str) {
-  with_maps(column(drawing, 0), column(drawing, 1), () => {
-    expect run_command("plan scan --width {width} --pose 0,0,0") == CommandResult { stdout }
-  })
+  expect swept(plan, width, at, at).contains("B")
+  expect report.contains("  open, {tenths / 10}.{tenths % 10}  ")
 }
 
 test "a shut door in a doubled wall stops a trip" with scenarios {
@@ -237,7 +227,7 @@ test "a shut door in a doubled wall stops a trip" with scenarios {
     A to B  19.4    -  impossible  none   cut by P1
 
     """
-  expect_report(drawing, 2, stdout)
+  expect mapcheck(columns(drawing), "plan scan --width 2 --pose 0,0,0") == CommandResult { stdout }
 }
 
 test "a shut door in a doubled wall sends a trip round by another" with scenarios {
@@ -269,7 +259,7 @@ test "a shut door in a doubled wall sends a trip round by another" with scenario
     A to B   8.0  37.0  longer by 29.0  open, 37.0  cut by P1
 
     """
-  expect_report(drawing, 2, stdout)
+  expect mapcheck(columns(drawing), "plan scan --width 2 --pose 0,0,0") == CommandResult { stdout }
 }
 
 test "a wide shut door isn't the ghost of the wall that it faces" with scenarios {
@@ -297,7 +287,7 @@ test "a wide shut door isn't the ghost of the wall that it faces" with scenarios
     A to B  17.4    -  impossible  none   cut by P1
 
     """
-  expect_report(drawing, 1, stdout)
+  expect mapcheck(columns(drawing), "plan scan --width 1 --pose 0,0,0") == CommandResult { stdout }
 }
 
 test "a shut door in a thick, doubled wall stops a trip" with scenarios {
@@ -337,7 +327,7 @@ test "a shut door in a thick, doubled wall stops a trip" with scenarios {
     A to B  17.4    -  impossible  none   cut by P1
 
     """
-  expect_report(drawing, 2, stdout)
+  expect mapcheck(columns(drawing), "plan scan --width 2 --pose 0,0,0") == CommandResult { stdout }
 }
 
 test "an open door in a doubled wall cuts no trip" with scenarios {
@@ -369,7 +359,7 @@ test "an open door in a doubled wall cuts no trip" with scenarios {
     A to B  19.4  19.4  same    open, 20.0  shortest way crosses P1
 
     """
-  expect_report(drawing, 2, stdout)
+  expect mapcheck(columns(drawing), "plan scan --width 2 --pose 0,0,0") == CommandResult { stdout }
 }
 
 test "an unseen door behind a doubled wall leaves a trip unconfirmed" with scenarios {
@@ -400,7 +390,7 @@ test "an unseen door behind a doubled wall leaves a trip unconfirmed" with scena
     A to B  19.4  19.4  same    unconfirmed  shortest way crosses unseen floor, P1
 
     """
-  expect_report(drawing, 2, stdout)
+  expect mapcheck(columns(drawing), "plan scan --width 2 --pose 0,0,0") == CommandResult { stdout }
 }
 
 test "a doubled wall between pillars is no door" with scenarios {
@@ -428,7 +418,7 @@ test "a doubled wall between pillars is no door" with scenarios {
     A to B  18.0  18.0  same    open, 18.0  -
 
     """
-  expect_report(drawing, 2, stdout)
+  expect mapcheck(columns(drawing), "plan scan --width 2 --pose 0,0,0") == CommandResult { stdout }
 }
 
 test "turning a scan tears no hole in a shut door" with scenarios {
@@ -454,10 +444,8 @@ test "turning a scan tears no hole in a shut door" with scenarios {
     ???#..#????
     ????##?????
     """
-  with_maps(plan, scan, () => {
-    expect run_command("plan scan -w 1 --pose 45,4.1,-4.4").stdout
-      .ends_with("A to B   4.0    -  impossible  none   cut by P1\n")
-  })
+  expect mapcheck([plan, scan], "plan scan -w 1 --pose 45,4.1,-4.4").stdout
+    .ends_with("A to B   4.0    -  impossible  none   cut by P1\n")
 }
 
 test "no open route crosses a thin strip that a turned scan didn't see" with scenarios {
@@ -481,20 +469,16 @@ test "no open route crosses a thin strip that a turned scan didn't see" with sce
     ???##.#???
     ????##????
     """
-  with_maps(plan, scan, () => {
-    expect run_command("plan scan -w 1 --pose 45,2.4,-3.2").stdout
-      .contains("A to B   4.0  4.0  same    unconfirmed  ")
-  })
+  expect mapcheck([plan, scan], "plan scan -w 1 --pose 45,2.4,-3.2").stdout
+    .contains("A to B   4.0  4.0  same    unconfirmed  ")
 }
 
 // The gap between the two fences is one square wide, but their ends land three squares apart.
 test "turning a scan doesn't open a gap to a robot that's too wide for it" with scenarios {
   plan = "......\n......\nA....B\n......\n......\n......"
   scan = "{".....#......\n".repeat(5)}............\n{"......#.....\n".repeat(6)}"
-  with_maps(plan, scan, () => {
-    expect run_command("plan scan -w 2 --drift 0 --pose 20,-1.5,-4.1").stdout
-      .ends_with("A to B   4.0  4.0  same    unconfirmed  shortest way crosses partly free floor\n")
-  })
+  expect mapcheck([plan, scan], "plan scan -w 2 --drift 0 --pose 20,-1.5,-4.1").stdout
+    .ends_with("A to B   4.0  4.0  same    unconfirmed  shortest way crosses partly free floor\n")
 }
 
 test "a turned scan of the planned walls leaves room for a robot that just fits" with scenarios {
@@ -506,73 +490,45 @@ test "a turned scan of the planned walls leaves room for a robot that just fits"
     #.....#
     ######?
     """
-  with_maps(plan, scan, () => {
-    expect run_command("plan scan -w 3 --pose 10,0.59,-0.39").stdout
-      .ends_with("A to B   2.0  2.0  same    open, 2.0  -\n")
-  })
-}
-
-// The scans are saved as scan1, scan2 and so on.
-fn run_on(plan: Str, scans: [Text], options: Str) -> CommandResult {
-  var files: List<(Text, Text)> = [("plan", plan)]
-  for index, scan in scans { files.push(("scan{index + 1}", scan)) }
-  var outcome = CommandResult {}
-  scenarios.run(main, autostart: false, files: [], () => {
-    for (name, text) in files { scenarios.write_file(name, text) }
-    outcome = run_command("{files.map(file => file.0).join(" ")} {options}")
-  })
-
-  outcome
+  expect mapcheck([plan, scan], "plan scan -w 3 --pose 10,0.59,-0.39").stdout
+    .ends_with("A to B   2.0  2.0  same    open, 2.0  -\n")
 }
 
 test "each scan's lines and warnings have its number, and so does the pose that's suggested"
     with scenarios {
   room = "########\n#......#\n#......#\n#......#\n########"
-  expect run_on(room, [room, room], "-w 1 --pose=1:0,20,0").stdout.lines()[..6] == [
-    "Alignment",
-    "Scan 1: Turn the scan 0 degrees clockwise, and put its top left square at 20,0. The fit is 0%.",
-    "Scan 1: Warning: that's a poor fit, so what follows may be wrong.",
-    "Scan 2: Turn the scan 0 degrees clockwise, and put its top left square at 0,0. The fit is 100%.",
-    "Scan 2: Warning: it fits about as well another way. To see that, add --pose=2:180,7,4",
-    "",
-  ]
+  expect mapcheck([room, room, room], "plan scan1 scan2 -w 1 --pose=1:0,20,0").stdout.lines()[..6]
+    == [
+      "Alignment",
+      "Scan 1: Turn the scan 0 degrees clockwise, and put its top left square at 20,0. The fit is 0%.",
+      "Scan 1: Warning: that's a poor fit, so what follows may be wrong.",
+      "Scan 2: Turn the scan 0 degrees clockwise, and put its top left square at 0,0. The fit is 100%.",
+      "Scan 2: Warning: it fits about as well another way. To see that, add --pose=2:180,7,4",
+      "",
+    ]
 }
 
 test "one scan may be given its pose by number, and isn't numbered in the report" with scenarios {
-  with_maps(room_plan, room_scan, () => {
-    expect run_command("-w 1 plan scan --pose 1:180,11,6 --pose 0,0,0")
-      == run_command("-w 1 plan scan")
-  })
+  expect mapcheck([room_plan, room_scan], "-w 1 plan scan --pose 1:180,11,6 --pose 0,0,0")
+    == mapcheck([room_plan, room_scan], "-w 1 plan scan")
 }
 
 test "refuses a pose for a scan that isn't there, and a plan with no scan" with scenarios {
-  with_maps(room_plan, room_scan, () => {
-    expect run_command("-w 1 plan scan scan --pose={each(-1, 0, 3)}:0,0,0")
-      == refusal("--pose has a number that's no scan's (see --help)")
-    expect run_command("-w 1 plan").exit_code == 2
-  })
+  expect mapcheck([room_plan, room_scan], "-w 1 plan scan scan --pose={each(-1, 0, 3)}:0,0,0")
+    == refusal("--pose has a number that's no scan's (see --help)")
+  expect mapcheck([room_plan, room_scan], "-w 1 plan").exit_code == 2
 }
 
 test "names the scan that can't be aligned, unless another file is bad" with scenarios {
   stderr = "mapcheck: can't align scan2 with the plan: each needs a wall with floor beside it. "
     + "If you know where it lies, give --pose 2:DEGREES,X,Y\n"
-  scans: List<Text> = [room_scan, "...", each(room_scan, "")]
-  expect run_on(room_plan, scans, "-w 1")
-    == if scans[2] == "" {
+  maps: List<Text> = [room_plan, room_scan, "...", each(room_scan, "")]
+  expect mapcheck(maps, "plan scan1 scan2 scan3 -w 1")
+    == if maps[3] == "" {
       refusal("scan3: there's no grid in it")
     } else {
       CommandResult { exit_code: 1, stderr }
     }
-}
-
-// Each line of the drawing has a row of the plan, and then that row of each scan.
-fn run_drawing(drawing: Str, options: Str) -> CommandResult {
-  scan_count = drawing.lines()[0].words().count() - 1
-  run_on(
-    column(drawing, 0),
-    List.filled_by(scan_count, index => column(drawing, index + 1)),
-    options,
-  )
 }
 
 test "a pallet that a later scan saw gone isn't reported, and that scan's border closes no route"
@@ -606,7 +562,7 @@ test "a pallet that a later scan saw gone isn't reported, and that scan's border
     A to B  24.0  24.0  same    open, 24.0  -
 
     """
-  expect run_drawing(drawing, "--width 2 --pose 0,0,0 --pose 2:0,13.3,0")
+  expect mapcheck(columns(drawing), "plan scan1 scan2 --width 2 --pose 0,0,0 --pose 2:0,13.3,0")
     == CommandResult { stdout }
 }
 
@@ -641,7 +597,7 @@ test "an object isn't passing if two scans show it, or if only one denies it" wi
     #.........##########.........# #.............######.........#
     ############################## ##############################
     """
-  scans: List<Text> = [column(drawing, 1), column(drawing, 2), column(later, 0), column(later, 1)]
+  maps = columns(drawing) + columns(later)
   stdout = """
     Alignment
     Scan 1: Turn the scan 0 degrees clockwise, and put its top left square at 0,0. The fit is 100%.
@@ -660,7 +616,8 @@ test "an object isn't passing if two scans show it, or if only one denies it" wi
     A to B  24.0    -  impossible  none   cut by P1
 
     """
-  expect run_on(column(drawing, 0), scans, "--width 2 --pose 0,0,0") == CommandResult { stdout }
+  expect mapcheck(maps, "plan scan1 scan2 scan3 scan4 --width 2 --pose 0,0,0")
+    == CommandResult { stdout }
 }
 
 test "a shut door stops a trip, though only the last of three scans shows it" with scenarios {
@@ -693,7 +650,8 @@ test "a shut door stops a trip, though only the last of three scans shows it" wi
     A to B  18.8    -  impossible  none   cut by P1
 
     """
-  expect run_drawing(drawing, "--width 2 --pose 0,0,0") == CommandResult { stdout }
+  expect mapcheck(columns(drawing), "plan scan1 scan2 scan3 --width 2 --pose 0,0,0")
+    == CommandResult { stdout }
 }
 
 test "a door is shut if two scans each saw half of it" with scenarios {
@@ -726,7 +684,8 @@ test "a door is shut if two scans each saw half of it" with scenarios {
     A to B  18.8    -  impossible  none   cut by P1
 
     """
-  expect run_drawing(drawing, "--width 2 --pose 0,0,0") == CommandResult { stdout }
+  expect mapcheck(columns(drawing), "plan scan1 scan2 --width 2 --pose 0,0,0")
+    == CommandResult { stdout }
 }
 
 test "each scan is aligned by itself" with scenarios {
@@ -807,7 +766,7 @@ test "each scan is aligned by itself" with scenarios {
     A to B  24.0  25.6  longer by 1.6  open, 25.6  cut by P1
 
     """
-  expect run_on(plan, [turned, corner], "--width 2") == CommandResult { stdout }
+  expect mapcheck([plan, turned, corner], "plan scan1 scan2 --width 2") == CommandResult { stdout }
 }
 
 test "a passing object cuts no trip, and one that shifts within the drift isn't passing"
@@ -842,7 +801,7 @@ test "a passing object cuts no trip, and one that shifts within the drift isn't 
     #.........##########.........# #.........##########.........#
     ############################## ##############################
     """
-  scans: List<Text> = [column(drawing, 1), column(later, 0), column(later, 1)]
+  maps = columns(drawing) + columns(later)
   stdout = """
     Alignment
     Scan 1: Turn the scan 0 degrees clockwise, and put its top left square at 0,0. The fit is 96%.
@@ -876,7 +835,7 @@ test "a passing object cuts no trip, and one that shifts within the drift isn't 
     # wall   = shelving   . floor   ? unseen floor   @ station with a longer name
 
     """
-  expect run_on(column(drawing, 0), scans, "--width 2 --pose 0,0,0 --map")
+  expect mapcheck(maps, "plan scan1 scan2 scan3 --width 2 --pose 0,0,0 --map")
     == CommandResult { stdout }
 }
 
@@ -899,7 +858,7 @@ test "the border of a later scan doesn't put back a rack that was found gone" wi
     #..................#
     #..#####....#####..#
     """
-  scans: List<Text> = [column(drawing, 1), border]
+  maps = columns(drawing) + [border]
   stdout = """
     Alignment
     Scan 1: Turn the scan 0 degrees clockwise, and put its top left square at 0,0. The fit is 100%.
@@ -914,7 +873,7 @@ test "the border of a later scan doesn't put back a rack that was found gone" wi
     A to B  20.0  6.0  shorter by 14.0  open, 6.0  -
 
     """
-  expect run_on(column(drawing, 0), scans, "--width 2 --pose 0,0,0") == CommandResult { stdout }
+  expect mapcheck(maps, "plan scan1 scan2 --width 2 --pose 0,0,0") == CommandResult { stdout }
 }
 
 test "a rack that was seen again is judged afresh by the next scan" with scenarios {
@@ -936,7 +895,7 @@ test "a rack that was seen again is judged afresh by the next scan" with scenari
     #..................#
     #..#####....#####..#
     """
-  scans: List<Text> = [column(drawing, 1), column(drawing, 2), border]
+  maps = columns(drawing) + [border]
   stdout = """
     Alignment
     Scan 1: Turn the scan 0 degrees clockwise, and put its top left square at 0,0. The fit is 100%.
@@ -951,7 +910,7 @@ test "a rack that was seen again is judged afresh by the next scan" with scenari
     A to B  20.0  20.0  same    open, 20.0  -
 
     """
-  expect run_on(column(drawing, 0), scans, "--width 2 --pose 0,0,0") == CommandResult { stdout }
+  expect mapcheck(maps, "plan scan1 scan2 scan3 --width 2 --pose 0,0,0") == CommandResult { stdout }
 }
 
 test "specks share a line, just before the rough edges, and have a mark of their own"
@@ -1001,7 +960,8 @@ test "specks share a line, just before the rough edges, and have a mark of their
     # wall   = shelving   . floor   ? unseen floor   @ station with a longer name
 
     """
-  expect run_drawing(drawing, "--width 1 --pose 0,0,0 --speck 4 --map") == CommandResult { stdout }
+  expect mapcheck(columns(drawing), "plan scan --width 1 --pose 0,0,0 --speck 4 --map")
+    == CommandResult { stdout }
 }
 
 test "a speck that leaves a trip unconfirmed is listed and named" with scenarios {
@@ -1034,7 +994,7 @@ test "a speck that leaves a trip unconfirmed is listed and named" with scenarios
     Open routes, by where the footprint's top left square starts, turns and stops
 
     """
-  expect run_drawing(drawing, "--width 2 --pose 0,0,0 --speck 1 --details")
+  expect mapcheck(columns(drawing), "plan scan --width 2 --pose 0,0,0 --speck 1 --details")
     == CommandResult { stdout }
 }
 
@@ -1065,7 +1025,8 @@ test "an open route that steps around a speck says so" with scenarios {
     A to B  17.0  17.0  same    open, 17.8  shortest way crosses specks
 
     """
-  expect run_drawing(drawing, "--width 1 --pose 0,0,0 --speck 2") == CommandResult { stdout }
+  expect mapcheck(columns(drawing), "plan scan --width 1 --pose 0,0,0 --speck 2")
+    == CommandResult { stdout }
 }
 
 test "a post that several scans show is no speck, but a small passing object is" with scenarios {
@@ -1116,7 +1077,8 @@ test "a post that several scans show is no speck, but a small passing object is"
     # wall   = shelving   . floor   ? unseen floor   @ station with a longer name
 
     """
-  expect run_drawing(drawing, "--width 1 --pose 0,0,0 --speck 2 --map") == CommandResult { stdout }
+  expect mapcheck(columns(drawing), "plan scan1 scan2 scan3 --width 1 --pose 0,0,0 --speck 2 --map")
+    == CommandResult { stdout }
 }
 
 test "a speck that's listed says how often it was seen" with scenarios {
@@ -1145,15 +1107,27 @@ test "a speck that's listed says how often it was seen" with scenarios {
     A to B  14.0  14.0  same    unconfirmed  shortest way crosses P1
 
     """
-  expect run_drawing(drawing, "--width 2 --pose 0,0,0 --speck 3") == CommandResult { stdout }
+  expect mapcheck(columns(drawing), "plan scan1 scan2 --width 2 --pose 0,0,0 --speck 3")
+    == CommandResult { stdout }
 }
 
-// Whether a report leaves its scan unturned, and puts it within a square of a place.
+// Reads the pose from a report of one scan.
+fn pose_in(report: Str) -> Pose? {
+  degrees = try between(report, "Turn the scan ", " degrees clockwise")
+  shift = try between(report, "its top left square at ", ". The fit is")
+  Pose.read("{degrees},{shift}")
+}
+
+fn between(text: Str, before: Str, after: Str) -> Str? {
+  rest = try text.cut_text(before).1
+  (middle, some(_)) = rest.cut_text(after) else return none
+  middle
+}
+
+// Whether a report leaves its scan unturned, and puts it within a square of a point.
 fn is_put_near(report: Str, x: F64, y: F64) -> Bool {
-  words = report.lines()[1].words().list()
-  [some(found_x), some(found_y)] =
-    words[13].trim_suffix(".").split(',').map(part => part.to_float()) else panic("it's X,Y")
-  words[3] == "0" and (found_x - x).abs() <= 1.0 and (found_y - y).abs() <= 1.0
+  Pose { degrees, shift } = pose_in(report) else return false
+  degrees == 0.0 and (shift.x - x).abs() <= 1.0 and (shift.y - y).abs() <= 1.0
 }
 
 test "a scan whose grid is half a square off isn't turned upside down" with scenarios {
@@ -1203,8 +1177,9 @@ test "a scan whose grid is half a square off isn't turned upside down" with scen
     A to B  12.8  12.8  same    open, 14.8  shortest way crosses partly free floor, P2
 
     """
-  expect run_on(plan, [scan], "--width 1 --pose 0,-0.5,-0.5") == CommandResult { stdout }
-  expect is_put_near(run_on(plan, [scan], "--width 1").stdout, -0.5, -0.5)
+  expect mapcheck([plan, scan], "plan scan --width 1 --pose 0,-0.5,-0.5")
+    == CommandResult { stdout }
+  expect is_put_near(mapcheck([plan, scan], "plan scan --width 1").stdout, -0.5, -0.5)
 }
 
 test "a removed rack doesn't put a scan in the wrong aisle" with scenarios {
@@ -1259,8 +1234,8 @@ test "a removed rack doesn't put a scan in the wrong aisle" with scenarios {
     B to C  35.8   5.0  shorter by 30.8  open, 5.0   -
 
     """
-  expect run_on(plan, [scan], "--width 1 --pose 0,0,0") == CommandResult { stdout }
-  expect is_put_near(run_on(plan, [scan], "--width 1").stdout, 0.0, 0.0)
+  expect mapcheck([plan, scan], "plan scan --width 1 --pose 0,0,0") == CommandResult { stdout }
+  expect is_put_near(mapcheck([plan, scan], "plan scan --width 1").stdout, 0.0, 0.0)
 }
 
 test "a doubled wall doesn't hide a pallet that stands clear of it" with scenarios {
@@ -1293,7 +1268,7 @@ test "a doubled wall doesn't hide a pallet that stands clear of it" with scenari
     A to B  29.8    -  impossible  none   cut by P1
 
     """
-  expect run_drawing(drawing, "--width 1 --pose 0,0,0") == CommandResult { stdout }
+  expect mapcheck(columns(drawing), "plan scan --width 1 --pose 0,0,0") == CommandResult { stdout }
 }
 
 test "a shut door with a frame is no ghost" with scenarios {
@@ -1324,7 +1299,7 @@ test "a shut door with a frame is no ghost" with scenarios {
     A to B  12.8    -  impossible  none   cut by P1
 
     """
-  expect run_drawing(drawing, "--width 1 --pose 0,0,0") == CommandResult { stdout }
+  expect mapcheck(columns(drawing), "plan scan --width 1 --pose 0,0,0") == CommandResult { stdout }
 }
 
 test "a shut door with a frame is no speck" with scenarios {
@@ -1357,7 +1332,8 @@ test "a shut door with a frame is no speck" with scenarios {
     A to B  12.4    -  impossible  none   cut by P1
 
     """
-  expect run_drawing(drawing, "--width 2 --pose 0,0,0 --speck 6") == CommandResult { stdout }
+  expect mapcheck(columns(drawing), "plan scan1 scan2 scan3 --width 2 --pose 0,0,0 --speck 6")
+    == CommandResult { stdout }
 }
 
 test "a shut door is no ghost if its doorway has a step in its sides" with scenarios {
@@ -1388,7 +1364,7 @@ test "a shut door is no ghost if its doorway has a step in its sides" with scena
     A to B  11.6    -  impossible  none   cut by P1
 
     """
-  expect run_drawing(drawing, "--width 1 --pose 0,0,0") == CommandResult { stdout }
+  expect mapcheck(columns(drawing), "plan scan --width 1 --pose 0,0,0") == CommandResult { stdout }
 }
 
 test "a speck beside a gap in a rack doesn't close it" with scenarios {
@@ -1419,5 +1395,6 @@ test "a speck beside a gap in a rack doesn't close it" with scenarios {
     A to B  16.0  7.0  shorter by 9.0  open, 7.0  -
 
     """
-  expect run_drawing(drawing, "--width 1 --pose 0,0,0 --speck 4") == CommandResult { stdout }
+  expect mapcheck(columns(drawing), "plan scan --width 1 --pose 0,0,0 --speck 4")
+    == CommandResult { stdout }
 }
