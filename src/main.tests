@@ -131,6 +131,13 @@ test "names the file and the line of a mistake" with scenarios {
     == refusal("plan:1: column 1 has 'A', but a square must be '.', '#' or '?'")
 }
 
+test "refuses a scan whose rows differ in length" with scenarios {
+  plan = "########\n#A.....#\n#......#\n########\n"
+  scan = "########\n#......#\n#......\n########\n"
+  expect mapcheck([plan, scan], "plan scan --width 1")
+    == refusal("scan:3: this row has 7 squares, but the first has 8")
+}
+
 test "says so if it can't align the maps" with scenarios {
   stderr = "mapcheck: can't align the scan with the plan: each needs a wall with floor beside it. "
     + "If you know where it lies, give --pose\n"

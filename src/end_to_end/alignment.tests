@@ -1,5 +1,6 @@
 // What the report says of where each scan lies.
 import server/scenarios { CommandResult }
+import ../drawings { columns }
 import ../main { mapcheck }
 import ../pose { Pose }
 
@@ -231,4 +232,63 @@ test "a removed rack doesn't put a scan in the wrong aisle" with scenarios {
     """
   expect mapcheck([plan, scan], "plan scan --width 1 --pose 0,0,0") == CommandResult { stdout }
   expect is_put_near(mapcheck([plan, scan], "plan scan --width 1").stdout, 0.0, 0.0)
+}
+
+test "an unchanged room that's symmetric gets a warning, and no patches" with scenarios {
+  drawing = """
+    ############## ##############
+    #............# #............#
+    #............# #............#
+    #.A........B.# #............#
+    #............# #............#
+    #............# #............#
+    ############## ##############
+    """
+  stdout = """
+    Alignment
+    Turn the scan 0 degrees clockwise, and put its top left square at 0,0. The fit is 100%.
+    Warning: it fits about as well another way. To see that, add --pose=180,13,6
+
+    Patches
+    Nothing that the robot saw differs from the plan.
+
+    Trips for a robot 3 squares wide
+    trip    plan  now  change  route      why
+    A to B   7.0  7.0  same    open, 7.0  -
+
+    """
+  expect mapcheck(columns(drawing), "plan scan --width 3") == CommandResult { stdout }
+}
+
+test "a pose that's given is used, however poorly it fits" with scenarios {
+  plan = """
+    ############
+    #..........#
+    #..........#
+    #.A........#
+    #..........#
+    #..........#
+    #..........#
+    ############
+    """
+  scan = """
+    #####
+    #....
+    #....
+    #....
+    """
+  stdout = """
+    Alignment
+    Turn the scan 0 degrees clockwise, and put its top left square at 4,3. The fit is 0%.
+    Warning: that's a poor fit, so what follows may be wrong.
+
+    Patches
+    patch  kind        squares  where       effect
+    P1     new object        8  4,3 to 8,6  -
+
+    Trips for a robot 1 square wide
+    The plan has fewer than two stations.
+
+    """
+  expect mapcheck([plan, scan], "plan scan --width 1 --pose 0,4,3") == CommandResult { stdout }
 }

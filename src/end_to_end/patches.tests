@@ -268,3 +268,66 @@ test "a rack that was seen again is judged afresh by the next scan" with scenari
     """
   expect mapcheck(maps, "plan scan1 scan2 scan3 --width 2 --pose 0,0,0") == CommandResult { stdout }
 }
+
+test "with no drift, a line along a wall and a bump on one are objects" with scenarios {
+  drawing = """
+    ################ ################
+    #..............# #..............#
+    #..............# #..########....#
+    #..............# #..............#
+    #A............B# #..............#
+    #..............# #..............#
+    #..............# #......#.......#
+    ################ ################
+    """
+  stdout = """
+    Alignment
+    Turn the scan 0 degrees clockwise, and put its top left square at 0,0. The fit is 81%.
+
+    Patches
+    patch  kind        squares  where        effect
+    P1     new object        8  3,2 to 10,2  -
+    P2     new object        1  7,6          -
+
+    Trips for a robot 1 square wide
+    trip    plan   now  change  route       why
+    A to B  13.0  13.0  same    open, 13.0  -
+
+    Squares of each patch
+    P1 new object: 3,2 4,2 5,2 6,2 7,2 8,2 9,2 10,2
+    P2 new object: 7,6
+
+    Open routes, by where the footprint's top left square starts, turns and stops
+    A to B: 1,4 14,4
+
+    """
+  expect mapcheck(columns(drawing), "plan scan --width 1 --pose 0,0,0 --drift 0 --details")
+    == CommandResult { stdout }
+}
+
+test "two objects that have to go together share the detour" with scenarios {
+  drawing = """
+    ################# #################
+    #A.............B# #....#.....#....#
+    #.=============.# #.#############.#
+    #.=============.# #.#############.#
+    #.=============.# #.#############.#
+    #...............# #...............#
+    ################# #################
+    """
+  stdout = """
+    Alignment
+    Turn the scan 0 degrees clockwise, and put its top left square at 0,0. The fit is 97%.
+
+    Patches
+    patch  kind        squares  where  effect
+    P1     new object        1  5,1    lengthens 1 trip by 4.0
+    P2     new object        1  11,1   lengthens 1 trip by 4.0
+
+    Trips for a robot 1 square wide
+    trip    plan   now  change         route       why
+    A to B  14.0  22.0  longer by 8.0  open, 22.0  cut by P1, P2
+
+    """
+  expect mapcheck(columns(drawing), "plan scan --width 1 --pose 0,0,0") == CommandResult { stdout }
+}

@@ -85,3 +85,118 @@ test "a turned scan of the planned walls leaves room for a robot that just fits"
   expect mapcheck([plan, scan], "plan scan -w 3 --pose 10,0.59,-0.39").stdout
     .ends_with("A to B   2.0  2.0  same    open, 2.0  -\n")
 }
+
+test "an opening in a wall makes a trip possible, but opens no route" with scenarios {
+  plan = """
+    ################????
+    #........#.....#????
+    #........#.....#????
+    #........#.....#????
+    #.A......#.....#####
+    #........#.....#...#
+    #........#.....#.B.#
+    #........#.....#...#
+    ####################
+    station dock 12,4
+    """
+  scan = """
+    ################????
+    #........#.....#????
+    #........#.....#????
+    #..............#????
+    #..............#####
+    #..............#...#
+    #........#.....#...#
+    #........#.....#...#
+    ####################
+    """
+
+  // The map draws what's outside the building as spaces.
+  outside = "    "
+  stdout = """
+    Alignment
+    Turn the scan 0 degrees clockwise, and put its top left square at 0,0. The fit is 100%.
+
+    Patches
+    patch  kind               squares  where       effect
+    P1     opening in a wall        3  9,3 to 9,5  helps 1 trip, casts doubt on 1 trip
+
+    Trips for a robot 1 square wide
+    trip       plan   now  change          route        why
+    A to B        -     -  never possible  none         -
+    B to dock     -     -  never possible  none         -
+    A to dock     -  10.0  newly possible  unconfirmed  shortest way crosses P1
+
+    Map
+    ################{outside}
+    #........#.....#{outside}
+    #........#.....#{outside}
+    #......../.....#{outside}
+    #.A....../..@..#####
+    #......../.....#...#
+    #........#.....#.B.#
+    #........#.....#...#
+    ####################
+    + new object   - removed shelving   / opening   ~ likely ghost   , rough edge
+    # wall   = shelving   . floor   ? unseen floor   @ station with a longer name
+
+    """
+  expect mapcheck([plan, scan], "plan scan --width 1 --pose 0,0,0 --map")
+    == CommandResult { stdout }
+}
+
+test "a turned scan has rough edges, and an open route avoids its partly free floor"
+    with scenarios {
+  plan = """
+    ##################
+    #....====........#
+    #....====........#
+    #....====........#
+    #................#
+    #................#
+    #.A............B.#
+    #................#
+    #................#
+    #................#
+    #................#
+    ##################
+    """
+  scan = """
+    ???????????????#??????
+    ?????????????###??????
+    ???????????##...#?????
+    ??????????##....##????
+    ????????##.......#????
+    ??????##..........#???
+    ????#####.........#???
+    ???#######.........#??
+    ?##..####..#.......#??
+    #.....#...###.......#?
+    ?#........###......##?
+    ?##........#......##??
+    ??#.............##????
+    ???#..........##??????
+    ???#........##????????
+    ????#......##?????????
+    ????#....##???????????
+    ?????#.##?????????????
+    ?????###??????????????
+    ??????????????????????
+    """
+  stdout = """
+    Alignment
+    Turn the scan 30 degrees clockwise, and put its top left square at 4.2,-7.6. The fit is 89%.
+
+    Patches
+    patch  kind        squares  where        effect
+    P1     new object        9  8,5 to 10,7  lengthens 1 trip by 1.6
+    Not listed: 3 rough edges of 4 squares in all.
+
+    Trips for a robot 2 squares wide
+    trip    plan   now  change         route       why
+    A to B  12.0  13.6  longer by 1.6  open, 14.4  cut by P1; shortest way crosses partly free floor
+
+    """
+  expect mapcheck([plan, scan], "plan scan --width 2 --pose 30,4.2,-7.6")
+    == CommandResult { stdout }
+}

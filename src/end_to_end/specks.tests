@@ -232,3 +232,35 @@ test "a speck beside a gap in a rack doesn't close it" with scenarios {
   expect mapcheck(columns(drawing), "plan scan --width 1 --pose 0,0,0 --speck 4")
     == CommandResult { stdout }
 }
+
+test "a gap beside a speck stays open when that speck turns out to be a post" with scenarios {
+  drawing = """
+    #################### #################### ####################
+    #........A.........# #..................# #..................#
+    #..................# #..................# #..................#
+    #..................# #..................# #..................#
+    #==============....# #########..####....# #########..####....#
+    #..................# #.........#........# #.........#........#
+    #..................# #.........#........# #.........#........#
+    #..................# #..................# #..................#
+    #........B.........# #..................# #..................#
+    #################### #################### ####################
+    """
+  stdout = """
+    Alignment
+    Scan 1: Turn the scan 0 degrees clockwise, and put its top left square at 0,0. The fit is 97%.
+    Scan 2: Turn the scan 0 degrees clockwise, and put its top left square at 0,0. The fit is 97%.
+
+    Patches
+    patch  kind              squares  where         seen    effect
+    P1     new object              2  10,5 to 10,6  2 of 2  -
+    P2     removed shelving        2  9,4 to 10,4   2 of 2  helps 1 trip
+
+    Trips for a robot 1 square wide
+    trip    plan  now  change          route      why
+    A to B  16.0  7.0  shorter by 9.0  open, 7.0  -
+
+    """
+  expect mapcheck(columns(drawing), "plan scan1 scan2 --width 1 --pose 0,0,0 --speck 4")
+    == CommandResult { stdout }
+}
