@@ -9,7 +9,7 @@ import ./grid { Grid, Square }
 import ./overlay { Overlay }
 import ./plan { Tile, is_face, is_solid }
 
-pub type Cause = change | ghost | rough_edge
+pub type Verdict = change | ghost | rough_edge
 
 // An extra square is floor that was seen blocked, and a missing one is a solid that was seen free.
 type Difference = extra | missing
@@ -29,11 +29,11 @@ type Evidence {
   mouths: List<Mouth>,
   narrow_doorways: Set<Square>,  // only those that are shut
   door_squares: Set<Square>,
-  causes: Grid<Cause>,
+  verdicts: Grid<Verdict>,
 }
 
-// The cause is :change for every square that drift doesn't explain, even one that doesn't differ.
-pub fn find_causes(overlay: Overlay, max_drift: Size) -> Grid<Cause> {
+// The verdict is :change for every square that drift doesn't explain, even one that doesn't differ.
+pub fn judge(overlay: Overlay, max_drift: Size) -> Grid<Verdict> {
   tiles = overlay.cells.map((_, cell) => cell.tile)
   doors = doorways.find(overlay, tiles)
   narrow_doors = doors.shut.filter(door => door.width <= widest_doubled_door)
@@ -43,7 +43,7 @@ pub fn find_causes(overlay: Overlay, max_drift: Size) -> Grid<Cause> {
     mouths: doors.mouths,
     narrow_doorways: Set.of(narrow_doors.flat_map(door => door.doorway)),
     door_squares: Set.of(doors.shut.flat_map(door => door.squares)),
-    causes: overlay.cells.map((_, _) => Cause.change),
+    verdicts: overlay.cells.map((_, _) => Verdict.change),
   }
 
   if max_drift > 0 {
@@ -54,33 +54,33 @@ pub fn find_causes(overlay: Overlay, max_drift: Size) -> Grid<Cause> {
 
   // A shut door is real, whatever it looks like. This comes last, so that the door doesn't take the
   // ghost beside it for its rim.
-  for square in evidence.door_squares { evidence.causes.set(square, :change) }
+  for square in evidence.door_squares { evidence.verdicts.set(square, :change) }
 
-  take evidence.causes
+  take evidence.verdicts
 }
 
 fn Evidence.explain(edit self, difference: Difference, max_drift: Size) {
-  squares = @causes.squares_where((square, _) => @has(difference, square))
+  squares = @verdicts.squares_where((square, _) => @has(difference, square))
   pallets = if difference is :extra { @pallets(squares, max_drift) } else { Set() }
   lines = @ghost_lines(difference, squares, max_drift, @mouths, pallets)
   for square in squares {
     if lines.has(square) or grid.around.any(step => lines.has(square.plus(step))) {
-      @causes.set(square, :ghost)
+      @verdicts.set(square, :ghost)
     } else if @is_rough_edge(difference, square) {
-      @causes.set(square, :rough_edge)
+      @verdicts.set(square, :rough_edge)
     }
   }
 
   // A real change takes back its rim, where it touches a wall or a ghost.
   rims = squares.filter(square => {
     touches_change = grid.around.any(step => {
-      @has(difference, square.plus(step)) and @causes.at(square.plus(step)) is :change
+      @has(difference, square.plus(step)) and @verdicts.at(square.plus(step)) is :change
     })
 
     touches_change and not (lines.has(square) and @is_thin(difference, square))
   })
 
-  for square in rims { @causes.set(square, :change) }
+  for square in rims { @verdicts.set(square, :change) }
 }
 
 fn Evidence.has(self, difference: Difference, square: Square) -> Bool {
@@ -209,7 +209,7 @@ fn Evidence.has_moved(self, square: Square, offset: Square, max_drift: Size) -> 
   if found.reading is not :blocked { return false }
   match found.tile {
     :floor =>
-      @causes.at(target) is :ghost and not @is_before_standing_face(target, offset, max_drift)
+      @verdicts.at(target) is :ghost and not @is_before_standing_face(target, offset, max_drift)
     :outside => @tiles.at(square) is :wall
     // It mustn't be the next rack, or the wall behind this one.
     :wall | :shelving => @is_same_solid(square, offset)

@@ -4,13 +4,13 @@ import ./drawings { column, overlay_of }
 // and a comma for a rough edge.
 fn expect_verdicts(drawing: Str, max_drift: Size = 3) {
   overlay = overlay_of(drawing)
-  causes = find_causes(overlay, max_drift)
+  verdicts = judge(overlay, max_drift)
   marks = overlay.cells.map((square, cell) => {
     agrees = cell.reading is :unseen
       or cell.tile is :outside
       or cell.tile.is_solid == (cell.reading is :blocked)
     if agrees { return '.' }
-    match causes.at(square) {
+    match verdicts.at(square) {
       :change => '+'
       :ghost => '~'
       :rough_edge => Char(',')

@@ -3,15 +3,15 @@
 // A speck beside a gap in a rack looks like the rack's new edge, and one at the end of a faint
 // ghost can spoil its line. So a scan is judged again as if it had seen its specks' squares free.
 import ./clusters
-import ./drift { Cause }
+import ./drift { Verdict }
 import ./grid { Grid, Square }
 import ./overlay { Cell, Overlay }
 import ./sightings
 import ./survey { Patch }
 
 // Returns the verdicts of each scan, oldest first. A speck's own squares are still real changes.
-pub fn verdicts_of(scans: [Overlay], max_drift: Size, max_speck: Size) -> List<Grid<Cause>> {
-  plain = scans.map(scan => drift.find_causes(scan, max_drift))
+pub fn verdicts_of(scans: [Overlay], max_drift: Size, max_speck: Size) -> List<Grid<Verdict>> {
+  plain = scans.map(scan => drift.judge(scan, max_drift))
   if max_speck == 0 { return plain }
   var verdicts = without_specks(scans, plain, max_drift, max_speck)
 
@@ -23,12 +23,12 @@ pub fn verdicts_of(scans: [Overlay], max_drift: Size, max_speck: Size) -> List<G
     if former.is_empty() { continue }
     var swept = copy scan
     for square in former.flat_map(patch => patch.squares) { clear(edit swept, square) }
-    causes = drift.find_causes(swept, max_drift)
-    verdicts[index] = verdicts[index].map((square, cause) => {
-      if scan.at(square).tile.is_solid and causes.at(square) is :change {
-        Cause.change
+    unswayed = drift.judge(swept, max_drift)
+    verdicts[index] = verdicts[index].map((square, verdict) => {
+      if scan.at(square).tile.is_solid and unswayed.at(square) is :change {
+        Verdict.change
       } else {
-        cause
+        verdict
       }
     })
   }
@@ -40,10 +40,10 @@ pub fn verdicts_of(scans: [Overlay], max_drift: Size, max_speck: Size) -> List<G
 // new specks, so it goes on until there are none.
 fn without_specks(
   scans: [Overlay],
-  plain: [Grid<Cause>],
+  plain: [Grid<Verdict>],
   max_drift: Size,
   max_speck: Size,
-) -> List<Grid<Cause>> {
+) -> List<Grid<Verdict>> {
   var swept = copy scans, verdicts = copy plain
   loop {
     patches = survey.from_verdicts(swept, verdicts, max_drift, max_speck).patches
@@ -55,7 +55,7 @@ fn without_specks(
     }
 
     if changed.is_empty() { return verdicts }
-    for index in changed { verdicts[index] = drift.find_causes(swept[index], max_drift) }
+    for index in changed { verdicts[index] = drift.judge(swept[index], max_drift) }
   }
 }
 

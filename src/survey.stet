@@ -1,7 +1,7 @@
 // The differences between the scans and the plan, grouped into patches.
 import ./clusters
 import ./doorways
-import ./drift { Cause }
+import ./drift { Verdict }
 import ./grid { Grid, Square, copies_of }
 import ./overlay { Cell, Overlay }
 import ./plan { Tile }
@@ -23,7 +23,7 @@ pub table Kind     | reach: Size {
 }
 
 // Returns none if the square doesn't differ from the plan.
-table kind_of(tile: Tile, reading: Reading, cause: Cause) -> Kind? {
+table kind_of(tile: Tile, reading: Reading, verdict: Verdict) -> Kind? {
   _                  | :unseen  | _           => none
   :outside           | _        | _           => none
   :floor             | :free    | _           => none
@@ -124,7 +124,7 @@ pub fn Survey.new(scans: [Overlay], max_drift: Size, max_speck: Size = 0) -> Sur
 // The same for scans that have each been judged.
 pub fn from_verdicts(
   scans: [Overlay],
-  verdicts: [Grid<Cause>],
+  verdicts: [Grid<Verdict>],
   max_drift: Size,
   max_speck: Size,
 ) -> Survey {
@@ -173,7 +173,7 @@ spec fn is_speck_if_due(patch: Patch, door_squares: Set<Square>, max_speck: Int)
 
 // Whether some scan saw a solid free and didn't put that down to drift, and no later scan saw it
 // blocked.
-spec fn is_found_gone(scans: [Overlay], verdicts: [Grid<Cause>], square: Square) -> Bool {
+spec fn is_found_gone(scans: [Overlay], verdicts: [Grid<Verdict>], square: Square) -> Bool {
   any index in 0..min(scans.size, verdicts.size) {
     is_gone(scans[index].cells, square)
       and verdicts[index].get(square) == :change
@@ -197,7 +197,7 @@ fn shut_door_squares(overlay: Overlay) -> Set<Square> {
 fn last_kinds(
   overlay: Overlay,
   scans: [Overlay],
-  verdicts: [Grid<Cause>],
+  verdicts: [Grid<Verdict>],
   door_squares: Set<Square>,
 ) -> Grid<Kind?> {
   claim every square: Square {
@@ -218,32 +218,32 @@ fn last_kinds(
     }
   }
 
-  var causes = overlay.cells.map((square, _) => last_cause(scans, verdicts, square))
+  var last_verdicts = overlay.cells.map((square, _) => last_verdict(scans, verdicts, square))
   for square in door_squares {
-    invariant every done in door_squares { _rest.has(done) or causes.get(done) == :change }
+    invariant every done in door_squares { _rest.has(done) or last_verdicts.get(done) == :change }
     invariant every other: Square {
       if overlay.cells.has(other) and is_found_gone(scans, verdicts, other) {
-        causes.get(other) == :change
+        last_verdicts.get(other) == :change
       }
     }
 
-    causes.set(square, :change)
+    last_verdicts.set(square, :change)
   }
 
-  kinds_of(overlay, causes)
+  kinds_of(overlay, last_verdicts)
 }
 
-fn last_cause(scans: [Overlay], verdicts: [Grid<Cause>], square: Square) -> Cause {
+fn last_verdict(scans: [Overlay], verdicts: [Grid<Verdict>], square: Square) -> Verdict {
   claim if is_found_gone(scans, verdicts, square) { result is :change }
 
   last = sightings.last_to_see(scans, square) else return :change
-  cause = verdicts[last].at(square)
-  if cause is :change or is_still_gone(scans, verdicts, square) { :change } else { cause }
+  verdict = verdicts[last].at(square)
+  if verdict is :change or is_still_gone(scans, verdicts, square) { :change } else { verdict }
 }
 
 // Whether some scan judged a square to be removed shelving or an opening, and no later one saw it
 // blocked.
-fn is_still_gone(scans: [Overlay], verdicts: [Grid<Cause>], square: Square) -> Bool {
+fn is_still_gone(scans: [Overlay], verdicts: [Grid<Verdict>], square: Square) -> Bool {
   claim result == is_found_gone(scans, verdicts, square)
 
   for index, scan in reverse scans {
@@ -256,8 +256,8 @@ fn is_still_gone(scans: [Overlay], verdicts: [Grid<Cause>], square: Square) -> B
   false
 }
 
-fn kinds_of(overlay: Overlay, causes: Grid<Cause>) -> Grid<Kind?> {
-  overlay.cells.map((square, cell) => kind_of(cell.tile, cell.reading, causes.at(square)))
+fn kinds_of(overlay: Overlay, verdicts: Grid<Verdict>) -> Grid<Kind?> {
+  overlay.cells.map((square, cell) => kind_of(cell.tile, cell.reading, verdicts.at(square)))
 }
 
 fn all_patches(kinds: Grid<Kind?>) -> List<Patch> {
