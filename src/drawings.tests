@@ -1,11 +1,12 @@
 // Helpers for tests that draw a plan and a scan, or generate small ones.
 import random
 import ./grid { Square }
+import ./kinds { Kind }
 import ./overlay { Overlay }
 import ./plan as plans { Plan }
 import ./pose { Point, Pose }
 import ./scan as scans
-import ./survey { Kind, Survey }
+import ./survey { Survey }
 
 pub const in_place = Pose { degrees: 0.0, shift: Point { x: 0.0, y: 0.0 } }
 

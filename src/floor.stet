@@ -2,9 +2,10 @@
 part proofs/floor
 
 import ./grid { Square }
+import ./kinds { Kind }
 import ./overlay { Cell }
 import ./route { Width, is_over }
-import ./survey { Kind, Survey }
+import ./survey { Survey }
 
 // A set of these bits. The search reads several for each step, so they're kept small.
 pub type Covers = u8

@@ -3,9 +3,10 @@ import random
 import ./clusters { Bounds }
 import ./drawings { in_place, kind_at, overlay_of, random_drawing }
 import ./grid { Grid, Square }
+import ./kinds { Kind }
 import ./overlay { Cell, Overlay }
 import ./plan as plans { Tile }
-import ./survey { Kind, Survey }
+import ./survey { Survey }
 import ./warehouses { turned_at_random, view_of }
 
 // A hall with a rack in its middle. Something happens to the rack, or beside it.

@@ -4,13 +4,14 @@ import ./clusters
 import ./doorways
 import ./drawings { column, in_place, kind_at, plan_of, random_drawing }
 import ./grid { Grid, Square }
+import ./kinds { Kind }
 import ./model { is_clear_now, shortest }
 import ./overlay { Cell, Overlay }
 import ./plan as plans { Plan, Station, Tile }
 import ./report { Findings }
 import ./scan as scans { Reading }
 import ./search { length_of }
-import ./survey { Kind, Patch, Survey }
+import ./survey { Survey }
 import ./trips
 import ./warehouses { Trial, turned_at_random }
 import ./witnesses { Seen }

@@ -1,7 +1,8 @@
 // Draws the plan as text, with the patches marked on it.
+import ./kinds { Kind }
 import ./overlay { Cell }
 import ./plan { Station }
-import ./survey { Kind, Survey }
+import ./survey { Survey }
 
 fn legend(scan_count: Size, max_speck: Size) -> Text {
   passing = if scan_count > 1 { "   * passing object" } else { "" }

@@ -1,6 +1,7 @@
 // Orders the patches by what they do to the trips.
+import ./kinds { Kind }
+import ./patches { Patch }
 import ./search { Length }
-import ./survey { Kind, Patch }
 import ./trips { Trip }
 
 // The counts are of trips.

@@ -3,10 +3,11 @@ import unicode
 import ./align { Alignment }
 import ./clusters
 import ./grid { Square }
+import ./kinds { Kind }
+import ./patches { Patch }
 import ./pose { GivenPose }
 import ./ranking { Impact }
 import ./search { Length, length_of }
-import ./survey { Kind, Patch }
 import ./trips { Trip }
 
 // Below this fit, the report begins with a warning.

@@ -6,8 +6,8 @@ import ./clusters
 import ./drift { Verdict }
 import ./grid { Grid, Square }
 import ./overlay { Cell, Overlay }
+import ./patches { Patch }
 import ./sightings
-import ./survey { Patch }
 
 // Returns the verdicts of each scan, oldest first. A speck's own squares are still real changes.
 pub fn verdicts_of(scans: [Overlay], max_drift: Size, max_speck: Size) -> List<Grid<Verdict>> {
@@ -18,8 +18,8 @@ pub fn verdicts_of(scans: [Overlay], max_drift: Size, max_speck: Size) -> List<G
   // What was found gone stays so, even if later scans leave no speck beside it. So a solid is also
   // judged without each object that may have been a speck before them.
   for index, scan in scans {
-    own = survey.from_verdicts(scans[index..=index], plain[index..=index], max_drift, max_speck)
-    former = own.patches.filter(patch => may_have_been_speck(patch, scans[index + 1..], max_speck))
+    own = patches.find(scan, scans[index..=index], plain[index..=index], max_drift, max_speck)
+    former = own.filter(patch => may_have_been_speck(patch, scans[index + 1..], max_speck))
     if former.is_empty() { continue }
     var swept = copy scan
     for square in former.flat_map(patch => patch.squares) { clear(edit swept, square) }
@@ -46,9 +46,9 @@ fn without_specks(
 ) -> List<Grid<Verdict>> {
   var swept = copy scans, verdicts = copy plain
   loop {
-    patches = survey.from_verdicts(swept, verdicts, max_drift, max_speck).patches
+    found = patches.find(sightings.latest(swept), swept, verdicts, max_drift, max_speck)
     var changed = Set<Size>()
-    for square in patches.filter(patch => patch.kind is :speck).flat_map(patch => patch.squares) {
+    for square in found.filter(patch => patch.kind is :speck).flat_map(patch => patch.squares) {
       index = sightings.last_to_see(swept, square) else panic("a speck was seen")
       clear(edit swept[index], square)
       changed.add(index)

@@ -5,10 +5,11 @@ import parallel
 import ./clearing { Clearing }
 import ./floor as floors { Floor, fits, is_clear, kind_at, owner_at }
 import ./grid { Square }
+import ./kinds { is_added, is_gone }
 import ./plan { Station }
 import ./route { OpenRoute, Width }
 import ./search { Length, Rules, Search, is_answer, length_of }
-import ./survey { Survey, is_added, is_gone }
+import ./survey { Survey }
 import ./ways { can_move, is_shortest, is_way, length_along }
 
 // The best route as things most likely are: with the real changes, and otherwise as planned.

@@ -1,8 +1,8 @@
 // How often a patch was seen: which scans show it, and which deny it.
 import ./grid { Grid, Square }
+import ./kinds { Kind }
 import ./overlay { Cell, Overlay }
 import ./sightings
-import ./survey { Kind }
 
 // These count scans. One that does neither has no say.
 pub data Seen { shows: Size, denies: Size }
