@@ -1,7 +1,5 @@
-// Finds the doorways in the plan's walls, and which of them the robot saw shut.
-import ./clusters
+// Finds the doorways in the plan's walls.
 import ./grid { Grid, Square }
-import ./overlay { Overlay }
 import ./plan { Tile }
 
 // A frame may go on for this many rows beyond a gap in the wall, and each of its sides may step in
@@ -9,73 +7,76 @@ import ./plan { Tile }
 const deepest_frame = 3
 const widest_step = 2
 
-pub data ShutDoor {
-  width: Int,             // at its narrowest
-  doorway: List<Square>,  // the whole gap, through the thickness of the wall and its frame
-  squares: List<Square>,  // the blocked squares that close it
-}
-
-// The squares of a doorway that are level with one face of its wall.
-pub data Mouth { squares: List<Square>, outward: Square }
-
-pub data Doors { mouths: List<Mouth>, shut: List<ShutDoor> }
-
-pub fn find(overlay: Overlay, tiles: Grid<Tile>) -> Doors {
-  var doors = Doors { mouths: [], shut: [] }
-  for is_transposed in [false, true] {
-    view = View { tiles, is_transposed }
-    for doorway in view.doorways() {
-      doors.mouths.push(view.mouth(doorway, doorway.faces.first, outward: -1))
-      doors.mouths.push(view.mouth(doorway, doorway.faces.last, outward: 1))
-      if view.door_in(doorway, overlay) is some(door) { doors.shut.push(door) }
-    }
-  }
-
-  doors
-}
-
-// The plan as it is, or with x and y swapped, so that the code for rows serves for columns too.
-type View { tiles: read Grid<Tile>, is_transposed: Bool }
-
-// Takes a square of the view to the plan, or back.
-fn View.flip(self, square: Square) -> Square {
-  if @is_transposed { Square { x: square.y, y: square.x } } else { square }
-}
-
-fn View.is_tile(self, tile: Tile, x: Int, y: Int) -> Bool {
-  @tiles.get(@flip(Square { x, y })) == tile
-}
-
 // A range of rows or of columns, with both its ends.
 data Span { first: Int, last: Int }
 
 fn Span.size(self) -> Int { @last - @first + 1 }
 fn Span.list(self) -> List<Int> { List.filled_by(@size(), index => @first + index) }
 
+// Which way a wall runs. The code is written for rows, and serves for columns by swapping x and y.
+type Axis = rows | columns
+
+// Takes a square of the plan to where the wall runs along a row, or back.
+fn Axis.flip(self, square: Square) -> Square {
+  if self is :columns { square.transposed() } else { square }
+}
+
 // It has a span of columns in each row from `top` down. `faces` are the rows of the wall itself.
-data Doorway { top: Int, spans: List<Span>, faces: Span }
+// Those are flipped by the axis, but its public methods take and give squares of the plan.
+pub type Doorway { axis: Axis, top: Int, spans: List<Span>, faces: Span }
 
-fn Doorway.narrowest(self) -> Span {
-  @spans.min_by(span => span.size()) else panic("a doorway has a row")
+// The whole gap, through the thickness of the wall and its frame.
+pub fn Doorway.squares(self) -> List<Square> {
+  List.filled_by(@spans.size, index => @row(@top + index)).flat_map(row => row)
 }
 
-fn Doorway.squares(self) -> List<Square> {
-  var squares = List<Square>()
-  for index, span in @spans {
-    for x in span.first..=span.last { squares.push(Square { x, y: @top + index }) }
-  }
-
-  squares
+fn Doorway.row(self, y: Int) -> List<Square> {
+  @spans[y - @top].list().map(x => @axis.flip(Square { x, y }))
 }
+
+// A lane is a line of squares that leads straight through the wall.
+pub fn Doorway.lane_of(self, square: Square) -> Int { @axis.flip(square).x }
+
+// Returns the lanes of its narrowest part.
+pub fn Doorway.lanes(self) -> List<Int> {
+  narrowest = @spans.min_by(span => span.size()) else panic("a doorway has a row")
+  narrowest.list()
+}
+
+pub fn Doorway.width(self) -> Int { @lanes().size }
+
+// One step along a lane.
+pub fn Doorway.through(self) -> Square { @axis.flip(Square { x: 0, y: 1 }) }
 
 // Whether some squares touch both of its sides, perhaps only at a corner.
-fn Doorway.is_spanned_by(self, squares: [Square]) -> Bool {
-  squares.any(square => @spans_near(square.y).any(span => square.x <= span.first))
-    and squares.any(square => @spans_near(square.y).any(span => square.x >= span.last))
+pub fn Doorway.is_spanned_by(self, squares: [Square]) -> Bool {
+  flipped = squares.map(square => @axis.flip(square))
+  flipped.any(square => @spans_near(square.y).any(span => square.x <= span.first))
+    and flipped.any(square => @spans_near(square.y).any(span => square.x >= span.last))
 }
 
 fn Doorway.spans_near(self, y: Int) -> List<Span> {
   [y - 1, y, y + 1].filter_map(row => @spans.get(row - @top))
+}
+
+// The squares of a doorway that are level with one face of its wall.
+pub data Mouth { squares: List<Square>, outward: Square }
+
+pub fn Doorway.mouths(self) -> List<Mouth> {
+  [(@faces.first, -1), (@faces.last, 1)].map(((y, outward)) => {
+    Mouth { squares: @row(y), outward: @axis.flip(Square { x: 0, y: outward }) }
+  })
+}
+
+pub fn find(tiles: Grid<Tile>) -> List<Doorway> {
+  Axis.all.flat_map(axis => View { tiles, axis }.doorways())
+}
+
+// The plan, flipped so that the walls on one axis run along rows.
+type View { tiles: read Grid<Tile>, axis: Axis }
+
+fn View.is_tile(self, tile: Tile, x: Int, y: Int) -> Bool {
+  @tiles.get(@axis.flip(Square { x, y })) == tile
 }
 
 // Floor between two pieces of wall, and whether it comes straight out on each face of that wall.
@@ -109,7 +110,8 @@ fn View.doorways(self) -> List<Doorway> {
     spans = above.reversed() + List.filled(rows.size(), gap.columns) + below
 
     // The gaps on both sides of a step lead to the same doorway.
-    edit doorway = doorways.get_or_insert((top, spans), Doorway { top, spans, faces: rows })
+    edit doorway =
+      doorways.get_or_insert((top, spans), Doorway { axis: @axis, top, spans, faces: rows })
     doorway.faces.last = rows.last
   }
 
@@ -118,7 +120,7 @@ fn View.doorways(self) -> List<Doorway> {
 
 // In a thick wall, the same gap is in several rows. Returns each with its rows, from the top down.
 fn View.stacked_gaps(self) -> List<(Gap, Span)> {
-  size = @flip(Square { x: @tiles.width, y: @tiles.height() })
+  size = @axis.flip(Square { x: @tiles.width, y: @tiles.height() })
   var stacks = List<(Gap, Span)>(), latest = Map<Gap, Size>()
   var sections = List.filled(size.x, Span { first: -1, last: -1 })
   for y in 0..size.y {
@@ -264,46 +266,4 @@ fn View.next_end(self, x: Int, y: Int, outward: Int, inward: Int) -> Int? {
   }
 
   none
-}
-
-fn View.mouth(self, doorway: Doorway, y: Int, outward: Int) -> Mouth {
-  Mouth {
-    squares: doorway.spans[y - doorway.top].list().map(x => @flip(Square { x, y })),
-    outward: @flip(Square { x: 0, y: outward }),
-  }
-}
-
-// A door is a chain of blocked squares from one side to the other. It needn't keep to one row.
-fn View.door_in(self, doorway: Doorway, overlay: Overlay) -> ShutDoor? {
-  inside = doorway.squares()
-  blocked = (inside + @strays(doorway, overlay)).filter(square => @is_blocked(overlay, square))
-  chains = clusters.split(blocked, reach: 1).filter(chain => doorway.is_spanned_by(chain))
-  if chains.is_empty() { return none }
-  ShutDoor {
-    width: doorway.narrowest().size(),
-    doorway: inside.map(square => @flip(square)),
-    squares: chains.flat_map(chain => chain).map(square => @flip(square)),
-  }
-}
-
-fn View.is_blocked(self, overlay: Overlay, square: Square) -> Bool {
-  overlay.cells.get(@flip(square)) is some(cell)
-    and cell.tile is :floor
-    and cell.reading is :blocked
-}
-
-// Turning a scan can round a square of a door out of its doorway. So if most of the doorway's
-// columns are blocked, this returns the squares at both ends of each of the others.
-fn View.strays(self, doorway: Doorway, overlay: Overlay) -> List<Square> {
-  inside = doorway.squares()
-  blocked = Set.of(inside.filter(square => @is_blocked(overlay, square)).map(square => square.x))
-  columns = doorway.narrowest().list()
-  count = columns.count(x => blocked.has(x))
-
-  // Two blocked columns could be just the rough edges of an open doorway's sides.
-  if count <= max(columns.size - count, 2) { return [] }
-  clear = Set.of(inside.filter(square => not blocked.has(square.x)))
-  clear.keys()
-    .flat_map(square => [-1, 1].map(down => square.plus(Square { x: 0, y: down })))
-    .filter(square => not clear.has(square))
 }

@@ -1,54 +1,5 @@
-import ./drawings { column, overlay_of, plan_of }
-
-// A drawing has a plan, a scan, and a + for each square of a shut door. It's tried both as it is
-// and with its rows as columns.
-fn expect_doors(drawing: Str) {
-  expect door_marks(drawing) == column(drawing, 2)
-  [plan, scan, marks] = [0, 1, 2].map(index => transposed(column(drawing, index))) else panic("3")
-  turned = List.filled_by(plan.size, y => "{plan[y]} {scan[y]}").join("\n")
-  expect door_marks(turned) == marks.join("\n")
-}
-
-fn transposed(text: Str) -> List<Text> {
-  rows = text.lines()
-  List.filled_by(rows[0].size, x => rows.map(row => row[x..x + 1]).join(""))
-}
-
-fn door_marks(drawing: Str) -> Text {
-  tiles = plan_of(drawing).tiles
-  squares = find(overlay_of(drawing), tiles).shut.flat_map(door => door.squares)
-  marks = tiles.map((square, _) => squares.has(square))
-  marks.rows.map(row => row.map(is_door => if is_door { "+" } else { "." }).join("")).join("\n")
-}
-
-test "a doorway is shut only if it has no free or unseen gap" {
-  expect_doors("""
-    ##...##...##...##.## ########.####?###### ..+++............+..
-    """)
-}
-
-test "a door in a thick wall may be jagged, or hide what's behind it" {
-  expect_doors("""
-    ####...#...#...# #####..######..# ....+...+++.....
-    ####...#...#...# ####?###???#?..# .....++.........
-    ####...#...#...# ####???#???#?### ................
-    """)
-}
-
-test "a door may be rounded out of its doorway, if most of it is inside" {
-  expect_doors("""
-    ................. ....#.....##..... ....+............
-    ##.....##....#### ####.#.###..##### ..++.+...........
-    ................. ......#.......... ......+..........
-    """)
-}
-
-test "a doubled wall in front of a doorway doesn't shut it, even if its sides are rough" {
-  expect_doors("""
-    ..................... ##################### .....................
-    ##...##..##.##...#### ##...###.##.###.##### .....................
-    """)
-}
+// These find out which gaps are doorways, by drawing a door across each.
+import ./doors { expect_doors }
 
 test "a post between doors is part of their wall, but a row of pillars is no wall" {
   expect_doors("""
@@ -131,13 +82,6 @@ test "a post between two framed doors is part of their wall" {
     ..#...#...#.. ..#...#####.. .......+++...
     ###...#...### #######...### ...+++.......
     ..#...#...#.. ..#...#...#.. .............
-    """)
-}
-
-test "a door in a doorway with steps may meet a side at just a corner" {
-  expect_doors("""
-    ###.....###...####....### ###.###.##########.##.### ....+++....+++...........
-    ####...#####...####...### ####...#####...####...### .........................
     """)
 }
 

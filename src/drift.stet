@@ -4,6 +4,7 @@
 // squares at a steady offset from a planned face, and perhaps a line of missing squares where the
 // wall should be. This module only judges squares that differ, and can't make one differ.
 import ./clusters
+import ./doors
 import ./doorways { Mouth }
 import ./grid { Grid, Square }
 import ./overlay { Overlay }
@@ -34,15 +35,16 @@ type Evidence {
 
 // The verdict is :change for every square that drift doesn't explain, even one that doesn't differ.
 pub fn judge(overlay: Overlay, max_drift: Size) -> Grid<Verdict> {
-  tiles = overlay.cells.map((_, cell) => cell.tile)
-  doors = doorways.find(overlay, tiles)
-  narrow_doors = doors.shut.filter(door => door.width <= widest_doubled_door)
+  tiles = overlay.tiles()
+  all_doorways = doorways.find(tiles)
+  shut = doors.shut_in(overlay, all_doorways)
+  narrow_doors = shut.filter(door => door.doorway.width() <= widest_doubled_door)
   var evidence = Evidence {
     overlay,
     tiles,
-    mouths: doors.mouths,
-    narrow_doorways: Set.of(narrow_doors.flat_map(door => door.doorway)),
-    door_squares: Set.of(doors.shut.flat_map(door => door.squares)),
+    mouths: all_doorways.flat_map(doorway => doorway.mouths()),
+    narrow_doorways: Set.of(narrow_doors.flat_map(door => door.doorway.squares())),
+    door_squares: Set.of(shut.flat_map(door => door.squares)),
     verdicts: overlay.cells.map((_, _) => Verdict.change),
   }
 

@@ -13,6 +13,8 @@ pub fn Square.minus(self, offset: Square) -> Square {
   Square { x: @x - offset.x, y: @y - offset.y }
 }
 
+pub fn Square.transposed(self) -> Square { Square { x: @y, y: @x } }
+
 // Whether two squares share a side or a corner, or are the same.
 pub fn Square.touches(self, other: Square) -> Bool {
   (@x - other.x).abs() <= 1 and (@y - other.y).abs() <= 1

@@ -208,3 +208,5 @@ pub fn Overlay.at(self, square: Square) -> Cell {
   if @cells.get(square) is some(cell) { return cell }
   Cell { tile: :outside, reading: if @blocked_beyond.has(square) { :blocked } else { :unseen } }
 }
+
+pub fn Overlay.tiles(self) -> Grid<Tile> { @cells.map((_, cell) => cell.tile) }

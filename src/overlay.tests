@@ -119,7 +119,7 @@ test "a square is partly free only beside one that isn't free, in a scan that's 
   }
 
   lined_up = Pose { degrees: 90.0 * F64(seed % 4), shift: Point { x: 8.0, y: 7.0 } }
-  cells = Overlay(overlay.cells.map((_, cell) => cell.tile), scan, lined_up).cells
+  cells = Overlay(overlay.tiles(), scan, lined_up).cells
   expect cells.squares_where((_, cell) => cell.is_partly_free).is_empty()
 }
 

@@ -1,7 +1,7 @@
 // Generates several passes of a robot over one site, and checks them against a slow, plain model.
 import random
 import ./clusters
-import ./doorways
+import ./doors { shut_door_squares }
 import ./drawings { column, in_place, kind_at, plan_of, random_drawing }
 import ./grid { Grid, Square }
 import ./kinds { Kind }
@@ -59,12 +59,12 @@ data Model {
   overlays: List<Overlay>,
   alone: List<Grid<Kind?>>,
   last: Map<Square, Size>,
-  doors: List<Square>,
+  doors: Set<Square>,
   max_drift: Size,
 }
 
 fn model_of(overlays: [Overlay], max_drift: Size) -> Model {
-  tiles = overlays[0].cells.map((_, cell) => cell.tile)
+  tiles = overlays[0].tiles()
   var last = Map<Square, Size>()
   var cells = tiles.map((_, tile) => Cell { tile, reading: :unseen })
   for index, overlay in overlays {
@@ -74,7 +74,6 @@ fn model_of(overlays: [Overlay], max_drift: Size) -> Model {
     }
   }
 
-  doors = doorways.find(Overlay { cells, blocked_beyond: Set() }, tiles).shut
   Model {
     overlays: copy overlays,
     alone: overlays.map(overlay => {
@@ -82,7 +81,7 @@ fn model_of(overlays: [Overlay], max_drift: Size) -> Model {
       tiles.map((square, _) => kind_at(survey, square))
     }),
     last,
-    doors: doors.flat_map(door => door.squares),
+    doors: shut_door_squares(Overlay { cells, blocked_beyond: Set() }),
     max_drift,
   }
 }

@@ -1,6 +1,6 @@
 // Groups the squares that differ into patches, and tells which objects are passing or are specks.
 import ./clusters
-import ./doorways
+import ./doors { shut_door_squares }
 import ./drift { Verdict }
 import ./grid { Grid, Square, copies_of }
 import ./kinds { Kind, kinds_of, last_kinds }
@@ -65,11 +65,6 @@ pub fn find(
 fn kind_of_object(size: Size, seen: Seen, max_speck: Size) -> Kind {
   if size <= max_speck and seen.shows < 2 { return :speck }
   if seen.shows == 1 and seen.denies >= 2 { :passing_object } else { :object }
-}
-
-pub fn shut_door_squares(overlay: Overlay) -> Set<Square> {
-  doors = doorways.find(overlay, overlay.cells.map((_, cell) => cell.tile))
-  Set.of(doors.shut.flat_map(door => door.squares))
 }
 
 fn all_patches(kinds: Grid<Kind?>) -> List<Patch> {

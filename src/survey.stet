@@ -2,16 +2,17 @@
 //
 // These modules lead from a laid scan to its patches, and each uses only those above it:
 // - sightings: what was last seen of each square
-// - doorways: the plan's doorways, and which of them are shut
+// - doorways and doors: the plan's doorways, and which of them are shut
 // - drift: one scan's verdict on each square
 // - kinds: each square's kind, by the verdicts of all the scans
 // - witnesses: which scans show a patch, and which deny it
 // - patches: the squares of each kind, grouped
 // - specks: the verdicts again, without the patches that turn out to be specks
+import ./doors { shut_door_squares }
 import ./grid { Grid, Square }
 import ./kinds { is_added, is_evidence_of, is_found_gone, is_gone }
 import ./overlay { Overlay }
-import ./patches { Patch, is_denied_if_passing, is_speck_if_due, shut_door_squares, times_listed }
+import ./patches { Patch, is_denied_if_passing, is_speck_if_due, times_listed }
 import ./sightings
 import ./specks
 
