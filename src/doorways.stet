@@ -79,8 +79,9 @@ fn View.is_tile(self, tile: Tile, x: Int, y: Int) -> Bool {
   @tiles.get(@axis.flip(Square { x, y })) == tile
 }
 
-// Floor between two pieces of wall, and whether it comes straight out on each face of that wall.
-data Gap { columns: Span, is_clear_above: Bool, is_clear_below: Bool }
+// Floor between two pieces of wall. It's straight on a face of that wall if neither of its end
+// columns meets a wall on the way out there.
+data Gap { columns: Span, is_straight_above: Bool, is_straight_below: Bool }
 
 // A run of wall squares along a row. The wall's section at one of them is the rows that it fills
 // there without a break.
@@ -97,15 +98,13 @@ fn Piece.outlines(self) -> List<Span> {
   })
 }
 
-// A doorway comes out on both faces of its wall, either straight or through a frame. The gap across
-// a room, or between two pillars that are set against a wall, runs into that wall instead.
+// A doorway comes out into the open on both faces of its wall. The gap across a room, or between
+// two pillars that are set against a wall, runs into that wall instead.
 fn View.doorways(self) -> List<Doorway> {
   var doorways = Map<(Int, List<Span>), Doorway>()
   for (gap, rows) in @stacked_gaps() {
-    above = @frame(gap.columns, rows.first, outward: -1)
-    below = @frame(gap.columns, rows.last, outward: 1)
-    if above.is_empty() and not gap.is_clear_above { continue }
-    if below.is_empty() and not gap.is_clear_below { continue }
+    above = @way_out(gap, rows.first, outward: -1) else continue
+    below = @way_out(gap, rows.last, outward: 1) else continue
     top = rows.first - above.size
     spans = above.reversed() + List.filled(rows.size(), gap.columns) + below
 
@@ -116,6 +115,18 @@ fn View.doorways(self) -> List<Doorway> {
   }
 
   doorways.values()
+}
+
+// Returns the rows that a doorway takes in beyond one face, or none if the gap doesn't come out
+// into the open there. It may do so in two ways, and neither covers the other:
+// - Through a frame. Such a gap needn't be straight, since a step may narrow it, and posts may
+//   stand too near the next wall to pass for a corridor.
+// - Straight, which adds no rows. A plain doorway has no sides to follow, and a corridor's go on
+//   for too long, so neither has a frame.
+fn View.way_out(self, gap: Gap, row: Int, outward: Int) -> List<Span>? {
+  if @frame(gap.columns, row, outward) is some(frame) { return frame }
+  is_straight = if outward < 0 { gap.is_straight_above } else { gap.is_straight_below }
+  if is_straight { [] } else { none }
 }
 
 // In a thick wall, the same gap is in several rows. Returns each with its rows, from the top down.
@@ -198,9 +209,9 @@ fn View.gap_between(self, left: Piece, columns: Span, right: Piece, y: Int) -> G
   margin = if is_between_walls { columns.size() } else { 1 }
   Gap {
     columns,
-    is_clear_above: @is_clear(columns.first, left.thinnest.first - margin, y)
+    is_straight_above: @is_clear(columns.first, left.thinnest.first - margin, y)
       and @is_clear(columns.last, right.thinnest.first - margin, y),
-    is_clear_below: @is_clear(columns.first, y, left.thinnest.last + margin)
+    is_straight_below: @is_clear(columns.first, y, left.thinnest.last + margin)
       and @is_clear(columns.last, y, right.thinnest.last + margin),
   }
 }
@@ -219,16 +230,17 @@ fn View.is_clear(self, x: Int, top: Int, bottom: Int) -> Bool {
 }
 
 // Returns the floor between a gap's two sides in each row outward, for as long as both go on. It
-// returns nothing unless they soon come out into the open.
-fn View.frame(self, columns: Span, row: Int, outward: Int) -> List<Span> {
+// returns none unless there are such sides, and they soon end with no wall across them.
+fn View.frame(self, columns: Span, row: Int, outward: Int) -> List<Span>? {
   left = @jamb(columns.first, row, outward, inward: 1)
   right = @jamb(columns.last, row, outward, inward: -1)
   depth = min(left.size, right.size)
+  if depth == 0 { return none }
   var spans = List<Span>(), last = columns
   for index in 0..depth {
     span = Span { first: left[index], last: right[index] }
     is_joined = max(span.first, last.first) <= min(span.last, last.last)
-    if not (is_joined and @is_floor(span, row + (index + 1) * outward)) { return [] }
+    if not (is_joined and @is_floor(span, row + (index + 1) * outward)) { return none }
     spans.push(span)
     last = span
   }
@@ -238,7 +250,7 @@ fn View.frame(self, columns: Span, row: Int, outward: Int) -> List<Span> {
   length = if widens { max(left.size, right.size) } else { depth }
   beyond = row + (depth + 1) * outward
   is_open = not @is_tile(:wall, last.first, beyond) and not @is_tile(:wall, last.last, beyond)
-  if is_open and length <= deepest_frame { spans } else { [] }
+  if is_open and length <= deepest_frame { spans } else { none }
 }
 
 // Follows one side of a gap outward from a row, and returns the gap's end column in each row. It
