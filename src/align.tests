@@ -19,7 +19,7 @@ test "finds any turn to within half a square" {
   trial = scan_of(tiles, degrees, seen_width: 70)
   alignment = find(tiles, trial.scan)
   expect worst_error(trial, alignment.pose) < 0.5
-  expect alignment.percent >= 95 and alignment.rival is none
+  expect alignment.fit >= 95 and alignment.rival is none
 }
 
 // In a building this small, 0.7 degrees moves hardly any square of the scan into the next one.
@@ -31,7 +31,7 @@ test "a turn that's too small to show in the scan is taken as none" {
 test "finds a quarter turn exactly" {
   tiles = warehouse(3, 60, 40)
   trial = scan_of(tiles, each(0.0, 90.0, 180.0, -90.0), seen_width: 60)
-  expect find(tiles, trial.scan) == Alignment { pose: trial.pose, percent: 100, rival: none }
+  expect find(tiles, trial.scan) == Alignment { pose: trial.pose, fit: 100, rival: none }
 }
 
 test "places a noisy scan of part of the building" {
@@ -179,15 +179,15 @@ test "a margin of unseen squares doesn't change where a scan is put" {
   expect find(tiles, widened(scan, rng.between(1, 5000))) == find(tiles, scan)
 }
 
-// Whether a place that fits at least as well as the one that's used is near it, or else the report
-// names some place that's far from it and fits as well.
-fn is_told_of(place: Pose, found: Alignment, landmarks: Landmarks) -> Bool {
-  if not is_as_good_elsewhere(place, found, landmarks) { return true }
+// Whether a pose that fits at least as well as the one that's used is near it, or else the report
+// names some pose that's far from it and fits as well.
+fn is_told_of(other: Pose, found: Alignment, landmarks: Landmarks) -> Bool {
+  if not is_as_good_elsewhere(other, found, landmarks) { return true }
   found.rival is some(rival) and is_as_good_elsewhere(rival, found, landmarks)
 }
 
-fn is_as_good_elsewhere(place: Pose, found: Alignment, landmarks: Landmarks) -> Bool {
-  landmarks.percent(place) >= found.percent and landmarks.distance(place, found.pose) > 3.0
+fn is_as_good_elsewhere(other: Pose, found: Alignment, landmarks: Landmarks) -> Bool {
+  landmarks.fit(other) >= found.fit and landmarks.distance(other, found.pose) > 3.0
 }
 
 // Its aisles are all alike, and only a small office in one corner tells its two ends apart.
@@ -244,8 +244,8 @@ test "no quarter turn and whole shift fits as well unannounced, when each is tri
   for degrees in [0.0, 90.0, 180.0, -90.0] {
     for y in -14..24 {
       for x in -14..28 {
-        place = Pose { degrees, shift: center_of(Square { x, y }) }
-        expect is_told_of(place, found, landmarks)
+        other = Pose { degrees, shift: center_of(Square { x, y }) }
+        expect is_told_of(other, found, landmarks)
       }
     }
   }

@@ -90,30 +90,35 @@ pub fn Landmarks.score(self, at: Pose) -> F64 {
     - average(@free, at, square => if @tiles.get(square) == :floor { 0.0 } else { 1.0 })
 }
 
-// This is 100 if all of the scan's edges lie on the plan's solids, and 0 if no more do than chance
-// would put there. The free squares show what chance is.
-pub fn Landmarks.percent(self, at: Pose) -> Int {
-  pose.round_down(100.0 * max(@fit(at), 0.0) + 0.5)
+// The fit is 100 if all of the scan's edges lie on the plan's solids, and 0 if no more do than
+// chance would put there. It's in whole percents, both where it's printed and where it's compared.
+pub type Fit = Int
+
+pub fn Landmarks.fit(self, at: Pose) -> Fit {
+  pose.round_down(100.0 * max(@unrounded_fit(at), 0.0) + 0.5)
 }
 
 // The fit is measured exactly, which suits a cramped plan, and to within a square, which suits thin
 // walls. The better figure counts.
 pub type Slack = exact | one_square
 
-// The same as a share, before it's rounded.
-pub fn Landmarks.fit(self, at: Pose) -> F64 {
-  max(@fit_with(:exact, at), @fit_with(:one_square, at))
+// A search needs to see gains of under one percent, so this is the fit before it's rounded, with 1
+// for 100%.
+fn Landmarks.unrounded_fit(self, at: Pose) -> F64 {
+  max(@unrounded_fit_with(:exact, at), @unrounded_fit_with(:one_square, at))
 }
 
-fn Landmarks.fit_with(self, slack: Slack, at: Pose) -> F64 {
+fn Landmarks.unrounded_fit_with(self, slack: Slack, at: Pose) -> F64 {
   placement = at.placement()
   hits = @edges.count(point => is_near_solid(@tiles, placement.move(point).square(), slack))
   misses = @free.count(point => not is_clear_floor(@tiles, placement.move(point).square(), slack))
-  contrast(F64(hits) / F64(@edges.size), chance: F64(misses) / F64(@free.size))
+  unrounded(F64(hits) / F64(@edges.size), chance: F64(misses) / F64(@free.size))
 }
 
-// If most of the floor is near a solid, hits prove little, and the figure stays low.
-pub fn contrast(hits: F64, chance: F64) -> F64 { (hits - chance) / max(1.0 - chance, 0.5) }
+// Works out an unrounded fit. `hits` is the part of the edges that lie on solids, and `chance` is
+// the part of the free squares that do. If that's most of them, hits prove little and the fit stays
+// low.
+pub fn unrounded(hits: F64, chance: F64) -> F64 { (hits - chance) / max(1.0 - chance, 0.5) }
 
 pub fn is_near_solid(tiles: Grid<Tile>, square: Square, slack: Slack) -> Bool {
   is_solid(tiles, square)
@@ -135,12 +140,16 @@ pub fn Landmarks.turned(self, at: Pose, degrees: F64) -> Pose {
   Pose { degrees, shift: at.placement().move(@middle).minus(Rotation(degrees).apply(@middle)) }
 }
 
-pub fn Landmarks.refine(self, start: Pose) -> Pose { @climb(start, at => @score(at)) }
+pub fn Landmarks.refined_by_score(self, start: Pose) -> Pose { @climb(start, at => @score(at)) }
+
+pub fn Landmarks.refined_by_fit(self, start: Pose) -> Pose {
+  @climb(start, at => @unrounded_fit(at))
+}
 
 // Nudges the pose for as long as that helps, in steps that shrink. A first guess at the turn is
 // further out at the ends of a larger scan, so that starts with longer steps.
-pub fn Landmarks.climb(self, start: Pose, score_of: fn(Pose) -> F64) -> Pose {
-  var best = start, best_score = score_of(start), step = (@radius / 500.0).ceil()
+fn Landmarks.climb(self, start: Pose, measure: fn(Pose) -> F64) -> Pose {
+  var best = start, best_value = measure(start), step = (@radius / 500.0).ceil()
   while step > 0.02 {
     turn = (step / @radius).to_degrees()
     nudged = grid.sides.map(side => {
@@ -150,13 +159,13 @@ pub fn Landmarks.climb(self, start: Pose, score_of: fn(Pose) -> F64) -> Pose {
       }
     }) + [@turned(best, best.degrees + turn), @turned(best, best.degrees - turn)]
 
-    before = best_score
+    before = best_value
     for candidate in nudged {
-      score = score_of(candidate)
-      if score > best_score + 1e-6 { (best, best_score) = (candidate, score) }
+      value = measure(candidate)
+      if value > best_value + 1e-6 { (best, best_value) = (candidate, value) }
     }
 
-    if best_score == before { step /= 2.0 }
+    if best_value == before { step /= 2.0 }
   }
 
   best

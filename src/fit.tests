@@ -10,9 +10,9 @@ test "a pose that's a little off is drawn back to the true one" {
   start = Pose { ..turned, shift: turned.shift.plus(Point { x: 1.2, y: -0.7 }) }
 
   expect landmarks.distance(start, trial.pose) > 2.0
-  expect landmarks.distance(landmarks.refine(start), trial.pose) < 0.3
-  expect landmarks.percent(trial.pose) == 100
-  expect landmarks.percent(landmarks.turned(trial.pose, 60.0)) < 10
+  expect landmarks.distance(landmarks.refined_by_score(start), trial.pose) < 0.3
+  expect landmarks.fit(trial.pose) == 100
+  expect landmarks.fit(landmarks.turned(trial.pose, 60.0)) < 10
 }
 
 test "there's nothing to fit if either map has no wall with floor beside it" {

@@ -64,7 +64,7 @@ fn alignment_of(
   align.find(tiles, scan) catch e {
     reason = match e {
       :no_walls => "each needs a wall with floor beside it"
-      :poor_fit(best) => "the best fit, at {best.pose}, is only {best.percent}%"
+      :poor_fit(best) => "the best fit, at {best.pose}, is only {best.fit}%"
     }
 
     (name, option): (Text, Text) = if options.scans.size > 1 {

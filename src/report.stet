@@ -11,7 +11,7 @@ import ./search { Length, length_of }
 import ./trips { Trip }
 
 // Below this fit, the report begins with a warning.
-const good_percent = 70
+const good_fit = 70
 
 table title(kind: Kind) -> Str {
   :object           => "new object"
@@ -36,8 +36,8 @@ pub fn alignment_section(alignments: [Alignment]) -> Text {
     label: Text = if scan is some(number) { "Scan {number}: " } else { "" }
     pose = alignment.pose
     text.add("{label}Turn the scan {pose.degrees} degrees clockwise, and put its top left square ")
-    text.add("at {pose.shift.x},{pose.shift.y}. The fit is {alignment.percent}%.\n")
-    if alignment.percent < good_percent {
+    text.add("at {pose.shift.x},{pose.shift.y}. The fit is {alignment.fit}%.\n")
+    if alignment.fit < good_fit {
       text.add("{label}Warning: that's a poor fit, so what follows may be wrong.\n")
     }
 

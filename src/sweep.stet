@@ -93,7 +93,7 @@ fn Sweep.best_fits_with(self, slack: Slack) -> List<(F64, Pose)> {
     on_solids.add(@turned(@edges, degrees), solids, weight: 1)
     on_floor.add(@turned(@free, degrees), floor, weight: 1)
     best = shifts.best_of_both(on_solids, on_floor, fits_for_each_turn, (hits, clear) => {
-      fit.contrast(F64(hits) / F64(@edges.size), chance: F64(@free.size - clear) / F64(@free.size))
+      fit.unrounded(F64(hits) / F64(@edges.size), chance: F64(@free.size - clear) / F64(@free.size))
     })
 
     best.map(((share, shift)) => (share, @pose_at(degrees, shift.minus(border))))
