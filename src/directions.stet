@@ -56,11 +56,13 @@ fn apart(first: F64, second: F64, period: F64) -> F64 {
   (gap - (gap / period).round() * period).abs()
 }
 
+pub const quarter_turns = [0.0, 90.0, 180.0, -90.0]
+
 // Returns the quarter turns, and each turn that lays a main wall of the scan along one of the plan.
 pub fn likely_turns(plan_points: [Point], scan_points: [Point]) -> List<F64> {
   require not plan_points.is_empty(), not scan_points.is_empty()
 
-  var turns: List<F64> = [0.0, 90.0, 180.0, -90.0]
+  var turns = copy quarter_turns[..]
   plan_directions = of_walls(plan_points, 4)
   for scan_direction in of_walls(scan_points, 2) {
     for plan_direction in plan_directions {

@@ -1,4 +1,4 @@
-// Finds the places worth trying for a scan that's already turned.
+// Finds the shifts worth trying for a scan that's already turned.
 //
 // Racks repeat, and a few squares may be all that tells one aisle from another. So this scores
 // every whole shift, on the plan's own squares. That's quick because a plan is mostly rectangles: a
@@ -33,7 +33,7 @@ fn value_at(values: Grid<u8>, x: Int, y: Int) -> Int { values.get(Square { x, y 
 // The work of adding a point grows with this.
 pub fn Target.corner_count(self) -> Int { @rows.sum(corners => corners.size) }
 
-// The score of each shift in a rectangle, row by row. Like a target, it's kept as changes.
+// The total of each shift in a rectangle, row by row. Like a target, it's kept as changes.
 pub type Tally { low: Square, width: Size, height: Size, changes: List<i32> }
 
 pub fn Tally.new(shifts: Bounds) -> Tally {
@@ -59,53 +59,62 @@ pub fn Tally.add(edit self, points: [Square], target: Target, weight: Int) {
   }
 }
 
-pub data Peak { shift: Square, score: Int }
+pub data Rated { shift: Square, rating: F64 }
 
-// Returns up to `count` shifts that do as well as any around them, the best first.
-pub fn Tally.peaks(take self, count: Size) -> List<Peak> {
+// The best few shifts so far, the best first. Of those that tie, the first to be added comes first.
+type Shortlist { count: Size, best: List<Rated> = [] }
+
+fn Shortlist.has_room_for(self, rating: F64) -> Bool {
+  @best.size < @count or (@best.last() is some(last) and rating > last.rating)
+}
+
+fn Shortlist.add(edit self, rated: Rated) {
+  @best.insert(@best.partition_point(other => other.rating >= rated.rating), rated)
+  @best.truncate(@count)
+}
+
+// Returns up to `count` shifts that do as well as any around them, the best first. Each is rated by
+// its total.
+pub fn Tally.peaks(take self, count: Size) -> List<Rated> {
   Tally { low, width, height, changes } = take self
-  scores = running_sums(changes, width)
-  var best = List<Peak>()
+  totals = running_sums(changes, width)
+  var shortlist = Shortlist { count }
   for y in 0..height {
     for x in 0..width {
-      score = scores[y * width + x]
-      if best.size == count and best.last() is some(last) and score <= last.score { continue }
+      total = totals[y * width + x]
+      if not shortlist.has_room_for(F64(total)) { continue }
       is_peak = grid.around.all(step => {
         (column, row) = (x + step.x, y + step.y)
-        not (0 <= column < width and 0 <= row < height) or scores[row * width + column] <= score
+        not (0 <= column < width and 0 <= row < height) or totals[row * width + column] <= total
       })
 
       if is_peak {
-        peak = Peak { shift: low.plus(Square { x, y }), score }
-        best.insert(best.partition_point(other => other.score >= score), peak)
-        best.truncate(count)
+        shortlist.add(Rated { shift: low.plus(Square { x, y }), rating: F64(total) })
       }
     }
   }
 
-  best
+  take shortlist.best
 }
 
-// Returns the `count` shifts that score best in two tallies together, the best first. They needn't
-// be peaks.
+// Returns the `count` shifts that are rated best by their totals in two tallies, the best first.
+// They needn't be peaks.
 pub fn best_of_both(
   take first: Tally,
   take second: Tally,
   count: Size,
-  score_of: fn(Int, Int) -> F64,
-) -> List<(F64, Square)> {
+  rate: fn(Int, Int) -> F64,
+) -> List<Rated> {
   Tally { low, width, changes, .. } = take first
   (firsts, seconds) = (running_sums(changes, width), running_sums(take second.changes, width))
-  var best = List<(F64, Square)>()
+  var shortlist = Shortlist { count }
   for index in 0..firsts.size {
-    score = score_of(firsts[index], seconds[index])
-    if best.size == count and best.last() is some(last) and score <= last.0 { continue }
-    shift = low.plus(Square { x: index % width, y: index / width })
-    best.insert(best.partition_point(other => other.0 >= score), (score, shift))
-    best.truncate(count)
+    rating = rate(firsts[index], seconds[index])
+    if not shortlist.has_room_for(rating) { continue }
+    shortlist.add(Rated { shift: low.plus(Square { x: index % width, y: index / width }), rating })
   }
 
-  best
+  take shortlist.best
 }
 
 fn running_sums(take changes: List<i32>, width: Size) -> List<i32> {

@@ -13,8 +13,8 @@ test "the shift that matches the most points comes first, and a partial match ne
   var tally = Tally(Bounds { low: Square { x: -20, y: -20 }, high: Square { x: 80, y: 50 } })
   tally.add(squares([(-5, 3), (5, 3), (5, 10)]), Target(values), weight: 1)
   expect tally.peaks(2) == [
-    Peak { shift: Square { x: 15, y: -3 }, score: 3 },
-    Peak { shift: Square { x: 55, y: 27 }, score: 2 },
+    Rated { shift: Square { x: 15, y: -3 }, rating: 3.0 },
+    Rated { shift: Square { x: 55, y: 27 }, rating: 2.0 },
   ]
 }
 
@@ -35,8 +35,8 @@ test "the peaks are just those that trying each shift in turn would find" (seed:
     .squares_where(
       (place, score) => grid.around.all(step => (scores.get(place.plus(step)) else 0) <= score)
     )
-    .map(place => Peak { shift: low.plus(place), score: scores.at(place) })
-    .sorted_by(peak => -peak.score)
+    .map(place => Rated { shift: low.plus(place), rating: F64(scores.at(place)) })
+    .sorted_by(peak => -peak.rating)
   var tally =
     Tally(Bounds { low, high: low.plus(Square { x: scores.width - 1, y: scores.height() - 1 }) })
   tally.add(points, Target(values), weight)
@@ -48,7 +48,7 @@ test "the most points there can be, all in one place, don't overflow the score" 
   (origin, target) = (Square { x: 0, y: 0 }, Target(blank(3, 3).map((_, _) => u8(10))))
   var tally = Tally(Bounds { low: origin, high: origin })
   for _ in 0..2 { tally.add(List.filled(2000, origin), target, weight: 2000) }
-  expect tally.peaks(1) == [Peak { shift: origin, score: 80_000_000 }]
+  expect tally.peaks(1) == [Rated { shift: origin, rating: 80_000_000.0 }]
 }
 
 test "the best of two tallies are just those that trying each shift in turn would find" (
@@ -62,12 +62,10 @@ test "the best of two tallies are just those that trying each shift in turn woul
     .squares_where((_, _) => true)
     .map(place => low.plus(place))
     .map(shift => {
-      (
-        F64(Int(values.get(one.plus(shift)) else 0) - Int(values.get(other.plus(shift)) else 0)),
-        shift,
-      )
+      lead = Int(values.get(one.plus(shift)) else 0) - Int(values.get(other.plus(shift)) else 0)
+      Rated { shift, rating: F64(lead) }
     })
-    .sorted_by(((score, _)) => -score)
+    .sorted_by(rated => -rated.rating)
   high = low.plus(Square { x: places.width - 1, y: places.height() - 1 })
   var first = Tally(Bounds { low, high }), second = Tally(Bounds { low, high })
   first.add([one], Target(values), weight: 1)

@@ -7,7 +7,7 @@ import ./fit { Landmarks, Slack }
 import ./grid { Grid, Square }
 import ./plan { Tile }
 import ./pose { Point, Pose, Rotation, center_of }
-import ./shifts { Tally, Target }
+import ./shifts { Rated, Tally, Target, best_of_both }
 
 // These bound the work, and not the size of a map.
 const work_for_each_turn = 100_000_000
@@ -20,10 +20,10 @@ const fewest_guesses = 48
 const most_guesses = 400
 const points_for_all_guesses = 100_000
 
-// Only 29 whole shifts are within 3 squares of a place, so the best 32 always include another.
+// Only 29 whole shifts are within 3 squares of a pose, so the best 32 include one apart from it.
 const fits_for_each_turn = 32
 
-// The scan is turned about its middle, which may land anywhere on the plan or near it.
+// The scan is turned about its middle, which a shift may then put anywhere on the plan or near it.
 pub type Sweep {
   landmarks: read Landmarks,
   tiles: read Grid<Tile>,
@@ -32,7 +32,7 @@ pub type Sweep {
   edges: [Point],
   free: [Point],
   middle: Point,
-  places: Bounds,
+  shifts: Bounds,
   turns: List<F64>,
 }
 
@@ -50,7 +50,7 @@ pub fn Sweep.new(landmarks: Landmarks, tiles: Grid<Tile>) -> Sweep {
     edges: landmarks.edges.first_items(point_count),
     free: landmarks.free.first_items(point_count),
     middle: center_of(landmarks.middle.square()),
-    places: Bounds {
+    shifts: Bounds {
       low: Square { x: -margin, y: -margin },
       high: Square { x: tiles.width + margin, y: tiles.height() + margin },
     },
@@ -58,48 +58,56 @@ pub fn Sweep.new(landmarks: Landmarks, tiles: Grid<Tile>) -> Sweep {
   }
 }
 
+// A rough pose. It's rated by an estimate of either its score or its fit.
+data Guess { pose: Pose, rating: F64 }
+
+fn best_first(take guesses: List<Guess>) -> List<Pose> {
+  guesses.sort_by(guess => -guess.rating)
+  guesses.map(guess => guess.pose)
+}
+
 // Returns at least one pose, in the order that `Landmarks.score` would put them in.
 pub fn Sweep.best_by_score(self) -> List<Pose> {
   count = (points_for_all_guesses / @landmarks.point_count()).clamp(fewest_guesses, most_guesses)
-  peaks_by_turn = parallel.map(@turns, degrees => {
-    var tally = Tally(@places)
+
+  // Racks repeat, so one turn's peaks could crowd out all the rest. Each turn gets only its part of
+  // the guesses, and the quarter turns, which are always tried, can still supply them all.
+  count_for_each_turn = count / directions.quarter_turns.size
+  guesses_by_turn = parallel.map(@turns, degrees => {
+    var tally = Tally(@shifts)
 
     // These weights make all the edges count for as much as all the free squares.
     tally.add(@turned(@edges, degrees), @faces, weight: @free.size)
     tally.add(@turned(@free, degrees), @floor, weight: @edges.size)
-    tally.peaks(count / 4).map(peak => (peak.score, @pose_at(degrees, peak.shift)))
+    tally.peaks(count_for_each_turn).map(peak => @guess_at(degrees, peak))
   })
 
-  var peaks = peaks_by_turn.flat_map(found => found)
-  peaks.sort_by(((score, _)) => -score)
-  peaks.first_items(count).map(((_, guess)) => guess)
+  copy best_first(guesses_by_turn.flat_map(guesses => guesses)).first_items(count)
 }
 
-// The same for `Landmarks.fit`.
+// Returns poses in the order that `Landmarks.fit` would put them in.
 pub fn Sweep.best_by_fit(self) -> List<Pose> {
-  var fits = Slack.all.flat_map(slack => @best_fits_with(slack))
-  fits.sort_by(((share, _)) => -share)
-  fits.map(((_, guess)) => guess)
+  best_first(Slack.all.flat_map(slack => @guesses_by_fit(slack)))
 }
 
-fn Sweep.best_fits_with(self, slack: Slack) -> List<(F64, Pose)> {
+fn Sweep.guesses_by_fit(self, slack: Slack) -> List<Guess> {
   // A square just off the plan can be near a solid.
   (tiles, border) = (@tiles.padded(:outside), Square { x: 1, y: 1 })
-  places = Bounds { low: @places.low.plus(border), high: @places.high.plus(border) }
+  padded_shifts = Bounds { low: @shifts.low.plus(border), high: @shifts.high.plus(border) }
   solids = Target(tiles.map((square, _) => u8(fit.is_near_solid(tiles, square, slack))))
   floor = Target(tiles.map((square, _) => u8(fit.is_clear_floor(tiles, square, slack))))
-  fits_by_turn = parallel.map(@turns, degrees => {
-    var on_solids = Tally(places), on_floor = Tally(places)
+  guesses_by_turn = parallel.map(@turns, degrees => {
+    var on_solids = Tally(padded_shifts), on_floor = Tally(padded_shifts)
     on_solids.add(@turned(@edges, degrees), solids, weight: 1)
     on_floor.add(@turned(@free, degrees), floor, weight: 1)
-    best = shifts.best_of_both(on_solids, on_floor, fits_for_each_turn, (hits, clear) => {
+    best = best_of_both(on_solids, on_floor, fits_for_each_turn, (hits, clear) => {
       fit.unrounded(F64(hits) / F64(@edges.size), chance: F64(@free.size - clear) / F64(@free.size))
     })
 
-    best.map(((share, shift)) => (share, @pose_at(degrees, shift.minus(border))))
+    best.map(rated => @guess_at(degrees, Rated { ..rated, shift: rated.shift.minus(border) }))
   })
 
-  fits_by_turn.flat_map(found => found)
+  guesses_by_turn.flat_map(guesses => guesses)
 }
 
 fn Sweep.turned(self, points: [Point], degrees: F64) -> List<Square> {
@@ -107,7 +115,8 @@ fn Sweep.turned(self, points: [Point], degrees: F64) -> List<Square> {
   points.map(point => rotation.apply(point.minus(@middle)).square())
 }
 
-// Returns the pose that puts the middle on a square.
-fn Sweep.pose_at(self, degrees: F64, place: Square) -> Pose {
-  Pose { degrees, shift: center_of(place).minus(Rotation(degrees).apply(@middle)) }
+// A sweep turns the scan about its middle, but a pose turns it about its square 0,0.
+fn Sweep.guess_at(self, degrees: F64, rated: Rated) -> Guess {
+  shift = center_of(rated.shift).minus(Rotation(degrees).apply(@middle))
+  Guess { pose: Pose { degrees, shift }, rating: rated.rating }
 }
