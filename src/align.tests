@@ -61,7 +61,7 @@ test "a scan of one aisle among many has a rival" {
 
 test "refuses a scan of nothing but noise" {
   var rng = random.new(1)
-  scan = scans.parse("{".".repeat(50)}\n".repeat(40))
+  scan = grid.filled(50, 40, Reading.free)
     .map((_, _) => if rng.chance(0.2) { Reading.blocked } else { Reading.free })
   expect find(warehouse(1, 70, 50), scan) fails :poor_fit(_)
 }
@@ -117,7 +117,7 @@ fn scan_of_part(
   }
 
   view = view_of(tiles)
-  part = unseen_scan(side, side).map((square, _) => view.at(square.plus(corner)))
+  part = grid.filled(side, side, Reading.unseen).map((square, _) => view.at(square.plus(corner)))
   Trial { scan, pose } = if rng.chance(0.5) {
     turned_at_random(edit rng, part)
   } else {
@@ -131,12 +131,8 @@ fn scan_of_part(
 }
 
 fn widened(scan: Grid<Reading>, columns: Size) -> Grid<Reading> {
-  unseen_scan(scan.width + columns, scan.height())
+  grid.filled(scan.width + columns, scan.height(), Reading.unseen)
     .map((square, unseen) => scan.get(square) else unseen)
-}
-
-fn unseen_scan(width: Size, height: Size) -> Grid<Reading> {
-  scans.parse("{"?".repeat(width)}\n".repeat(height))
 }
 
 fn is_placed_or_warned(seed: Int, plan_width: Size, unused_columns: Size) -> Bool {
@@ -162,7 +158,8 @@ test "a scan that could slide along its aisles has a rival" {
   })
 
   view = view_of(tiles)
-  scan = unseen_scan(28, 30).map((square, _) => view.at(square.plus(Square { x: 27, y: 22 })))
+  scan = grid.filled(28, 30, Reading.unseen)
+    .map((square, _) => view.at(square.plus(Square { x: 27, y: 22 })))
   expect find(tiles, scan).rival is not none
 }
 
@@ -209,7 +206,7 @@ fn scan_of_changed(edit rng: random.Rng, tiles: Grid<Tile>) -> Trial {
   })
 
   is_half_off = rng.chance(0.5)
-  view = unseen_scan(tiles.width, rng.between(10, 14)).map((square, _) => {
+  view = grid.filled(tiles.width, rng.between(10, 14), Reading.unseen).map((square, _) => {
     covered = [(0, 0), (1, 0), (0, 1), (1, 1)].first_items(if is_half_off { 4 } else { 1 })
       .map(((x, y)) => square.minus(Square { x, y }))
     if covered.any(each => world.get(each) == true) { Reading.blocked } else { :free }
@@ -238,7 +235,8 @@ test "no quarter turn and whole shift fits as well unannounced, when each is tri
   var rng = random.new(seed)
   drawing = random_drawing(seed, 14, 10)
   (tiles, whole) = (plan_of(drawing).tiles, scans.parse(column(drawing, 1)))
-  scan = unseen_scan(rng.between(6, 14), rng.between(6, 10)).map((square, _) => whole.at(square))
+  scan = grid.filled(rng.between(6, 14), rng.between(6, 10), Reading.unseen)
+    .map((square, _) => whole.at(square))
   landmarks = Landmarks.of(tiles, scan) else return
   found = find(tiles, scan) catch _ { return }
   for degrees in [0.0, 90.0, 180.0, -90.0] {

@@ -4,7 +4,7 @@ import ./drawings { in_place, kind_at }
 import ./grid { Grid, Square }
 import ./model
 import ./overlay { Overlay }
-import ./plan as plans { Station, Tile }
+import ./plan { Station, Tile }
 import ./pose { Point, Pose }
 import ./scan { Reading }
 import ./survey { Survey }
@@ -64,7 +64,7 @@ pub fn random_building(
 ) -> Building {
   walls = [random_walls(edit rng, rng.between(2, 3)), random_walls(edit rng, rng.between(1, 2))]
   (width, height) = (walls[0][walls[0].size - 1].end, walls[1][walls[1].size - 1].end)
-  var tiles = plans.parse("{"#".repeat(width)}\n".repeat(height)).tiles, stations = List<Station>()
+  var tiles = grid.filled(width, height, Tile.wall), stations = List<Station>()
   for rows in rooms_between(walls[1]) {
     for columns in rooms_between(walls[0]) {
       for y in rows.start..rows.end {

@@ -3,7 +3,7 @@ import random
 import ./drawings { in_place, kind_at }
 import ./grid { Grid, Square }
 import ./overlay { Overlay }
-import ./plan as plans { Station, Tile }
+import ./plan { Station, Tile }
 import ./scan { Reading }
 import ./survey { Survey }
 import ./trips { Trip }
@@ -75,7 +75,7 @@ fn Site.square(self, x: Int, y: Int) -> Square {
 
 fn Site.tiles(self) -> Grid<Tile> {
   size = @square(@width + @stub + 1, @thickness + @depth + 1)
-  plans.parse("{".".repeat(size.x)}\n".repeat(size.y)).tiles.map((square, _) => {
+  grid.filled(size.x, size.y, Tile.floor).map((square, _) => {
     place = @turn(square.minus(@square(0, 0)))
     if @is_wall(place.x, place.y) { Tile.wall } else { :floor }
   })

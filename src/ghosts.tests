@@ -5,7 +5,7 @@ import ./drawings { in_place, kind_at, overlay_of, random_drawing }
 import ./grid { Grid, Square }
 import ./kinds { Kind }
 import ./overlay { Cell, Overlay }
-import ./plan as plans { Tile }
+import ./plan { Tile }
 import ./survey { Survey }
 import ./warehouses { turned_at_random, view_of }
 
@@ -18,7 +18,7 @@ fn random_hall(edit rng: random.Rng) -> Hall {
   max_drift = rng.between(1, 4)
   (length, depth) = (rng.between(max(6, 2 * max_drift) + 2, 20), rng.between(1, 5))
   (width, height) = (length + 2 * clearance, depth + 2 * clearance)
-  tiles = plans.parse("{".".repeat(width)}\n".repeat(height)).tiles.map((square, _) => {
+  tiles = grid.filled(width, height, Tile.floor).map((square, _) => {
     edge_distance = min(min(square.x, width - 1 - square.x), min(square.y, height - 1 - square.y))
     if edge_distance == 0 {
       Tile.wall

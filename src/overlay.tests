@@ -28,11 +28,11 @@ test "a lone blocked or unseen square survives any pose" (
   is_blocked: Bool,
 ) {
   lone: Reading = if is_blocked { :blocked } else { :unseen }
-  var scan = scans.parse(".........\n".repeat(9))
+  var scan = grid.filled(9, 9, Reading.free)
   scan.set(Square { x, y }, lone)
   shift = Point { x: 14.0 + F64(tenths_x) / 10.0, y: 14.0 + F64(tenths_y) / 10.0 }
   pose = Pose { degrees: F64(degrees % 360), shift }
-  overlay = Overlay(plans.parse("{".".repeat(30)}\n".repeat(30)).tiles, scan, pose)
+  overlay = Overlay(grid.filled(30, 30, Tile.floor), scan, pose)
 
   expect overlay.at(pose.placement().onto_plan(Square { x, y })).reading == lone
   if not is_blocked { expect not readings(overlay).any(row => row.has(:blocked)) }
@@ -40,9 +40,9 @@ test "a lone blocked or unseen square survives any pose" (
 
 test "a turned scan leaves no holes" {
   pose = Pose { degrees: each(10.0, 30.0, 45.0), shift: Point { x: 2.0, y: -10.0 } }
-  scan = scans.parse("{".".repeat(30)}\n".repeat(30))
-  overlay = Overlay(plans.parse("...\n".repeat(5)).tiles, scan, pose)
-  expect readings(overlay) == scans.parse("...\n".repeat(5)).rows
+  scan = grid.filled(30, 30, Reading.free)
+  overlay = Overlay(grid.filled(3, 5, Tile.floor), scan, pose)
+  expect readings(overlay) == grid.filled(3, 5, Reading.free).rows
 }
 
 test "a diagonal line that's turned to run along a row has no gap" {
@@ -65,7 +65,7 @@ fn random_laid(seed: Int) -> Laid {
     Pose { degrees: 720.0 * rng.float() - 360.0, shift }
   }
 
-  tiles = plans.parse("{".".repeat(16)}\n".repeat(16)).tiles
+  tiles = grid.filled(16, 16, Tile.floor)
   Laid { overlay: Overlay(tiles, scan, pose), scan, pose }
 }
 

@@ -1,5 +1,5 @@
 import ./drawings { overlay_of }
-import ./plan as plans
+import ./grid { Square }
 
 test "marks each kind of square" {
   drawing = """
@@ -13,8 +13,11 @@ test "marks each kind of square" {
     ......... .........
     ......... ...#.....
     """
-  stations =
-    plans.parse("{".........\n".repeat(9)}station A 0,8\nstation dock 8,8\nstation B 3,8").stations
+  stations = [("A", 0), ("B", 3), ("dock", 8)].map(((name, x)) => Station {
+    name,
+    square: Square { x, y: 8 },
+  })
+
   expect map_section(Survey([overlay_of(drawing)], 3), stations, 1, 0).lines()[1..10] == [
     "###//### ",
     ",........",

@@ -3,8 +3,8 @@ import random
 import ./drawings { in_place, kind_at }
 import ./grid { Square }
 import ./overlay { Overlay }
-import ./plan as plans { Station, Tile }
-import ./scan as scans { Reading }
+import ./plan { Station, Tile }
+import ./scan { Reading }
 import ./survey { Survey }
 import ./trips { Trip }
 
@@ -64,7 +64,7 @@ fn Rooms.square(self, x: Int, y: Int) -> Square { @turn(@origin().plus(Square { 
 // The robot sees every wall, and `reading_at` says what it sees of the floor.
 fn Rooms.survey(self, max_drift: Size, reading_at: fn(Int, Int) -> Reading) -> Survey {
   size = @square(@length + @outer_thickness, @thickness + @far_depth + @outer_thickness)
-  blank = scans.parse("{"?".repeat(size.x)}\n".repeat(size.y))
+  blank = grid.filled(size.x, size.y, Reading.unseen)
   places = blank.map((square, _) => @turn(square).minus(@origin()))
   tiles = places.map((_, at) => if @is_floor(at.x, at.y) { Tile.floor } else { :wall })
   scan = places.map((_, at) => {

@@ -1,14 +1,9 @@
 import random
-import ./scan as scans
-
-fn blank(width: Size, height: Size) -> Grid<u8> {
-  scans.parse("{".".repeat(width)}\n".repeat(height)).map((_, _) => u8(0))
-}
 
 fn squares(pairs: [(Int, Int)]) -> List<Square> { pairs.map(((x, y)) => Square { x, y }) }
 
 test "the shift that matches the most points comes first, and a partial match next" {
-  var values = blank(70, 40)
+  var values = grid.filled(70, 40, u8(0))
   for square in squares([(10, 0), (20, 0), (20, 7), (50, 30), (60, 30)]) { values.set(square, 1) }
   var tally = Tally(Bounds { low: Square { x: -20, y: -20 }, high: Square { x: 80, y: 50 } })
   tally.add(squares([(-5, 3), (5, 3), (5, 10)]), Target(values), weight: 1)
@@ -22,12 +17,16 @@ fn random_square(edit rng: random.Rng) -> Square {
   Square { x: rng.between(-6, 6), y: rng.between(-6, 6) }
 }
 
+fn random_values(edit rng: random.Rng) -> Grid<u8> {
+  grid.filled(rng.between(1, 8), rng.between(1, 8), 0).map((_, _) => u8(rng.below(3)))
+}
+
 test "the peaks are just those that trying each shift in turn would find" (seed: Int) {
   var rng = random.new(seed)
-  values = blank(rng.between(1, 8), rng.between(1, 8)).map((_, _) => u8(rng.below(3)))
+  values = random_values(edit rng)
   points = List.filled_by(rng.between(1, 12), _ => random_square(edit rng))
   (low, weight, count) = (random_square(edit rng), rng.between(1, 5), rng.between(1, 30))
-  scores = blank(rng.between(1, 12), rng.between(1, 12)).map((place, _) => {
+  scores = grid.filled(rng.between(1, 12), rng.between(1, 12), 0).map((place, _) => {
     weight * points.sum(point => Int(values.get(point.plus(low).plus(place)) else 0))
   })
 
@@ -45,7 +44,7 @@ test "the peaks are just those that trying each shift in turn would find" (seed:
 
 // A scan gives up to 2,000 edges and 2,000 free squares, and each is weighted by the other's count.
 test "the most points there can be, all in one place, don't overflow the score" {
-  (origin, target) = (Square { x: 0, y: 0 }, Target(blank(3, 3).map((_, _) => u8(10))))
+  (origin, target) = (Square { x: 0, y: 0 }, Target(grid.filled(3, 3, u8(10))))
   var tally = Tally(Bounds { low: origin, high: origin })
   for _ in 0..2 { tally.add(List.filled(2000, origin), target, weight: 2000) }
   expect tally.peaks(1) == [Rated { shift: origin, rating: 80_000_000.0 }]
@@ -55,9 +54,9 @@ test "the best of two tallies are just those that trying each shift in turn woul
   seed: Int,
 ) {
   var rng = random.new(seed)
-  values = blank(rng.between(1, 8), rng.between(1, 8)).map((_, _) => u8(rng.below(3)))
+  values = random_values(edit rng)
   (one, other, low) = (random_square(edit rng), random_square(edit rng), random_square(edit rng))
-  (places, count) = (blank(rng.between(1, 12), rng.between(1, 12)), rng.between(1, 30))
+  (places, count) = (grid.filled(rng.between(1, 12), rng.between(1, 12), 0), rng.between(1, 30))
   expected = places
     .squares_where((_, _) => true)
     .map(place => low.plus(place))

@@ -3,7 +3,7 @@ import random
 import ./grid { Grid, Square }
 import ./plan as plans { Tile, is_face }
 import ./pose { Point, Pose, Rotation, center_of }
-import ./scan as scans { Reading }
+import ./scan { Reading }
 
 // It has rows of racks with gaps in them, and an office in one corner so that it isn't symmetric.
 pub fn warehouse(seed: Int, width: Size, height: Size) -> Grid<Tile> {
@@ -42,7 +42,7 @@ pub fn turned(view: Grid<Reading>, degrees: F64, nudge: Point = Point { x: 0.0, 
   }
 
   placement = pose.placement()
-  scan = scans.parse("{"?".repeat(side)}\n".repeat(side))
+  scan = grid.filled(side, side, Reading.unseen)
     .map((square, _) => view.get(placement.onto_plan(square)) else Reading.unseen)
   Trial { scan, pose }
 }
