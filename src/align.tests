@@ -3,22 +3,22 @@ import ./drawings { column, plan_of, random_drawing }
 import ./grid { Square }
 import ./plan as plans
 import ./scan as scans
-import ./warehouses { Trial, scan_of, turned, turned_at_random, view_of, warehouse }
+import ./warehouses { PosedScan, scan_of, turned, turned_at_random, view_of, warehouse }
 
 // Returns how far the found pose puts a square that was seen from where it belongs, at most.
-fn worst_error(trial: Trial, found: Pose) -> F64 {
-  (truth, guess) = (trial.pose.placement(), found.placement())
-  seen = trial.scan.squares_where((_, reading) => reading is not :unseen).map(center_of)
+fn worst_error(posed: PosedScan, found: Pose) -> F64 {
+  (truth, guess) = (posed.pose.placement(), found.placement())
+  seen = posed.scan.squares_where((_, reading) => reading is not :unseen).map(center_of)
   seen.map(point => truth.move(point).minus(guess.move(point)).length()).max()
-    else panic("a trial sees something")
+    else panic("the scan saw something")
 }
 
 test "finds any turn to within half a square" {
   degrees = each(1.5, 12.0, 45.0, 88.5, 133.0, -161.0, -30.0)
   tiles = warehouse(pose.round_down(degrees), 70, 50)
-  trial = scan_of(tiles, degrees, seen_width: 70)
-  alignment = find(tiles, trial.scan)
-  expect worst_error(trial, alignment.pose) < 0.5
+  posed = scan_of(tiles, degrees, seen_width: 70)
+  alignment = find(tiles, posed.scan)
+  expect worst_error(posed, alignment.pose) < 0.5
   expect alignment.fit >= 95 and alignment.rival is none
 }
 
@@ -30,20 +30,20 @@ test "a turn that's too small to show in the scan is taken as none" {
 
 test "finds a quarter turn exactly" {
   tiles = warehouse(3, 60, 40)
-  trial = scan_of(tiles, each(0.0, 90.0, 180.0, -90.0), seen_width: 60)
-  expect find(tiles, trial.scan) == Alignment { pose: trial.pose, fit: 100, rival: none }
+  posed = scan_of(tiles, each(0.0, 90.0, 180.0, -90.0), seen_width: 60)
+  expect find(tiles, posed.scan) == Alignment { pose: posed.pose, fit: 100, rival: none }
 }
 
 test "places a noisy scan of part of the building" {
   seed = each(0..4)
   tiles = warehouse(seed, 90, 50)
-  var rng = random.new(seed), trial = scan_of(tiles, rng.float() * 360.0, seen_width: 35)
-  trial.scan = trial.scan.map((_, reading) => {
+  var rng = random.new(seed), posed = scan_of(tiles, rng.float() * 360.0, seen_width: 35)
+  posed.scan = posed.scan.map((_, reading) => {
     if reading is :free and rng.chance(0.03) { return Reading.blocked }
     if rng.chance(0.1) { :unseen } else { reading }
   })
 
-  expect worst_error(trial, find(tiles, trial.scan).pose) < 0.75
+  expect worst_error(posed, find(tiles, posed.scan).pose) < 0.75
 }
 
 test "a symmetric room gets the smaller turn, and the other as its rival" {
@@ -83,10 +83,10 @@ test "a symmetric building has a rival at any turn, and one of the two is right"
   seed = each(0..20)
   var rng = random.new(seed)
   tiles = made_symmetric(warehouse(seed, rng.between(30, 50), rng.between(26, 36)))
-  trial = scan_of(tiles, 360.0 * rng.float(), seen_width: tiles.width)
-  alignment = find(tiles, trial.scan)
+  posed = scan_of(tiles, 360.0 * rng.float(), seen_width: tiles.width)
+  alignment = find(tiles, posed.scan)
   rival = alignment.rival else panic("it fits two ways")
-  expect min(worst_error(trial, alignment.pose), worst_error(trial, rival)) < 1.5
+  expect min(worst_error(posed, alignment.pose), worst_error(posed, rival)) < 1.5
 }
 
 // With the seeds from 37 on, it was once put in the wrong place with no warning.
@@ -99,9 +99,9 @@ test "a scan of any small part is put in the right place, or has a rival" {
     if left <= square.x < left + 20 and top <= square.y < top + 20 { reading } else { :unseen }
   })
 
-  trial = turned_at_random(edit rng, part)
-  alignment = find(tiles, trial.scan)
-  expect worst_error(trial, alignment.pose) <= 3.0 or alignment.rival is not none
+  posed = turned_at_random(edit rng, part)
+  alignment = find(tiles, posed.scan)
+  expect worst_error(posed, alignment.pose) <= 3.0 or alignment.rival is not none
 }
 
 // The robot sees a square part of the building. Its grid has this many more columns, all unseen.
@@ -110,7 +110,7 @@ fn scan_of_part(
   tiles: Grid<Tile>,
   side: Size,
   unused_columns: Size,
-) -> Trial {
+) -> PosedScan {
   corner = Square {
     x: rng.between(0, min(tiles.width, 300) - side),
     y: rng.between(0, tiles.height() - side),
@@ -118,13 +118,13 @@ fn scan_of_part(
 
   view = view_of(tiles)
   part = grid.filled(side, side, Reading.unseen).map((square, _) => view.at(square.plus(corner)))
-  Trial { scan, pose } = if rng.chance(0.5) {
+  PosedScan { scan, pose } = if rng.chance(0.5) {
     turned_at_random(edit rng, part)
   } else {
     turned(part, 90.0 * F64(rng.below(4)))
   }
 
-  Trial {
+  PosedScan {
     scan: widened(scan, unused_columns),
     pose: Pose { ..pose, shift: pose.shift.plus(center_of(corner)) },
   }
@@ -138,9 +138,9 @@ fn widened(scan: Grid<Reading>, columns: Size) -> Grid<Reading> {
 fn is_placed_or_warned(seed: Int, plan_width: Size, unused_columns: Size) -> Bool {
   var rng = random.new(seed)
   tiles = warehouse(seed, plan_width, 50)
-  trial = scan_of_part(edit rng, tiles, rng.between(25, 40), unused_columns)
-  alignment = find(tiles, trial.scan)
-  worst_error(trial, alignment.pose) <= 3.0 or alignment.rival is not none
+  posed = scan_of_part(edit rng, tiles, rng.between(25, 40), unused_columns)
+  alignment = find(tiles, posed.scan)
+  worst_error(posed, alignment.pose) <= 3.0 or alignment.rival is not none
 }
 
 test "a scan with a wide unseen margin, or of a long building, isn't misplaced without a warning" {
@@ -172,7 +172,7 @@ test "a margin of unseen squares doesn't change where a scan is put" {
   seed = each(0..10)
   var rng = random.new(seed)
   tiles = warehouse(seed, 70, 50)
-  Trial { scan, .. } = scan_of_part(edit rng, tiles, rng.between(25, 40), unused_columns: 0)
+  PosedScan { scan, .. } = scan_of_part(edit rng, tiles, rng.between(25, 40), unused_columns: 0)
   expect find(tiles, widened(scan, rng.between(1, 5000))) == find(tiles, scan)
 }
 
@@ -199,7 +199,7 @@ fn plain_hall(edit rng: random.Rng) -> Grid<Tile> {
 
 // The robot sees the top of the building. Its last rack may be gone, and its
 // grid may be half a square off, with a square blocked if any of it is.
-fn scan_of_changed(edit rng: random.Rng, tiles: Grid<Tile>) -> Trial {
+fn scan_of_changed(edit rng: random.Rng, tiles: Grid<Tile>) -> PosedScan {
   first_gone = rng.between(7, 16)
   world = tiles.map((square, tile) => {
     tile is :wall or (tile is :shelving and square.y < first_gone)
@@ -212,23 +212,23 @@ fn scan_of_changed(edit rng: random.Rng, tiles: Grid<Tile>) -> Trial {
     if covered.any(each => world.get(each) == true) { Reading.blocked } else { :free }
   })
 
-  Trial { scan, pose } = if rng.chance(0.3) {
+  PosedScan { scan, pose } = if rng.chance(0.3) {
     turned_at_random(edit rng, view)
   } else {
     turned(view, 90.0 * F64(rng.below(4)))
   }
 
   offset = if is_half_off { -0.5 } else { 0.0 }
-  Trial { scan, pose: Pose { ..pose, shift: pose.shift.plus(Point { x: offset, y: offset }) } }
+  PosedScan { scan, pose: Pose { ..pose, shift: pose.shift.plus(Point { x: offset, y: offset }) } }
 }
 
 test "a scan of a changed site, or half a square off, isn't put where it fits worse unannounced" {
   seed = each(0..60)
   var rng = random.new(seed)
   tiles = plain_hall(edit rng)
-  trial = scan_of_changed(edit rng, tiles)
-  landmarks = Landmarks.of(tiles, trial.scan) else panic("both have walls")
-  expect is_told_of(trial.pose, find(tiles, trial.scan), landmarks)
+  posed = scan_of_changed(edit rng, tiles)
+  landmarks = Landmarks.of(tiles, posed.scan) else panic("both have walls")
+  expect is_told_of(posed.pose, find(tiles, posed.scan), landmarks)
 }
 
 test "no quarter turn and whole shift fits as well unannounced, when each is tried" (seed: Int) {

@@ -155,8 +155,8 @@ test "no trip goes through a shut door in a scan that's turned by any angle" (se
   var rng = random.new(seed)
   building = random_building(edit rng, narrowest_door: 1)
   shut = building.doors.filter(_ => rng.chance(0.6))
-  trial = turned_at_random(edit rng, building.view(shut))
-  overlay = Overlay(building.tiles, trial.scan, trial.pose)
+  posed = turned_at_random(edit rng, building.view(shut))
+  overlay = Overlay(building.tiles, posed.scan, posed.pose)
   survey = Survey([overlay], rng.between(0, 5), max_speck: each(0, 1000))
   for trip in trips.find(survey, building.stations, 1) {
     if not building.has_way(trip, shut) { expect trip.change() == :impossible }
@@ -167,10 +167,10 @@ test "no open route goes through a shut door, even if the alignment is a little 
   var rng = random.new(seed)
   building = random_building(edit rng, narrowest_door: 1)
   shut = building.doors.filter(_ => rng.chance(0.6))
-  trial = turned_at_random(edit rng, building.view(shut))
+  posed = turned_at_random(edit rng, building.view(shut))
   error = Point { x: rng.float() - 0.5, y: rng.float() - 0.5 }
-  pose = Pose { ..trial.pose, shift: trial.pose.shift.plus(error) }
-  survey = Survey([Overlay(building.tiles, trial.scan, pose)], rng.between(0, 5))
+  pose = Pose { ..posed.pose, shift: posed.pose.shift.plus(error) }
+  survey = Survey([Overlay(building.tiles, posed.scan, pose)], rng.between(0, 5))
   for trip in trips.find(survey, building.stations, 1) {
     if not building.has_way(trip, shut) { expect trip.open is none }
   }
@@ -203,8 +203,8 @@ fn has_lost_a_post(survey: Survey) -> Bool {
 fn expect_turned_doubles_harmless(seed: Int) {
   var rng = random.new(seed)
   building = random_building(edit rng, narrowest_door: 3, shortest_double: 8)
-  trial = turned_at_random(edit rng, building.view([]))
-  survey = Survey([Overlay(building.tiles, trial.scan, trial.pose)], 3)
+  posed = turned_at_random(edit rng, building.view([]))
+  survey = Survey([Overlay(building.tiles, posed.scan, posed.pose)], 3)
   for trip in trips.find(survey, building.stations, rng.between(1, 3)) {
     expect trip.change() is :same | :never_possible
       or (trip.change() is :shorter(_) and has_lost_a_post(survey))

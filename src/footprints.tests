@@ -9,7 +9,7 @@ import ./pose { Point, Pose, center_of }
 import ./scan as scans
 import ./survey { Survey }
 import ./trips
-import ./warehouses { Trial, turned_at_random }
+import ./warehouses { PosedScan, turned_at_random }
 
 // This shares no arithmetic with Placement.
 fn turn(point: Point, degrees: F64) -> Point {
@@ -18,10 +18,10 @@ fn turn(point: Point, degrees: F64) -> Point {
 }
 
 // A blocked square whose center is on a planned solid is that solid, and ends where the plan says.
-fn has_room_at(point: Point, tiles: Grid<Tile>, trial: Trial) -> Bool {
-  Pose { degrees, shift } = trial.pose
+fn has_room_at(point: Point, tiles: Grid<Tile>, posed: PosedScan) -> Bool {
+  Pose { degrees, shift } = posed.pose
   source = turn(point.minus(shift), -degrees).square()
-  match trial.scan.get(source) else :unseen {
+  match posed.scan.get(source) else :unseen {
     :free => true
     :unseen => false
     :blocked => tiles.get(point.square()) == :floor
@@ -48,23 +48,23 @@ test "at any turn, no part of an open route's footprint is blocked or unseen" (s
   var rng = random.new(seed)
   drawing = random_drawing(seed, 14, 10)
   (tiles, width) = (plan_of(drawing).tiles, rng.between(1, 2))
-  trial = turned_at_random(edit rng, scans.parse(column(drawing, 1)))
+  posed = turned_at_random(edit rng, scans.parse(column(drawing, 1)))
   floor = tiles.squares_where((_, tile) => tile is :floor)
   stations = ["A", "B", "C", "D", "E"].filter_map(name => rng.choice(floor)
     .map(square => Station { name, square }))
-  survey = Survey([Overlay(tiles, trial.scan, trial.pose)], rng.below(4))
+  survey = Survey([Overlay(tiles, posed.scan, posed.pose)], rng.below(4))
   for trip in trips.find(survey, stations, width) {
     open = trip.open else continue
     for index, to in open.positions {
       points = swept_points(open.positions[max(index - 1, 0)], to, width)
-      expect points.all(point => has_room_at(point, tiles, trial))
+      expect points.all(point => has_room_at(point, tiles, posed))
     }
   }
 }
 
-fn is_blocked_at(point: Point, tiles: Grid<Tile>, trial: Trial) -> Bool {
-  source = turn(point.minus(trial.pose.shift), -trial.pose.degrees).square()
-  trial.scan.get(source) == :blocked and not has_room_at(point, tiles, trial)
+fn is_blocked_at(point: Point, tiles: Grid<Tile>, posed: PosedScan) -> Bool {
+  source = turn(point.minus(posed.pose.shift), -posed.pose.degrees).square()
+  posed.scan.get(source) == :blocked and not has_room_at(point, tiles, posed)
 }
 
 test "some scan saw each square of an open route wholly free, and no later one saw it blocked" (
@@ -84,12 +84,12 @@ test "some scan saw each square of an open route wholly free, and no later one s
 
   for square in squares {
     points = swept_points(square, square, 1)
-    last_free = passes.trials.find_last_where(trial => {
-      points.all(point => has_room_at(point, passes.tiles, trial))
+    last_free = passes.posed_scans.find_last_where(posed => {
+      points.all(point => has_room_at(point, passes.tiles, posed))
     })
 
-    expect last_free is some(index) and passes.trials[index + 1..].all(trial => {
-      not points.any(point => is_blocked_at(point, passes.tiles, trial))
+    expect last_free is some(index) and passes.posed_scans[index + 1..].all(posed => {
+      not points.any(point => is_blocked_at(point, passes.tiles, posed))
     })
   }
 }

@@ -133,8 +133,8 @@ test "a door that's shut anywhere in a frame is an object, whatever earlier scan
 test "a shut door in a frame stops its trip in a scan that's turned by any angle" (seed: Int) {
   var rng = random.new(seed)
   site = random_site(edit rng, narrowest: 3)
-  trial = turned_at_random(edit rng, site.view(site.random_door(edit rng)))
-  overlay = Overlay(site.tiles(), trial.scan, trial.pose)
+  posed = turned_at_random(edit rng, site.view(site.random_door(edit rng)))
+  overlay = Overlay(site.tiles(), posed.scan, posed.pose)
   expect site.trip(Survey([overlay], rng.between(0, 5), max_speck: 1000)).change() == :impossible
 }
 

@@ -56,8 +56,8 @@ fn Hall.survey(self, edit rng: random.Rng, blocked: [Square], free: [Square] = [
   for square in free { view.set(square, :free) }
   for square in blocked { view.set(square, :blocked) }
   if rng.chance(0.5) { return Survey([Overlay(@tiles, view, in_place)], @max_drift) }
-  trial = turned_at_random(edit rng, view)
-  Survey([Overlay(@tiles, trial.scan, trial.pose)], @max_drift)
+  posed = turned_at_random(edit rng, view)
+  Survey([Overlay(@tiles, posed.scan, posed.pose)], @max_drift)
 }
 
 // A turned grid may miss some of the squares, and those then don't differ from the plan.

@@ -13,19 +13,24 @@ import ./scan as scans { Reading }
 import ./search { length_of }
 import ./survey { Survey }
 import ./trips
-import ./warehouses { Trial, turned_at_random }
+import ./warehouses { PosedScan, turned_at_random }
 import ./witnesses { Seen }
 
-pub data Passes { tiles: Grid<Tile>, stations: List<Station>, trials: List<Trial>, max_drift: Size }
+pub data Passes {
+  tiles: Grid<Tile>,
+  stations: List<Station>,
+  posed_scans: List<PosedScan>,
+  max_drift: Size,
+}
 
-// Each pass sees a part of the site, with some of its lasting changes and a few specks of its own.
+// Each pass sees a part of the site, with some of its lasting changes and a few stray readings.
 // Some draw the top wall twice, and half are turned by any angle.
 pub fn random_passes(seed: Int) -> Passes {
   var rng = random.new(seed)
   wall = "#".repeat(14)
   drawing = "{wall} {wall}\n" + random_drawing(seed, 14, 9)
   (tiles, lasting) = (plan_of(drawing).tiles, scans.parse(column(drawing, 1)))
-  trials = List.filled_by(rng.between(1, 5), _ => {
+  posed_scans = List.filled_by(rng.between(1, 5), _ => {
     (left, right, is_changed) = (rng.between(-7, 7), rng.between(7, 21), rng.chance(0.6))
     doubled_row: Int? = if rng.chance(0.3) { rng.between(1, 3) } else { none }
     view = tiles.map((square, tile) => {
@@ -38,7 +43,7 @@ pub fn random_passes(seed: Int) -> Passes {
     if rng.chance(0.5) {
       turned_at_random(edit rng, view)
     } else {
-      Trial { scan: view, pose: in_place }
+      PosedScan { scan: view, pose: in_place }
     }
   })
 
@@ -47,11 +52,11 @@ pub fn random_passes(seed: Int) -> Passes {
     rng.choice(floor).map(square => Station { name, square })
   })
 
-  Passes { tiles, stations, trials, max_drift: rng.below(4) }
+  Passes { tiles, stations, posed_scans, max_drift: rng.below(4) }
 }
 
 pub fn Passes.overlays(self) -> List<Overlay> {
-  @trials.map(trial => Overlay(@tiles, trial.scan, trial.pose))
+  @posed_scans.map(posed => Overlay(@tiles, posed.scan, posed.pose))
 }
 
 // The kind that each scan gives each square, and for each square the last scan that saw it.
@@ -260,7 +265,7 @@ fn rack_passes(seed: Int) -> Passes {
   var rng = random.new(seed)
   (aisle, rack) = ("..........\n".repeat(4), "==========\n")
   Plan { tiles, stations } = plans.parse("A.........\n{aisle}{rack}{aisle}{rack}{aisle}.........B")
-  trials = List.filled_by(rng.between(1, 4), _ => {
+  posed_scans = List.filled_by(rng.between(1, 4), _ => {
     (top, bottom) = (rng.between(-12, 7), rng.between(8, 28))
     clutter = 0.3 * rng.float()
     scan = tiles.map((square, tile) => {
@@ -268,10 +273,10 @@ fn rack_passes(seed: Int) -> Passes {
       if rng.chance(if tile.is_solid { 0.7 } else { clutter }) { :blocked } else { :free }
     })
 
-    Trial { scan, pose: in_place }
+    PosedScan { scan, pose: in_place }
   })
 
-  Passes { tiles, stations, trials, max_drift: rng.between(1, 3) }
+  Passes { tiles, stations, posed_scans, max_drift: rng.between(1, 3) }
 }
 
 fn any_passes(seed: Int) -> Passes {

@@ -41,8 +41,8 @@ test "a square that was closed opens only when a scan sees all of it free" {
 test "one scan is its own last sighting" (seed: Int) {
   var rng = random.new(seed)
   drawing = random_drawing(seed, 12, 9)
-  trial = turned_at_random(edit rng, scans.parse(column(drawing, 1)))
-  overlay = Overlay(plan_of(drawing).tiles, trial.scan, trial.pose)
+  posed = turned_at_random(edit rng, scans.parse(column(drawing, 1)))
+  overlay = Overlay(plan_of(drawing).tiles, posed.scan, posed.pose)
   expect latest([overlay]).cells.rows == overlay.cells.rows
   expect latest([overlay]).blocked_beyond == overlay.blocked_beyond
 }

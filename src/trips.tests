@@ -61,21 +61,22 @@ test "fewer than two stations make no trips" {
   expect find(Survey([overlay_of(drawing)], 3), plan_of(drawing).stations, 1).is_empty()
 }
 
-data Trial { survey: Survey, width: Width, trips: List<Trip> }
+// The trips are for a robot of this width.
+data SurveyedSite { survey: Survey, width: Width, trips: List<Trip> }
 
 // Two of the stations may be on the same square.
-fn random_trial(seed: Int) -> Trial {
+fn random_site(seed: Int) -> SurveyedSite {
   var rng = random.new(seed)
   survey = Survey([overlay_of(random_drawing(seed, 11, 8))], rng.below(4))
   floor = survey.overlay.cells.squares_where((_, cell) => cell.tile is :floor)
   stations =
     ["A", "B", "C"].filter_map(name => rng.choice(floor).map(square => Station { name, square }))
   width = rng.between(1, 3)
-  Trial { survey, width, trips: find(survey, stations, width) }
+  SurveyedSite { survey, width, trips: find(survey, stations, width) }
 }
 
 test "every length matches a plain model" (seed: Int) {
-  Trial { survey, width, trips } = random_trial(seed)
+  SurveyedSite { survey, width, trips } = random_site(seed)
   cells = survey.overlay.cells
   for trip in trips {
     (from, to) = (trip.from.square, trip.to.square)
@@ -92,7 +93,7 @@ test "every length matches a plain model" (seed: Int) {
 }
 
 test "a robot that saw nothing changes no trip, and confirms none" (seed: Int) {
-  Trial { survey, width, trips } = random_trial(seed)
+  SurveyedSite { survey, width, trips } = random_site(seed)
   var blind = copy survey.overlay
   blind.cells = blind.cells.map((_, cell) => Cell { ..cell, reading: :unseen })
   for trip in trips {
@@ -101,8 +102,8 @@ test "a robot that saw nothing changes no trip, and confirms none" (seed: Int) {
   }
 }
 
-// Runs a trial's trips again, with other readings.
-fn Trial.rerun(self, max_drift: Size, reading_at: fn(Cell) -> Reading) -> List<Trip> {
+// Runs a site's trips again, with other readings.
+fn SurveyedSite.rerun(self, max_drift: Size, reading_at: fn(Cell) -> Reading) -> List<Trip> {
   var overlay = copy @survey.overlay
   overlay.cells = overlay.cells.map((_, cell) => Cell { ..cell, reading: reading_at(cell) })
   survey = Survey([overlay], max_drift)
@@ -118,7 +119,7 @@ fn outcomes(trips: [Trip]) -> List<(Change, List<Cut>)> {
 }
 
 test "a robot that saw part of the building, and no difference, changes no trip" (seed: Int) {
-  trips = random_trial(seed).rerun(3, cell => {
+  trips = random_site(seed).rerun(3, cell => {
     if cell.reading == as_planned(cell) { cell.reading } else { :unseen }
   })
 
@@ -127,21 +128,21 @@ test "a robot that saw part of the building, and no difference, changes no trip"
 
 test "among real changes, not seeing free floor changes no trip and no blame" (seed: Int) {
   var rng = random.new(seed)
-  (trial, max_drift, share) = (random_trial(seed), rng.below(4), rng.float())
-  hidden = trial.rerun(max_drift, cell => {
+  (site, max_drift, share) = (random_site(seed), rng.below(4), rng.float())
+  hidden = site.rerun(max_drift, cell => {
     is_clear = cell.tile is :floor and cell.reading is :free
     if is_clear and rng.chance(share) { :unseen } else { cell.reading }
   })
 
-  expect outcomes(hidden) == outcomes(trial.rerun(max_drift, cell => cell.reading))
+  expect outcomes(hidden) == outcomes(site.rerun(max_drift, cell => cell.reading))
 }
 
 // With drift, seeing a solid can show where a missing one went, and so turn that into a ghost.
 test "with no drift, every trip is just as if the unseen squares were seen as planned" (seed: Int) {
-  trial = random_trial(seed)
+  site = random_site(seed)
   filled =
-    trial.rerun(0, cell => if cell.reading is :unseen { as_planned(cell) } else { cell.reading })
-  expect outcomes(filled) == outcomes(trial.rerun(0, cell => cell.reading))
+    site.rerun(0, cell => if cell.reading is :unseen { as_planned(cell) } else { cell.reading })
+  expect outcomes(filled) == outcomes(site.rerun(0, cell => cell.reading))
 }
 
 fn cuts_in(drawing: Str) -> List<(Size, Length)> {
@@ -184,7 +185,7 @@ test "a box that's on one of several equal routes isn't blamed" {
   expect cuts_in(drawing).map(((patch, _)) => patch) == [1]
 }
 
-test "a speck on the way to a shut door is charged only for going round it" {
+test "a box on the way to a shut door is charged only for going round it" {
   drawing = """
     .......#... .......#...
     A.........B ..#....#...
@@ -206,7 +207,7 @@ test "a box isn't blamed if removed shelving leaves a way round it" {
 }
 
 test "clearing what's blamed mends a trip, and whatever helps alone is blamed" (seed: Int) {
-  Trial { survey, width, trips } = each(random_trial(seed), cluttered_trial(seed))
+  SurveyedSite { survey, width, trips } = each(random_site(seed), cluttered_site(seed))
   for trip in trips {
     expect trip.cuts.is_empty() == not trip.is_cut()
     if not trip.is_cut() { continue }
@@ -227,9 +228,9 @@ test "clearing what's blamed mends a trip, and whatever helps alone is blamed" (
 }
 
 // The trip's length with some objects cleared. Being shorter than planned counts for nothing.
-fn length_without(trial: Trial, trip: Trip, cleared: [Size]) -> Length? {
-  length = try model.shortest(trial.width, trip.from.square, trip.to.square, square => {
-    is_clear_now(trial.survey, square, cleared)
+fn length_without(site: SurveyedSite, trip: Trip, cleared: [Size]) -> Length? {
+  length = try model.shortest(site.width, trip.from.square, trip.to.square, square => {
+    is_clear_now(site.survey, square, cleared)
   })
 
   max(length, try trip.planned)
@@ -242,8 +243,8 @@ fn any_choice(chosen: [Size], rest: [Size], test: fn([Size]) -> Bool) -> Bool {
 }
 
 // Two walls with doors part the stations. Some doors are shut, some shelving has gone, and there
-// are specks all over.
-fn cluttered_trial(seed: Int) -> Trial {
+// are small boxes all over.
+fn cluttered_site(seed: Int) -> SurveyedSite {
   var rng = random.new(seed), drawing = ""
   for _ in 0..7 {
     pairs = List.filled_by(14, x => {
@@ -261,18 +262,18 @@ fn cluttered_trial(seed: Int) -> Trial {
     square: Square { x, y: rng.below(7) },
   })
 
-  Trial { survey, width: 1, trips: find(survey, stations, 1) }
+  SurveyedSite { survey, width: 1, trips: find(survey, stations, 1) }
 }
 
 test "whatever is blamed could help, and by as much as it's charged" (seed: Int) {
-  for trial in [random_trial(seed), cluttered_trial(seed)] {
-    for trip in trial.trips {
+  for site in [random_site(seed), cluttered_site(seed)] {
+    for trip in site.trips {
       blamed = trip.cuts.map(cut => cut.patch)
       for cut in trip.cuts {
         expect (cut.delay > 0) == (trip.now is not none)
         expect any_choice([], blamed.filter(patch => patch != cut.patch), others => {
-          after = length_without(trial, trip, others + [cut.patch]) else return false
-          before = length_without(trial, trip, others) else return true
+          after = length_without(site, trip, others + [cut.patch]) else return false
+          before = length_without(site, trip, others) else return true
           trip.now is not none and before - after >= cut.delay
         })
       }

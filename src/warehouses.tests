@@ -29,10 +29,15 @@ pub fn warehouse(seed: Int, width: Size, height: Size) -> Grid<Tile> {
   plans.parse(text).tiles
 }
 
-pub data Trial { scan: Grid<Reading>, pose: Pose }
+// A scan, and the pose that truly lays it on the plan.
+pub data PosedScan { scan: Grid<Reading>, pose: Pose }
 
 // Redraws a view of the plan on a turned grid. `nudge` moves that grid by a part of a square.
-pub fn turned(view: Grid<Reading>, degrees: F64, nudge: Point = Point { x: 0.0, y: 0.0 }) -> Trial {
+pub fn turned(
+  view: Grid<Reading>,
+  degrees: F64,
+  nudge: Point = Point { x: 0.0, y: 0.0 },
+) -> PosedScan {
   side = view.width + view.height()
   middle = Point { x: F64(view.width) / 2.0, y: F64(view.height()) / 2.0 }
   scan_middle = center_of(Square { x: side / 2, y: side / 2 })
@@ -44,10 +49,10 @@ pub fn turned(view: Grid<Reading>, degrees: F64, nudge: Point = Point { x: 0.0, 
   placement = pose.placement()
   scan = grid.filled(side, side, Reading.unseen)
     .map((square, _) => view.get(placement.onto_plan(square)) else Reading.unseen)
-  Trial { scan, pose }
+  PosedScan { scan, pose }
 }
 
-pub fn turned_at_random(edit rng: random.Rng, view: Grid<Reading>) -> Trial {
+pub fn turned_at_random(edit rng: random.Rng, view: Grid<Reading>) -> PosedScan {
   turned(view, 360.0 * rng.float(), Point { x: rng.float(), y: rng.float() })
 }
 
@@ -59,7 +64,7 @@ pub fn view_of(tiles: Grid<Tile>) -> Grid<Reading> {
 }
 
 // It sees only the columns left of `seen_width`.
-pub fn scan_of(tiles: Grid<Tile>, degrees: F64, seen_width: Size) -> Trial {
+pub fn scan_of(tiles: Grid<Tile>, degrees: F64, seen_width: Size) -> PosedScan {
   view =
     view_of(tiles).map((square, reading) => if square.x < seen_width { reading } else { :unseen })
   turned(view, degrees)
