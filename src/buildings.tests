@@ -156,7 +156,7 @@ test "no trip goes through a shut door in a scan that's turned by any angle" (se
   building = random_building(edit rng, narrowest_door: 1)
   shut = building.doors.filter(_ => rng.chance(0.6))
   posed = turned_at_random(edit rng, building.view(shut))
-  overlay = Overlay(building.tiles, posed.scan, posed.pose)
+  overlay = posed.laid_on(building.tiles)
   survey = Survey([overlay], rng.between(0, 5), max_speck: each(0, 1000))
   for trip in trips.find(survey, building.stations, 1) {
     if not building.has_way(trip, shut) { expect trip.change() == :impossible }
@@ -204,7 +204,7 @@ fn expect_turned_doubles_harmless(seed: Int) {
   var rng = random.new(seed)
   building = random_building(edit rng, narrowest_door: 3, shortest_double: 8)
   posed = turned_at_random(edit rng, building.view([]))
-  survey = Survey([Overlay(building.tiles, posed.scan, posed.pose)], 3)
+  survey = Survey([posed.laid_on(building.tiles)], 3)
   for trip in trips.find(survey, building.stations, rng.between(1, 3)) {
     expect trip.change() is :same | :never_possible
       or (trip.change() is :shorter(_) and has_lost_a_post(survey))

@@ -21,15 +21,13 @@ pub fn columns(drawing: Str) -> List<Text> {
 
 pub fn plan_of(drawing: Str) -> Plan { plans.parse(column(drawing, 0)) }
 
-pub fn overlay_of(drawing: Str) -> Overlay {
-  Overlay(plan_of(drawing).tiles, scans.parse(column(drawing, 1)), in_place)
+// Lays one of a drawing's scans in place. They count from 1.
+pub fn overlay_of(drawing: Str, scan: Size = 1) -> Overlay {
+  Overlay(plan_of(drawing).tiles, scans.parse(column(drawing, scan)), in_place)
 }
 
-// Here each line has a row of the plan, and then that row of each scan, oldest first.
 pub fn overlays_of(drawing: Str) -> List<Overlay> {
-  List.filled_by(drawing.lines()[0].words().count() - 1, index => {
-    Overlay(plan_of(drawing).tiles, scans.parse(column(drawing, index + 1)), in_place)
-  })
+  List.filled_by(columns(drawing).size - 1, index => overlay_of(drawing, scan: index + 1))
 }
 
 pub fn kind_at(survey: Survey, square: Square) -> Kind? {

@@ -2,7 +2,6 @@
 import random
 import ./drawings { column, plan_of, random_drawing }
 import ./grid { Grid, Square }
-import ./overlay { Overlay }
 import ./passes { random_passes }
 import ./plan { Station, Tile, is_solid }
 import ./pose { Point, Pose, center_of }
@@ -52,7 +51,7 @@ test "at any turn, no part of an open route's footprint is blocked or unseen" (s
   floor = tiles.squares_where((_, tile) => tile is :floor)
   stations = ["A", "B", "C", "D", "E"].filter_map(name => rng.choice(floor)
     .map(square => Station { name, square }))
-  survey = Survey([Overlay(tiles, posed.scan, posed.pose)], rng.below(4))
+  survey = Survey([posed.laid_on(tiles)], rng.below(4))
   for trip in trips.find(survey, stations, width) {
     open = trip.open else continue
     for index, to in open.positions {

@@ -134,7 +134,7 @@ test "a shut door in a frame stops its trip in a scan that's turned by any angle
   var rng = random.new(seed)
   site = random_site(edit rng, narrowest: 3)
   posed = turned_at_random(edit rng, site.view(site.random_door(edit rng)))
-  overlay = Overlay(site.tiles(), posed.scan, posed.pose)
+  overlay = posed.laid_on(site.tiles())
   expect site.trip(Survey([overlay], rng.between(0, 5), max_speck: 1000)).change() == :impossible
 }
 

@@ -1,13 +1,14 @@
 // Generates what drift and real changes do to a warehouse, and checks the verdict on each.
 import random
 import ./clusters { Bounds }
-import ./drawings { in_place, kind_at, overlay_of, random_drawing }
+import ./drawings { kind_at, overlay_of, random_drawing }
 import ./grid { Grid, Square }
 import ./kinds { Kind }
 import ./overlay { Cell, Overlay }
 import ./plan { Tile }
+import ./scan { Reading }
 import ./survey { Survey }
-import ./warehouses { turned_at_random, view_of }
+import ./warehouses { PosedScan, turned_at_random, unturned, view_of }
 
 // A hall with a rack in its middle. Something happens to the rack, or beside it.
 data Hall { tiles: Grid<Tile>, length: Int, depth: Int, max_drift: Size }
@@ -50,15 +51,19 @@ fn Hall.random_row(self, edit rng: random.Rng, distance: Int) -> Int {
   ][rng.below(4)]
 }
 
-// Half the scans are in place, and the rest are turned by any angle.
-fn Hall.survey(self, edit rng: random.Rng, blocked: [Square], free: [Square] = []) -> Survey {
+fn Hall.view(self, blocked: [Square], free: [Square] = []) -> Grid<Reading> {
   var view = view_of(@tiles)
   for square in free { view.set(square, :free) }
   for square in blocked { view.set(square, :blocked) }
-  if rng.chance(0.5) { return Survey([Overlay(@tiles, view, in_place)], @max_drift) }
-  posed = turned_at_random(edit rng, view)
-  Survey([Overlay(@tiles, posed.scan, posed.pose)], @max_drift)
+  view
 }
+
+// Half the scans are in place, and the rest are turned by any angle.
+fn maybe_turned(edit rng: random.Rng, view: Grid<Reading>) -> PosedScan {
+  if rng.chance(0.5) { unturned(view) } else { turned_at_random(edit rng, view) }
+}
+
+fn Hall.survey(self, posed: PosedScan) -> Survey { Survey([posed.laid_on(@tiles)], @max_drift) }
 
 // A turned grid may miss some of the squares, and those then don't differ from the plan.
 fn are_judged(survey: Survey, squares: [Square], kind: Kind) -> Bool {
@@ -74,7 +79,7 @@ test "a wall or a rack that's doubled within the drift is a ghost, and nothing m
   var rng = random.new(seed)
   hall = random_hall(edit rng)
   line = rectangle(0, hall.random_row(edit rng, rng.between(1, hall.max_drift)), hall.length, 1)
-  survey = hall.survey(edit rng, blocked: line)
+  survey = hall.survey(maybe_turned(edit rng, hall.view(blocked: line)))
   expect are_judged(survey, line, :ghost) and has_only_drift(survey)
 }
 
@@ -87,7 +92,8 @@ test "a line that's beyond the drift, or is short, is an object" (seed: Int) {
     rectangle(1, hall.random_row(edit rng, rng.between(3, 4)), 3, 1)
   }
 
-  expect are_judged(hall.survey(edit rng, blocked: line), line, :object)
+  survey = hall.survey(maybe_turned(edit rng, hall.view(blocked: line)))
+  expect are_judged(survey, line, :object)
 }
 
 test "a pallet is an object, however near it is to a wall or a rack" (seed: Int) {
@@ -96,7 +102,8 @@ test "a pallet is an object, however near it is to a wall or a rack" (seed: Int)
   (width, height, gap) = (rng.between(4, 12), rng.between(4, 6), rng.below(5))
   top = if rng.chance(0.5) { -gap - height } else { 1 - clearance + gap }
   pallet = rectangle(rng.between(-3, hall.length), top, width, height)
-  expect are_judged(hall.survey(edit rng, blocked: pallet), pallet, :object)
+  survey = hall.survey(maybe_turned(edit rng, hall.view(blocked: pallet)))
+  expect are_judged(survey, pallet, :object)
 }
 
 test "a rack that has gone is removed shelving, even with a wall's ghost in the hall" (seed: Int) {
@@ -104,7 +111,8 @@ test "a rack that has gone is removed shelving, even with a wall's ghost in the 
   hall = random_hall(edit rng)
   rack = rectangle(0, 0, hall.length, hall.depth)
   ghost = rectangle(0, rng.between(1, hall.max_drift) - clearance, hall.length, 1)
-  expect are_judged(hall.survey(edit rng, blocked: ghost, free: rack), rack, :removed_shelving)
+  survey = hall.survey(maybe_turned(edit rng, hall.view(blocked: ghost, free: rack)))
+  expect are_judged(survey, rack, :removed_shelving)
 }
 
 test "a rack that's drawn a little out of place is neither added nor removed" (seed: Int) {
@@ -112,7 +120,8 @@ test "a rack that's drawn a little out of place is neither added nor removed" (s
   hall = random_hall(edit rng)
   shift = rng.between(1, min(hall.max_drift, 2)) * if rng.chance(0.5) { 1 } else { -1 }
   moved = rectangle(0, shift, hall.length, hall.depth)
-  survey = hall.survey(edit rng, blocked: moved, free: rectangle(0, 0, hall.length, hall.depth))
+  view = hall.view(blocked: moved, free: rectangle(0, 0, hall.length, hall.depth))
+  survey = hall.survey(maybe_turned(edit rng, view))
   expect has_only_drift(survey)
 }
 
@@ -170,9 +179,9 @@ test "seeing a wall or not changes no verdict on the floor" (seed: Int, drift: u
 // Its sides may be ragged.
 test "a pallet and a doubled wall that don't touch are each judged as they are alone" (seed: Int) {
   var rng = random.new(seed)
-  hall = random_hall(edit rng)
-  max_drift = rng.between(1, 6)
-  (distance, length) = (rng.between(1, max_drift), max(6, 2 * max_drift) + rng.below(16))
+  var hall = random_hall(edit rng)
+  hall.max_drift = rng.between(1, 6)
+  (distance, length) = (rng.between(1, hall.max_drift), max(6, 2 * hall.max_drift) + rng.below(16))
   double = rectangle(rng.between(1, 2) - clearance, distance - clearance, length, 1)
   (width, height, is_ragged) = (rng.between(3, 6), rng.between(3, 5), rng.chance(0.5))
   left = rng.between(1, 5) - clearance
@@ -185,16 +194,10 @@ test "a pallet and a doubled wall that don't touch are each judged as they are a
   )
 
   pallet = block + bumps
-  alone = hall.survey_in_place(pallet, max_drift)
-  both = hall.survey_in_place(pallet + double, max_drift)
+  alone = hall.survey(unturned(hall.view(blocked: pallet)))
+  both = hall.survey(unturned(hall.view(blocked: pallet + double)))
   expect are_judged(both, block, :object) and are_judged(both, double, :ghost)
   expect pallet.all(square => kind_at(both, square) == kind_at(alone, square))
-}
-
-fn Hall.survey_in_place(self, blocked: [Square], max_drift: Size) -> Survey {
-  var view = view_of(@tiles)
-  for square in blocked { view.set(square, :blocked) }
-  Survey([Overlay(@tiles, view, in_place)], max_drift)
 }
 
 test "a solid block with nothing touching it is an object, whatever else is on the map" (

@@ -2,7 +2,7 @@
 import random
 import ./clusters
 import ./doors { shut_door_squares }
-import ./drawings { column, in_place, kind_at, plan_of, random_drawing }
+import ./drawings { column, kind_at, plan_of, random_drawing }
 import ./grid { Grid, Square }
 import ./kinds { Kind }
 import ./model { is_clear_now, shortest }
@@ -13,7 +13,7 @@ import ./scan as scans { Reading }
 import ./search { length_of }
 import ./survey { Survey }
 import ./trips
-import ./warehouses { PosedScan, turned_at_random }
+import ./warehouses { PosedScan, turned_at_random, unturned }
 import ./witnesses { Seen }
 
 pub data Passes {
@@ -40,11 +40,7 @@ pub fn random_passes(seed: Int) -> Passes {
       if is_changed { lasting.at(square) } else if tile.is_solid { :blocked } else { :free }
     })
 
-    if rng.chance(0.5) {
-      turned_at_random(edit rng, view)
-    } else {
-      PosedScan { scan: view, pose: in_place }
-    }
+    if rng.chance(0.5) { turned_at_random(edit rng, view) } else { unturned(view) }
   })
 
   floor = tiles.squares_where((_, tile) => tile is :floor)
@@ -55,9 +51,7 @@ pub fn random_passes(seed: Int) -> Passes {
   Passes { tiles, stations, posed_scans, max_drift: rng.below(4) }
 }
 
-pub fn Passes.overlays(self) -> List<Overlay> {
-  @posed_scans.map(posed => Overlay(@tiles, posed.scan, posed.pose))
-}
+pub fn Passes.overlays(self) -> List<Overlay> { @posed_scans.map(posed => posed.laid_on(@tiles)) }
 
 // The kind that each scan gives each square, and for each square the last scan that saw it.
 data Model {
@@ -207,7 +201,7 @@ test "a scan that saw nothing changes no patch and no trip, wherever it comes" (
   (passes, width) = (random_passes(seed), rng.between(1, 2))
   blind = turned_at_random(edit rng, passes.tiles.map((_, _) => Reading.unseen))
   var overlays = passes.overlays()
-  overlays.insert(rng.between(0, overlays.size), Overlay(passes.tiles, blind.scan, blind.pose))
+  overlays.insert(rng.between(0, overlays.size), blind.laid_on(passes.tiles))
   max_speck = each(0, rng.between(1, 5))
   expect passes.report(overlays, width, max_speck)
     == passes.report(passes.overlays(), width, max_speck)
@@ -273,7 +267,7 @@ fn rack_passes(seed: Int) -> Passes {
       if rng.chance(if tile.is_solid { 0.7 } else { clutter }) { :blocked } else { :free }
     })
 
-    PosedScan { scan, pose: in_place }
+    unturned(scan)
   })
 
   Passes { tiles, stations, posed_scans, max_drift: rng.between(1, 3) }
@@ -316,7 +310,7 @@ fn Passes.with_free_pass(self, edit rng: random.Rng) -> List<Overlay> {
   })
 
   later = turned_at_random(edit rng, view)
-  @overlays() + [Overlay(@tiles, later.scan, later.pose)]
+  @overlays() + [later.laid_on(@tiles)]
 }
 
 test "a later scan of some free squares closes no route, whatever its border crosses" (seed: Int) {

@@ -42,7 +42,7 @@ test "one scan is its own last sighting" (seed: Int) {
   var rng = random.new(seed)
   drawing = random_drawing(seed, 12, 9)
   posed = turned_at_random(edit rng, scans.parse(column(drawing, 1)))
-  overlay = Overlay(plan_of(drawing).tiles, posed.scan, posed.pose)
+  overlay = posed.laid_on(plan_of(drawing).tiles)
   expect latest([overlay]).cells.rows == overlay.cells.rows
   expect latest([overlay]).blocked_beyond == overlay.blocked_beyond
 }

@@ -1,6 +1,8 @@
 // Generates warehouses, and the scans that a robot would draw of them.
 import random
+import ./drawings { in_place }
 import ./grid { Grid, Square }
+import ./overlay { Overlay }
 import ./plan as plans { Tile, is_face }
 import ./pose { Point, Pose, Rotation, center_of }
 import ./scan { Reading }
@@ -31,6 +33,10 @@ pub fn warehouse(seed: Int, width: Size, height: Size) -> Grid<Tile> {
 
 // A scan, and the pose that truly lays it on the plan.
 pub data PosedScan { scan: Grid<Reading>, pose: Pose }
+
+pub fn PosedScan.laid_on(self, tiles: Grid<Tile>) -> Overlay { Overlay(tiles, @scan, @pose) }
+
+pub fn unturned(view: Grid<Reading>) -> PosedScan { PosedScan { scan: view, pose: in_place } }
 
 // Redraws a view of the plan on a turned grid. `nudge` moves that grid by a part of a square.
 pub fn turned(
