@@ -3,7 +3,7 @@ import ./clusters
 import ./doors { shut_door_squares }
 import ./drift { Verdict }
 import ./grid { Grid, Square, copies_of }
-import ./kinds { Kind, kinds_of, last_kinds }
+import ./kinds { Kind, is_added, is_gone, kinds_of, last_kinds }
 import ./overlay { Overlay }
 import ./witnesses { Seen, Witness }
 
@@ -12,6 +12,14 @@ pub data Patch { kind: Kind, squares: List<Square>, seen: Seen? = none }
 
 pub spec fn times_listed(square: Square, patches: [Patch]) -> Int {
   patches.sum(patch => copies_of(square, patch.squares))
+}
+
+spec fn are_doors_objects(patches: [Patch], door_squares: Set<Square>, overlay: Overlay) -> Bool {
+  every square in door_squares {
+    every patch in patches {
+      if patch.squares.has(square) and is_added(overlay.cells, square) { patch.kind is :object }
+    }
+  }
 }
 
 pub spec fn is_denied_if_passing(patch: Patch) -> Bool {
@@ -39,26 +47,45 @@ pub fn find(
   max_drift: Size,
   max_speck: Size,
 ) -> List<Patch> {
+  claim every square: Square {
+    differs = is_added(overlay.cells, square) or is_gone(overlay.cells, square)
+    times_listed(square, result) == if differs { 1 } else { 0 }
+  }
+
+  claim are_doors_objects(result, shut_door_squares(overlay), overlay)
+  claim every patch in result { is_denied_if_passing(patch) }
+  claim every patch in result {
+    is_speck_if_due(patch, shut_door_squares(overlay), max_speck)
+  }
+
   door_squares = shut_door_squares(overlay)
   kinds = last_kinds(overlay, scans, verdicts, door_squares)
   alone = List.filled_by(scans.size, index => Witness(kinds_of(scans[index], verdicts[index])))
-  var patches = all_patches(kinds)
-  for index, edit patch in patches {
-    invariant every each in patches { is_denied_if_passing(each) }
-    invariant every done in 0..index { is_speck_if_due(patches[done], door_squares, max_speck) }
-    invariant every later in index..patches.size {
-      patches[later].kind is not :passing_object | :speck
-    }
-
-    if patch.kind is :ghost | :rough_edge { continue }
-    seen = witnesses.count(patch.kind, patch.squares, scans, alone, max_drift)
-    patch.seen = seen
-    if patch.kind is :object and not patch.squares.any(square => door_squares.has(square)) {
-      patch.kind = kind_of_object(patch.squares.size, seen, max_speck)
-    }
+  grouped = all_patches(kinds)
+  prove every patch in grouped { kinds.get(patch.squares[0]) == some(some(patch.kind)) }
+  prove every patch in grouped { patch.kind is not :passing_object | :speck }
+  prove every patch in grouped {
+    every square in patch.squares { kinds.get(square) == some(some(patch.kind)) }
   }
 
-  patches
+  prove are_doors_objects(grouped, door_squares, overlay)
+  grouped.map(patch => {
+    if patch.kind is :ghost | :rough_edge { return patch }
+    seen = witnesses.count(patch.kind, patch.squares, scans, alone, max_drift)
+    as_seen(patch, seen, door_squares, max_speck)
+  })
+}
+
+// Gives a patch its count of scans, which may show that an object is passing or is a speck.
+fn as_seen(patch: Patch, seen: Seen, door_squares: Set<Square>, max_speck: Size) -> Patch {
+  claim result.squares == patch.squares
+  claim if patch.kind is not :passing_object | :speck {
+    is_denied_if_passing(result) and is_speck_if_due(result, door_squares, max_speck)
+  }
+
+  is_loose = patch.kind is :object and not patch.squares.any(square => door_squares.has(square))
+  kind = if is_loose { kind_of_object(patch.squares.size, seen, max_speck) } else { patch.kind }
+  Patch { kind, squares: patch.squares, seen }
 }
 
 // This is for an object that holds no part of a shut door.
