@@ -62,15 +62,14 @@ pub fn Tally.add(edit self, points: [Square], target: Target, weight: Int) {
 pub data Rated { shift: Square, rating: F64 }
 
 // The best few shifts so far, the best first. Of those that tie, the first to be added comes first.
-type Shortlist { count: Size, best: List<Rated> = [] }
+type Shortlist { count: Size, best: List<Rated> = [], rating_to_beat: F64 = -F64.infinity() }
 
-fn Shortlist.has_room_for(self, rating: F64) -> Bool {
-  @best.size < @count or (@best.last() is some(last) and rating > last.rating)
-}
+fn Shortlist.has_room_for(self, rating: F64) -> Bool { rating > @rating_to_beat }
 
 fn Shortlist.add(edit self, rated: Rated) {
   @best.insert(@best.partition_point(other => other.rating >= rated.rating), rated)
   @best.truncate(@count)
+  if @best.get(@count - 1) is some(last) { @rating_to_beat = last.rating }
 }
 
 // Returns up to `count` shifts that do as well as any around them, the best first. Each is rated by
